@@ -1,0 +1,72 @@
+// A survey takes the player through every scene once, and keeps the slope that they left in each.
+import json { Json }
+import random
+import ./scene { Scene, scene_count }
+import ./slope { Slope }
+
+pub type Survey {
+  // This decides the shapes of the mountains, and how far from level each track starts.
+  pub readonly seed: u32,
+  pub readonly order: List<Scene>,
+  pub readonly slopes: List<Slope>,
+}
+  claim @order.size == scene_count and @slopes.size <= scene_count
+  // No scene is left out, and none comes twice.
+  claim every scene in Scene.all { @order.has(scene) }
+  // allow(slow-guard): the first claim has already limited the order to eight scenes.
+  claim every later in 0..@order.size {
+    every earlier in 0..later { @order[earlier] != @order[later] }
+  }
+
+pub Survey is Json
+
+// The slope that looked level in each scene, in the order of `Scene.all`.
+pub type Readings = [Slope; scene_count]
+
+pub fn Survey.new(seed: u32) -> Survey {
+  claim result.slopes.is_empty()
+
+  // The order is shuffled, so that practice doesn't always help with the same scenes.
+  var order: List<Scene> = Scene.all
+  var rng = random.new(seed)
+  rng.shuffle(edit order)
+  Survey { seed, order, slopes: [] }
+}
+
+pub fn Survey.is_finished(self) -> Bool { @slopes.size == scene_count }
+
+// Where the track stands before the player touches it. Stretches are counted from 0.
+pub fn Survey.starting_slope(self, stretch: Int) -> Slope {
+  require 0 <= stretch < scene_count
+  claim 30 <= result * @order[stretch].start.sign <= 55
+
+  var rng = random.stream(@seed, stretch)
+  @order[stretch].start.sign * rng.between(30, 55)
+}
+
+// Only the next stretch can be recorded, so a reading is never replaced or counted twice.
+pub fn Survey.record(edit self, stretch: Int, slope: Slope) {
+  spec is_next = stretch == (old @slopes).size and stretch < scene_count
+  claim if is_next { @slopes == old @slopes + [slope] } else { @slopes == old @slopes }
+  claim @order == old @order and @seed == old @seed
+
+  if stretch == @slopes.size and not @is_finished() { @slopes.push(slope) }
+}
+
+// This is none until every scene has been read, since only then do the leans balance.
+pub fn Survey.readings(self) -> Readings? {
+  claim (result is none) == (@slopes.size < scene_count)
+  claim if result is some(readings) {
+    every stretch in 0..scene_count { readings[Int(@order[stretch])] == @slopes[stretch] }
+  }
+
+  if not @is_finished() { return none }
+  var readings: Readings = [0; scene_count]
+  for stretch, scene in @order {
+    invariant every done in 0..stretch { readings[Int(@order[done])] == @slopes[done] }
+
+    readings[Int(scene)] = @slopes[stretch]
+  }
+
+  readings
+}
