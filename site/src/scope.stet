@@ -1,0 +1,48 @@
+// The round window through which the railway is seen.
+import browser
+import ./draw/pen { view_radius }
+import ./draw/picture { Picture }
+
+pub view Scope(picture: Picture, label: Str) {
+  var canvas: HTMLCanvasElement? = none
+  var pixels = pixels_across()
+
+  task follow_window {
+    loop {
+      await Window.wait_for(["resize"])
+      @pixels = pixels_across()
+    }
+  }
+
+  // Nothing is painted while the picture stands still.
+  task repaint {
+    restart on picture, @canvas is none, @pixels
+
+    if @canvas is some(canvas) { paint(canvas, @pixels, picture) }
+  }
+
+  <canvas role="img" aria-label={label} on.mount={@canvas = element}></canvas>
+}
+
+// The view is never larger than the window's shorter side.
+fn pixels_across() -> Int {
+  (width, height) = Window.size()
+  (F64(min(width, height)) * window.device_pixel_ratio).to_int_clamped(600, 1800)
+}
+
+fn paint(canvas: HTMLCanvasElement, pixels: Int, picture: Picture) {
+  if canvas.width != pixels or canvas.height != pixels {
+    canvas.width = pixels
+    canvas.height = pixels
+  }
+
+  pen = canvas.get_context("2d") else return
+  middle = F64(pixels) / 2.0
+  pen.reset_transform()
+  pen.clear_rect(0, 0, pixels, pixels)
+  pen.translate(middle, middle)
+  pen.scale(middle / view_radius, middle / view_radius)
+  pen.line_cap = :round
+  pen.line_join = :round
+  picture.paint(pen)
+}
