@@ -1,5 +1,6 @@
 import browser
 import ./draw/picture { Picture }
+import ./draw/wagons { Wagon }
 import ./hill { stock_hill }
 import ./scope { Scope }
 
@@ -7,7 +8,13 @@ view Page() {
   <main class="dark">
     <div class="scope">
       <Scope
-        picture={Picture { seed: 3, light: :golden, lean: stock_hill.lean }}
+        picture={Picture {
+          seed: 3,
+          light: :golden,
+          lean: stock_hill.lean,
+          slope: stock_hill.slope,
+          wagons: [Wagon { x: 0.0, cargo: :goat }],
+        }}
         label="Tilted ridges and leaning trees"
       />
     </div>

@@ -2,15 +2,21 @@
 import browser
 import math { tau }
 import ../scene { PerCue }
+import ../slope { Slope }
 import ./landscape { Landscape }
 import ./light { Light }
-import ./pen { Pen, radians, view_radius }
+import ./pen { Pen, placed, radians, view_radius }
+import ./stretch { junction, paint_stretch }
+import ./viaduct { paint_train, paint_viaduct }
+import ./wagons { Wagon }
 
 pub data Picture {
   seed: u32,
   light: Light,
   // These are in tenths of a degree.
   lean: PerCue<Int>,
+  slope: Slope,
+  wagons: List<Wagon> = [],
 }
 
 // The view is round, because the edges of a rectangle would show what's level.
@@ -27,6 +33,36 @@ pub fn Picture.paint(self, pen: Pen) {
   pen.arc(0, 0, view_radius, 0, tau)
   pen.clip()
   landscape.paint_background(pen)
+  @paint_neighbors(pen)
   landscape.paint_foreground(pen)
+  placed(pen, (0.0, 0.0), radians(F64(@slope)), () => {
+    paint_stretch(pen)
+    for wagon in @wagons { wagon.paint(pen) }
+  })
+
   pen.restore()
+}
+
+// The two legs are parallel. One climbs away from an end of the stretch, and the other drops away
+// from its other end, so the three make a Z or its mirror image.
+fn Picture.paint_neighbors(self, pen: Pen) {
+  // The lower leg runs to the side that the tracks tip to.
+  downhill = if @lean.tracks < 0 { -1.0 } else { 1.0 }
+  @along_leg(pen, -downhill, () => {
+    paint_viaduct(pen, @light, 0.3)
+    placed(pen, (480.0, 0.0), 0.0, () => paint_train(pen, @light))
+  })
+
+  @along_leg(pen, downhill, () => paint_viaduct(pen, @light, 0.0))
+}
+
+// A leg keeps its own lean, but rides up and down with the end of the stretch that it starts from.
+// If it stood still, it would meet the stretch neatly at just one slope, which would be a clue.
+fn Picture.along_leg(self, pen: Pen, heading: F64, draw: fn()) {
+  angle = radians(F64(@slope))
+  start = (-heading * junction * angle.cos(), -heading * junction * angle.sin())
+  placed(pen, start, radians(F64(@lean.tracks)), () => {
+    pen.scale(heading, 1)
+    draw()
+  })
 }

@@ -1,0 +1,78 @@
+// The zigzag's other two legs. Each is drawn running right from the origin, where it meets the
+// stretch, and its piers lean with it.
+import browser
+import math { pi }
+import ./color { Color, css, mix }
+import ./light { Light }
+import ./pen { Pen, box, disc, fade, line }
+
+const span = 74.0
+const spans = 16
+const pier_width = 15.0
+const pier_height = 190.0
+
+// `distance` is 0 for a viaduct that's close, and grows toward 1 as the mist takes it.
+pub fn paint_viaduct(pen: Pen, light: Light, distance: F64) {
+  stone = mix(mix(0xf3e2c2, light.mist, 0.35), light.far, distance)
+  shade = mix(light.near, light.far, distance)
+  length = span * F64(spans)
+
+  trace_arches(pen)
+  pen.fill_style = fade(pen, 40.0, pier_height, css(stone), css(mix(stone, shade, 0.5), 0.0))
+  pen.fill()
+  for i in 0..spans {
+    pen.begin_path()
+    pen.arc((F64(i) + 0.5) * span, 56.0, (span - pier_width) / 2.0 + 2.0, pi, 0)
+    pen.line_width = 4.0
+    pen.stroke_style = css(shade, 0.22)
+    pen.stroke()
+  }
+
+  line(pen, [(0.0, 16.0), (length, 16.0)], 3.0, css(shade, 0.25))
+  for i in 0..spans * 6 { box(pen, (F64(i) * span / 6.0, 2.0), (7.0, 6.0), css(shade)) }
+  line(pen, [(0.0, 1.5), (length, 1.5)], 3.5, css(shade))
+}
+
+fn trace_arches(pen: Pen) {
+  pen.begin_path()
+  pen.move_to(span * F64(spans), 8.0)
+  pen.line_to(-pier_width / 2.0, 8.0)
+  pen.line_to(-pier_width / 2.0, pier_height)
+  radius = (span - pier_width) / 2.0
+  for i in 0..spans {
+    middle = (F64(i) + 0.5) * span
+    pen.line_to(middle - radius, pier_height)
+    pen.arc(middle, 56.0, radius, pi, 0)
+    pen.line_to(middle + radius, pier_height)
+  }
+}
+
+// A little engine and its carriage, which stand on the upper leg with the rail at the origin.
+pub fn paint_train(pen: Pen, light: Light) {
+  body = mix(light.near, light.far, 0.2)
+  paint_car(pen, -66.0, 60.0, body)
+  box(pen, (-66.0, -36.0), (60.0, 26.0), css(body), rounding: 5.0)
+  for x in [-60.0, -47.0, -34.0, -21.0] {
+    box(pen, (x, -30.0), (9.0, 10.0), css(0xffe9ad), rounding: 2.0)
+  }
+
+  paint_car(pen, 0.0, 58.0, body)
+  box(pen, (0.0, -40.0), (21.0, 30.0), css(body), rounding: 3.0)
+  box(pen, (6.0, -34.0), (9.0, 10.0), css(0xffe9ad), rounding: 2.0)
+  box(pen, (16.0, -29.0), (41.0, 19.0), css(body), rounding: 8.0)
+  box(pen, (43.0, -42.0), (8.0, 16.0), css(body), rounding: 1.0)
+  for i in 0..4 {
+    puff = F64(i)
+    disc(
+      pen,
+      (44.0 - puff * puff * 3.0 - puff * 8.0, -51.0 - puff * 8.0),
+      6.0 + puff * 2.5,
+      css(0xffffff, 0.8 - puff * 0.17),
+    )
+  }
+}
+
+fn paint_car(pen: Pen, x: F64, length: F64, color: Color) {
+  box(pen, (x - 4.0, -13.0), (length + 6.0, 4.0), css(color))
+  for wheel in [x + 12.0, x + length - 12.0] { disc(pen, (wheel, -6.0), 6.0, css(color)) }
+}
