@@ -5,6 +5,7 @@
 :root {
   --night: #0e1a20;
   --cream: #f6eeda;
+  --haze: #b4c3c6;
   --brass: #f0b73f;
   --font-heading: "Iowan Old Style", "Palatino Linotype", Palatino, Georgia, "Liberation Serif", serif;
   --font-size: 16px;
@@ -19,8 +20,9 @@ main {
   --scope: min(100dvh - 4.5rem, 100vw - 32rem, 62rem);
   display: grid;
   grid-template-columns: var(--scope) minmax(0, 24rem);
-  gap: clamp(2.5rem, 5vw, 5rem);
-  place-content: center;
+  grid-template-rows: auto 1fr;
+  gap: 1rem clamp(2.5rem, 5vw, 5rem);
+  justify-content: center;
   align-items: center;
   box-sizing: border-box;
   min-height: 100dvh;
@@ -30,7 +32,10 @@ main {
   outline: none;
 }
 
-.scope { position: relative; }
+h1 { grid-area: 1 / 2; margin: 0.75rem 0 0; font-size: 1.35rem; color: var(--brass); }
+h2 { margin: 0; font-size: clamp(1.6rem, 2.6vw, 2.25rem); line-height: 1.12; font-weight: 600; }
+
+.scope { grid-area: 1 / 1 / 3; position: relative; }
 
 .scope canvas {
   display: block;
@@ -41,14 +46,33 @@ main {
   box-shadow: 0 0 0 5px var(--night), 0 0 0 7px #b98c36, 0 0 7rem #ffdf9f1c;
 }
 
+.panel { grid-area: 2 / 2; display: grid; gap: 1rem; padding-bottom: 2.5rem; }
+.panel p { margin: 0; line-height: 1.5; }
+.panel button { min-height: 2.75rem; touch-action: manipulation; }
+.panel .primary { min-height: 3.25rem; font-size: 1.05rem; font-weight: 600; }
+
+.eyebrow { font-size: 0.8rem; letter-spacing: 0.12em; text-transform: uppercase; color: var(--haze); }
+
+/* A message keeps its room, so that the buttons below it don't jump about. */
+.message { display: grid; gap: 0.6rem; align-content: start; min-height: 6.75rem; }
+.message p { color: var(--haze); }
+
+.nudges { display: grid; grid-template-columns: repeat(4, 1fr); gap: 0.5rem; }
+.nudges button { padding-inline: 0; }
+
 @media (max-width: 54rem), (orientation: portrait) {
   main {
     --scope: min(100vw - 2rem, 56dvh);
     grid-template-columns: minmax(0, 32rem);
-    gap: 1.4rem;
+    grid-template-rows: none;
+    gap: 1.25rem;
     align-content: start;
-    padding: 1.1rem 1rem 2rem;
+    padding: 0.6rem 1rem 1rem;
   }
 
+  h1, .scope, .panel { grid-area: auto; }
+  h1 { margin: 0; font-size: 1.1rem; text-align: center; }
   .scope { width: var(--scope); justify-self: center; }
+  .panel { gap: 0.7rem; padding-bottom: 0.5rem; }
+  .message { min-height: 5.6rem; gap: 0.4rem; }
 }

@@ -6,6 +6,7 @@ import ../slope { Slope }
 import ./landscape { Landscape }
 import ./light { Light }
 import ./pen { Pen, placed, radians, view_radius }
+import ./plumb { paint_gap, paint_plumb }
 import ./stretch { junction, paint_stretch }
 import ./viaduct { paint_train, paint_viaduct }
 import ./wagons { Wagon }
@@ -17,6 +18,8 @@ pub data Picture {
   lean: PerCue<Int>,
   slope: Slope,
   wagons: List<Wagon> = [],
+  // How many milliseconds ago the plumb line was dropped. It's out of sight at 0.
+  plumb_time: Int = 0,
 }
 
 // The view is round, because the edges of a rectangle would show what's level.
@@ -35,11 +38,13 @@ pub fn Picture.paint(self, pen: Pen) {
   landscape.paint_background(pen)
   @paint_neighbors(pen)
   landscape.paint_foreground(pen)
+  if @plumb_time > 0 { paint_gap(pen, @plumb_time, @slope) }
   placed(pen, (0.0, 0.0), radians(F64(@slope)), () => {
     paint_stretch(pen)
     for wagon in @wagons { wagon.paint(pen) }
   })
 
+  if @plumb_time > 0 { paint_plumb(pen, @plumb_time, @slope) }
   pen.restore()
 }
 

@@ -1,12 +1,16 @@
 // The red girder that the player tilts. Everything here is drawn with the origin at the pivot, on
 // top of the rail.
 import math { tau }
+import ./wagons { wagon_length }
 import ./color { css }
 import ./pen { Pen, Point, box, disc, line, polygon }
 
 // The buffers are this far from the pivot, and the neighboring tracks join a little inside them.
 pub const half_length = 385.0
 pub const junction = 300.0
+
+// A wagon that's this far from the pivot is touching a buffer.
+pub const farthest_stop = half_length - 15.0 - wagon_length / 2.0
 
 pub const girder_red = 0xe0432f
 const dark_red = 0x8f2420
@@ -27,7 +31,7 @@ pub fn paint_stretch(pen: Pen) {
 fn wavering(y: F64) -> List<Point> {
   List.filled_by(71, i => {
     x = F64(i - 35) / 35.0 * half_length
-    (x, y + 0.45 * (x * 0.085).cos())
+    (x, y + 0.3 * (x * 0.085).cos())
   })
 }
 

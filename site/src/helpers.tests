@@ -1,0 +1,56 @@
+// Steps that a player takes, and ways to read the canvas back.
+import test_tabs { BrowserTab, css, open_blank_tab, wait }
+import ./draw/color { Color }
+import ./draw/plumb { brass }
+import ./draw/stretch { girder_red }
+import ./draw/wagons { wagon_yellow }
+
+// Every frame is painted, so a low rate keeps the tests quick.
+pub fn open_page(address: Str = "/") -> BrowserTab {
+  tab = open_blank_tab()
+  tab.set_frame_rate(5)
+  tab.visit(address)
+  tab
+}
+
+// The page never shows the slope, so this runs the track to its stop at 8° left and counts back.
+pub fn set_slope(tab: BrowserTab, slope: Int) {
+  for _ in 0..14 { tab.click("Tip left 1.0°") }
+  for _ in 0..(slope + 80) / 10 { tab.click("Tip right 1.0°") }
+  for _ in 0..(slope + 80) % 10 { tab.click("Tip right 0.1°") }
+}
+
+pub fn release(tab: BrowserTab) {
+  tab.click("Release the wagon")
+  wait(4s)
+}
+
+// Turns the drawing's units, which run from -500 to 500, into pixels on the canvas.
+pub fn on_canvas(tab: BrowserTab, units: F64) -> F64 {
+  (units + 500.0) / 1000.0 * tab.bounding_box(css("canvas")).width
+}
+
+pub fn shows(tab: BrowserTab, x: F64, y: F64, color: Color) -> Bool {
+  pixel = tab.color_at(css("canvas"), on_canvas(tab, x), on_canvas(tab, y))
+  pixel.r * 0x10000 + pixel.g * 0x100 + pixel.b == color
+}
+
+// Whether the color is at a point that's given along and below a track of this slope.
+fn shows_on_track(tab: BrowserTab, slope: Int, along: F64, below: F64, color: Color) -> Bool {
+  angle = (F64(slope) / 10.0).to_radians()
+  (sin, cos) = (angle.sin(), angle.cos())
+  shows(tab, along * cos - below * sin, along * sin + below * cos, color)
+}
+
+// This is right to within about half a degree.
+pub fn shows_track(tab: BrowserTab, slope: Int) -> Bool {
+  [-350.0, 350.0].all(along => shows_on_track(tab, slope, along, 13.0, girder_red))
+}
+
+// The buffers stop a wagon 326 units from the pivot.
+pub fn shows_wagon(tab: BrowserTab, slope: Int, along: F64) -> Bool {
+  [-16.0, 16.0].all(side => shows_on_track(tab, slope, along + side, -36.0, wagon_yellow))
+}
+
+// The bob hangs straight below the pivot.
+pub fn shows_plumb(tab: BrowserTab) -> Bool { shows(tab, 0.0, 155.0, brass) }
