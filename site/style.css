@@ -35,7 +35,8 @@ main {
 h1 { grid-area: 1 / 2; margin: 0.75rem 0 0; font-size: 1.35rem; color: var(--brass); }
 h2 { margin: 0; font-size: clamp(1.6rem, 2.6vw, 2.25rem); line-height: 1.12; font-weight: 600; }
 
-.scope { grid-area: 1 / 1 / 3; position: relative; }
+.scope { grid-area: 1 / 1 / 3; position: relative; user-select: none; }
+.scope.loose { cursor: ns-resize; touch-action: none; }
 
 .scope canvas {
   display: block;
@@ -59,6 +60,13 @@ h2 { margin: 0; font-size: clamp(1.6rem, 2.6vw, 2.25rem); line-height: 1.12; fon
 
 .nudges { display: grid; grid-template-columns: repeat(4, 1fr); gap: 0.5rem; }
 .nudges button { padding-inline: 0; }
+
+.hint { font-size: 0.85rem; color: var(--haze); }
+.keys { display: flex; justify-content: space-between; }
+
+@media (hover: none) {
+  .keys { display: none; }
+}
 
 @media (max-width: 54rem), (orientation: portrait) {
   main {

@@ -1,6 +1,8 @@
 // The screen on which the player levels a stretch.
 import icons { Icon }
+import ./grip { Grip }
 import ./journey
+import ./keys { KeyHints }
 import ./scene { scene_count }
 import ./scope { Scope }
 import ./slope { Side, degrees }
@@ -8,12 +10,7 @@ import ./staging { attempt_picture }
 import ./wording
 
 pub view Leveling() {
-  <div class="scope">
-    <Scope
-      picture={attempt_picture(journey.survey, journey.stretch, journey.attempt)}
-      label="A red stretch of zigzag railway, among tilted ridges and leaning trees"
-    />
-  </div>
+  <Track/>
   <div class="panel">
     <p class="eyebrow">"Stretch {journey.stretch + 1} of {scene_count}"</p>
     <div class="message" role="status">
@@ -40,6 +37,42 @@ pub view Leveling() {
     >
       "Release the wagon"
     </button>
+    <KeyHints/>
+  </div>
+}
+
+// The view of the stretch, in which either end can be dragged.
+view Track() {
+  var grip: Grip? = none
+
+  fn grab(event: PointerEvent) {
+    if @grip is none and event.button == 0 {
+      @grip = Grip(event.id, event.x / event.width, event.y / event.width)
+    }
+  }
+
+  fn drag(event: PointerEvent) {
+    if edit @grip is some(grip) and grip.pointer == event.id {
+      journey.tip(grip.move_to(event.y / event.width))
+    }
+  }
+
+  fn let_go(event: PointerEvent) {
+    if @grip?.pointer == event.id { @grip = none }
+  }
+
+  <div
+    class="scope"
+    class.loose={not journey.attempt.is_released}
+    on.pointerdown={grab(event)}
+    on.pointermove={drag(event)}
+    on.pointerup={let_go(event)}
+    on.pointercancel={let_go(event)}
+  >
+    <Scope
+      picture={attempt_picture(journey.survey, journey.stretch, journey.attempt)}
+      label="A red stretch of zigzag railway, among tilted ridges and leaning trees"
+    />
   </div>
 }
 

@@ -1,5 +1,5 @@
-import test_tabs { css, wait }
-import ./helpers { open_page, release, set_slope, shows_plumb, shows_track, shows_wagon }
+import test_tabs { BrowserTab, css, wait }
+import ./helpers { on_canvas, open_page, release, set_slope, shows_plumb, shows_track, shows_wagon }
 
 with test_tabs
 
@@ -40,4 +40,60 @@ test "the wagon can't be released before the track is touched, nor the track mov
   tab.click("Tip left 0.1°")
   tab.click("Release the wagon")
   expect tab.is_disabled("Tip left 0.1°") and tab.is_disabled("Release the wagon")
+}
+
+test "the arrow keys tip the track, also when held, and R releases the wagon" {
+  tab = open_page()
+  for _ in 0..14 { tab.press("shift+left") }
+  for _ in 0..9 { tab.press("shift+right") }
+  tab.press("left")
+  tab.key_down("right")
+  for _ in 0..3 { tab.key_repeat("right") }
+  tab.key_up("right")
+  tab.press("r")
+  tab.press("shift+left")
+  wait(4s)
+  expect tab.has_text(css(".message"), "1.3° downhill to the right") and shows_track(tab, 13)
+}
+
+test "Enter on a button presses only that button" {
+  tab = open_page()
+  tab.press_in("Tip left 0.1°", "enter")
+  tab.press("enter")
+  expect tab.is_enabled("Release the wagon")
+}
+
+fn point(tab: BrowserTab, x: F64, y: F64) {
+  tab.point_at(css(".scope"), on_canvas(tab, x), on_canvas(tab, y))
+}
+
+test "dragging the left end up tips the track right, until it's let go" {
+  tab = open_page()
+  set_slope(tab, 0)
+  point(tab, -300.0, 0.0)
+  tab.pointer_down()
+  point(tab, -300.0, -100.0)
+  tab.pointer_up()
+  point(tab, -300.0, 200.0)
+  tab.press("r")
+  wait(4s)
+  expect tab.has_text(css(".message"), "3.2° downhill to the right")
+}
+
+test "a second finger is ignored, and an interrupted touch lets go" {
+  tab = open_page()
+  set_slope(tab, 0)
+  (left, right) = (on_canvas(tab, -300.0), on_canvas(tab, 300.0))
+  tab.finger_down(css(".scope"), right, on_canvas(tab, 0.0))
+  tab.finger_down(css(".scope"), left, on_canvas(tab, 0.0), finger: 2)
+  tab.finger_move(css(".scope"), left, on_canvas(tab, 200.0), finger: 2)
+  tab.finger_move(css(".scope"), right, on_canvas(tab, 50.0))
+  tab.cancel_touch()
+  expect shows_track(tab, 16)
+
+  tab.finger_down(css(".scope"), left, on_canvas(tab, 0.0))
+  tab.finger_move(css(".scope"), left, on_canvas(tab, 100.0))
+  tab.finger_up()
+  release(tab)
+  expect tab.has_text(css(".message"), "1.6° downhill to the left")
 }
