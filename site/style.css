@@ -58,6 +58,22 @@ h2 { margin: 0; font-size: clamp(1.6rem, 2.6vw, 2.25rem); line-height: 1.12; fon
 .message { display: grid; gap: 0.6rem; align-content: start; min-height: 6.75rem; }
 .message p { color: var(--haze); }
 
+.progress { display: flex; justify-content: space-between; margin: 0; padding: 0; list-style: none; }
+
+.progress li {
+  display: grid;
+  place-items: center;
+  width: 2.4rem;
+  height: 2.4rem;
+  margin: 0;
+  font-size: 0.75rem;
+  border: 1.5px solid #ffffff24;
+  border-radius: 50%;
+}
+
+.progress li:not(:empty) { background: #ffffff14; }
+.progress li[aria-current] { border-color: var(--brass); }
+
 .nudges { display: grid; grid-template-columns: repeat(4, 1fr); gap: 0.5rem; }
 .nudges button { padding-inline: 0; }
 

@@ -1,5 +1,7 @@
 // Steps that a player takes, and ways to read the canvas back.
+import json
 import test_tabs { BrowserTab, css, open_blank_tab, wait }
+import ./survey { Readings, Survey }
 import ./draw/color { Color }
 import ./draw/plumb { brass }
 import ./draw/stretch { girder_red }
@@ -13,6 +15,24 @@ pub fn open_page(address: Str = "/") -> BrowserTab {
   tab
 }
 
+// The ridges pull by 3, the trunks by 12 and the tracks by -5, on a screen that's off by 7.
+pub const sample_readings: Readings = [-3, 17, 11, 3, -7, 21, 27, -13]
+
+// A survey in which the first few stretches have been given these readings.
+pub fn survey_after(stretches: Int, readings: Readings = sample_readings) -> Survey {
+  var survey = Survey(7)
+  for stretch in 0..stretches { survey.record(stretch, readings[Int(survey.order[stretch])]) }
+  survey
+}
+
+pub fn open_saved(survey: Survey) -> BrowserTab {
+  tab = open_blank_tab()
+  tab.set_frame_rate(5)
+  tab.store(:local, "survey", "\{\"survey\":{json.encode(survey)}}")
+  tab.visit("/")
+  tab
+}
+
 // The page never shows the slope, so this runs the track to its stop at 8° left and counts back.
 pub fn set_slope(tab: BrowserTab, slope: Int) {
   for _ in 0..14 { tab.click("Tip left 1.0°") }
@@ -20,7 +40,7 @@ pub fn set_slope(tab: BrowserTab, slope: Int) {
   for _ in 0..(slope + 80) % 10 { tab.click("Tip right 0.1°") }
 }
 
-pub fn release(tab: BrowserTab) {
+pub fn let_roll(tab: BrowserTab) {
   tab.click("Release the wagon")
   wait(4s)
 }

@@ -12,7 +12,7 @@ import ./wording
 pub view Leveling() {
   <Track/>
   <div class="panel">
-    <p class="eyebrow">"Stretch {journey.stretch + 1} of {scene_count}"</p>
+    <Progress/>
     <div class="message" role="status">
       if journey.attempt.has_verdict() {
         <h2>{wording.verdict(journey.attempt.slope)}</h2>
@@ -30,13 +30,19 @@ pub view Leveling() {
       <Nudge side={:right} tenths={1}/>
       <Nudge side={:right} tenths={10}/>
     </div>
-    <button
-      class="primary"
-      disabled={not journey.attempt.can_release()}
-      on.click={journey.release()}
-    >
-      "Release the wagon"
-    </button>
+    if journey.attempt.has_verdict() {
+      <button class="primary" autofocus on.click={journey.resume()}>
+        if journey.survey.is_finished() { "See what sways you" } else { "Next stretch" }
+      </button>
+    } else {
+      <button
+        class="primary"
+        disabled={not journey.attempt.can_release()}
+        on.click={journey.release()}
+      >
+        "Release the wagon"
+      </button>
+    }
     <KeyHints/>
   </div>
 }
@@ -85,4 +91,18 @@ view Nudge(side: Side, tenths: Int) {
     <Icon name={if side == :left { icons.rotate_ccw } else { icons.rotate_cw }}/>
     {degrees(tenths)}
   </button>
+}
+
+// A reading shows here only once the wagon has given it away.
+view Progress() {
+  live known = journey.stretch + if journey.attempt.has_verdict() { 1 } else { 0 }
+
+  <p class="eyebrow">"Stretch {journey.stretch + 1} of {scene_count}"</p>
+  <ol class="progress" aria-label="How far from level you left each stretch">
+    for stretch in 0..scene_count {
+      <li aria-current={if stretch == journey.stretch { "step" }}>
+        if stretch < @known { {degrees(journey.survey.slopes[stretch])} }
+      </li>
+    }
+  </ol>
 }

@@ -1,5 +1,7 @@
 import test_tabs { BrowserTab, css, wait }
-import ./helpers { on_canvas, open_page, release, set_slope, shows_plumb, shows_track, shows_wagon }
+import ./helpers {
+  on_canvas, open_page, let_roll, set_slope, shows_plumb, shows_track, shows_wagon,
+}
 
 with test_tabs
 
@@ -10,7 +12,7 @@ test "the wagon rolls to the end that's drawn lower, and a plumb line drops" {
   expect shows_track(tab, -34) and not shows_track(tab, -22)
   expect shows_wagon(tab, -34, 0.0) and not shows_plumb(tab)
 
-  release(tab)
+  let_roll(tab)
   expect shows_wagon(tab, -34, -326.0) and not shows_wagon(tab, -34, 0.0) and shows_plumb(tab)
   expect tab.texts(css(".message > *")) == [
     "The wagon rolls left.",
@@ -21,7 +23,7 @@ test "the wagon rolls to the end that's drawn lower, and a plumb line drops" {
 test "a tenth of a degree is enough to roll the wagon to the buffer" {
   tab = open_page()
   set_slope(tab, 1)
-  release(tab)
+  let_roll(tab)
   expect shows_wagon(tab, 1, 326.0)
   expect tab.is_visible("The track runs 0.1° downhill to the right. That's within a whisker.")
 }
@@ -29,7 +31,7 @@ test "a tenth of a degree is enough to roll the wagon to the buffer" {
 test "the wagon stays put on a level track" {
   tab = open_page()
   set_slope(tab, 0)
-  release(tab)
+  let_roll(tab)
   expect shows_track(tab, 0) and shows_wagon(tab, 0, 0.0) and shows_plumb(tab)
   expect tab.is_visible("The wagon stays put.")
 }
@@ -94,6 +96,6 @@ test "a second finger is ignored, and an interrupted touch lets go" {
   tab.finger_down(css(".scope"), left, on_canvas(tab, 0.0))
   tab.finger_move(css(".scope"), left, on_canvas(tab, 100.0))
   tab.finger_up()
-  release(tab)
+  let_roll(tab)
   expect tab.has_text(css(".message"), "1.6° downhill to the left")
 }

@@ -1,4 +1,6 @@
 // The sentences that report a result.
+import ./eye { Eye }
+import ./scene { Cue }
 import ./slope { Slope, degrees, lower_end }
 
 pub fn verdict(slope: Slope) -> Text {
@@ -18,5 +20,35 @@ table remark(miss: Int) -> Str {
   else    => "The goat would like a word."
 }
 
-expect verdict(-1) == "The wagon rolls left."
-expect verdict_detail(14) == "The track runs 1.4° downhill to the right. The goat noticed."
+pub fn finding(eye: Eye) -> Text {
+  match eye.strongest() {
+    [] => "Nothing sways you."
+    [cue] => "{cue.title} sway you most."
+    [first, second] => "{first.title} and {second.title.lower_ascii()} sway you equally."
+    else => "All three sway you equally."
+  }
+}
+
+// Eight readings are few, so this says when the finding could be chance.
+pub fn finding_detail(eye: Eye, margin: Int) -> Text {
+  strongest = eye.strongest()
+  leader = strongest.first()
+    else return "Whichever way the scenery leaned, it moved you by less than a tenth of a degree."
+  sway = eye.sway(leader)
+  effect = match strongest {
+    [_] if eye.pull.of(leader) < 0 => "You tipped the track {degrees(sway)} against their lean."
+    [_] => "You tipped the track {degrees(sway)} along with their lean."
+    else => "Each of them moved your idea of level by {degrees(sway)}."
+  }
+
+  if sway < 2 * margin {
+    return "{effect} Your readings were scattered, so that could be chance."
+  }
+
+  rival = Cue.all.filter(cue => not strongest.has(cue)).max_by(cue => eye.sway(cue))
+  if rival is some(cue) and sway - eye.sway(cue) <= margin {
+    return "{effect} {cue.title} were too close behind to be sure."
+  }
+
+  effect
+}

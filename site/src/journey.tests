@@ -1,0 +1,70 @@
+import test_tabs { BrowserTab, css, wait }
+import ./helpers { open_page, open_saved, let_roll, set_slope, shows_plumb, survey_after }
+
+with test_tabs
+
+fn misses(tab: BrowserTab) -> List<Text> {
+  tab.texts(css(".progress li")).filter(text => not text.is_empty())
+}
+
+test "a reading is listed only after its verdict, and the next stretch starts afresh" {
+  tab = open_page()
+  set_slope(tab, -12)
+  tab.click("Release the wagon")
+  wait(1s)
+  expect misses(tab).is_empty() and not tab.is_visible("Next stretch")
+  wait(1s)
+  expect misses(tab) == ["1.2°"] and tab.is_focused("Next stretch")
+
+  tab.double_click("Next stretch")
+  wait(4s)
+  expect tab.is_visible("Stretch 2 of 8") and tab.is_disabled("Release the wagon")
+  expect misses(tab) == ["1.2°"] and not shows_plumb(tab)
+}
+
+test "a reload while the wagon rolls keeps the reading, in whole tenths" {
+  tab = open_page()
+  set_slope(tab, -12)
+  tab.click("Release the wagon")
+  tab.reload()
+  expect tab.is_visible("Stretch 2 of 8") and misses(tab) == ["1.2°"]
+  expect (tab.stored(:local, "survey") else "").contains(`"slopes":[-12]`)
+}
+
+test "the last stretch leads to the findings" {
+  tab = open_saved(survey_after(7))
+  set_slope(tab, survey_after(8).slopes[7])
+  let_roll(tab)
+  tab.click("See what sways you")
+  expect tab.is_visible("Tree trunks sway you most.")
+}
+
+test "two tabs share one survey" {
+  first = open_page()
+  second = open_page()
+  second.click("Tip left 1.0°")
+  set_slope(first, 5)
+  let_roll(first)
+  expect second.is_visible("Stretch 2 of 8") and second.is_disabled("Release the wagon")
+
+  set_slope(second, -20)
+  let_roll(second)
+  expect first.is_visible("Stretch 3 of 8") and misses(first) == ["0.5°", "2.0°"]
+}
+
+test "a damaged save starts a new survey" {
+  tab = open_saved(survey_after(3))
+  expect tab.is_visible("Stretch 4 of 8")
+  tab.store(:local, "survey", `{"survey":{"seed":1,"order":[],"slopes":[4]}}`)
+  tab.reload()
+  expect tab.is_visible("Stretch 1 of 8")
+}
+
+test "play goes on when nothing can be saved" {
+  tab = open_page()
+  tab.set_storage_full(true)
+  set_slope(tab, 5)
+  let_roll(tab)
+  tab.click("Next stretch")
+  expect tab.is_visible("Stretch 2 of 8") and misses(tab) == ["0.5°"]
+}
