@@ -33,7 +33,7 @@ main {
 }
 
 h1 { grid-area: 1 / 2; margin: 0.75rem 0 0; font-size: 1.35rem; color: var(--brass); }
-h2 { margin: 0; font-size: clamp(1.6rem, 2.6vw, 2.25rem); line-height: 1.12; font-weight: 600; }
+h2 { margin: 0; font-family: var(--font-heading); font-size: clamp(1.6rem, 2.6vw, 2.25rem); line-height: 1.12; font-weight: 600; outline: none; }
 
 .scope { grid-area: 1 / 1 / 3; position: relative; user-select: none; }
 .scope.loose { cursor: ns-resize; touch-action: none; }
@@ -76,6 +76,19 @@ h2 { margin: 0; font-size: clamp(1.6rem, 2.6vw, 2.25rem); line-height: 1.12; fon
 
 .nudges { display: grid; grid-template-columns: repeat(4, 1fr); gap: 0.5rem; }
 .nudges button { padding-inline: 0; }
+
+.choices { display: grid; grid-auto-flow: column; grid-auto-columns: 1fr; gap: 0.5rem; }
+
+.pulls { display: grid; gap: 0.75rem; margin: 0; padding: 0; list-style: none; }
+.pulls li { display: grid; grid-template-columns: 1fr auto; gap: 0.3rem; margin: 0; }
+.bar { grid-column: 1 / 3; height: 0.55rem; background: #ffffff12; border-radius: 1rem; }
+.bar div { height: 100%; background: #7d979d; border-radius: inherit; }
+.strongest { color: var(--brass); }
+.strongest .bar div { background: var(--brass); }
+
+.figures { display: flex; justify-content: space-between; gap: 1rem; margin: 0.25rem 0 0; }
+.figures dt { font-size: 0.8rem; color: var(--haze); }
+.figures dd { margin: 0; font-size: 1.2rem; font-weight: 600; }
 
 .hint { font-size: 0.85rem; color: var(--haze); }
 .keys { display: flex; justify-content: space-between; }

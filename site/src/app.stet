@@ -1,3 +1,4 @@
+import widgets/dialog
 import ./findings { Findings }
 import ./journey
 import ./keys
@@ -16,5 +17,6 @@ view Page() {
         <Findings readings={readings}/>
       }
     }
+    <dialog.ConfirmDialog/>
   </main>
 }

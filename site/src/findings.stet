@@ -1,16 +1,66 @@
 // The screen that tells the player what the survey found.
-import ./eye { margin, measure }
+import widgets/dialog
+import ./eye { Eye, average_miss, margin, measure }
+import ./journey
+import ./scene { Cue }
+import ./scope { Scope }
+import ./slope { degrees, directed }
+import ./staging { survey_ring }
 import ./survey { Readings }
 import ./wording
 
 pub view Findings(readings: Readings) {
   live eye = measure(readings)
+  live listed = journey.survey.slopes.map(slope => directed(slope)).join(", ")
 
+  <div class="scope">
+    <Scope
+      sight={survey_ring(journey.survey, @eye)}
+      label="The stretches as you left them, in a ring around your hill: {@listed}"
+    />
+  </div>
   <div class="panel">
     <p class="eyebrow">"Your findings"</p>
     <div class="message">
-      <h2>{wording.finding(@eye)}</h2>
+      <h2 tabindex="-1" autofocus>{wording.finding(@eye)}</h2>
       <p>{wording.finding_detail(@eye, margin(readings))}</p>
     </div>
+    <Pulls eye={@eye}/>
+    <dl class="figures">
+      <div><dt>"Each pull, give or take"</dt><dd>{degrees(margin(readings))}</dd></div>
+      <div><dt>"Average miss"</dt><dd>{degrees(average_miss(readings))}</dd></div>
+      <div><dt>"Steady tilt"</dt><dd>{directed(@eye.offset)}</dd></div>
+    </dl>
+    <p class="hint">
+      "A steady tilt may be your screen or your head. Each cue leaned both ways, so it counts toward none of them."
+    </p>
+    <div class="choices">
+      <button on.click={await ask_to_start_over()}>"Survey again"</button>
+    </div>
   </div>
+}
+
+fn ask_to_start_over() {
+  is_sure = await dialog.confirm(
+    "Start a new survey?",
+    detail: "It will replace your readings and your hill.",
+    accept: "Start over",
+    is_destructive: true,
+  )
+  if is_sure { journey.start_over() }
+}
+
+// Bars are drawn against a whole degree at least, so that a tiny pull doesn't look like a big one.
+view Pulls(eye: Eye) {
+  live longest = max(10, Cue.all.map(cue => eye.sway(cue)).max() else 0)
+
+  <ul class="pulls">
+    for cue in Cue.all {
+      <li class.strongest={eye.strongest().has(cue)}>
+        <span>{cue.title}</span>
+        <b>{wording.pull(eye.pull.of(cue))}</b>
+        <div class="bar"><div style.width="{100 * eye.sway(cue) / @longest}%"></div></div>
+      </li>
+    }
+  </ul>
 }

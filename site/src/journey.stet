@@ -41,6 +41,12 @@ pub fn resume() {
   @screen = :leveling
 }
 
+pub fn start_over() {
+  @survey = new_survey()
+  @saved.set(Saved { survey: @survey })
+  resume()
+}
+
 pub fn tip(tenths: Int) { @attempt.tip(tenths) }
 
 // The reading is saved before the wagon moves, so a reload can't take back a bad one.

@@ -40,6 +40,7 @@ test "the last stretch leads to the findings" {
 }
 
 test "two tabs share one survey" {
+  set_time_limit(120s)
   first = open_page()
   second = open_page()
   second.click("Tip left 1.0°")

@@ -1,9 +1,9 @@
 // The round window through which the railway is seen.
 import browser
 import ./draw/pen { view_radius }
-import ./draw/picture { Picture }
+import ./draw/sight { Sight }
 
-pub view Scope(picture: Picture, label: Str) {
+pub view Scope(sight: Sight, label: Str) {
   var canvas: HTMLCanvasElement? = none
   var pixels = pixels_across()
 
@@ -16,9 +16,9 @@ pub view Scope(picture: Picture, label: Str) {
 
   // Nothing is painted while the picture stands still.
   task repaint {
-    restart on picture, @canvas is none, @pixels
+    restart on sight, @canvas is none, @pixels
 
-    if @canvas is some(canvas) { paint(canvas, @pixels, picture) }
+    if @canvas is some(canvas) { paint(canvas, @pixels, sight) }
   }
 
   <canvas role="img" aria-label={label} on.mount={@canvas = element}></canvas>
@@ -30,7 +30,7 @@ fn pixels_across() -> Int {
   (F64(min(width, height)) * window.device_pixel_ratio).to_int_clamped(600, 1800)
 }
 
-fn paint(canvas: HTMLCanvasElement, pixels: Int, picture: Picture) {
+fn paint(canvas: HTMLCanvasElement, pixels: Int, sight: Sight) {
   if canvas.width != pixels or canvas.height != pixels {
     canvas.width = pixels
     canvas.height = pixels
@@ -44,5 +44,5 @@ fn paint(canvas: HTMLCanvasElement, pixels: Int, picture: Picture) {
   pen.scale(middle / view_radius, middle / view_radius)
   pen.line_cap = :round
   pen.line_join = :round
-  picture.paint(pen)
+  sight.paint(pen)
 }

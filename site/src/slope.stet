@@ -44,6 +44,13 @@ pub fn tipped(slope: Slope, tenths: Int) -> Slope {
 // The size of an angle without its direction, such as "1.4°".
 pub fn degrees(tenths: Int) -> Text { "{tenths.abs() / 10}.{tenths.abs() % 10}°" }
 
+// An angle with its direction, such as "1.4° left".
+pub fn directed(tenths: Int) -> Text {
+  end = lower_end(tenths) else return degrees(0)
+  "{degrees(tenths)} {end.name}"
+}
+
+expect directed(-14) == "1.4° left" and directed(3) == "0.3° right" and directed(0) == "0.0°"
 expect degrees(0) == "0.0°"
 expect degrees(-7) == "0.7°"
 expect degrees(150) == "15.0°"

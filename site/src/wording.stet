@@ -20,6 +20,11 @@ table remark(miss: Int) -> Str {
   else    => "The goat would like a word."
 }
 
+pub fn pull(tenths: Int) -> Text {
+  if tenths == 0 { return "no pull" }
+  "{degrees(tenths)} {if tenths > 0 { "along" } else { "against" }}"
+}
+
 pub fn finding(eye: Eye) -> Text {
   match eye.strongest() {
     [] => "Nothing sways you."

@@ -1,8 +1,8 @@
 // The plumb line and the level line, which are the only honest things in the view.
 import browser
-import ../slope { Slope, degrees, lower_end }
+import ../slope { Slope, degrees, directed, lower_end }
 import ./color { css }
-import ./pen { Pen, box, disc, line, placed, polygon, radians, view_radius }
+import ./pen { Pen, Point, box, disc, line, placed, polygon, radians, view_radius }
 
 // The bob hangs still after this many milliseconds.
 pub const settling_time = 2200
@@ -42,9 +42,9 @@ pub fn paint_plumb(pen: Pen, time: Int, slope: Slope) {
   )
   pen.global_alpha = eased(time, 700, 1100)
   if lower_end(slope) is some(end) {
-    paint_tag(pen, F64(end.sign) * 305.0, "{degrees(slope)} down")
+    paint_tag(pen, (F64(end.sign) * 305.0, 131.0), "{degrees(slope)} down")
   } else {
-    paint_tag(pen, 305.0, "Level")
+    paint_tag(pen, (305.0, 131.0), "Level")
   }
 
   pen.global_alpha = 1
@@ -70,14 +70,23 @@ fn paint_bob(pen: Pen, y: F64) {
   )
 }
 
-fn paint_tag(pen: Pen, x: F64, text: Str) {
+// A small label for a stretch that has been judged.
+pub fn paint_reading(pen: Pen, center: Point, slope: Slope) {
+  placed(pen, center, 0.0, () => {
+    pen.scale(0.8, 0.8)
+    paint_tag(pen, (0.0, 0.0), if slope == 0 { "Level" } else { directed(slope) })
+  })
+}
+
+fn paint_tag(pen: Pen, center: Point, text: Str) {
+  (x, y) = center
   pen.font = "600 32px system-ui, sans-serif"
   pen.text_align = :center
   pen.text_baseline = :middle
   width = pen.measure_text(text).width + 44.0
-  box(pen, (x - width / 2.0, 104.0), (width, 54.0), css(0xf6eeda), rounding: 27.0)
+  box(pen, (x - width / 2.0, y - 27.0), (width, 54.0), css(0xf6eeda), rounding: 27.0)
   pen.fill_style = css(ink)
-  pen.fill_text(text, x, 132)
+  pen.fill_text(text, x, y + 1.0)
 }
 
 expect swing(settling_time) == 0.0

@@ -1,0 +1,38 @@
+// What the round view can show: one picture, or a ring of small ones about a middle one.
+import browser
+import math { tau }
+import ./color { css }
+import ./pen { Pen, Point, disc, placed, view_radius }
+import ./picture { Picture }
+import ./plumb { paint_reading }
+
+pub type Sight = whole(Picture) | ring(around: List<Picture>, middle: Picture)
+
+const ring_radius = 360.0
+const small_radius = 128.0
+const middle_radius = 214.0
+
+pub fn Sight.paint(self, pen: Pen) {
+  match self {
+    :whole(picture) => picture.paint(pen)
+    :ring(around, middle) => {
+      paint_inset(pen, middle, (0.0, 0.0), middle_radius)
+
+      // The ring runs clockwise from the top, in the order of play.
+      for i, picture in around {
+        angle = F64(i) * tau / F64(around.size)
+        (x, y) = (ring_radius * angle.sin(), -ring_radius * angle.cos())
+        paint_inset(pen, picture, (x, y), small_radius)
+        paint_reading(pen, (x, y + 76.0), picture.slope)
+      }
+    }
+  }
+}
+
+fn paint_inset(pen: Pen, picture: Picture, center: Point, radius: F64) {
+  disc(pen, center, radius + 2.5, css(0xb98c36))
+  placed(pen, center, 0.0, () => {
+    pen.scale(radius / view_radius, radius / view_radius)
+    picture.paint(pen)
+  })
+}

@@ -1,0 +1,40 @@
+import test_tabs { BrowserTab, css }
+import ./helpers { open_saved, survey_after }
+
+with test_tabs
+
+fn bar_percents(tab: BrowserTab) -> List<Int> {
+  whole = tab.bounding_boxes(css(".bar"))[0].width
+  tab.bounding_boxes(css(".bar div"))
+    .map(bar => (100.0 * bar.width / whole).round().to_int_clamped())
+}
+
+test "the findings give each cue's pull, and keep the screen's tilt apart" {
+  tab = open_saved(survey_after(8))
+  expect tab.texts(css(".message > *"))
+    == ["Tree trunks sway you most.", "You tipped the track 1.2° along with their lean."]
+  expect tab.texts(css(".pulls span")) == ["Ridges", "Tree trunks", "Neighboring tracks"]
+  expect tab.texts(css(".pulls b")) == ["0.3° along", "1.2° along", "0.5° against"]
+  expect tab.texts(css(".strongest span")) == ["Tree trunks"]
+  expect bar_percents(tab) == [25, 100, 41]
+  expect tab.texts(css(".figures dd")) == ["0.0°", "1.3°", "0.7° right"]
+}
+
+test "a crooked screen and a habit of stopping short are blamed on no cue" {
+  tab = open_saved(survey_after(8, readings: [-30, -10, -30, -10, -30, -10, -30, -10]))
+  expect tab.is_visible("Nothing sways you.") and tab.count(css(".strongest")) == 0
+  expect tab.texts(css(".pulls b")) == ["no pull", "no pull", "no pull"]
+  expect tab.texts(css(".figures dd")) == ["0.5°", "2.0°", "2.0° left"]
+}
+
+test "a new survey replaces the readings only once that's confirmed" {
+  tab = open_saved(survey_after(8))
+  tab.click("Survey again")
+  tab.click("Cancel")
+  expect tab.is_visible("Tree trunks sway you most.")
+
+  tab.click("Survey again")
+  tab.click("Start over")
+  expect tab.is_visible("Stretch 1 of 8")
+  expect (tab.stored(:local, "survey") else "").contains(`"slopes":[]`)
+}
