@@ -56,6 +56,7 @@ h2 { margin: 0; font-family: var(--font-heading); font-size: clamp(1.6rem, 2.6vw
 
 /* A message keeps its room, so that the buttons below it don't jump about. */
 .message { display: grid; gap: 0.6rem; align-content: start; min-height: 6.75rem; }
+.message.tall { min-height: 7.75rem; }
 .message p { color: var(--haze); }
 
 .progress { display: flex; justify-content: space-between; margin: 0; padding: 0; list-style: none; }
@@ -78,6 +79,10 @@ h2 { margin: 0; font-family: var(--font-heading); font-size: clamp(1.6rem, 2.6vw
 .nudges button { padding-inline: 0; }
 
 .choices { display: grid; grid-auto-flow: column; grid-auto-columns: 1fr; gap: 0.5rem; }
+
+.switches { display: grid; grid-template-columns: 1fr 1fr; gap: 0.2rem 0.5rem; margin: 0; padding: 0; border: 0; }
+.switches legend { margin-bottom: 0.3rem; padding: 0; font-weight: 400; }
+.switches label { align-items: center; min-height: 2.25rem; margin: 0; font-size: 0.92rem; white-space: nowrap; cursor: pointer; }
 
 .pulls { display: grid; gap: 0.75rem; margin: 0; padding: 0; list-style: none; }
 .pulls li { display: grid; grid-template-columns: 1fr auto; gap: 0.3rem; margin: 0; }

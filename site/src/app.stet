@@ -1,4 +1,6 @@
 import widgets/dialog
+import ./own_hill { OwnHill }
+import ./eye { measure }
 import ./findings { Findings }
 import ./journey
 import ./keys
@@ -11,11 +13,10 @@ view Page() {
     on.keydown={if journey.screen == :leveling { keys.press(event) }}
   >
     <h1>"Uphill or Down"</h1>
-    match journey.screen {
-      :leveling => <Leveling key={journey.stretch}/>
-      :findings => if journey.survey.readings() is some(readings) {
-        <Findings readings={readings}/>
-      }
+    match (journey.screen, journey.survey.readings()) {
+      (:findings, some(readings)) => <Findings readings={readings}/>
+      (:own_hill, some(readings)) => <OwnHill eye={measure(readings)}/>
+      else => <Leveling key={journey.stretch}/>
     }
     <dialog.ConfirmDialog/>
   </main>

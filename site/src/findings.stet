@@ -34,6 +34,7 @@ pub view Findings(readings: Readings) {
     <p class="hint">
       "A steady tilt may be your screen or your head. Each cue leaned both ways, so it counts toward none of them."
     </p>
+    <button class="primary" on.click={journey.visit_hill()}>"Visit your hill"</button>
     <div class="choices">
       <button on.click={await ask_to_start_over()}>"Survey again"</button>
     </div>

@@ -5,7 +5,7 @@ import ./attempt { Attempt }
 import ./frames { each_frame }
 import ./survey { Survey }
 
-pub type Screen = leveling | findings
+pub type Screen = leveling | findings | own_hill
 
 data Saved { survey: Survey? = none }
 Saved is Json
@@ -40,6 +40,8 @@ pub fn resume() {
   @attempt = Attempt(@survey.starting_slope(@stretch))
   @screen = :leveling
 }
+
+pub fn visit_hill() { @screen = :own_hill }
 
 pub fn start_over() {
   @survey = new_survey()

@@ -3,14 +3,18 @@ import ./attempt { Attempt }
 import ./draw/light { Light }
 import ./draw/picture { Picture }
 import ./draw/stretch { farthest_stop }
-import ./draw/wagons { Wagon }
+import ./draw/wagons { Cargo, Wagon, wagon_length }
 import ./draw/sight { Sight }
 import ./eye { Eye }
 import ./hill { Hill, hill_for, stock_hill }
-import ./scene { PerCue, test_lean }
+import ./ride { Ride, wagon_count }
+import ./scene { Cue, PerCue, test_lean }
 import ./slope { Slope }
 import ./survey { Survey }
 import ./wagon { whole_way }
+
+// Every hill has the same mountains, which were picked for their looks.
+const hill_seed = 3
 
 fn stretch_picture(survey: Survey, stretch: Int, slope: Slope) -> Picture {
   scene = survey.order[stretch]
@@ -36,11 +40,39 @@ pub fn attempt_picture(survey: Survey, stretch: Int, attempt: Attempt) -> Pictur
 
 fn share(travel: Int) -> F64 { F64(travel) / F64(whole_way) }
 
-fn hill_picture(hill: Hill) -> Picture {
-  Picture { seed: 3, light: :golden, lean: hill.lean, slope: hill.slope }
+// Only the scenery answers to the switches. The track keeps the hill's slope.
+pub fn ride_picture(hill: Hill, ride: Ride) -> Picture {
+  Picture {
+    seed: hill_seed,
+    light: :golden,
+    lean: PerCue {
+      ..hill.lean,
+      ridges: eased_lean(hill, ride, :ridges),
+      trunks: eased_lean(hill, ride, :trunks),
+    },
+    slope: hill.slope,
+    tracks_opacity: ride.presence(:tracks),
+    wagons: List.filled_by(wagon_count, wagon => hill_wagon(hill.slope, ride, wagon)),
+    plumb_time: ride.plumb_time,
+  }
+}
+
+fn eased_lean(hill: Hill, ride: Ride, cue: Cue) -> Int {
+  (F64(hill.lean.of(cue)) * ride.presence(cue)).round().to_int_clamped()
+}
+
+// The wagons queue against the buffer at the high end, and end up queued at the low one.
+fn hill_wagon(slope: Slope, ride: Ride, wagon: Int) -> Wagon {
+  queue_length = wagon_length * F64(wagon_count - 1)
+  start = queue_length - wagon_length * F64(wagon) - farthest_stop
+  run = 2.0 * farthest_stop - queue_length
+  Wagon {
+    x: (if slope < 0 { -start } else { start }) + run * share(ride.wagon_travel(slope, wagon)),
+    cargo: Cargo.all[wagon],
+  }
 }
 
 pub fn survey_ring(survey: Survey, eye: Eye) -> Sight {
   around = List.filled_by(survey.slopes.size, i => stretch_picture(survey, i, survey.slopes[i]))
-  :ring(around, hill_picture(hill_for(eye) else stock_hill))
+  :ring(around, ride_picture(hill_for(eye) else stock_hill, Ride()))
 }

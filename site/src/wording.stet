@@ -1,5 +1,6 @@
 // The sentences that report a result.
 import ./eye { Eye }
+import ./hill { hill_for, seeming_climb }
 import ./scene { Cue }
 import ./slope { Slope, degrees, lower_end }
 
@@ -8,12 +9,15 @@ pub fn verdict(slope: Slope) -> Text {
   "The wagon rolls {end.name}."
 }
 
-pub fn verdict_detail(slope: Slope) -> Text {
-  end = lower_end(slope) else return "Dead level, to a tenth of a degree."
-  "The track runs {degrees(slope)} downhill to the {end.name}. {remark(slope.abs())}"
+pub fn descent(slope: Slope) -> Text {
+  end = lower_end(slope) else return "The track is dead level."
+  "The track runs {degrees(slope)} downhill to the {end.name}."
 }
 
+pub fn verdict_detail(slope: Slope) -> Text { "{descent(slope)} {remark(slope.abs())}" }
+
 table remark(miss: Int) -> Str {
+  0       => "The goat is impressed."
   1..=3   => "That's within a whisker."
   4..=9   => "The goat barely noticed."
   10..=24 => "The goat noticed."
@@ -56,4 +60,20 @@ pub fn finding_detail(eye: Eye, margin: Int) -> Text {
   }
 
   effect
+}
+
+pub fn hill_title(eye: Eye) -> Text {
+  if hill_for(eye) is none { "You’re hard to fool." } else { "Watch them climb." }
+}
+
+pub fn hill_detail(eye: Eye) -> Text {
+  hill = hill_for(eye)
+    else return "The scenery hardly moved you, so there’s no hill to build from it. Here is our stock one, to try on a friend."
+  weakness = match eye.strongest() {
+    [cue] => cue.title.lower_ascii()
+    [first, second] => "{first.title.lower_ascii()} and {second.title.lower_ascii()}"
+    else => "all three cues"
+  }
+
+  "This hill plays on your weakness for {weakness}. By your survey, the wagons should seem to go up a slope of about {degrees(seeming_climb(eye, hill))}."
 }

@@ -17,6 +17,8 @@ pub data Picture {
   // These are in tenths of a degree.
   lean: PerCue<Int>,
   slope: Slope,
+  // The neighboring tracks can't be made level, so a hill fades them out.
+  tracks_opacity: F64 = 1.0,
   wagons: List<Wagon> = [],
   // How many milliseconds ago the plumb line was dropped. It's out of sight at 0.
   plumb_time: Int = 0,
@@ -36,7 +38,9 @@ pub fn Picture.paint(self, pen: Pen) {
   pen.arc(0, 0, view_radius, 0, tau)
   pen.clip()
   landscape.paint_background(pen)
+  pen.global_alpha = @tracks_opacity
   @paint_neighbors(pen)
+  pen.global_alpha = 1
   landscape.paint_foreground(pen)
   if @plumb_time > 0 { paint_gap(pen, @plumb_time, @slope) }
   placed(pen, (0.0, 0.0), radians(F64(@slope)), () => {

@@ -1,11 +1,9 @@
 // The plumb line and the level line, which are the only honest things in the view.
 import browser
+import ../ride { plumb_fall }
 import ../slope { Slope, degrees, directed, lower_end }
 import ./color { css }
 import ./pen { Pen, Point, box, disc, line, placed, polygon, radians, view_radius }
-
-// The bob hangs still after this many milliseconds.
-pub const settling_time = 2200
 
 pub const brass = 0xf0b73f
 const chalk = 0xffffff
@@ -52,7 +50,7 @@ pub fn paint_plumb(pen: Pen, time: Int, slope: Slope) {
 
 // The swing dies away to exactly nothing.
 fn swing(time: Int) -> F64 {
-  0.09 * (1.0 - eased(time, 0, settling_time)) * (F64(time) / 150.0).cos()
+  0.09 * (1.0 - eased(time, 0, plumb_fall)) * (F64(time) / 150.0).cos()
 }
 
 fn paint_bob(pen: Pen, y: F64) {
@@ -89,4 +87,4 @@ fn paint_tag(pen: Pen, center: Point, text: Str) {
   pen.fill_text(text, x, y + 1.0)
 }
 
-expect swing(settling_time) == 0.0
+expect swing(plumb_fall) == 0.0

@@ -1,0 +1,55 @@
+// The screen with the player's own hill, which they can take apart to see how it works.
+import ./eye { Eye }
+import ./hill { hill_for, stock_hill }
+import ./hillside { Hillside }
+import ./journey
+import ./ride { Ride }
+import ./scene { Cue }
+import ./wording
+
+table switch_label(cue: Cue) -> Str {
+  :ridges => "Tilted ridges"
+  :trunks => "Leaning trunks"
+  :tracks => "Neighboring tracks"
+}
+
+pub view OwnHill(eye: Eye) {
+  var ride = Ride()
+  live hill = hill_for(eye) else stock_hill
+
+  <Hillside hill={@hill} ride={edit @ride}/>
+  <div class="panel">
+    <p class="eyebrow">"Your hill"</p>
+    <div class="message tall" role="status">
+      if @ride.has_plumb {
+        <h2>"Downhill all along."</h2>
+        <p>"{wording.descent(@hill.slope)} Nothing moved the track or pushed the wagons."</p>
+      } else {
+        <h2>{wording.hill_title(eye)}</h2>
+        <p>{wording.hill_detail(eye)}</p>
+      }
+    </div>
+    <fieldset class="switches">
+      <legend class="hint">"Take the trick apart"</legend>
+      for cue in Cue.all {
+        <Switch
+          label={switch_label(cue)}
+          is_on={@ride.has_cue(cue)}
+          on.flip={@ride.set_cue(cue, value)}
+        />
+      }
+      <Switch label="Plumb line" is_on={@ride.has_plumb} on.flip={@ride.set_plumb(value)}/>
+    </fieldset>
+    <button class="primary" autofocus on.click={@ride.roll()}>"Roll the wagons"</button>
+    <div class="choices">
+      <button on.click={journey.resume()}>"Back to findings"</button>
+    </div>
+  </div>
+}
+
+view Switch(label: Str, is_on: Bool, on.flip: Bool) {
+  <label>
+    <input type="checkbox" role="switch" checked={is_on} on.change={on.flip(checked)}/>
+    {label}
+  </label>
+}

@@ -1,0 +1,56 @@
+import test_tabs { BrowserTab, css, wait }
+import ./helpers { open_saved, shows_plumb, shows_track, shows_wagon, survey_after }
+import ./survey { Readings }
+
+with test_tabs
+
+fn open_hill(readings: Readings) -> BrowserTab {
+  tab = open_saved(survey_after(8, readings: readings))
+  tab.click("Visit your hill")
+  tab
+}
+
+fn shows_queue(tab: BrowserTab, slope: Int, end: F64) -> Bool {
+  [326.0, 238.0, 150.0].all(along => shows_wagon(tab, slope, end * along))
+}
+
+test "the hill's wagons roll from its high end to its low one, as the plumb line then shows" {
+  tab = open_hill(helpers.sample_readings)
+  expect tab.texts(css(".message p")) == [
+    "This hill plays on your weakness for tree trunks. By your survey, the wagons should seem to go up a slope of about 1.4°.",
+  ]
+  expect shows_track(tab, 6) and not shows_track(tab, -6) and shows_queue(tab, 6, -1.0)
+  wait(7s)
+  expect shows_queue(tab, 6, 1.0) and not shows_plumb(tab)
+
+  tab.click("Plumb line")
+  wait(3s)
+  expect shows_plumb(tab) and tab.has_text(css(".message"), "0.6° downhill to the right")
+  tab.click("Plumb line")
+  tab.click("Roll the wagons")
+  expect not shows_plumb(tab) and shows_queue(tab, 6, -1.0)
+}
+
+test "on a screen that tips left, the wagons roll left, with or without the scenery" {
+  // The ridges pull by 30, on a screen that's off by -4.
+  tab = open_hill([-34, 26, -34, 26, 26, -34, 26, -34])
+  for cue in Cue.all { tab.click(switch_label(cue)) }
+  expect shows_queue(tab, -10, 1.0)
+  wait(7s)
+  expect shows_track(tab, -10) and shows_queue(tab, -10, -1.0)
+}
+
+test "someone who wasn't swayed is told that the hill isn't their own" {
+  tab = open_hill([0; 8])
+  expect tab.is_visible("You’re hard to fool.") and shows_track(tab, 5)
+  tab.click("Back to findings")
+  expect tab.is_visible("Nothing sways you.")
+}
+
+test "with reduced motion, the wagons wait to be asked" {
+  tab = open_saved(survey_after(8))
+  tab.set_reduced_motion(true)
+  tab.click("Visit your hill")
+  wait(7s)
+  expect shows_queue(tab, 6, -1.0)
+}

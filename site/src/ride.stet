@@ -1,0 +1,99 @@
+// What's moving on a hill: its wagons, the plumb line, and any scenery that's being taken away.
+import ./scene { Cue }
+import ./slope { Slope }
+import ./wagon { longest_roll, travel }
+
+pub const wagon_count = 3
+
+// These are in milliseconds.
+const opening_pause = 700
+const wagon_gap = 450
+const ride_time = 7000
+const fade_time = 900
+pub const plumb_fall = 2200
+
+// The hill's wagons run at two thirds of the survey's pace, so that there's time to doubt them.
+claim (ride_time - opening_pause - (wagon_count - 1) * wagon_gap) * 2 / 3 >= longest_roll
+
+// How present a cue is, on its way to being fully there or fully gone.
+data Fade { is_on: Bool = true, time: Int = fade_time }
+
+pub type Ride {
+  is_rolling: Bool = false,
+  elapsed: Int = 0,
+  pub readonly has_plumb: Bool = false,
+  pub readonly plumb_time: Int = 0,
+  fades: [Fade; 3] = [Fade {}; 3],
+}
+
+pub fn Ride.new() -> Ride { Ride {} }
+
+// Puts the wagons back at the top, and lets them go.
+pub fn Ride.roll(edit self) {
+  @is_rolling = true
+  @elapsed = 0
+}
+
+pub fn Ride.set_plumb(edit self, is_on: Bool) {
+  @has_plumb = is_on
+  if not is_on { @plumb_time = 0 }
+}
+
+pub fn Ride.has_cue(self, cue: Cue) -> Bool { @fades[Int(cue)].is_on }
+
+pub fn Ride.set_cue(edit self, cue: Cue, is_on: Bool) { @fades[Int(cue)].is_on = is_on }
+
+pub fn Ride.is_moving(self) -> Bool {
+  @is_rolling
+    or (@has_plumb and @plumb_time < plumb_fall)
+    or @fades.any(fade => fade.time != if fade.is_on { fade_time } else { 0 })
+}
+
+pub fn Ride.advance(edit self, milliseconds: Size) {
+  if @is_rolling { @elapsed = min(@elapsed + milliseconds, ride_time) }
+  if @elapsed == ride_time { @is_rolling = false }
+  if @has_plumb { @plumb_time = min(@plumb_time + milliseconds, plumb_fall) }
+  for edit fade in @fades {
+    fade.time = if fade.is_on {
+      min(fade.time + milliseconds, fade_time)
+    } else {
+      max(fade.time - milliseconds, 0)
+    }
+  }
+}
+
+// This runs smoothly from 0 for a cue that's gone to 1 for one that's all there.
+pub fn Ride.presence(self, cue: Cue) -> F64 {
+  share = F64(@fades[Int(cue)].time) / F64(fade_time)
+  share * share * (3.0 - 2.0 * share)
+}
+
+// The wagons obey the same rule as in the survey. Wagon 0 is in front, and leaves first.
+pub fn Ride.wagon_travel(self, slope: Slope, wagon: Int) -> Int {
+  claim result * slope >= 0
+
+  travel(slope, (@elapsed - opening_pause - wagon * wagon_gap) * 2 / 3)
+}
+
+test "no wagon catches the one in front, and all of them arrive" (slope: Slope) {
+  var ride = Ride()
+  ride.roll()
+  while ride.is_moving() {
+    ride.advance(100)
+    for wagon in 1..wagon_count {
+      expect ride.wagon_travel(slope, wagon).abs() <= ride.wagon_travel(slope, wagon - 1).abs()
+    }
+  }
+
+  expect ride.wagon_travel(slope, wagon_count - 1).abs() == if slope == 0 { 0 } else { 10_000 }
+}
+
+test "a cue that's switched back on halfway returns from where it was" {
+  var ride = Ride()
+  ride.set_cue(:trunks, false)
+  ride.advance(450)
+  ride.set_cue(:trunks, true)
+  expect ride.presence(:trunks) == 0.5 and ride.presence(:ridges) == 1.0
+  ride.advance(450)
+  expect ride.presence(:trunks) == 1.0 and not ride.is_moving()
+}
