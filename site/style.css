@@ -95,6 +95,7 @@ h2 { margin: 0; font-family: var(--font-heading); font-size: clamp(1.6rem, 2.6vw
 .figures dt { font-size: 0.8rem; color: var(--haze); }
 .figures dd { margin: 0; font-size: 1.2rem; font-weight: 600; }
 
+.panel .pitch { margin-top: 1rem; }
 .hint { font-size: 0.85rem; color: var(--haze); }
 .keys { display: flex; justify-content: space-between; }
 

@@ -15,6 +15,12 @@ pub fn open_page(address: Str = "/") -> BrowserTab {
   tab
 }
 
+pub fn open_survey() -> BrowserTab {
+  tab = open_page()
+  tab.click("Start the survey")
+  tab
+}
+
 // The ridges pull by 3, the trunks by 12 and the tracks by -5, on a screen that's off by 7.
 pub const sample_readings: Readings = [-3, 17, 11, 3, -7, 21, 27, -13]
 

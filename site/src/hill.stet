@@ -64,5 +64,5 @@ pub proof fn seems_to_climb(eye: Eye) {
 pub fn seeming_climb(eye: Eye, hill: Hill) -> Int { total_sway(eye) - hill.slope.abs() }
 
 // These figures are a guess, for someone who hasn't been surveyed or can't be fooled.
-pub const stock_eye = Eye { pull: PerCue { ridges: 6, trunks: 4, tracks: 5 }, offset: 0 }
+pub const stock_eye = Eye { pull: PerCue { ridges: 4, trunks: 3, tracks: 3 }, offset: 0 }
 pub const stock_hill = hill_for(stock_eye) else panic("the stock eye is swayed")

@@ -5,7 +5,7 @@ import ./attempt { Attempt }
 import ./frames { each_frame }
 import ./survey { Survey }
 
-pub type Screen = leveling | findings | own_hill
+pub type Screen = welcome | leveling | findings | own_hill
 
 data Saved { survey: Survey? = none }
 Saved is Json
@@ -15,11 +15,14 @@ live saved = storage.slot("survey", Saved {}, on.outside_change: follow_other_ta
 // Play goes on from this copy, even in a browser that can't save it.
 pub var survey = @saved.value.survey else new_survey()
 
-pub var screen = Screen.leveling
+pub var screen = Screen.welcome
 pub var stretch = 0
 pub var attempt = Attempt(0)
 
-task begin { resume() }
+// Someone who has been here before goes on from where they were.
+task begin {
+  if not @survey.slopes.is_empty() { resume() }
+}
 
 task roll {
   run while @attempt.is_moving()
@@ -64,5 +67,5 @@ fn follow_other_tab() {
   other = @saved.value.survey else return
   if other == @survey { return }
   @survey = other
-  resume()
+  if @screen != :welcome { resume() }
 }

@@ -1,5 +1,5 @@
 import test_tabs { BrowserTab, css, wait }
-import ./helpers { open_page, open_saved, let_roll, set_slope, shows_plumb, survey_after }
+import ./helpers { open_survey, open_saved, let_roll, set_slope, shows_plumb, survey_after }
 
 with test_tabs
 
@@ -8,7 +8,7 @@ fn misses(tab: BrowserTab) -> List<Text> {
 }
 
 test "a reading is listed only after its verdict, and the next stretch starts afresh" {
-  tab = open_page()
+  tab = open_survey()
   set_slope(tab, -12)
   tab.click("Release the wagon")
   wait(1s)
@@ -23,7 +23,7 @@ test "a reading is listed only after its verdict, and the next stretch starts af
 }
 
 test "a reload while the wagon rolls keeps the reading, in whole tenths" {
-  tab = open_page()
+  tab = open_survey()
   set_slope(tab, -12)
   tab.click("Release the wagon")
   tab.reload()
@@ -41,8 +41,8 @@ test "the last stretch leads to the findings" {
 
 test "two tabs share one survey" {
   set_time_limit(120s)
-  first = open_page()
-  second = open_page()
+  first = open_survey()
+  second = open_survey()
   second.click("Tip left 1.0°")
   set_slope(first, 5)
   let_roll(first)
@@ -58,11 +58,12 @@ test "a damaged save starts a new survey" {
   expect tab.is_visible("Stretch 4 of 8")
   tab.store(:local, "survey", `{"survey":{"seed":1,"order":[],"slopes":[4]}}`)
   tab.reload()
+  tab.click("Start the survey")
   expect tab.is_visible("Stretch 1 of 8")
 }
 
 test "play goes on when nothing can be saved" {
-  tab = open_page()
+  tab = open_survey()
   tab.set_storage_full(true)
   set_slope(tab, 5)
   let_roll(tab)

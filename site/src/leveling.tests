@@ -1,12 +1,12 @@
 import test_tabs { BrowserTab, css, wait }
 import ./helpers {
-  on_canvas, open_page, let_roll, set_slope, shows_plumb, shows_track, shows_wagon,
+  on_canvas, open_survey, let_roll, set_slope, shows_plumb, shows_track, shows_wagon,
 }
 
 with test_tabs
 
 test "the wagon rolls to the end that's drawn lower, and a plumb line drops" {
-  tab = open_page()
+  tab = open_survey()
   set_slope(tab, -34)
   wait(2s)
   expect shows_track(tab, -34) and not shows_track(tab, -22)
@@ -21,7 +21,7 @@ test "the wagon rolls to the end that's drawn lower, and a plumb line drops" {
 }
 
 test "a tenth of a degree is enough to roll the wagon to the buffer" {
-  tab = open_page()
+  tab = open_survey()
   set_slope(tab, 1)
   let_roll(tab)
   expect shows_wagon(tab, 1, 326.0)
@@ -29,7 +29,7 @@ test "a tenth of a degree is enough to roll the wagon to the buffer" {
 }
 
 test "the wagon stays put on a level track" {
-  tab = open_page()
+  tab = open_survey()
   set_slope(tab, 0)
   let_roll(tab)
   expect shows_track(tab, 0) and shows_wagon(tab, 0, 0.0) and shows_plumb(tab)
@@ -37,7 +37,7 @@ test "the wagon stays put on a level track" {
 }
 
 test "the wagon can't be released before the track is touched, nor the track moved after" {
-  tab = open_page()
+  tab = open_survey()
   expect tab.is_disabled("Release the wagon")
   tab.click("Tip left 0.1°")
   tab.click("Release the wagon")
@@ -45,7 +45,7 @@ test "the wagon can't be released before the track is touched, nor the track mov
 }
 
 test "the arrow keys tip the track, also when held, and R releases the wagon" {
-  tab = open_page()
+  tab = open_survey()
   for _ in 0..14 { tab.press("shift+left") }
   for _ in 0..9 { tab.press("shift+right") }
   tab.press("left")
@@ -59,7 +59,7 @@ test "the arrow keys tip the track, also when held, and R releases the wagon" {
 }
 
 test "Enter on a button presses only that button" {
-  tab = open_page()
+  tab = open_survey()
   tab.press_in("Tip left 0.1°", "enter")
   tab.press("enter")
   expect tab.is_enabled("Release the wagon")
@@ -70,7 +70,7 @@ fn point(tab: BrowserTab, x: F64, y: F64) {
 }
 
 test "dragging the left end up tips the track right, until it's let go" {
-  tab = open_page()
+  tab = open_survey()
   set_slope(tab, 0)
   point(tab, -300.0, 0.0)
   tab.pointer_down()
@@ -83,7 +83,7 @@ test "dragging the left end up tips the track right, until it's let go" {
 }
 
 test "a second finger is ignored, and an interrupted touch lets go" {
-  tab = open_page()
+  tab = open_survey()
   set_slope(tab, 0)
   (left, right) = (on_canvas(tab, -300.0), on_canvas(tab, 300.0))
   tab.finger_down(css(".scope"), right, on_canvas(tab, 0.0))

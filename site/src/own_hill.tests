@@ -42,7 +42,7 @@ test "on a screen that tips left, the wagons roll left, with or without the scen
 
 test "someone who wasn't swayed is told that the hill isn't their own" {
   tab = open_hill([0; 8])
-  expect tab.is_visible("You’re hard to fool.") and shows_track(tab, 5)
+  expect tab.is_visible("You’re hard to fool.") and shows_track(tab, 3)
   tab.click("Back to findings")
   expect tab.is_visible("Nothing sways you.")
 }
