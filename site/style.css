@@ -78,7 +78,9 @@ h2 { margin: 0; font-family: var(--font-heading); font-size: clamp(1.6rem, 2.6vw
 .nudges { display: grid; grid-template-columns: repeat(4, 1fr); gap: 0.5rem; }
 .nudges button { padding-inline: 0; }
 
-.choices { display: grid; grid-auto-flow: column; grid-auto-columns: 1fr; gap: 0.5rem; }
+.choices { display: flex; flex-wrap: wrap; gap: 0.5rem; }
+.choices button { flex: 1; white-space: nowrap; }
+.choices input { width: 100%; }
 
 .switches { display: grid; grid-template-columns: 1fr 1fr; gap: 0.2rem 0.5rem; margin: 0; padding: 0; border: 0; }
 .switches legend { margin-bottom: 0.3rem; padding: 0; font-weight: 400; }

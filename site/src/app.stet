@@ -1,12 +1,16 @@
+import site
 import widgets/dialog
-import ./welcome { Welcome }
-import ./own_hill { OwnHill }
+import widgets/toasts
 import ./eye { measure }
 import ./findings { Findings }
-import ./hill { stock_hill }
 import ./journey
 import ./keys
 import ./leveling { Leveling }
+import ./own_hill { OwnHill }
+import ./welcome { Welcome }
+
+// The site works from any folder.
+const config = site.Config { base: "./" }
 
 view Page() {
   <main
@@ -16,11 +20,12 @@ view Page() {
   >
     <h1>"Uphill or Down"</h1>
     match (journey.screen, journey.survey.readings()) {
-      (:welcome, _) => <Welcome hill={stock_hill}/>
+      (:welcome, _) => <Welcome/>
       (:findings, some(readings)) => <Findings readings={readings}/>
       (:own_hill, some(readings)) => <OwnHill eye={measure(readings)}/>
       else => <Leveling key={journey.stretch}/>
     }
     <dialog.ConfirmDialog/>
+    <toasts.ToastList/>
   </main>
 }

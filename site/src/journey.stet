@@ -3,6 +3,7 @@ import json { Json }
 import storage
 import ./attempt { Attempt }
 import ./frames { each_frame }
+import ./sharing
 import ./survey { Survey }
 
 pub type Screen = welcome | leveling | findings | own_hill
@@ -19,9 +20,9 @@ pub var screen = Screen.welcome
 pub var stretch = 0
 pub var attempt = Attempt(0)
 
-// Someone who has been here before goes on from where they were.
+// Someone who has been here before goes on from where they were, unless they came to see a hill.
 task begin {
-  if not @survey.slopes.is_empty() { resume() }
+  if not @survey.slopes.is_empty() and not sharing.has_link() { resume() }
 }
 
 task roll {

@@ -5,6 +5,7 @@ import ./hillside { Hillside }
 import ./journey
 import ./ride { Ride }
 import ./scene { Cue }
+import ./sharing { ShareButton }
 import ./wording
 
 table switch_label(cue: Cue) -> Str {
@@ -43,6 +44,7 @@ pub view OwnHill(eye: Eye) {
     <button class="primary" autofocus on.click={@ride.roll()}>"Roll the wagons"</button>
     <div class="choices">
       <button on.click={journey.resume()}>"Back to findings"</button>
+      if hill_for(eye) is not none { <ShareButton eye={eye}/> }
     </div>
   </div>
 }

@@ -1,16 +1,35 @@
 // The first screen, which shows the illusion before it explains anything.
-import ./hill { Hill }
+import ./hill { stock_hill }
 import ./hillside { Hillside }
 import ./journey
 import ./ride { Ride }
 import ./scene { scene_count }
+import ./sharing
+import ./survey { Survey }
 import ./wording
 
 type Guess = uphill | down
 
-pub view Welcome(hill: Hill) {
+fn instruction() -> Str {
+  if sharing.linked_hill() is not none { return "This hill was built to fool a friend of yours." }
+  if sharing.has_link() { return "That link was damaged, so this is our stock hill." }
+  "Go by your eye alone."
+}
+
+fn start_label(survey: Survey) -> Str {
+  if survey.slopes.is_empty() { return "Start the survey" }
+  if survey.is_finished() { "See your own findings" } else { "Continue your survey" }
+}
+
+fn start() {
+  journey.resume()
+  sharing.forget_link()
+}
+
+pub view Welcome() {
   var ride = Ride()
   var guess: Guess? = none
+  live hill = sharing.linked_hill() else stock_hill
 
   fn answer(given: Guess) {
     @guess = given
@@ -18,20 +37,22 @@ pub view Welcome(hill: Hill) {
     Window.focus("start")
   }
 
-  <Hillside hill={hill} ride={edit @ride}/>
+  <Hillside hill={@hill} ride={edit @ride}/>
   <div class="panel">
-    <p class="eyebrow">"A mountain illusion"</p>
+    <p class="eyebrow">
+      {if sharing.linked_hill() is none { "A mountain illusion" } else { "A friend’s hill" }}
+    </p>
     <div class="message tall" role="status">
       if @guess is some(guess) {
         <h2>
           if guess == :uphill { "They’re going down." } else { "Down it is." }
         </h2>
         <p>
-          "{wording.descent(hill.slope)} The horizon is hidden and the scenery leans, so only the plumb line can be trusted."
+          "{wording.descent(@hill.slope)} The horizon is hidden and the scenery leans, so only the plumb line can be trusted."
         </p>
       } else {
         <h2>"Are these wagons going uphill, or down?"</h2>
-        <p>"Go by your eye alone."</p>
+        <p>{instruction()}</p>
       }
     </div>
     <div class="choices">
@@ -42,6 +63,6 @@ pub view Welcome(hill: Hill) {
     <p class="pitch">
       "Level {scene_count} stretches of railway by eye. You’ll learn whether ridges, trees or tracks fool you most, and get a hill of your own where wagons seem to climb."
     </p>
-    <button id="start" class="primary" on.click={journey.resume()}>"Start the survey"</button>
+    <button id="start" class="primary" on.click={start()}>{start_label(journey.survey)}</button>
   </div>
 }

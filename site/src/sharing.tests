@@ -1,0 +1,30 @@
+import test_tabs { css }
+import ./helpers { open_page, open_saved, shows_track, survey_after }
+
+with test_tabs
+
+test "the copied link holds the player's figures" {
+  tab = open_saved(survey_after(8))
+  tab.click("Visit your hill")
+  tab.click("Copy a link")
+  expect tab.is_visible("The link to your hill is copied.")
+  expect (tab.copied() else "").ends_with("/?hill=3_12_-5_7")
+  expect tab.copied() == tab.value("The link to your hill")
+}
+
+test "a friend's hill shows first, and leaves the player's own survey alone" {
+  tab = open_saved(survey_after(3))
+  tab.visit("/?hill=30_20_10_-2")
+  expect tab.is_visible("A friend’s hill") and shows_track(tab, -20)
+  tab.click("Uphill")
+  expect tab.has_text(css(".message"), "2.0° downhill to the left")
+
+  tab.click("Continue your survey")
+  tab.reload()
+  expect tab.is_visible("Stretch 4 of 8") and tab.address() == "/"
+}
+
+test "a damaged link says so" {
+  tab = open_page("/?hill=3_12")
+  expect tab.is_visible("That link was damaged, so this is our stock hill.") and shows_track(tab, 3)
+}
