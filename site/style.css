@@ -32,8 +32,8 @@ main {
   outline: none;
 }
 
-h1 { grid-area: 1 / 2; margin: 0.75rem 0 0; font-size: 1.35rem; color: var(--brass); }
-h2 { margin: 0; font-family: var(--font-heading); font-size: clamp(1.6rem, 2.6vw, 2.25rem); line-height: 1.12; font-weight: 600; outline: none; }
+h1 { grid-area: 1 / 2; margin: 0.75rem 0 0; font-size: 1.35rem; color: var(--brass); scroll-margin: 3rem; }
+.panel h2 { margin: 0; font-family: var(--font-heading); font-size: clamp(1.6rem, 2.6vw, 2.25rem); line-height: 1.12; font-weight: 600; outline: none; }
 
 .scope { grid-area: 1 / 1 / 3; position: relative; user-select: none; }
 .scope.loose { cursor: ns-resize; touch-action: none; }
@@ -50,6 +50,8 @@ h2 { margin: 0; font-family: var(--font-heading); font-size: clamp(1.6rem, 2.6vw
 .panel { grid-area: 2 / 2; display: grid; gap: 1rem; padding-bottom: 2.5rem; }
 .panel p { margin: 0; line-height: 1.5; }
 .panel button { min-height: 2.75rem; touch-action: manipulation; }
+.panel button:not(.primary, .ghost) { background: #ffffff14; }
+.panel button:not(.primary, :disabled):hover { background: #ffffff26; }
 .panel .primary { min-height: 3.25rem; font-size: 1.05rem; font-weight: 600; }
 
 .eyebrow { font-size: 0.8rem; letter-spacing: 0.12em; text-transform: uppercase; color: var(--haze); }
@@ -59,19 +61,21 @@ h2 { margin: 0; font-family: var(--font-heading); font-size: clamp(1.6rem, 2.6vw
 .message.tall { min-height: 7.75rem; }
 .message p { color: var(--haze); }
 
-.progress { display: flex; justify-content: space-between; margin: 0; padding: 0; list-style: none; }
+.progress { display: flex; justify-content: space-between; gap: 2px; margin: 0; padding: 0; list-style: none; counter-reset: stretch; }
 
 .progress li {
   display: grid;
   place-items: center;
-  width: 2.4rem;
-  height: 2.4rem;
+  flex: 0 1 2.4rem;
+  aspect-ratio: 1;
+  counter-increment: stretch;
   margin: 0;
   font-size: 0.75rem;
   border: 1.5px solid #ffffff24;
   border-radius: 50%;
 }
 
+.progress li:empty::before { content: counter(stretch); color: #8b9ca0; }
 .progress li:not(:empty) { background: #ffffff14; }
 .progress li[aria-current] { border-color: var(--brass); }
 
@@ -84,7 +88,7 @@ h2 { margin: 0; font-family: var(--font-heading); font-size: clamp(1.6rem, 2.6vw
 
 .switches { display: grid; grid-template-columns: 1fr 1fr; gap: 0.2rem 0.5rem; margin: 0; padding: 0; border: 0; }
 .switches legend { margin-bottom: 0.3rem; padding: 0; font-weight: 400; }
-.switches label { align-items: center; min-height: 2.25rem; margin: 0; font-size: 0.92rem; white-space: nowrap; cursor: pointer; }
+.switches label { align-items: center; min-height: 2.25rem; margin: 0; font-size: 0.92rem; cursor: pointer; }
 
 .pulls { display: grid; gap: 0.75rem; margin: 0; padding: 0; list-style: none; }
 .pulls li { display: grid; grid-template-columns: 1fr auto; gap: 0.3rem; margin: 0; }
@@ -95,9 +99,8 @@ h2 { margin: 0; font-family: var(--font-heading); font-size: clamp(1.6rem, 2.6vw
 
 .figures { display: flex; justify-content: space-between; gap: 1rem; margin: 0.25rem 0 0; }
 .figures dt { font-size: 0.8rem; color: var(--haze); }
-.figures dd { margin: 0; font-size: 1.2rem; font-weight: 600; }
+.figures dd { margin: 0; white-space: nowrap; font-size: 1.2rem; font-weight: 600; }
 
-.panel .pitch { margin-top: 1rem; }
 .hint { font-size: 0.85rem; color: var(--haze); }
 .keys { display: flex; justify-content: space-between; }
 
@@ -105,9 +108,18 @@ h2 { margin: 0; font-family: var(--font-heading); font-size: clamp(1.6rem, 2.6vw
   .keys { display: none; }
 }
 
-@media (max-width: 54rem), (orientation: portrait) {
+/* A phone on its side keeps the view in sight while the words scroll past. */
+@media (orientation: landscape) and (max-height: 32rem) {
+  main { --scope: min(100dvh - 2rem, 48vw); gap: 0.4rem 2rem; padding: 0.4rem 1.25rem; }
+  h1 { font-size: 1.1rem; margin: 0; }
+  .scope { position: sticky; top: 1rem; align-self: start; margin-top: 0.6rem; }
+  .panel { gap: 0.5rem; padding-bottom: 0; }
+  .message { min-height: 5.4rem; gap: 0.3rem; }
+}
+
+@media (orientation: portrait), (max-width: 54rem) and (min-height: 32.01rem) {
   main {
-    --scope: min(100vw - 2rem, 56dvh);
+    --scope: min(100vw - 2rem, max(100svh - 22.5rem, 16rem));
     grid-template-columns: minmax(0, 32rem);
     grid-template-rows: none;
     gap: 1.25rem;
@@ -119,5 +131,6 @@ h2 { margin: 0; font-family: var(--font-heading); font-size: clamp(1.6rem, 2.6vw
   h1 { margin: 0; font-size: 1.1rem; text-align: center; }
   .scope { width: var(--scope); justify-self: center; }
   .panel { gap: 0.7rem; padding-bottom: 0.5rem; }
-  .message { min-height: 5.6rem; gap: 0.4rem; }
+  .message { min-height: 5.4rem; gap: 0.4rem; }
+  .message.tall { min-height: 6.75rem; }
 }

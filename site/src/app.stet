@@ -12,13 +12,20 @@ import ./welcome { Welcome }
 // The site works from any folder.
 const config = site.Config { base: "./" }
 
+// On a phone, the button that leads to a screen can be a long way below its view.
+task show_top {
+  restart on journey.screen
+
+  Window.scroll_into_view("title")
+}
+
 view Page() {
   <main
     class="dark"
     tabindex="-1"
     on.keydown={if journey.screen == :leveling { keys.press(event) }}
   >
-    <h1>"Uphill or Down"</h1>
+    <h1 id="title">"Uphill or Down"</h1>
     match (journey.screen, journey.survey.readings()) {
       (:welcome, _) => <Welcome/>
       (:findings, some(readings)) => <Findings readings={readings}/>

@@ -1,8 +1,34 @@
-import test_tabs { css, open_tab }
+import test_tabs { BrowserTab, css, wait }
+import ./helpers { open_page, open_saved, survey_after }
 
-test "the landscape is painted in a circle" with test_tabs {
-  tab = open_tab("/")
+with test_tabs
+
+test "the landscape is painted in a circle" {
+  tab = open_page()
   width = tab.bounding_box(css("canvas")).width
   expect tab.color_at(css("canvas"), width / 2.0, width / 2.0).a == 255
   expect tab.color_at(css("canvas"), 5.0, 5.0).a == 0
+}
+
+fn is_in_window(tab: BrowserTab, target: Str, height: Int) -> Bool {
+  box = tab.bounding_box(target)
+  box.y >= 0.0 and box.y + box.height <= F64(height)
+}
+
+test "on a phone, the track and its controls are in sight together" {
+  (width, height) = each((390, 664), (844, 390))
+  tab = open_page()
+  tab.resize(width, height)
+  tab.click("Start the survey")
+  wait(1s)
+  expect is_in_window(tab, css("canvas"), height) and is_in_window(tab, "Release the wagon", height)
+}
+
+test "the findings and the hill fit a narrow phone, and the hill opens at its view" {
+  tab = open_saved(survey_after(8))
+  tab.resize(320, 568)
+  expect not tab.overflows_horizontally(css("html"))
+  tab.click("Visit your hill")
+  wait(1s)
+  expect not tab.overflows_horizontally(css("html")) and is_in_window(tab, css("canvas"), 568)
 }

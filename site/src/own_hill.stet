@@ -41,7 +41,7 @@ pub view OwnHill(eye: Eye) {
       }
       <Switch label="Plumb line" is_on={@ride.has_plumb} on.flip={@ride.set_plumb(value)}/>
     </fieldset>
-    <button class="primary" autofocus on.click={@ride.roll()}>"Roll the wagons"</button>
+    <button class="primary" on.click={@ride.roll()}>"Roll the wagons"</button>
     <div class="choices">
       <button on.click={journey.resume()}>"Back to findings"</button>
       if hill_for(eye) is not none { <ShareButton eye={eye}/> }

@@ -60,9 +60,9 @@ pub view Welcome() {
       <button disabled={@guess is not none} on.click={answer(:down)}>"Down"</button>
       <button class="ghost" on.click={@ride.roll()}>"Roll again"</button>
     </div>
-    <p class="pitch">
+    <button id="start" class="primary" on.click={start()}>{start_label(journey.survey)}</button>
+    <p class="hint">
       "Level {scene_count} stretches of railway by eye. You’ll learn whether ridges, trees or tracks fool you most, and get a hill of your own where wagons seem to climb."
     </p>
-    <button id="start" class="primary" on.click={start()}>{start_label(journey.survey)}</button>
   </div>
 }
