@@ -32,3 +32,9 @@ test "the findings and the hill fit a narrow phone, and the hill opens at its vi
   wait(1s)
   expect not tab.overflows_horizontally(css("html")) and is_in_window(tab, css("canvas"), 568)
 }
+
+test "the page survives a monkey" {
+  set_time_limit(120s)
+  tab = open_saved(survey_after(each(0, 7, 8)))
+  tab.run_random_steps(40)
+}

@@ -57,15 +57,21 @@ pub fn on_canvas(tab: BrowserTab, units: F64) -> F64 {
 }
 
 pub fn shows(tab: BrowserTab, x: F64, y: F64, color: Color) -> Bool {
+  if x.hypot(y) > 500.0 { return false }
   pixel = tab.color_at(css("canvas"), on_canvas(tab, x), on_canvas(tab, y))
   pixel.r * 0x10000 + pixel.g * 0x100 + pixel.b == color
 }
 
+// Turns a point clockwise about the pivot.
+pub fn turned(x: F64, y: F64, tenths: Int) -> (F64, F64) {
+  angle = (F64(tenths) / 10.0).to_radians()
+  (x * angle.cos() - y * angle.sin(), x * angle.sin() + y * angle.cos())
+}
+
 // Whether the color is at a point that's given along and below a track of this slope.
 fn shows_on_track(tab: BrowserTab, slope: Int, along: F64, below: F64, color: Color) -> Bool {
-  angle = (F64(slope) / 10.0).to_radians()
-  (sin, cos) = (angle.sin(), angle.cos())
-  shows(tab, along * cos - below * sin, along * sin + below * cos, color)
+  (x, y) = turned(along, below, slope)
+  shows(tab, x, y, color)
 }
 
 // This is right to within about half a degree.

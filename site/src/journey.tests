@@ -39,6 +39,27 @@ test "the last stretch leads to the findings" {
   expect tab.is_visible("Tree trunks sway you most.")
 }
 
+test "a whole survey, played with the keys, finds the cue that was followed" {
+  set_time_limit(120s)
+  planned = survey_after(0)
+  tab = open_saved(planned)
+  tab.click("Start the survey")
+  for i, scene in planned.order {
+    // This player follows the tracks by 2°, on a screen that's off by 1° to the left.
+    steps = 20 * scene.tracks.sign - 10 - planned.starting_slope(i)
+    key = if steps < 0 { "left" } else { "right" }
+    for _ in 0..steps.abs() / 10 { tab.press("shift+{key}") }
+    for _ in 0..steps.abs() % 10 { tab.press(key) }
+    tab.press("r")
+    wait(2s)
+    tab.press("enter")
+  }
+
+  expect tab.is_visible("Neighboring tracks sway you most.")
+  expect tab.texts(css(".pulls b")) == ["no pull", "no pull", "2.0° along"]
+  expect tab.texts(css(".figures dd")) == ["0.0°", "2.0°", "1.0° left"]
+}
+
 test "two tabs share one survey" {
   set_time_limit(120s)
   first = open_survey()

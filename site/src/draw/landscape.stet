@@ -16,6 +16,11 @@ pub table Ridge | base: F64 | roughness: F64 | depth: F64 | trees: Int | tree_he
   front         | 385.0     | 9.0            | 1.0        | 7          | 190.0
 }
 
+pub fn Ridge.color(self, light: Light) -> Color { mix(light.far, light.near, @depth) }
+
+// Four pines on the ridge below the railway tower over the rest, and frame the stretch.
+pub const tall_pines = [-395.0, -300.0, 320.0, 405.0]
+
 // The angles are in radians.
 pub data Landscape { seed: u32, light: Light, ridge_angle: F64, trunk_angle: F64 }
 
@@ -81,7 +86,7 @@ fn Landscape.paint_peaks(self, pen: Pen, edit rng: Rng) {
 fn Landscape.paint_ridge(self, pen: Pen, ridge: Ridge) {
   var rng = random.stream(@seed, Int(ridge))
   outline = weathered(edit rng, crest(edit rng, ridge.base, ridge.roughness, 10))
-  color = mix(@light.far, @light.near, ridge.depth)
+  color = ridge.color(@light)
   for i in 0..ridge.trees {
     x = (F64(i) + 0.1 + 0.8 * rng.float()) / F64(ridge.trees) * 2.0 * view_radius - view_radius
     @paint_tree(
@@ -93,7 +98,7 @@ fn Landscape.paint_ridge(self, pen: Pen, ridge: Ridge) {
   }
 
   if ridge == :below {
-    for x in [-395.0, -300.0, 320.0, 405.0] {
+    for x in tall_pines {
       @paint_tree(pen, (x, ground_at(outline, x)), 420.0 + 130.0 * rng.float(), color)
     }
   }

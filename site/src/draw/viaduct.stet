@@ -12,8 +12,12 @@ const pier_width = 15.0
 const pier_height = 190.0
 
 // `distance` is 0 for a viaduct that's close, and grows toward 1 as the mist takes it.
+pub fn stone_color(light: Light, distance: F64) -> Color {
+  mix(mix(0xf3e2c2, light.mist, 0.35), light.far, distance)
+}
+
 pub fn paint_viaduct(pen: Pen, light: Light, distance: F64) {
-  stone = mix(mix(0xf3e2c2, light.mist, 0.35), light.far, distance)
+  stone = stone_color(light, distance)
   shade = mix(light.near, light.far, distance)
   length = span * F64(spans)
 
