@@ -74,6 +74,15 @@ test "two tabs share one survey" {
   expect first.is_visible("Stretch 3 of 8") and misses(first) == ["0.5°", "2.0°"]
 }
 
+test "a tab on the first screen stays there while another one plays" {
+  waiting = helpers.open_page()
+  playing = open_survey()
+  playing.click("Tip left 0.1°")
+  playing.click("Release the wagon")
+  waiting.click("Continue your survey")
+  expect waiting.is_visible("Stretch 2 of 8")
+}
+
 test "a damaged save starts a new survey" {
   tab = open_saved(survey_after(3))
   expect tab.is_visible("Stretch 4 of 8")

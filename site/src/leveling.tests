@@ -1,6 +1,7 @@
 import test_tabs { BrowserTab, css, wait }
+import ./draw/plumb { tag_cream }
 import ./helpers {
-  on_canvas, open_survey, let_roll, set_slope, shows_plumb, shows_track, shows_wagon,
+  on_canvas, open_survey, let_roll, set_slope, shows, shows_plumb, shows_track, shows_wagon,
 }
 
 with test_tabs
@@ -18,6 +19,22 @@ test "the wagon rolls to the end that's drawn lower, and a plumb line drops" {
     "The wagon rolls left.",
     "The track runs 3.4° downhill to the left. The goat would like a word.",
   ]
+}
+
+fn blue_at(tab: BrowserTab, x: F64, y: F64) -> Int {
+  tab.color_at(css("canvas"), on_canvas(tab, x), on_canvas(tab, y)).b
+}
+
+test "the lower end is labeled, and the gap between the rail and level is shaded" {
+  tab = open_survey()
+  set_slope(tab, 60)
+  (below, above) = (blue_at(tab, 450.0, 22.0), blue_at(tab, 450.0, -22.0))
+  let_roll(tab)
+  expect shows(tab, 305.0, 109.0, tag_cream) and not shows(tab, -305.0, 109.0, tag_cream)
+
+  // The whole view is dimmed, and the shading adds blue to that.
+  expect blue_at(tab, 450.0, 22.0) > below * 6 / 10 + 40
+  expect blue_at(tab, 450.0, -22.0) < above * 6 / 10 + 20
 }
 
 test "a tenth of a degree is enough to roll the wagon to the buffer" {

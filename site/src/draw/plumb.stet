@@ -6,6 +6,7 @@ import ./color { css }
 import ./pen { Pen, Point, box, disc, line, placed, polygon, radians, view_radius }
 
 pub const brass = 0xf0b73f
+pub const tag_cream = 0xf6eeda
 const chalk = 0xffffff
 const level_blue = 0x8ff0ff
 const ink = 0x0e1a20
@@ -82,7 +83,7 @@ fn paint_tag(pen: Pen, center: Point, text: Str) {
   pen.text_align = :center
   pen.text_baseline = :middle
   width = pen.measure_text(text).width + 44.0
-  box(pen, (x - width / 2.0, y - 27.0), (width, 54.0), css(0xf6eeda), rounding: 27.0)
+  box(pen, (x - width / 2.0, y - 27.0), (width, 54.0), css(tag_cream), rounding: 27.0)
   pen.fill_style = css(ink)
   pen.fill_text(text, x, y + 1.0)
 }
