@@ -42,7 +42,7 @@ test "a tenth of a degree is enough to roll the wagon to the buffer" {
   set_slope(tab, 1)
   let_roll(tab)
   expect shows_wagon(tab, 1, 326.0)
-  expect tab.is_visible("The track runs 0.1° downhill to the right. That's within a whisker.")
+  expect tab.is_visible("The track runs 0.1° downhill to the right. That’s within a whisker.")
 }
 
 test "the wagon stays put on a level track" {

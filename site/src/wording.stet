@@ -18,7 +18,7 @@ pub fn verdict_detail(slope: Slope) -> Text { "{descent(slope)} {remark(slope.ab
 
 table remark(miss: Int) -> Str {
   0       => "The goat is impressed."
-  1..=3   => "That's within a whisker."
+  1..=3   => "That’s within a whisker."
   4..=9   => "The goat barely noticed."
   10..=24 => "The goat noticed."
   else    => "The goat would like a word."
@@ -41,8 +41,8 @@ pub fn finding(eye: Eye) -> Text {
 // Eight readings are few, so this says when the finding could be chance.
 pub fn finding_detail(eye: Eye, margin: Int) -> Text {
   strongest = eye.strongest()
-  leader = strongest.first()
-    else return "Whichever way the scenery leaned, it moved you by less than a tenth of a degree."
+  leader =
+    strongest.first() else return "On average, no cue moved you by as much as a tenth of a degree."
   sway = eye.sway(leader)
   effect = match strongest {
     [_] if eye.pull.of(leader) < 0 => "You tipped the track {degrees(sway)} against their lean."
