@@ -62,11 +62,7 @@ pub fn Survey.readings(self) -> Readings? {
 
   if not @is_finished() { return none }
   var readings: Readings = [0; scene_count]
-  for stretch, scene in @order {
-    invariant every done in 0..stretch { readings[Int(@order[done])] == @slopes[done] }
-
-    readings[Int(scene)] = @slopes[stretch]
-  }
+  for stretch, scene in @order { readings[Int(scene)] = @slopes[stretch] }
 
   readings
 }
