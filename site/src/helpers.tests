@@ -1,6 +1,7 @@
 // Steps that a player takes, and ways to read the canvas back.
 import json
 import test_tabs { BrowserTab, css, open_blank_tab, wait }
+import ./pixels { Pixels, turned }
 import ./survey { Readings, Survey }
 import ./draw/color { Color }
 import ./draw/plumb { brass }
@@ -57,15 +58,7 @@ pub fn on_canvas(tab: BrowserTab, units: F64) -> F64 {
 }
 
 pub fn shows(tab: BrowserTab, x: F64, y: F64, color: Color) -> Bool {
-  if x.hypot(y) > 500.0 { return false }
-  pixel = tab.color_at(css("canvas"), on_canvas(tab, x), on_canvas(tab, y))
-  pixel.r * 0x10000 + pixel.g * 0x100 + pixel.b == color
-}
-
-// Turns a point clockwise about the pivot.
-pub fn turned(x: F64, y: F64, tenths: Int) -> (F64, F64) {
-  angle = (F64(tenths) / 10.0).to_radians()
-  (x * angle.cos() - y * angle.sin(), x * angle.sin() + y * angle.cos())
+  Pixels(tab).color((x, y)) == color
 }
 
 // Whether the color is at a point that's given along and below a track of this slope.
@@ -74,9 +67,11 @@ fn shows_on_track(tab: BrowserTab, slope: Int, along: F64, below: F64, color: Co
   shows(tab, x, y, color)
 }
 
-// This is right to within about half a degree.
+// This is right to within 0.03°, so it tells any slope from the next.
 pub fn shows_track(tab: BrowserTab, slope: Int) -> Bool {
   [-350.0, 350.0].all(along => shows_on_track(tab, slope, along, 13.0, girder_red))
+    and Pixels(tab).track_slope(slope) is some(painted)
+    and (painted - F64(slope)).abs() < 0.3
 }
 
 // The buffers stop a wagon 326 units from the pivot.

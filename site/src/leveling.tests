@@ -37,12 +37,34 @@ test "the lower end is labeled, and the gap between the rail and level is shaded
   expect blue_at(tab, 450.0, -22.0) < above * 6 / 10 + 20
 }
 
-test "a tenth of a degree is enough to roll the wagon to the buffer" {
+test "a tenth of a degree is painted, and is enough to roll the wagon to the buffer" {
+  (slope, end) = each((1, "right"), (-1, "left"))
   tab = open_survey()
-  set_slope(tab, 1)
+  set_slope(tab, slope)
+  expect shows_track(tab, slope) and not shows_track(tab, 0)
   let_roll(tab)
-  expect shows_wagon(tab, 1, 326.0)
-  expect tab.is_visible("The track runs 0.1° downhill to the right. That’s within a whisker.")
+  expect shows_track(tab, slope) and shows_wagon(tab, slope, 326.0 * F64(slope))
+  expect tab.is_visible("The track runs 0.1° downhill to the {end}. That’s within a whisker.")
+}
+
+test "the track is painted at its own slope, from one stop to the other" {
+  set_time_limit(120s)
+  tab = open_survey()
+  set_slope(tab, -80)
+  for slope in -80..=80 by 20 {
+    expect shows_track(tab, slope) and not shows_track(tab, slope + 1)
+    for _ in 0..2 { tab.click("Tip right 1.0°") }
+  }
+}
+
+test "no screen's layout stretches or turns the view" {
+  (width, height) = each((1280, 800), (390, 664), (844, 390))
+  tab = open_survey()
+  tab.resize(width, height)
+  set_slope(tab, 0)
+  view = tab.bounding_box(css("canvas"))
+  expect view.width == view.height and view == tab.bounding_box(css(".scope"))
+  expect shows_track(tab, 0)
 }
 
 test "the wagon stays put on a level track" {

@@ -4,7 +4,8 @@ import test_tabs { BrowserTab, wait }
 import ./draw/landscape { Ridge, tall_pines }
 import ./draw/viaduct { stone_color }
 import ./eye { measure }
-import ./helpers { open_saved, sample_readings, shows, survey_after, turned }
+import ./helpers { open_saved, sample_readings, shows, survey_after }
+import ./pixels { turned }
 
 // Picks the lean for which the most sample points have the color that they should.
 fn best_lean(hits: fn(Int) -> Int) -> Int {

@@ -14,7 +14,7 @@ pub const farthest_stop = half_length - 15.0 - wagon_length / 2.0
 
 pub const girder_red = 0xe0432f
 const dark_red = 0x8f2420
-const iron = 0x22222b
+pub const iron = 0x22222b
 const cream = 0xfff6e0
 
 pub fn paint_stretch(pen: Pen) {

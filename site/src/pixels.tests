@@ -1,0 +1,67 @@
+// Measures what's on the canvas, a pixel at a time.
+import test_tabs { BrowserTab, css }
+import ./draw/color { Color }
+import ./draw/pen { Point }
+import ./draw/stretch { girder_red, iron }
+
+// Turns a point clockwise about the pivot.
+pub fn turned(x: F64, y: F64, tenths: Int) -> Point {
+  angle = (F64(tenths) / 10.0).to_radians()
+  (x * angle.cos() - y * angle.sin(), x * angle.sin() + y * angle.cos())
+}
+
+pub fn tenths_of(gradient: F64) -> F64 { gradient.atan().to_degrees() * 10.0 }
+
+// Points are in the drawing's units, which run from -500 to 500. A pixel is `step` of those across.
+pub type Pixels { tab: BrowserTab, width: F64, step: F64 }
+
+pub fn Pixels.new(tab: BrowserTab) -> Pixels {
+  across = tab.attribute(css("canvas"), "width")?.to_int() else panic("the canvas has a width")
+  Pixels { tab, width: tab.bounding_box(css("canvas")).width, step: 1000.0 / F64(across) }
+}
+
+// This is none outside the round view.
+pub fn Pixels.color(self, point: Point) -> Color? {
+  (x, y) = point
+  if x.hypot(y) >= 500.0 { return none }
+  pixel = @tab.color_at(css("canvas"), (x + 500.0) / 1000.0 * @width, (y + 500.0) / 1000.0 * @width)
+  pixel.r * 0x10000 + pixel.g * 0x100 + pixel.b
+}
+
+fn Pixels.middle(self, units: F64) -> F64 {
+  (((units + 500.0) / @step).floor() + 0.5) * @step - 500.0
+}
+
+fn red_in(color: Color) -> F64 { F64(color / 0x10000) }
+
+// Climbs from a point in the girder to the sleeper above it. The pixels on the edge are a blend of
+// the two, which places that edge to a fraction of a pixel. This is none if anything's in the way.
+fn Pixels.girder_top(self, start: Point) -> Point? {
+  (x, y) = (@middle(start.0), @middle(start.1))
+  if @color((x, y)) != girder_red { return none }
+  var red_pixels = 0.5
+  for row in 1..8 {
+    color = try @color((x, y - F64(row) * @step))
+    if color == iron { return (x, y - red_pixels * @step) }
+
+    // No blend of those two is this blue, but the level line is.
+    if color % 0x100 > 0x30 { return none }
+    red_pixels += (red_in(color) - red_in(iron)) / (red_in(girder_red) - red_in(iron))
+  }
+
+  none
+}
+
+// The slope at which the track is painted, in tenths of a degree, from the sleepers that mirror
+// each other about the pivot. `near` only says where to look, and this is none if it isn't there.
+pub fn Pixels.track_slope(self, near: Int) -> F64? {
+  var drop = 0.0, run = 0.0
+  for along in 70..=364 by 14 {
+    left = @girder_top(turned(-F64(along), 10.5, near)) else continue
+    right = @girder_top(turned(F64(along), 10.5, near)) else continue
+    drop += right.1 - left.1
+    run += right.0 - left.0
+  }
+
+  if run < 1000.0 { none } else { tenths_of(drop / run) }
+}
