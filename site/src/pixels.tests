@@ -10,7 +10,7 @@ pub fn turned(x: F64, y: F64, tenths: Int) -> Point {
   (x * angle.cos() - y * angle.sin(), x * angle.sin() + y * angle.cos())
 }
 
-pub fn tenths_of(gradient: F64) -> F64 { gradient.atan().to_degrees() * 10.0 }
+fn tenths_of(gradient: F64) -> F64 { gradient.atan().to_degrees() * 10.0 }
 
 // Points are in the drawing's units, which run from -500 to 500. A pixel is `step` of those across.
 pub type Pixels { tab: BrowserTab, width: F64, step: F64 }
@@ -64,4 +64,34 @@ pub fn Pixels.track_slope(self, near: Int) -> F64? {
   }
 
   if run < 1000.0 { none } else { tenths_of(drop / run) }
+}
+
+// Where a color ends on a path, between a place that has it and one that doesn't.
+pub fn Pixels.edge(self, color: Color, inside: F64, outside: F64, path: fn(F64) -> Point) -> F64? {
+  if @color(path(inside)) != color or (try @color(path(outside))) == color { return none }
+  var within = inside, beyond = outside
+  while (beyond - within).abs() > @step / 2.0 {
+    between = (within + beyond) / 2.0
+    if @color(path(between)) == color { within = between } else { beyond = between }
+  }
+
+  (within + beyond) / 2.0
+}
+
+// The angle that some parallel lines of points share, in tenths of a degree. Trees and piers can
+// spoil most of the points, but not in the same way, so it's the angle that most pairs agree on.
+// It's none if too few do.
+pub fn shared_angle(lines: [List<Point>]) -> F64? {
+  var angles = List<F64>()
+  for points in lines {
+    for from in points {
+      for to in points {
+        if to.0 - from.0 >= 120.0 { angles.push(tenths_of((to.1 - from.1) / (to.0 - from.0))) }
+      }
+    }
+  }
+
+  groups = angles.map(angle => angles.filter(other => (other - angle).abs() < 1.0))
+  largest = try groups.max_by(group => group.size)
+  if largest.size < 5 { none } else { largest.sum(angle => angle) / F64(largest.size) }
 }

@@ -1,54 +1,88 @@
 // The findings mean nothing unless the scenery is painted leaning the way that the survey believes.
 // So these tests work out each lean from the pixels.
+import random
 import test_tabs { BrowserTab, wait }
 import ./draw/landscape { Ridge, tall_pines }
+import ./draw/pen { Point }
+import ./draw/terrain { crest, ground_at, weathered }
 import ./draw/viaduct { stone_color }
 import ./eye { measure }
-import ./helpers { open_saved, sample_readings, shows, survey_after }
-import ./pixels { turned }
+import ./helpers { open_saved, sample_readings, survey_after }
+import ./pixels { Pixels, shared_angle, turned }
 
-// Picks the lean for which the most sample points have the color that they should.
-fn best_lean(hits: fn(Int) -> Int) -> Int {
-  [-150, 0, 150].max_by(lean => hits(lean)) else panic("there are leans to choose from")
+// What it takes to find the scenery on the canvas.
+data Scenery { pixels: Pixels, seed: u32, light: Light }
+
+// A large window has a canvas with finer pixels.
+fn enlarged(tab: BrowserTab) -> Pixels {
+  tab.resize(1800, 1800)
+  wait(200ms)
+  Pixels(tab)
 }
 
-// The front ridge fills the bottom of the view, and nothing just above its crest has its color
-// except a few trees.
-fn ridge_lean(tab: BrowserTab, light: Light) -> Int {
-  best_lean(lean => [-255.0, -200.0, 200.0, 255.0].count(along => {
-    (x, y) = turned(along, 412.0, lean)
-    shows(tab, x, y, Ridge.front.color(light))
-  }))
+// A ridge's shape before it's tilted.
+fn Scenery.outline(self, ridge: Ridge) -> List<Point> {
+  var rng = random.stream(@seed, Int(ridge))
+  weathered(edit rng, crest(edit rng, ridge.base, ridge.roughness, 10))
 }
 
-fn trunk_lean(tab: BrowserTab, light: Light, ridges: Int) -> Int {
-  best_lean(lean => tall_pines.sum(along => {
-    (foot_x, foot_y) = turned(along, Ridge.below.base, ridges)
-    [240.0, 290.0, 340.0, 390.0].count(height => {
-      (x, y) = turned(0.0, -height, lean)
-      shows(tab, foot_x + x, foot_y + y, Ridge.below.color(light))
+// Each `_error` looks for a cue where it would be at some lean, and measures how many tenths of a
+// degree it's off by. It's none if the cue is nowhere near.
+fn Scenery.ridge_error(self, lean: Int) -> F64? {
+  outline = @outline(:front)
+  points = List.filled_by(27, i => F64(i - 13) * 21.0).filter_map(along => {
+    ground = ground_at(outline, along)
+    color = Ridge.front.color(@light)
+    some((along, try @pixels.edge(color, 6.0, -6.0, below => turned(along, ground + below, lean))))
+  })
+
+  shared_angle([points])
+}
+
+// A pine is symmetrical, so its trunk runs from its foot to halfway between its two sides.
+fn Scenery.trunk_error(self, lean: Int, ridges: Int) -> F64? {
+  shared_angle(tall_pines.flat_map(along => {
+    foot = turned(along, ground_at(@outline(:below), along), ridges - lean)
+    List.filled_by(20, i => 120.0 + 20.0 * F64(i)).filter_map(height => {
+      middle = (foot.0, foot.1 - height)
+      left = try @pine_side(middle, -60.0, lean)
+      right = try @pine_side(middle, 60.0, lean)
+      trunk: List<Point> = [(0.0, 0.0), (height, (left + right) / 2.0)]
+      some(trunk)
     })
   }))
 }
 
-// The lower viaduct starts 300 units along the stretch. This is 0 if there's no viaduct to be seen.
-fn track_lean(tab: BrowserTab, light: Light, slope: Int) -> Int {
-  for side in [-1, 1] {
-    (start_x, start_y) = turned(-300.0 * F64(side), 0.0, slope)
-    is_there = [370.0, 444.0, 518.0].count(along => {
-      (x, y) = turned(along * F64(side), 27.0, 150 * side)
-      shows(tab, start_x + x, start_y + y, stone_color(light, 0.0))
-    }) >= 2
-
-    if is_there { return 150 * side }
-  }
-
-  0
+fn Scenery.pine_side(self, middle: Point, reach: F64, lean: Int) -> F64? {
+  @pixels.edge(Ridge.below.color(@light), 0.0, reach, x => turned(middle.0 + x, middle.1, lean))
 }
 
-fn painted_leans(tab: BrowserTab, light: Light, slope: Int) -> (Int, Int, Int) {
-  ridges = ridge_lean(tab, light)
-  (ridges, trunk_lean(tab, light, ridges), track_lean(tab, light, slope))
+// The lower viaduct runs to the side that the tracks tip to, and the upper one is further away.
+table Leg | heading: F64 | distance: F64 {
+  lower   | 1.0          | 0.0
+  upper   | -1.0         | 0.3
+}
+
+// This follows the top of a viaduct's stonework, which starts 300 units along the stretch.
+fn Scenery.leg_error(self, leg: Leg, lean: Int, slope: Int) -> F64? {
+  heading = if lean < 0 { -leg.heading } else { leg.heading }
+  (x, y) = turned(-300.0 * heading, 0.0, slope - lean)
+  stone = stone_color(@light, leg.distance)
+  points = List.filled_by(20, i => heading * (77.5 + 37.0 * F64(i))).filter_map(along => {
+    some((along, try @pixels.edge(stone, 11.0, 5.0, below => turned(x + along, y + below, lean))))
+  })
+
+  shared_angle([points])
+}
+
+fn is_slight(error: F64?) -> Bool { error is some(tenths) and tenths.abs() < 2.0 }
+
+fn Scenery.shows_land(self, ridges: Int, trunks: Int) -> Bool {
+  is_slight(@ridge_error(ridges)) and is_slight(@trunk_error(trunks, ridges))
+}
+
+fn Scenery.shows_tracks(self, lean: Int, slope: Int) -> Bool {
+  Leg.all.all(leg => is_slight(@leg_error(leg, lean, slope)))
 }
 
 test "every stretch is painted with its scene's leans" with test_tabs {
@@ -58,8 +92,21 @@ test "every stretch is painted with its scene's leans" with test_tabs {
   tab = open_saved(survey)
   if stretch == 0 { tab.click("Start the survey") }
   scene = survey.order[stretch]
-  expect painted_leans(tab, Light.all[stretch], survey.starting_slope(stretch))
-    == (150 * scene.ridges.sign, 150 * scene.trunks.sign, 150 * scene.tracks.sign)
+  scenery = Scenery {
+    pixels: enlarged(tab),
+    seed: survey.seed + u32(stretch),
+    light: Light.all[stretch],
+  }
+
+  expect scenery.shows_land(150 * scene.ridges.sign, 150 * scene.trunks.sign)
+  expect scenery.shows_tracks(150 * scene.tracks.sign, survey.starting_slope(stretch))
+}
+
+// The wagons are kept still, since each of their frames would have to be painted.
+fn visit_hill(tab: BrowserTab) -> Scenery {
+  tab.set_reduced_motion(true)
+  tab.click("Visit your hill")
+  Scenery { pixels: enlarged(tab), seed: hill_seed, light: :golden }
 }
 
 test "the hill's ridges and trunks are straightened by their own switches" with test_tabs {
@@ -67,26 +114,39 @@ test "the hill's ridges and trunks are straightened by their own switches" with 
 
   // The ridges pull by 3, the trunks by -5 and the tracks by 12, so only the tracks are boosted.
   tab = open_saved(survey_after(8, readings: [-10, 10, 4, -4, 20, -20, -14, 14]))
-  tab.click("Visit your hill")
-  expect ridge_lean(tab, :golden) == 150 and trunk_lean(tab, :golden, 150) == -150
+  scenery = visit_hill(tab)
+  expect scenery.shows_land(150, -150) and scenery.shows_tracks(190, 6)
   tab.click("Leaning trunks")
   wait(2s)
-  expect ridge_lean(tab, :golden) == 150 and trunk_lean(tab, :golden, 150) == 0
+  expect scenery.shows_land(150, 0)
   tab.click("Tilted ridges")
   wait(2s)
-  expect ridge_lean(tab, :golden) == 0 and trunk_lean(tab, :golden, 0) == 0
+  expect scenery.shows_land(0, 0)
 }
 
 test "the hill's neighboring tracks can be taken away and brought back" with test_tabs {
+  set_time_limit(120s)
   tab = open_saved(survey_after(8))
-  tab.click("Visit your hill")
-  expect track_lean(tab, :golden, 6) == -150
+  scenery = visit_hill(tab)
+  expect scenery.shows_tracks(-150, 6)
   tab.click("Neighboring tracks")
   wait(2s)
-  expect track_lean(tab, :golden, 6) == 0
+  expect Leg.all.all(leg => [-150, 150].all(lean => scenery.leg_error(leg, lean, 6) is none))
   tab.click("Neighboring tracks")
   wait(2s)
-  expect track_lean(tab, :golden, 6) == -150
+  expect scenery.shows_tracks(-150, 6)
+}
+
+test "a lean that was off by 0.3° would be noticed" with test_tabs {
+  set_time_limit(120s)
+  scenery = visit_hill(open_saved(survey_after(8)))
+  for slip in [-3, 0, 3] {
+    expect is_slight(scenery.ridge_error(150 + slip)) == (slip == 0)
+    expect is_slight(scenery.trunk_error(190 + slip, 150)) == (slip == 0)
+    for leg in Leg.all {
+      expect is_slight(scenery.leg_error(leg, -150 + slip, 6)) == (slip == 0)
+    }
+  }
 }
 
 test "the ring has each stretch as it was left, around the player's hill" {
