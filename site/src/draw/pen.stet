@@ -11,6 +11,12 @@ pub const view_radius = 500.0
 
 pub fn radians(tenths: F64) -> F64 { (tenths / 10.0).to_radians() }
 
+// Whether an angle in radians is this many tenths of a degree, apart from rounding. Nothing in the
+// view leans past a right angle.
+pub spec fn is_turn(angle: F64, tenths: Int) -> Bool {
+  if -900 <= tenths <= 900 { (angle - F64(tenths) * 0.0017453292519943).abs() < 1e-9 }
+}
+
 // Draws with the origin moved to `at` and turned, and then puts the pen back as it was.
 pub fn placed(pen: Pen, at: Point, angle: F64, draw: fn()) {
   pen.save()

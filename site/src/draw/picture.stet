@@ -5,7 +5,7 @@ import ../scene { PerCue }
 import ../slope { Slope }
 import ./landscape { Landscape }
 import ./light { Light }
-import ./pen { Pen, placed, radians, view_radius }
+import ./pen { Pen, is_turn, placed, radians, view_radius }
 import ./plumb { paint_gap, paint_plumb }
 import ./stretch { junction, paint_stretch }
 import ./viaduct { paint_train, paint_viaduct }
@@ -26,6 +26,16 @@ pub data Picture {
 
 // The view is round, because the edges of a rectangle would show what's level.
 pub fn Picture.paint(self, pen: Pen) {
+  // The scenery is given the picture's own leans, with nothing added.
+  claim before Landscape.paint_ridge(land, _, _) { is_turn(land.ridge_angle, @lean.ridges) }
+  claim before Landscape.paint_tree(land, _, _, _, _) { is_turn(land.trunk_angle, @lean.trunks) }
+
+  // The pen is turned about the pivot by the picture's slope.
+  claim any placed(_, at, angle) returned _ { at == (0.0, 0.0) and is_turn(angle, @slope) }
+  claim before Wagon.paint(painted, _) {
+    any wagon in @wagons { identical(wagon, painted) }
+  }
+
   landscape = Landscape {
     seed: @seed,
     light: @light,
@@ -55,6 +65,8 @@ pub fn Picture.paint(self, pen: Pen) {
 // The two legs are parallel. One climbs away from an end of the stretch, and the other drops away
 // from its other end, so the three make a Z or its mirror image.
 fn Picture.paint_neighbors(self, pen: Pen) {
+  claim any placed(_, _, angle) returned _ { is_turn(angle, @lean.tracks) }
+
   // The lower leg runs to the side that the tracks tip to.
   downhill = if @lean.tracks < 0 { -1.0 } else { 1.0 }
   @along_leg(pen, -downhill, () => {

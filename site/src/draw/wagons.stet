@@ -17,6 +17,8 @@ const wood = 0xb9741a
 const white = 0xfffcf2
 
 pub fn Wagon.paint(self, pen: Pen) {
+  claim any placed(_, at, angle) returned _ { identical(at, (@x, 0.0)) and angle == 0.0 }
+
   placed(pen, (@x, 0.0), 0.0, () => {
     match @cargo {
       :goat => paint_goat(pen)
