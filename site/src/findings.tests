@@ -1,5 +1,6 @@
 import test_tabs { BrowserTab, css }
 import ./helpers { open_saved, survey_after }
+import ./pixels { Pixels, turned }
 
 with test_tabs
 
@@ -25,6 +26,18 @@ test "a crooked screen and a habit of stopping short are blamed on no cue" {
   expect tab.is_visible("Nothing sways you.") and tab.count(css(".strongest")) == 0
   expect tab.texts(css(".pulls b")) == ["no pull", "no pull", "no pull"]
   expect tab.texts(css(".figures dd")) == ["0.5°", "2.0°", "2.0° left"]
+}
+
+test "every stretch in the ring has a tag, and a screen reader gets the readings too" {
+  tab = open_saved(survey_after(8))
+  for stretch in 0..8 {
+    (x, y) = turned(0.0, -360.0, 450 * stretch)
+    expect Pixels(tab).has_tag((x, y + 76.0), scale: 0.8)
+  }
+
+  expect tab.name_of(css("canvas")).ends_with(
+    ": 2.7° right, 0.3° left, 1.1° right, 0.3° right, 0.7° left, 1.3° left, 1.7° right, 2.1° right"
+  )
 }
 
 test "a new survey replaces the readings only once that's confirmed" {

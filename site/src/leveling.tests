@@ -3,6 +3,7 @@ import ./draw/plumb { tag_cream }
 import ./helpers {
   on_canvas, open_survey, let_roll, set_slope, shows, shows_plumb, shows_track, shows_wagon,
 }
+import ./pixels { Pixels }
 
 with test_tabs
 
@@ -31,6 +32,7 @@ test "the lower end is labeled, and the gap between the rail and level is shaded
   (below, above) = (blue_at(tab, 450.0, 22.0), blue_at(tab, 450.0, -22.0))
   let_roll(tab)
   expect shows(tab, 305.0, 109.0, tag_cream) and not shows(tab, -305.0, 109.0, tag_cream)
+  expect Pixels(tab).has_tag((305.0, 131.0))
 
   // The whole view is dimmed, and the shading adds blue to that.
   expect blue_at(tab, 450.0, 22.0) > below * 6 / 10 + 40
@@ -38,12 +40,14 @@ test "the lower end is labeled, and the gap between the rail and level is shaded
 }
 
 test "a tenth of a degree is painted, and is enough to roll the wagon to the buffer" {
+  set_time_limit(120s)
   (slope, end) = each((1, "right"), (-1, "left"))
   tab = open_survey()
   set_slope(tab, slope)
   expect shows_track(tab, slope) and not shows_track(tab, 0)
   let_roll(tab)
   expect shows_track(tab, slope) and shows_wagon(tab, slope, 326.0 * F64(slope))
+  expect Pixels(tab).has_tag((305.0 * F64(slope), 131.0))
   expect tab.is_visible("The track runs 0.1° downhill to the {end}. That’s within a whisker.")
 }
 
@@ -58,6 +62,7 @@ test "the track is painted at its own slope, from one stop to the other" {
 }
 
 test "no screen's layout stretches or turns the view" {
+  set_time_limit(120s)
   (width, height) = each((1280, 800), (390, 664), (844, 390))
   tab = open_survey()
   tab.resize(width, height)

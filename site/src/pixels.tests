@@ -2,6 +2,7 @@
 import test_tabs { BrowserTab, css }
 import ./draw/color { Color }
 import ./draw/pen { Point }
+import ./draw/plumb { tag_cream }
 import ./draw/stretch { girder_red, iron }
 
 // Turns a point clockwise about the pivot.
@@ -94,4 +95,13 @@ pub fn shared_angle(lines: [List<Point>]) -> F64? {
   groups = angles.map(angle => angles.filter(other => (other - angle).abs() < 1.0))
   largest = try groups.max_by(group => group.size)
   if largest.size < 5 { none } else { largest.sum(angle => angle) / F64(largest.size) }
+}
+
+// Whether there's a tag here with dark lettering on it. What it says is left to the claims in
+// draw/plumb.stet, since the shapes of its letters depend on the machine's fonts.
+pub fn Pixels.has_tag(self, center: Point, scale: F64 = 1.0) -> Bool {
+  (x, y) = center
+  @color((x, y - 22.0 * scale)) == tag_cream
+    and List.filled_by(40, i => x + F64(i - 20) * scale)
+      .any(along => @color((along, y)) is some(color) and red_in(color) < 128.0)
 }

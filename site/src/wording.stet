@@ -3,13 +3,28 @@ import ./eye { Eye }
 import ./hill { hill_for, seeming_climb }
 import ./scene { Cue }
 import ./slope { Slope, degrees, lower_end }
+import ./wagon { longest_roll, travel }
 
 pub fn verdict(slope: Slope) -> Text {
+  spec stop = travel(slope, longest_roll)
+  claim if stop == 0 { result == "The wagon stays put." }
+  claim if stop < 0 { result == "The wagon rolls left." }
+  claim if stop > 0 { result == "The wagon rolls right." }
+
   end = lower_end(slope) else return "The wagon stays put."
   "The wagon rolls {end.name}."
 }
 
 pub fn descent(slope: Slope) -> Text {
+  claim if slope == 0 { result == "The track is dead level." }
+  claim if slope < 0 {
+    result == "The track runs {degrees(slope)} downhill to the left."
+  }
+
+  claim if slope > 0 {
+    result == "The track runs {degrees(slope)} downhill to the right."
+  }
+
   end = lower_end(slope) else return "The track is dead level."
   "The track runs {degrees(slope)} downhill to the {end.name}."
 }

@@ -36,6 +36,10 @@ pub fn Picture.paint(self, pen: Pen) {
     any wagon in @wagons { identical(wagon, painted) }
   }
 
+  // The verdict is about the same slope, and is held back until the plumb line drops.
+  claim before paint_plumb(_, _, slope) { slope == @slope and @plumb_time > 0 }
+  claim before paint_gap(_, _, slope) { slope == @slope and @plumb_time > 0 }
+
   landscape = Landscape {
     seed: @seed,
     light: @light,

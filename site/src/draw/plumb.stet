@@ -26,6 +26,14 @@ pub fn paint_gap(pen: Pen, time: Int, slope: Slope) {
 }
 
 pub fn paint_plumb(pen: Pen, time: Int, slope: Slope) {
+  // There's one tag. It says how far down the track runs, on the side that's lower.
+  claim paint_tag.calls.size == 1
+  claim before paint_tag(_, center, text) {
+    text == (if slope == 0 { "Level" } else { "{degrees(slope)} down" })
+      and (if slope < 0 { center.0 < 0.0 })
+      and (if slope > 0 { center.0 > 0.0 })
+  }
+
   reach = view_radius * eased(time, 300, 1100)
   if reach > 0.0 {
     pen.set_line_dash([12.0, 9.0])
@@ -71,6 +79,13 @@ fn paint_bob(pen: Pen, y: F64) {
 
 // A small label for a stretch that has been judged.
 pub fn paint_reading(pen: Pen, center: Point, slope: Slope) {
+  claim paint_tag.calls.size == 1
+  claim before paint_tag(_, _, text) {
+    (if slope == 0 { text == "Level" })
+      and (if slope < 0 { text == "{degrees(slope)} left" })
+      and (if slope > 0 { text == "{degrees(slope)} right" })
+  }
+
   placed(pen, center, 0.0, () => {
     pen.scale(0.8, 0.8)
     paint_tag(pen, (0.0, 0.0), if slope == 0 { "Level" } else { directed(slope) })

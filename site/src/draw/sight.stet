@@ -13,6 +13,11 @@ const small_radius = 128.0
 const middle_radius = 214.0
 
 pub fn Sight.paint(self, pen: Pen) {
+  // Each tag in the ring is about the picture that it's painted on.
+  claim before paint_reading(_, _, slope) {
+    last paint_inset(_, inset, _, _) returned _ and inset.slope == slope
+  }
+
   match self {
     :whole(picture) => picture.paint(pen)
     :ring(around, middle) => {
