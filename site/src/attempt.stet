@@ -14,6 +14,12 @@ pub type Attempt {
 }
   claim 0 <= @elapsed <= longest_roll
   claim @is_released or @elapsed == 0
+  // Nothing moves the track under a loose wagon, calls the wagon back, or turns back its clock.
+  claim every method {
+    if old @is_released {
+      @is_released and @slope == old @slope and @elapsed >= old @elapsed
+    }
+  }
 
 pub fn Attempt.new(slope: Slope) -> Attempt { Attempt { slope } }
 
@@ -37,10 +43,16 @@ pub fn Attempt.release(edit self) {
   if @can_release() { @is_released = true }
 }
 
-pub fn Attempt.is_moving(self) -> Bool { @is_released and @elapsed < longest_roll }
+pub fn Attempt.is_moving(self) -> Bool {
+  // The frames go on until the wagon has arrived.
+  claim if @is_released and not result { @elapsed == longest_roll }
+
+  @is_released and @elapsed < longest_roll
+}
 
 pub fn Attempt.advance(edit self, milliseconds: Size) {
   claim @slope == old @slope and @elapsed >= old @elapsed
+  claim if @is_released { @elapsed == min(old @elapsed + milliseconds, longest_roll) }
 
   if @is_released { @elapsed = min(@elapsed + milliseconds, longest_roll) }
 }

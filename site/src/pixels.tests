@@ -102,6 +102,7 @@ pub fn shared_angle(lines: [List<Point>]) -> F64? {
 pub fn Pixels.has_tag(self, center: Point, scale: F64 = 1.0) -> Bool {
   (x, y) = center
   @color((x, y - 22.0 * scale)) == tag_cream
-    and List.filled_by(40, i => x + F64(i - 20) * scale)
+    and List
+      .filled_by(40, i => x + F64(i - 20) * scale)
       .any(along => @color((along, y)) is some(color) and red_in(color) < 128.0)
 }

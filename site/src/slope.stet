@@ -44,7 +44,9 @@ pub fn tipped(slope: Slope, tenths: Int) -> Slope {
 // The size of an angle without its direction, such as "1.4°".
 pub fn degrees(tenths: Int) -> Text {
   claim every whole: Size {
-    every digit in 0..10 { if tenths.abs() == 10 * whole + digit { result == "{whole}.{digit}°" } }
+    every digit in 0..10 {
+      if tenths.abs() == 10 * whole + digit { result == "{whole}.{digit}°" }
+    }
   }
 
   "{tenths.abs() / 10}.{tenths.abs() % 10}°"

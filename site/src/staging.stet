@@ -7,14 +7,17 @@ import ./draw/wagons { Cargo, Wagon, wagon_length }
 import ./draw/sight { Sight }
 import ./eye { Eye }
 import ./hill { Hill, hill_for, stock_hill }
-import ./ride { Ride, wagon_count }
+import ./ride { Ride, all_under_way, keeps_going, ride_time, wagon_count }
 import ./scene { Cue, PerCue, test_lean }
-import ./slope { Slope }
+import ./slope { Side, Slope, lower_end }
 import ./survey { Survey }
-import ./wagon { whole_way }
+import ./wagon { longest_roll, never_climbs, whole_way }
 
 // Every hill has the same mountains, which were picked for their looks.
 const hill_seed = 3
+
+const queue_length = wagon_length * F64(wagon_count - 1)
+const hill_run = 2.0 * farthest_stop - queue_length
 
 fn stretch_picture(survey: Survey, stretch: Int, slope: Slope) -> Picture {
   scene = survey.order[stretch]
@@ -30,18 +33,68 @@ fn stretch_picture(survey: Survey, stretch: Int, slope: Slope) -> Picture {
   }
 }
 
+// Whether one place along a track is lower than another.
+spec fn is_lower(slope: Slope, x: F64, other: F64) -> Bool {
+  (slope > 0 and x > other) or (slope < 0 and x < other)
+}
+
+// Where a wagon stands at one end of the track, with this many between it and the buffer.
+spec fn parked(end: Side, ahead: Int) -> F64 {
+  spec distance = farthest_stop - wagon_length * F64(ahead)
+  if end == :left { -distance } else { distance }
+}
+
 pub fn attempt_picture(survey: Survey, stretch: Int, attempt: Attempt) -> Picture {
+  claim result.slope == attempt.slope and result.wagons.size == 1
+
+  // The wagon stays on the pivot, or else rolls down to the buffer at the lower end.
+  spec x = result.wagons[0].x
+  claim if result.slope == 0 or not attempt.is_released { x == 0.0 }
+  claim if result.slope != 0 and attempt.elapsed >= 100 { is_lower(result.slope, x, 0.0) }
+  claim if lower_end(result.slope) is some(end) and attempt.elapsed == longest_roll {
+    x == parked(end, 0)
+  }
+
+  // The plumb line would give level away.
+  claim if not attempt.is_released { result.plumb_time == 0 }
+
   Picture {
     ..stretch_picture(survey, stretch, attempt.slope),
-    wagons: [Wagon { x: farthest_stop * share(attempt.wagon_travel()), cargo: :goat }],
+    wagons: [Wagon { x: rolled(farthest_stop, attempt.wagon_travel()), cargo: :goat }],
     plumb_time: attempt.plumb_time(),
   }
 }
 
-fn share(travel: Int) -> F64 { F64(travel) / F64(whole_way) }
+// The survey's wagon is never drawn higher than it was.
+pub proof fn attempt_never_climbs(survey: Survey, stretch: Int, earlier: Attempt, later: Attempt) {
+  require 0 <= stretch < survey.order.size
+  require earlier.slope == later.slope and earlier.elapsed <= later.elapsed
+  claim not is_lower(
+    later.slope,
+    attempt_picture(survey, stretch, earlier).wagons[0].x,
+    attempt_picture(survey, stretch, later).wagons[0].x,
+  )
+
+  never_climbs(later.slope, earlier.elapsed, later.elapsed)
+  every_step_shows(farthest_stop, earlier.wagon_travel(), later.wagon_travel())
+}
+
+// How far a wagon has come, on a journey that's `run` long.
+fn rolled(run: F64, travel: Int) -> F64 { run * (F64(travel) / F64(whole_way)) }
+
+// Even the smallest step of a journey is too large to be lost in rounding.
+proof fn every_step_shows(run: F64, from: Int, to: Int) {
+  require 300.0 <= run <= 500.0 and from.abs() <= whole_way and to.abs() <= whole_way
+  claim rolled(run, from).abs() <= 501.0 and rolled(run, to).abs() <= 501.0
+  claim if from < to { rolled(run, from) + 0.01 < rolled(run, to) }
+  claim if from > to { rolled(run, to) + 0.01 < rolled(run, from) }
+}
 
 // Only the scenery answers to the switches. The track keeps the hill's slope.
 pub fn ride_picture(hill: Hill, ride: Ride) -> Picture {
+  claim result.slope == hill.slope and result.wagons.size == wagon_count
+  claim every i, wagon in result.wagons { identical(wagon, hill_wagon(result.slope, ride, i)) }
+
   Picture {
     seed: hill_seed,
     light: :golden,
@@ -63,13 +116,36 @@ fn eased_lean(hill: Hill, ride: Ride, cue: Cue) -> Int {
 
 // The wagons queue against the buffer at the high end, and end up queued at the low one.
 fn hill_wagon(slope: Slope, ride: Ride, wagon: Int) -> Wagon {
-  queue_length = wagon_length * F64(wagon_count - 1)
+  proved require 0 <= wagon < wagon_count
+  spec top = parked(if slope < 0 { :right } else { :left }, wagon_count - 1 - wagon)
+  claim if slope == 0 or ride.elapsed == 0 { result.x == top }
+  claim if slope != 0 and ride.elapsed >= all_under_way { is_lower(slope, result.x, top) }
+  claim if lower_end(slope) is some(end) and ride.elapsed == ride_time {
+    result.x == parked(end, wagon)
+  }
+
+  claim -farthest_stop <= result.x <= farthest_stop
+
   start = queue_length - wagon_length * F64(wagon) - farthest_stop
-  run = 2.0 * farthest_stop - queue_length
   Wagon {
-    x: (if slope < 0 { -start } else { start }) + run * share(ride.wagon_travel(slope, wagon)),
+    x: (if slope < 0 { -start } else { start }) + rolled(hill_run, ride.wagon_travel(slope, wagon)),
     cargo: Cargo.all[wagon],
   }
+}
+
+// Nor is any of the hill's wagons, whatever has been switched on or off in between.
+pub proof fn ride_never_climbs(slope: Slope, earlier: Ride, later: Ride, wagon: Int) {
+  require earlier.elapsed <= later.elapsed and 0 <= wagon < wagon_count
+  claim not is_lower(slope, hill_wagon(slope, earlier, wagon).x, hill_wagon(slope, later, wagon).x)
+
+  keeps_going(slope, earlier, later, wagon, wagon)
+  (from, to) = (earlier.wagon_travel(slope, wagon), later.wagon_travel(slope, wagon))
+  prove (if slope >= 0 { from <= to }) and (if slope <= 0 { from >= to })
+  (was, now) = (hill_wagon(slope, earlier, wagon).x, hill_wagon(slope, later, wagon).x)
+  every_step_shows(hill_run, from, to)
+  prove if from == to { identical(was, now) }
+  prove if from < to { was < now }
+  prove if from > to { was > now }
 }
 
 pub fn survey_ring(survey: Survey, eye: Eye) -> Sight {
