@@ -76,7 +76,7 @@ view Track() {
     on.pointercancel={let_go(event)}
   >
     <Scope
-      sight={:whole(attempt_picture(journey.survey, journey.stretch, journey.attempt))}
+      sight={:whole(attempt_picture(journey.play))}
       label="A red stretch of zigzag railway, among tilted ridges and leaning trees"
     />
   </div>

@@ -1,5 +1,4 @@
 // Turns the state of play into pictures.
-import ./attempt { Attempt }
 import ./draw/light { Light }
 import ./draw/picture { Picture }
 import ./draw/stretch { farthest_stop }
@@ -7,8 +6,9 @@ import ./draw/wagons { Cargo, Wagon, wagon_length }
 import ./draw/sight { Sight }
 import ./eye { Eye }
 import ./hill { Hill, hill_for, stock_hill }
+import ./play { Play }
 import ./ride { Ride, all_under_way, keeps_going, ride_time, wagon_count }
-import ./scene { Cue, PerCue, test_lean }
+import ./scene { Cue, PerCue, Scene, test_lean }
 import ./slope { Side, Slope, lower_end }
 import ./survey { Survey }
 import ./wagon { longest_roll, never_climbs, whole_way }
@@ -19,7 +19,16 @@ const hill_seed = 3
 const queue_length = wagon_length * F64(wagon_count - 1)
 const hill_run = 2.0 * farthest_stop - queue_length
 
+// Each cue leans the scene's way, and by the same 15° whichever way that is.
+spec fn shows_scene(picture: Picture, scene: Scene) -> Bool {
+  every cue: Cue {
+    picture.lean.of(cue) == if scene.lean(cue) == :left { -150 } else { 150 }
+  }
+}
+
 fn stretch_picture(survey: Survey, stretch: Int, slope: Slope) -> Picture {
+  claim result.slope == slope and shows_scene(result, survey.order[stretch])
+
   scene = survey.order[stretch]
   Picture {
     seed: survey.seed +% u32(stretch),
@@ -44,39 +53,53 @@ spec fn parked(end: Side, ahead: Int) -> F64 {
   if end == :left { -distance } else { distance }
 }
 
-pub fn attempt_picture(survey: Survey, stretch: Int, attempt: Attempt) -> Picture {
-  claim result.slope == attempt.slope and result.wagons.size == 1
+pub fn attempt_picture(play: Play) -> Picture {
+  claim result.slope == play.attempt.slope and result.wagons.size == 1
+  claim shows_scene(result, play.scene())
 
   // The wagon stays on the pivot, or else rolls down to the buffer at the lower end.
   spec x = result.wagons[0].x
-  claim if result.slope == 0 or not attempt.is_released { x == 0.0 }
-  claim if result.slope != 0 and attempt.elapsed >= 100 { is_lower(result.slope, x, 0.0) }
-  claim if lower_end(result.slope) is some(end) and attempt.elapsed == longest_roll {
+  claim if result.slope == 0 or not play.attempt.is_released { x == 0.0 }
+  claim if result.slope != 0 and play.attempt.elapsed >= 100 { is_lower(result.slope, x, 0.0) }
+  claim if lower_end(result.slope) is some(end) and play.attempt.elapsed == longest_roll {
     x == parked(end, 0)
   }
 
   // The plumb line would give level away.
-  claim if not attempt.is_released { result.plumb_time == 0 }
+  claim if not play.attempt.is_released { result.plumb_time == 0 }
 
   Picture {
-    ..stretch_picture(survey, stretch, attempt.slope),
-    wagons: [Wagon { x: rolled(farthest_stop, attempt.wagon_travel()), cargo: :goat }],
-    plumb_time: attempt.plumb_time(),
+    ..stretch_picture(play.survey, play.stretch, play.attempt.slope),
+    wagons: [Wagon { x: rolled(farthest_stop, play.attempt.wagon_travel()), cargo: :goat }],
+    plumb_time: play.attempt.plumb_time(),
   }
 }
 
 // The survey's wagon is never drawn higher than it was.
-pub proof fn attempt_never_climbs(survey: Survey, stretch: Int, earlier: Attempt, later: Attempt) {
-  require 0 <= stretch < survey.order.size
-  require earlier.slope == later.slope and earlier.elapsed <= later.elapsed
+pub proof fn attempt_never_climbs(earlier: Play, later: Play) {
+  require earlier.attempt.slope == later.attempt.slope
+  require earlier.attempt.elapsed <= later.attempt.elapsed
   claim not is_lower(
-    later.slope,
-    attempt_picture(survey, stretch, earlier).wagons[0].x,
-    attempt_picture(survey, stretch, later).wagons[0].x,
+    later.attempt.slope,
+    attempt_picture(earlier).wagons[0].x,
+    attempt_picture(later).wagons[0].x,
   )
 
-  never_climbs(later.slope, earlier.elapsed, later.elapsed)
-  every_step_shows(farthest_stop, earlier.wagon_travel(), later.wagon_travel())
+  slope = later.attempt.slope
+  never_climbs(slope, earlier.attempt.elapsed, later.attempt.elapsed)
+  (from, to) = (earlier.attempt.wagon_travel(), later.attempt.wagon_travel())
+  prove (if slope >= 0 { from <= to }) and (if slope <= 0 { from >= to })
+  every_step_shows(farthest_stop, from, to)
+}
+
+// However the survey goes on, the slope that a loose wagon is pictured on reaches the findings as
+// the reading for the scene in that picture.
+pub proof fn reading_is_what_was_shown(play: Play, finished: Survey, scene: Scene) {
+  require play.attempt.is_released and shows_scene(attempt_picture(play), scene)
+  require finished.continues(play.survey)
+  claim if finished.readings() is some(readings) {
+    readings[Int(scene)] == attempt_picture(play).slope
+  }
 }
 
 // How far a wagon has come, on a journey that's `run` long.
@@ -149,6 +172,12 @@ pub proof fn ride_never_climbs(slope: Slope, earlier: Ride, later: Ride, wagon: 
 }
 
 pub fn survey_ring(survey: Survey, eye: Eye) -> Sight {
+  claim result is :ring(pictures, _)
+    and pictures.size == survey.slopes.size
+    and (every i, shown in pictures {
+      shown.slope == survey.slopes[i] and shows_scene(shown, survey.order[i])
+    })
+
   around = List.filled_by(survey.slopes.size, i => stretch_picture(survey, i, survey.slopes[i]))
   :ring(around, ride_picture(hill_for(eye) else stock_hill, Ride()))
 }

@@ -35,6 +35,14 @@ pub fn Survey.new(seed: u32) -> Survey {
 
 pub fn Survey.is_finished(self) -> Bool { @slopes.size == scene_count }
 
+// Whether this is the same survey, with all the readings that it had then and perhaps more.
+pub fn Survey.continues(self, earlier: Survey) -> Bool {
+  @seed == earlier.seed
+    and @order == earlier.order
+    and @slopes.size >= earlier.slopes.size
+    and @slopes[..earlier.slopes.size] == earlier.slopes
+}
+
 // Where the track stands before the player touches it. Stretches are counted from 0.
 pub fn Survey.starting_slope(self, stretch: Int) -> Slope {
   require 0 <= stretch < scene_count

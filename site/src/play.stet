@@ -1,0 +1,99 @@
+// Where the player has got to. It's all in one record, so that its parts can't disagree.
+import ./attempt { Attempt }
+import ./scene { Scene, scene_count }
+import ./slope { tipped }
+import ./survey { Survey }
+import ./wagon { longest_roll }
+
+pub type Screen = welcome | leveling | findings | own_hill
+
+pub type Play {
+  pub readonly survey: Survey,
+  pub readonly screen: Screen = :welcome,
+  pub readonly stretch: Int = 0,
+  pub readonly attempt: Attempt = Attempt(0),
+}
+  claim 0 <= @stretch < scene_count
+  // The stretch that's being leveled is the first that has no reading.
+  claim if @screen == :leveling and not @attempt.is_released { @survey.slopes.size == @stretch }
+  // Once its wagon is loose, its reading is the slope that the wagon is on.
+  claim if @attempt.is_released {
+    @survey.slopes.size == @stretch + 1 and @survey.slopes[@stretch] == @attempt.slope
+  }
+  claim if @screen is :findings | :own_hill { @survey.slopes.size == scene_count }
+  // In this tab, only a release changes the survey.
+  claim every method except [release, adopt] { @survey == old @survey }
+
+pub fn Play.new(survey: Survey) -> Play { Play { survey } }
+
+pub fn Play.scene(self) -> Scene { @survey.order[@stretch] }
+
+// Goes to the first stretch that has no reading, or to the findings if there's none left.
+pub fn Play.resume(edit self) {
+  claim @screen == if @survey.slopes.size == scene_count { :findings } else { :leveling }
+  claim if @screen == :leveling {
+    not @attempt.is_touched
+      and not @attempt.is_released
+      and @attempt.slope * @scene().start.sign >= 30
+  }
+
+  if @survey.is_finished() {
+    @screen = :findings
+    return
+  }
+
+  @stretch = @survey.slopes.size
+  @attempt = Attempt(@survey.starting_slope(@stretch))
+  @screen = :leveling
+}
+
+pub fn Play.visit_hill(edit self) {
+  if @survey.is_finished() { @screen = :own_hill }
+}
+
+// Takes up another survey: a new one, or one that another tab has saved.
+pub fn Play.adopt(edit self, survey: Survey) {
+  claim @survey == survey
+
+  // A track that was leveled under one scene is never carried into another.
+  claim not @attempt.is_touched
+
+  has_begun = @screen != :welcome
+  self = Play(survey)
+  if has_begun { @resume() }
+}
+
+pub fn Play.tip(edit self, tenths: Int) {
+  claim self == Play { ..old self, attempt: @attempt }
+  claim if not old @attempt.is_released { @attempt.slope == tipped(old @attempt.slope, tenths) }
+
+  @attempt.tip(tenths)
+}
+
+pub fn Play.advance(edit self, milliseconds: Size) {
+  claim self == Play { ..old self, attempt: @attempt }
+  claim if old @attempt.is_released {
+    @attempt.elapsed == min(old @attempt.elapsed + milliseconds, longest_roll)
+  }
+
+  @attempt.advance(milliseconds)
+}
+
+// Lets the wagon go and records the reading, or returns false if there's none to take.
+pub fn Play.release(edit self) -> Bool {
+  claim result == old (@screen == :leveling and @attempt.is_touched and not @attempt.is_released)
+  claim if result {
+    @attempt.is_released
+      and @stretch == old @stretch
+      and @survey.slopes == old @survey.slopes + [old @attempt.slope]
+  } else {
+    self == old self
+  }
+
+  claim @survey.order == old @survey.order and @survey.seed == old @survey.seed
+
+  if @screen != :leveling or not @attempt.can_release() { return false }
+  @attempt.release()
+  @survey.record(@stretch, @attempt.slope)
+  true
+}
