@@ -47,6 +47,9 @@ pub fn tip(tenths: Int) { @play.tip(tenths) }
 
 // The reading is saved before the wagon moves, so a reload can't take back a bad one.
 pub fn release() {
+  // A tab that was frozen hasn't heard of the readings that were saved meanwhile.
+  @saved.read_again()
+  follow_other_tab()
   if @play.release() { save() }
 }
 

@@ -1,3 +1,4 @@
+import json
 import test_tabs { BrowserTab, css, wait }
 import ./helpers { open_survey, open_saved, let_roll, set_slope, shows_plumb, survey_after }
 
@@ -83,6 +84,16 @@ test "a tab on the first screen stays there while another one plays" {
   expect waiting.is_visible("Stretch 2 of 8")
 }
 
+test "a tab that missed another's saves catches up, and replaces none of its readings" {
+  tab = open_saved(survey_after(1))
+  newer = "\{\"survey\":{json.encode(survey_after(5))}}"
+  tab.store(:local, "survey", newer, is_heard: false)
+  tab.click("Tip left 0.1°")
+  tab.click("Release the wagon")
+  expect tab.stored(:local, "survey") == newer
+  expect tab.is_visible("Stretch 6 of 8") and tab.is_disabled("Release the wagon")
+}
+
 test "a damaged save starts a new survey" {
   tab = open_saved(survey_after(3))
   expect tab.is_visible("Stretch 4 of 8")
@@ -99,4 +110,22 @@ test "play goes on when nothing can be saved" {
   let_roll(tab)
   tab.click("Next stretch")
   expect tab.is_visible("Stretch 2 of 8") and misses(tab) == ["0.5°"]
+}
+
+test "an older save doesn't undo readings that couldn't be saved" {
+  (stretches, goal) = each((2, "Stretch 5 of 8"), (8, "Stretch 3 of 8"))
+  tab = open_saved(survey_after(stretches))
+  tab.set_storage_full(true)
+  if stretches == 8 {
+    tab.click("Survey again")
+    tab.click("Start over")
+  }
+
+  for _ in 0..2 {
+    tab.click("Tip left 0.1°")
+    let_roll(tab)
+    tab.click("Next stretch")
+  }
+
+  expect tab.is_visible(goal)
 }
