@@ -20,6 +20,9 @@ spec fn drag(eye: Eye, lean: PerCue<Int>) -> Int {
   Cue.all.sum(cue => if lean.of(cue) > 0 { eye.pull.of(cue) } else { -eye.pull.of(cue) })
 }
 
+// The slope that a hill should seem to have, on a straight screen.
+pub spec fn seeming_slope(eye: Eye, hill: Hill) -> Int { hill.slope - drag(eye, hill.lean) }
+
 // This is none for an eye that's too steady to fool.
 pub fn hill_for(eye: Eye) -> Hill? {
   claim (result is none) == (Cue.all.sum(cue => eye.pull.of(cue).abs()) < 2)
@@ -49,7 +52,7 @@ fn lean_for(eye: Eye, cue: Cue, downhill: Side) -> Int {
 // the player's own screen, and also on a straight one.
 pub proof fn seems_to_climb(eye: Eye) {
   claim if hill_for(eye) is some(hill) {
-    spec seeming = hill.slope - drag(eye, hill.lean)
+    spec seeming = seeming_slope(eye, hill)
     (hill.slope > 0 and seeming < 0 and seeming - eye.offset < 0)
       or (hill.slope < 0 and seeming > 0 and seeming - eye.offset > 0)
   }
@@ -61,7 +64,15 @@ pub proof fn seems_to_climb(eye: Eye) {
 }
 
 // How steep the climb should look on a straight screen, in tenths of a degree.
-pub fn seeming_climb(eye: Eye, hill: Hill) -> Int { total_sway(eye) - hill.slope.abs() }
+pub fn seeming_climb(eye: Eye, hill: Hill) -> Int {
+  proved require hill_for(eye) == hill
+  claim result == seeming_slope(eye, hill).abs()
+
+  // The page never promises a climb of nothing, or one that's slighter than the real descent.
+  claim result >= hill.slope.abs() >= 1
+
+  total_sway(eye) - hill.slope.abs()
+}
 
 // These figures are a guess, for someone who hasn't been surveyed or can't be fooled.
 pub const stock_eye = Eye { pull: PerCue { ridges: 4, trunks: 3, tracks: 3 }, offset: 0 }

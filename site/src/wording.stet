@@ -1,6 +1,6 @@
 // The sentences that report a result.
 import ./eye { Eye }
-import ./hill { hill_for, seeming_climb }
+import ./hill { hill_for, seeming_climb, seeming_slope }
 import ./scene { Cue }
 import ./slope { Slope, degrees, lower_end }
 import ./wagon { longest_roll, travel }
@@ -82,6 +82,10 @@ pub fn hill_title(eye: Eye) -> Text {
 }
 
 pub fn hill_detail(eye: Eye) -> Text {
+  claim if hill_for(eye) is some(built) {
+    result.ends_with(" go up a slope of about {degrees(seeming_slope(eye, built).abs())}.")
+  }
+
   hill = hill_for(eye)
     else return "The scenery hardly moved you, so there’s no hill to build from it. Here is our stock one, to try on a friend."
   weakness = match eye.strongest() {
