@@ -118,6 +118,13 @@ pub fn ride_picture(hill: Hill, ride: Ride) -> Picture {
   claim result.slope == hill.slope and result.wagons.size == wagon_count
   claim every i, wagon in result.wagons { identical(wagon, hill_wagon(result.slope, ride, i)) }
 
+  // A cue that's all there has the lean that the hill was built with.
+  claim every cue: Cue {
+    if ride.presence(cue) == 1.0 and hill.lean.of(cue).abs() <= 900 {
+      result.lean.of(cue) == hill.lean.of(cue)
+    }
+  }
+
   Picture {
     seed: hill_seed,
     light: :golden,
@@ -134,7 +141,13 @@ pub fn ride_picture(hill: Hill, ride: Ride) -> Picture {
 }
 
 fn eased_lean(hill: Hill, ride: Ride, cue: Cue) -> Int {
-  (F64(hill.lean.of(cue)) * ride.presence(cue)).round().to_int_clamped()
+  scaled(hill.lean.of(cue), ride.presence(cue))
+}
+
+fn scaled(tenths: Int, share: F64) -> Int {
+  claim if share == 1.0 and tenths.abs() <= 900 { result == tenths }
+
+  (F64(tenths) * share).round().to_int_clamped()
 }
 
 // The wagons queue against the buffer at the high end, and end up queued at the low one.
