@@ -1,6 +1,6 @@
 // What a finished survey says about the player's eye.
 import ./scene { Cue, PerCue, Scene, scene_count }
-import ./slope { Slope }
+import ./slope { Side, Slope }
 import ./survey { Readings }
 
 pub data Eye {
@@ -19,7 +19,20 @@ pub fn Eye.level_in(self, scene: Scene) -> Int {
     + @pull.tracks * scene.tracks.sign
 }
 
+spec fn total_when(readings: Readings, cue: Cue, side: Side) -> Int {
+  Scene.all.sum(scene => if scene.lean(cue) == side { Int(readings[Int(scene)]) } else { 0 })
+}
+
 pub fn measure(readings: Readings) -> Eye {
+  // To the nearest tenth, a pull is half the gap between two averages of four readings, and the
+  // offset is the average of all eight.
+  claim every cue: Cue {
+    spec gap = total_when(readings, cue, :right) - total_when(readings, cue, :left)
+    (8 * result.pull.of(cue) - gap).abs() <= 4
+  }
+
+  claim (8 * result.offset - readings.sum(slope => Int(slope))).abs() <= 4
+
   Eye {
     pull: PerCue {
       ridges: pull_of(:ridges, readings),
