@@ -9,6 +9,10 @@ import ./leveling { Leveling }
 import ./own_hill { OwnHill }
 import ./welcome { Welcome }
 
+// The survey stays in the browser, and is only ever saved as the state of play has it.
+claim never uses network
+claim never uses Storage.set except [journey.save]
+
 // The site works from any folder.
 const config = site.Config { base: "./" }
 

@@ -17,6 +17,8 @@ pub type Survey {
   claim every later in 0..@order.size {
     every earlier in 0..later { @order[earlier] != @order[later] }
   }
+  // No reading is ever replaced, or filed under another scene.
+  claim every method { @continues(old self) }
 
 pub Survey is Json
 
@@ -36,7 +38,7 @@ pub fn Survey.new(seed: u32) -> Survey {
 pub fn Survey.is_finished(self) -> Bool { @slopes.size == scene_count }
 
 // Whether this is the same survey, with all the readings that it had then and perhaps more.
-pub fn Survey.continues(self, earlier: Survey) -> Bool {
+pub spec fn Survey.continues(self, earlier: Survey) -> Bool {
   @seed == earlier.seed
     and @order == earlier.order
     and @slopes.size >= earlier.slopes.size
