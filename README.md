@@ -30,24 +30,31 @@ These are proved, for every input.
 
 | Rule | Where |
 |-|-|
-| A wagon stays put on a level track. On any other it rolls toward the lower end, never gains height, and goes the whole way. | `wagon.stet` |
-| A slope is a whole number of tenths of a degree, from 8° left to 8° right. This is its type, and a saved survey is checked against it. | `slope.stet` |
-| Tipping the track does nothing once the wagon has been released. | `attempt.stet` |
-| Each cue leans left in four scenes and right in four, and every scene has a twin in which only that cue differs. | `scene.stet` |
+| A wagon stays put on a level track. On any other, as its clock runs, it rolls toward the lower end, never gains height, and goes the whole way. That holds of its place in the picture too, in the survey and on a hill, and no switch changes it. | `wagon.stet`, `ride.stet`, `staging.stet` |
+| The verdict names the way that the wagon went, and the slope. So do the tags on the canvas: the verdict's says "down" at the lower end, and each in the ring gives its own picture's slope and side. | `wording.stet`, `draw/plumb.stet`, `draw/sight.stet` |
+| Nothing tips the track once the wagon has been released. | `attempt.stet` |
+| Each cue leans left in four scenes and right in four, and every scene has a twin in which only that cue differs. Its picture has it leaning 15° either way. | `scene.stet`, `staging.stet` |
+| Painting a picture turns the pen by its slope and by its tracks' lean, and gives the ridges and trees its leans, with nothing added. | `draw/picture.stet` |
 | A survey has every scene exactly once. Recording a reading never replaces an earlier one, and there are no results until all eight are in. | `survey.stet` |
-| Adding the same tilt to all eight readings changes no cue's pull. If the readings are made of three pulls and a steady tilt, exactly those are found. | `eye.stet` |
+| Releasing the wagon on a track that has been touched records the slope that the wagon is on. That reading reaches the findings under the scene that was in the picture. | `play.stet`, `staging.stet` |
+| Each pull and the steady tilt are as described above, to the nearest tenth. Adding the same tilt to all eight readings changes no cue's pull. If the readings are made of three pulls and a steady tilt, exactly those are found. | `eye.stet` |
 | The strongest cue is the one with the largest pull in either direction. A tie gives all that are in it, and no pull gives none. | `eye.stet` |
-| Any eye whose pulls add up to 0.2° gets a hill. By its measured pulls, that hill seems to tip the opposite way from its real slope, with or without the steady tilt. | `hill.stet` |
+| Any eye whose pulls add up to 0.2° gets a hill. By its measured pulls, that hill seems to tip the opposite way from its real slope, with or without the steady tilt. The climb that the page quotes is that seeming slope, without the steady tilt. | `hill.stet`, `wording.stet` |
 
 The last of these takes it that the pulls simply add up. Whether a person really sees a climb can't be proved, and hasn't been tried on people. The stock hill's figures are a guess.
 
-These are only tested.
+The compiler also checks that the page's code never uses the network, and writes to `Storage` only by way of the function that saves the survey (`app.stet`).
 
-- **The drawing.** Tests read the canvas's pixels to check the track's slope, to about half a degree, and the wagons' places, the plumb line and the way that each cue leans. No test reads the words that are painted on the canvas.
-- **The page.** That covers recording the slope that was on the screen, the words and figures of the verdicts and findings, the margin of error, dragging, touch, keys, reloads, two tabs, links and phones' screens.
+A slope is a whole number of tenths of a degree, from 8° left to 8° right. That's its type, and its range is checked at run time wherever it isn't proved. A saved survey and a link are checked as they're read.
+
+The proofs stop at the canvas's own methods, and at the views and handlers. So these are only tested.
+
+- **What ends up on the canvas.** No claim says which shapes are drawn while the pen is turned, or how its turns add up. Tests measure that from the pixels: the track's slope to 0.03°, and the leans of the front ridge, the tall pines and both viaducts to 0.2°, in all eight scenes and on a hill. They also find the wagons and the plumb line. They see that a tag has lettering, but can't read it, and they don't measure the ring's small pictures.
+- **The page.** That covers handing the right picture and sentence to each view, running the wagons' clock, the findings' words, the margin of error, the average miss, dragging, touch, keys, links and phones' screens.
+- **Saving.** That covers reloads, full or damaged storage, two tabs, and a tab that missed another's saves. A browser has no lock on this storage, so if two tabs release their wagons within a few milliseconds, one reading can still replace the other.
 
 ## The code
 
-It's all in site/src. The files in the table above, with `ride.stet`, `grip.stet`, `link.stet` and `wording.stet`, have no vars or views. `journey.stet` holds the state of play, `staging.stet` turns that into pictures, and `draw/` paints them. The screens are `welcome.stet`, `leveling.stet`, `findings.stet` and `own_hill.stet`.
+It's all in site/src. The files in the table above, with `slope.stet`, `grip.stet` and `link.stet`, have no vars or views. `play.stet` has the state of play, `journey.stet` holds and saves it, `staging.stet` turns it into pictures, and `draw/` paints them. `pixels.tests` measures the canvas for the other tests. The screens are `welcome.stet`, `leveling.stet`, `findings.stet` and `own_hill.stet`.
 
 The page uses Stet's look, icons, dialog, toasts and shortcuts. It has no slider for the track, since a slider's middle would give level away. It leaves out extra/data_table, since the three pulls are a bar chart and the eight readings are pictures.
