@@ -32,10 +32,12 @@ pub fn survey_after(stretches: Int, readings: Readings = sample_readings) -> Sur
   survey
 }
 
+pub fn saved_text(survey: Survey) -> Text { "\{\"survey\":{json.encode(survey)}}" }
+
 pub fn open_saved(survey: Survey) -> BrowserTab {
   tab = open_blank_tab()
   tab.set_frame_rate(5)
-  tab.store(:local, "survey", "\{\"survey\":{json.encode(survey)}}")
+  tab.store(:local, "survey", saved_text(survey))
   tab.visit("/")
   tab
 }

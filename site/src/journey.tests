@@ -1,6 +1,7 @@
-import json
 import test_tabs { BrowserTab, css, wait }
-import ./helpers { open_survey, open_saved, let_roll, set_slope, shows_plumb, survey_after }
+import ./helpers {
+  open_survey, open_saved, let_roll, saved_text, set_slope, shows_plumb, survey_after,
+}
 
 with test_tabs
 
@@ -86,7 +87,7 @@ test "a tab on the first screen stays there while another one plays" {
 
 test "a tab that missed another's saves catches up, and replaces none of its readings" {
   tab = open_saved(survey_after(1))
-  newer = "\{\"survey\":{json.encode(survey_after(5))}}"
+  newer = saved_text(survey_after(5))
   tab.store(:local, "survey", newer, is_heard: false)
   tab.click("Tip left 0.1°")
   tab.click("Release the wagon")
@@ -128,4 +129,24 @@ test "an older save doesn't undo readings that couldn't be saved" {
   }
 
   expect tab.is_visible(goal)
+}
+
+test "a tab whose save failed still follows another, and replaces none of its readings" {
+  is_heard = each(true, false)
+  tab = open_saved(survey_after(2))
+  tab.set_storage_full(true)
+  tab.click("Tip left 0.1°")
+  let_roll(tab)
+  tab.click("Next stretch")
+  tab.set_storage_full(false)
+
+  newer = saved_text(survey_after(7))
+  tab.store(:local, "survey", newer, is_heard: is_heard)
+  if not is_heard {
+    tab.click("Tip left 0.1°")
+    tab.click("Release the wagon")
+  }
+
+  expect tab.stored(:local, "survey") == newer
+  expect tab.is_visible("Stretch 8 of 8") and tab.is_disabled("Release the wagon")
 }
