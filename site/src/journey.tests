@@ -1,3 +1,5 @@
+import json
+import random
 import test_tabs { BrowserTab, css, wait }
 import ./helpers {
   open_survey, open_saved, let_roll, saved_text, set_slope, shows_plumb, survey_after,
@@ -149,4 +151,86 @@ test "a tab whose save failed still follows another, and replaces none of its re
 
   expect tab.stored(:local, "survey") == newer
   expect tab.is_visible("Stretch 8 of 8") and tab.is_disabled("Release the wagon")
+}
+
+// What can happen between one tab, another that shares its storage, and the storage itself.
+type Step = release(is_full: Bool) | other_tab_saves(is_heard: Bool) | reload
+
+const every_step: List<Step> = [
+  :release(false), :release(true), :other_tab_saves(false), :other_tab_saves(true), :reload,
+]
+
+// Each step is painted in Chromium, so the hundreds of runs that a parameter gets would be too
+// slow.
+fn drawn_steps(seed: u32) -> List<Step> {
+  var rng = random.new(seed)
+  var steps = List<Step>()
+  for _ in 0..30 { steps.push(every_step[rng.below(every_step.size)]) }
+  steps
+}
+
+fn saved_survey(tab: BrowserTab) -> Survey {
+  text = tab.stored(:local, "survey") else panic("a survey was saved")
+  json.decode<Saved>(text).survey else panic("a survey was saved")
+}
+
+fn has_readings_of(survey: Survey, earlier: Survey) -> Bool {
+  earlier.slopes.is_empty()
+    or (survey.seed == earlier.seed
+      and survey.slopes.size >= earlier.slopes.size
+      and survey.slopes[..earlier.slopes.size] == earlier.slopes)
+}
+
+fn is_at_findings(tab: BrowserTab) -> Bool { tab.count(css(".pulls")) == 1 }
+
+fn readings_shown(tab: BrowserTab) -> Int {
+  if is_at_findings(tab) { 8 } else { misses(tab).size }
+}
+
+// The other tab takes two more readings, in a new survey if this one is finished.
+fn played_on(survey: Survey) -> Survey {
+  var next = if survey.is_finished() { Survey(survey.seed +% 1) } else { copy survey }
+  for _ in 0..2 { next.record(next.slopes.size, 5) }
+  next
+}
+
+fn take_reading(tab: BrowserTab) {
+  tab.press("left")
+  tab.press("r")
+  wait(2s)
+  if not is_at_findings(tab) and tab.is_enabled(css(".primary")) { tab.click(css(".primary")) }
+}
+
+test "whatever two tabs and their storage do, no saved reading is lost" {
+  set_time_limit(120s)
+  tab = open_saved(survey_after(1))
+  var has_missed_a_save = false
+  for step in drawn_steps(each(1, 2, 3, 4, 5, 6)) {
+    earlier = saved_survey(tab)
+    match step {
+      :release(is_full) => if not is_at_findings(tab) {
+        shown = readings_shown(tab)
+        tab.set_storage_full(is_full)
+        take_reading(tab)
+        tab.set_storage_full(false)
+
+        // The tab either catches up or takes the reading, which is saved if there's room.
+        expect readings_shown(tab)
+          == if has_missed_a_save { earlier.slopes.size } else { shown + 1 }
+        expect is_full or saved_survey(tab).slopes.size == readings_shown(tab)
+        expect has_readings_of(saved_survey(tab), earlier)
+        has_missed_a_save = false
+      }
+      :other_tab_saves(is_heard) => {
+        tab.store(:local, "survey", saved_text(played_on(earlier)), is_heard: is_heard)
+        expect not is_heard or readings_shown(tab) == saved_survey(tab).slopes.size
+        has_missed_a_save = not is_heard
+      }
+      :reload => {
+        tab.reload()
+        expect saved_survey(tab) == earlier and readings_shown(tab) == earlier.slopes.size
+        has_missed_a_save = false
+      }
+    }
+  }
 }
