@@ -9,10 +9,18 @@ import ./survey { Survey }
 data Saved { survey: Survey? = none }
 Saved is Json
 
-live saved = storage.slot("survey", Saved {}, on.outside_change: follow_other_tab())
+const storage_key = "survey"
+
+// The slot is only written. Once a save has failed, it holds on to that value and stops hearing
+// other tabs, so it can't say what's really stored.
+live slot = storage.slot(storage_key, Saved {})
+live other_tabs = storage.watch(storage_key, on.outside_change: follow_other_tab())
+
+// What was stored when this tab last looked. Anything else there is another tab's doing.
+var last_seen = stored_survey()
 
 // Play goes on from this copy, even in a browser that can't save it.
-pub var play = Play(@saved.value.survey else new_survey())
+pub var play = Play(@last_seen else new_survey())
 
 pub live survey = @play.survey
 pub live screen = @play.screen
@@ -32,7 +40,15 @@ task roll {
 
 fn new_survey() -> Survey { Survey(u32(Random.below(1 << 32))) }
 
-fn save() { @saved.set(Saved { survey: @play.survey }) }
+fn stored_survey() -> Survey? {
+  saved = try json.try_decode<Saved>(try Storage.get(:local, storage_key))
+  saved.survey
+}
+
+fn save() {
+  @slot.set(Saved { survey: @play.survey })
+  @last_seen = stored_survey()
+}
 
 pub fn resume() { @play.resume() }
 
@@ -48,13 +64,15 @@ pub fn tip(tenths: Int) { @play.tip(tenths) }
 // The reading is saved before the wagon moves, so a reload can't take back a bad one.
 pub fn release() {
   // A tab that was frozen hasn't heard of the readings that were saved meanwhile.
-  @saved.read_again()
   follow_other_tab()
   if @play.release() { save() }
 }
 
-// Two tabs share one survey, so that neither saves over the other's readings.
+// Two tabs share one survey, so that neither saves over the other's readings. What another tab has
+// saved wins over any readings that this one couldn't save.
 fn follow_other_tab() {
-  other = @saved.value.survey else return
-  if other != @play.survey { @play.adopt(other) }
+  stored = stored_survey()
+  if stored == @last_seen { return }
+  @last_seen = stored
+  if stored is some(other) and other != @play.survey { @play.adopt(other) }
 }
