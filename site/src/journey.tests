@@ -153,6 +153,20 @@ test "a tab whose save failed still follows another, and replaces none of its re
   expect tab.is_visible("Stretch 8 of 8") and tab.is_disabled("Release the wagon")
 }
 
+test "starting over replaces only the survey that the player was asked about" {
+  (stretches, goal) = each((5, "Stretch 6 of 8"), (8, "Nothing sways you."))
+  is_heard = each(true, false)
+  var newer = Survey(8)
+  for stretch in 0..stretches { newer.record(stretch, 5) }
+
+  tab = open_saved(survey_after(8))
+  tab.click("Survey again")
+  tab.store(:local, "survey", saved_text(newer), is_heard: is_heard)
+  tab.click("Start over")
+  expect tab.stored(:local, "survey") == saved_text(newer) and tab.is_visible(goal)
+  expect tab.is_visible("Your survey has changed in another tab, so it wasn’t replaced.")
+}
+
 // What can happen between one tab, another that shares its storage, and the storage itself.
 type Step = release(is_full: Bool) | other_tab_saves(is_heard: Bool) | reload
 
