@@ -13,6 +13,12 @@ import ./welcome { Welcome }
 claim never uses network
 claim never uses Storage.set except [journey.save]
 
+// Only these two save it, and each claims that it first looks at what other tabs have saved.
+claim never uses Storage.set except [journey.release, journey.start_over]
+
+// No survey is thrown away without a yes.
+claim before journey.start_over { dialog.confirm returned true }
+
 // The site works from any folder.
 const config = site.Config { base: "./" }
 

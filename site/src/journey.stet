@@ -55,6 +55,8 @@ pub fn resume() { @play.resume() }
 pub fn visit_hill() { @play.visit_hill() }
 
 pub fn start_over() {
+  claim before save() { follow_other_tab called }
+
   @play.adopt(new_survey())
   save()
 }
@@ -63,6 +65,8 @@ pub fn tip(tenths: Int) { @play.tip(tenths) }
 
 // The reading is saved before the wagon moves, so a reload can't take back a bad one.
 pub fn release() {
+  claim before save() { follow_other_tab called }
+
   // A tab that was frozen hasn't heard of the readings that were saved meanwhile.
   follow_other_tab()
   if @play.release() { save() }

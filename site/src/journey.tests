@@ -168,10 +168,11 @@ test "starting over replaces only the survey that the player was asked about" {
 }
 
 // What can happen between one tab, another that shares its storage, and the storage itself.
-type Step = release(is_full: Bool) | other_tab_saves(is_heard: Bool) | reload
+// To play is to take a reading, or to start over from the findings.
+type Step = play(is_full: Bool) | other_tab_saves(is_heard: Bool) | reload
 
 const every_step: List<Step> = [
-  :release(false), :release(true), :other_tab_saves(false), :other_tab_saves(true), :reload,
+  :play(false), :play(true), :other_tab_saves(false), :other_tab_saves(true), :reload,
 ]
 
 // Each step is painted in Chromium, so the hundreds of runs that a parameter gets would be too
@@ -189,10 +190,9 @@ fn saved_survey(tab: BrowserTab) -> Survey {
 }
 
 fn has_readings_of(survey: Survey, earlier: Survey) -> Bool {
-  earlier.slopes.is_empty()
-    or (survey.seed == earlier.seed
-      and survey.slopes.size >= earlier.slopes.size
-      and survey.slopes[..earlier.slopes.size] == earlier.slopes)
+  survey.seed == earlier.seed
+    and survey.slopes.size >= earlier.slopes.size
+    and survey.slopes[..earlier.slopes.size] == earlier.slopes
 }
 
 fn is_at_findings(tab: BrowserTab) -> Bool { tab.count(css(".pulls")) == 1 }
@@ -215,24 +215,31 @@ fn take_reading(tab: BrowserTab) {
   if not is_at_findings(tab) and tab.is_enabled(css(".primary")) { tab.click(css(".primary")) }
 }
 
-test "whatever two tabs and their storage do, no saved reading is lost" {
+fn confirm_new_survey(tab: BrowserTab) {
+  tab.click("Survey again")
+  tab.click("Start over")
+}
+
+test "whatever two tabs and their storage do, no saved reading is lost unasked" {
   set_time_limit(120s)
-  tab = open_saved(survey_after(1))
+  tab = open_saved(survey_after(6))
   var has_missed_a_save = false
+  var given_up: Survey? = none
   for step in drawn_steps(each(1, 2, 3, 4, 5, 6)) {
     earlier = saved_survey(tab)
     match step {
-      :release(is_full) => if not is_at_findings(tab) {
-        shown = readings_shown(tab)
+      :play(is_full) => {
+        is_starting_over = is_at_findings(tab)
+        goal = if is_starting_over { 0 } else { readings_shown(tab) + 1 }
         tab.set_storage_full(is_full)
-        take_reading(tab)
+        if is_starting_over { confirm_new_survey(tab) } else { take_reading(tab) }
         tab.set_storage_full(false)
+        if is_starting_over and not has_missed_a_save { given_up = earlier }
 
-        // The tab either catches up or takes the reading, which is saved if there's room.
-        expect readings_shown(tab)
-          == if has_missed_a_save { earlier.slopes.size } else { shown + 1 }
+        // The tab either catches up or does as it's told, and saves that if there's room.
+        expect readings_shown(tab) == if has_missed_a_save { earlier.slopes.size } else { goal }
         expect is_full or saved_survey(tab).slopes.size == readings_shown(tab)
-        expect has_readings_of(saved_survey(tab), earlier)
+        expect given_up == earlier or has_readings_of(saved_survey(tab), earlier)
         has_missed_a_save = false
       }
       :other_tab_saves(is_heard) => {
@@ -242,8 +249,10 @@ test "whatever two tabs and their storage do, no saved reading is lost" {
       }
       :reload => {
         tab.reload()
+        if earlier.slopes.is_empty() { tab.click("Start the survey") }
         expect saved_survey(tab) == earlier and readings_shown(tab) == earlier.slopes.size
         has_missed_a_save = false
+        given_up = none
       }
     }
   }
