@@ -1,5 +1,6 @@
 // The screen that tells the player what the survey found.
 import widgets/dialog
+import widgets/toasts
 import ./eye { Eye, average_miss, margin, measure }
 import ./journey
 import ./scene { Cue }
@@ -42,13 +43,16 @@ pub view Findings(readings: Readings) {
 }
 
 fn ask_to_start_over() {
+  asked_about = journey.survey
   is_sure = await dialog.confirm(
     "Start a new survey?",
     detail: "It will replace your readings and your hill.",
     accept: "Start over",
     is_destructive: true,
   )
-  if is_sure { journey.start_over() }
+  if is_sure and not journey.start_over(asked_about) {
+    toasts.show("Your survey has changed in another tab, so it wasn’t replaced.")
+  }
 }
 
 // Bars are drawn against a whole degree at least, so that a tiny pull doesn't look like a big one.

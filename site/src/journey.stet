@@ -54,11 +54,16 @@ pub fn resume() { @play.resume() }
 
 pub fn visit_hill() { @play.visit_hill() }
 
-pub fn start_over() {
+// The player has only agreed to give up the survey that they were asked about. This returns false
+// if another tab has saved a different one since, which is kept.
+pub fn start_over(asked_about: Survey) -> Bool {
   claim before save() { follow_other_tab called }
 
+  follow_other_tab()
+  if @play.survey != asked_about { return false }
   @play.adopt(new_survey())
   save()
+  true
 }
 
 pub fn tip(tenths: Int) { @play.tip(tenths) }
