@@ -33,6 +33,12 @@ test "the findings and the hill fit a narrow phone, and the hill opens at its vi
   expect not tab.overflows_horizontally(css("html")) and is_in_window(tab, css("canvas"), 568)
 }
 
+test "a window that's zoomed to 400% doesn't scroll sideways" {
+  tab = open_saved(survey_after(7))
+  tab.resize(320, 256)
+  expect not tab.overflows_horizontally(css("html"))
+}
+
 test "the page survives a monkey" {
   set_time_limit(120s)
   tab = open_saved(survey_after(each(0, 7, 8)))
