@@ -1,5 +1,6 @@
 import test_tabs { BrowserTab, css, wait }
-import ./helpers { open_page, open_saved, survey_after }
+import ./helpers { let_roll, open_page, open_saved, survey_after }
+import ./play { Screen }
 
 with test_tabs
 
@@ -37,6 +38,39 @@ test "a window that's zoomed to 400% doesn't scroll sideways" {
   tab = open_saved(survey_after(7))
   tab.resize(320, 256)
   expect not tab.overflows_horizontally(css("html"))
+}
+
+test "no screen spills out of the window, its panel or a control, at any size" {
+  set_time_limit(120s)
+  screen = each(Screen.all)
+  tab = open_saved(survey_after(match screen {
+    :welcome => 0
+    :leveling => 7
+    else => 8
+  }))
+
+  tab.set_reduced_motion(true)
+  match screen {
+    :leveling => {
+      tab.press("left")
+      let_roll(tab)
+    }
+    :own_hill => tab.click("Visit your hill")
+    else => {}
+  }
+
+  // These are phones' sizes, zoomed windows', and both sides of each limit in the style sheet.
+  var spills = List<Text>()
+  for width in [320, 426, 480, 559, 560, 568, 667, 864, 865, 1280] {
+    for height in [240, 320, 512, 513, 900] {
+      tab.resize(width, height)
+      if tab.overflows_horizontally(css("html, .panel, .panel :is(button, label, li)")) {
+        spills.push("{width} by {height}")
+      }
+    }
+  }
+
+  expect spills == []
 }
 
 test "the page survives a monkey" {
