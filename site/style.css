@@ -86,7 +86,7 @@ h1 { grid-area: 1 / 2; margin: 0.75rem 0 0; font-size: 1.35rem; color: var(--bra
 .choices button { flex: 1; white-space: nowrap; }
 .choices input { width: 100%; }
 
-.switches { display: grid; grid-template-columns: 1fr 1fr; gap: 0.2rem 0.5rem; margin: 0; padding: 0; border: 0; }
+.switches { display: grid; grid-template-columns: repeat(auto-fit, minmax(max(8.5rem, 40%), 1fr)); gap: 0.2rem 0.5rem; margin: 0; padding: 0; border: 0; }
 .switches legend { margin-bottom: 0.3rem; padding: 0; font-weight: 400; }
 .switches label { align-items: center; min-height: 2.25rem; margin: 0; font-size: 0.92rem; cursor: pointer; }
 
@@ -109,15 +109,15 @@ h1 { grid-area: 1 / 2; margin: 0.75rem 0 0; font-size: 1.35rem; color: var(--bra
 }
 
 /* A phone on its side keeps the view in sight while the words scroll past. */
-@media (orientation: landscape) and (max-height: 32rem) {
-  main { --scope: min(100dvh - 2rem, 48vw); gap: 0.4rem 2rem; padding: 0.4rem 1.25rem; }
+@media (orientation: landscape) and (max-height: 32rem) and (min-width: 35rem) {
+  main { --scope: min(100dvh - 2rem, 48vw, 100vw - 20rem); gap: 0.4rem 2rem; padding: 0.4rem 1.25rem; }
   h1 { font-size: 1.1rem; margin: 0; }
   .scope { position: sticky; top: 1rem; align-self: start; margin-top: 0.6rem; }
   .panel { gap: 0.5rem; padding-bottom: 0; }
   .message { min-height: 5.4rem; gap: 0.3rem; }
 }
 
-@media (orientation: portrait), (max-width: 54rem) and (min-height: 32.01rem) {
+@media (orientation: portrait), (max-width: 34.99rem), (max-width: 54rem) and (min-height: 32.01rem) {
   main {
     --scope: min(100vw - 2rem, max(100svh - 22.5rem, 16rem));
     grid-template-columns: minmax(0, 32rem);
