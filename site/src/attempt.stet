@@ -26,6 +26,7 @@ pub fn Attempt.new(slope: Slope) -> Attempt { Attempt { slope } }
 // The track is locked once the wagon is loose, so the wagon judges the slope that was recorded.
 pub fn Attempt.tip(edit self, tenths: Int) {
   claim if old @is_released { self == old self } else { @slope == tipped(old @slope, tenths) }
+  claim if not old @is_released { @is_touched == (old @is_touched or tenths != 0) }
 
   if @is_released or tenths == 0 { return }
   @slope = tipped(@slope, tenths)

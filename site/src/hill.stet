@@ -57,9 +57,10 @@ pub proof fn seems_to_climb(eye: Eye) {
       or (hill.slope < 0 and seeming > 0 and seeming - eye.offset > 0)
   }
 
-  // No cue leans less than it did when its pull was measured.
+  // No cue leans less than it did when its pull was measured, or so much further that the pull
+  // would say nothing about it.
   claim if hill_for(eye) is some(hill) {
-    every cue: Cue { hill.lean.of(cue).abs() >= test_lean }
+    every cue: Cue { test_lean <= hill.lean.of(cue).abs() <= test_lean + 50 }
   }
 }
 

@@ -67,6 +67,9 @@ pub fn Play.tip(edit self, tenths: Int) {
   claim self == Play { ..old self, attempt: @attempt }
   claim if not old @attempt.is_released { @attempt.slope == tipped(old @attempt.slope, tenths) }
 
+  // Any move of the track is enough for the wagon to be released.
+  claim if not old @attempt.is_released and tenths != 0 { @attempt.can_release() }
+
   @attempt.tip(tenths)
 }
 

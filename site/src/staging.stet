@@ -7,7 +7,7 @@ import ./draw/sight { Sight }
 import ./eye { Eye }
 import ./hill { Hill, hill_for, stock_hill }
 import ./play { Play }
-import ./ride { Ride, all_under_way, keeps_going, ride_time, wagon_count }
+import ./ride { Ride, all_under_way, keeps_going, plumb_fall, ride_time, wagon_count }
 import ./scene { Cue, PerCue, Scene, test_lean }
 import ./slope { Side, Slope, lower_end }
 import ./survey { Survey }
@@ -67,6 +67,10 @@ pub fn attempt_picture(play: Play) -> Picture {
 
   // The plumb line would give level away.
   claim if not play.attempt.is_released { result.plumb_time == 0 }
+
+  // It's in view with the verdict, and hangs still by the time that the frames stop.
+  claim if play.attempt.has_verdict() { result.plumb_time > 0 }
+  claim if play.attempt.elapsed == longest_roll { result.plumb_time >= plumb_fall }
 
   Picture {
     ..stretch_picture(play.survey, play.stretch, play.attempt.slope),
