@@ -69,11 +69,9 @@ fn shows_on_track(tab: BrowserTab, slope: Int, along: F64, below: F64, color: Co
   shows(tab, x, y, color)
 }
 
-// This is right to within 0.03°, so it tells any slope from the next.
 pub fn shows_track(tab: BrowserTab, slope: Int) -> Bool {
   [-350.0, 350.0].all(along => shows_on_track(tab, slope, along, 13.0, girder_red))
-    and Pixels(tab).track_slope(slope) is some(painted)
-    and (painted - F64(slope)).abs() < 0.3
+    and Pixels(tab).has_slope(slope)
 }
 
 // The buffers stop a wagon 326 units from the pivot.

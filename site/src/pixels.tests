@@ -14,23 +14,41 @@ pub fn turned(x: F64, y: F64, tenths: Int) -> Point {
 fn tenths_of(gradient: F64) -> F64 { gradient.atan().to_degrees() * 10.0 }
 
 // Points are in the drawing's units, which run from -500 to 500. A pixel is `step` of those across.
-pub type Pixels { tab: BrowserTab, width: F64, step: F64 }
+pub type Pixels {
+  tab: BrowserTab,
+  width: F64,
+  step: F64,
+  // Where the picture is on the whole view, and how large.
+  center: Point = (0.0, 0.0),
+  scale: F64 = 1.0,
+}
 
 pub fn Pixels.new(tab: BrowserTab) -> Pixels {
   across = tab.attribute(css("canvas"), "width")?.to_int() else panic("the canvas has a width")
   Pixels { tab, width: tab.bounding_box(css("canvas")).width, step: 1000.0 / F64(across) }
 }
 
-// This is none outside the round view.
+// One of the ring's small pictures, in that picture's own units.
+pub fn Pixels.inset(self, center: Point, radius: F64) -> Pixels {
+  scale = radius / 500.0
+  Pixels { ..self, step: @step / scale, center, scale }
+}
+
+// This is none outside the round picture.
 pub fn Pixels.color(self, point: Point) -> Color? {
-  (x, y) = point
-  if x.hypot(y) >= 500.0 { return none }
+  if point.0.hypot(point.1) >= 500.0 { return none }
+  (x, y) = (@center.0 + @scale * point.0, @center.1 + @scale * point.1)
   pixel = @tab.color_at(css("canvas"), (x + 500.0) / 1000.0 * @width, (y + 500.0) / 1000.0 * @width)
   pixel.r * 0x10000 + pixel.g * 0x100 + pixel.b
 }
 
-fn Pixels.middle(self, units: F64) -> F64 {
-  (((units + 500.0) / @step).floor() + 0.5) * @step - 500.0
+// The middle of the pixel that a point is in.
+fn Pixels.middle(self, point: Point) -> Point {
+  (left, top) = ((-500.0 - @center.0) / @scale, (-500.0 - @center.1) / @scale)
+  (
+    left + (((point.0 - left) / @step).floor() + 0.5) * @step,
+    top + (((point.1 - top) / @step).floor() + 0.5) * @step,
+  )
 }
 
 fn red_in(color: Color) -> F64 { F64(color / 0x10000) }
@@ -38,7 +56,7 @@ fn red_in(color: Color) -> F64 { F64(color / 0x10000) }
 // Climbs from a point in the girder to the sleeper above it. The pixels on the edge are a blend of
 // the two, which places that edge to a fraction of a pixel. This is none if anything's in the way.
 fn Pixels.girder_top(self, start: Point) -> Point? {
-  (x, y) = (@middle(start.0), @middle(start.1))
+  (x, y) = @middle(start)
   if @color((x, y)) != girder_red { return none }
   var red_pixels = 0.5
   for row in 1..8 {
@@ -55,7 +73,7 @@ fn Pixels.girder_top(self, start: Point) -> Point? {
 
 // The slope at which the track is painted, in tenths of a degree, from the sleepers that mirror
 // each other about the pivot. `near` only says where to look, and this is none if it isn't there.
-pub fn Pixels.track_slope(self, near: Int) -> F64? {
+fn Pixels.track_slope(self, near: Int) -> F64? {
   var drop = 0.0, run = 0.0
   for along in 70..=364 by 14 {
     left = @girder_top(turned(-F64(along), 10.5, near)) else continue
@@ -65,6 +83,11 @@ pub fn Pixels.track_slope(self, near: Int) -> F64? {
   }
 
   if run < 1000.0 { none } else { tenths_of(drop / run) }
+}
+
+// This is right to within 0.03°, so it tells any slope from the next.
+pub fn Pixels.has_slope(self, slope: Int) -> Bool {
+  @track_slope(slope) is some(painted) and (painted - F64(slope)).abs() < 0.3
 }
 
 // Where a color ends on a path, between a place that has it and one that doesn't.

@@ -157,3 +157,15 @@ test "the ring has each stretch as it was left, around the player's hill" {
     == survey.order.map(scene => 150 * scene.trunks.sign)
   expect middle.slope == 6 and middle.lean == PerCue { ridges: 150, trunks: 190, tracks: -150 }
 }
+
+test "the ring's tracks are painted at their own slopes, clockwise from the top" with test_tabs {
+  set_time_limit(120s)
+  survey = survey_after(8)
+  pixels = enlarged(open_saved(survey))
+  for stretch, slope in survey.slopes {
+    inset = pixels.inset(turned(0.0, -360.0, 450 * stretch), 128.0)
+    expect inset.has_slope(slope) and not inset.has_slope(slope + 1)
+  }
+
+  expect pixels.inset((0.0, 0.0), 214.0).has_slope(6)
+}
