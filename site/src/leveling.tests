@@ -39,6 +39,20 @@ test "the lower end is labeled, and the gap between the rail and level is shaded
   expect blue_at(tab, 450.0, -22.0) < above * 6 / 10 + 20
 }
 
+test "a tag's lettering follows both digits of the slope, and nothing else" {
+  set_time_limit(120s)
+  tab = open_survey()
+  var tags = List<List<Bool>>()
+  for slope in [12, 17, 42, 12] {
+    set_slope(tab, slope)
+    let_roll(tab)
+    tags.push(Pixels(tab).lettering((305.0, 131.0)))
+    tab.click("Next stretch")
+  }
+
+  expect tags[0] != tags[1] and tags[0] != tags[2] and tags[0] == tags[3]
+}
+
 test "a tenth of a degree is painted, and is enough to roll the wagon to the buffer" {
   set_time_limit(120s)
   (slope, end) = each((1, "right"), (-1, "left"))

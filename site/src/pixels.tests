@@ -129,3 +129,10 @@ pub fn Pixels.has_tag(self, center: Point, scale: F64 = 1.0) -> Bool {
       .filled_by(40, i => x + F64(i - 20) * scale)
       .any(along => @color((along, y)) is some(color) and red_in(color) < 128.0)
 }
+
+// Where the ink is on three lines through a tag. It can't be read, but it can be compared.
+pub fn Pixels.lettering(self, center: Point) -> List<Bool> {
+  [-8.0, 0.0, 8.0].flat_map(y => List.filled_by(90, i => {
+    @color((center.0 + 2.0 * F64(i - 45), center.1 + y)) is some(color) and red_in(color) < 128.0
+  }))
+}
