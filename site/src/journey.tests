@@ -78,6 +78,17 @@ test "two tabs share one survey" {
   expect first.is_visible("Stretch 3 of 8") and misses(first) == ["0.5°", "2.0°"]
 }
 
+test "two tabs that release on one stretch at the same moment both keep the later reading" {
+  tab = open_saved(survey_after(2))
+  tab.press("left")
+  tab.press("r")
+
+  // The other tab looked at storage before this one's save had reached it.
+  tab.store(:local, "survey", saved_text(survey_after(3)))
+  expect tab.is_visible("Stretch 4 of 8") and misses(tab) == ["2.7°", "0.3°", "1.1°"]
+  expect tab.stored(:local, "survey") == saved_text(survey_after(3))
+}
+
 test "a tab on the first screen stays there while another one plays" {
   waiting = helpers.open_page()
   playing = open_survey()
