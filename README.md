@@ -16,13 +16,22 @@ It's written in Stet, whose pages are experimental. It has only been tried in Ch
     stet prove          # proves the claims
     stet release        # writes the site to site/dist
 
+## Questions for the owner
+
+The spec leaves these open.
+
+- **How sure should a finding be?** A winner is called possible chance if its pull is under twice the margin of error, or the next cue is within one margin of it. A simulated player whom nothing sways, with 0.5° to 2° of random error, still gets a winner with no such warning about one time in six. A stricter test would warn more of the players who really are swayed.
+- **Should a finding that could be chance get a hill?** Today it does, and the hill's screen speaks of "your weakness" with no warning. That same player gets such a hill at least nine times in ten. The alternative is the stock hill.
+- **Should a player be told that their saved survey couldn't be read?** Today they get the first screen, as a newcomer would.
+- **Which reading should stay when two tabs disagree?** The one that was saved last does. So if two tabs release on the same stretch within a few milliseconds, the earlier reading of that stretch goes. A tab that couldn't save its readings also gives them up once another tab saves. The alternative is a survey for each tab.
+
 ## How it measures
 
 In every stretch, each of the three cues leans 15° to the left or to the right. The eight stretches are the eight combinations, in a shuffled order. A cue's *pull* is half the gap between your average reading when it leaned right and your average when it leaned left. A crooked screen adds the same to both, so it drops out, and is reported separately as a *steady tilt*. "Level" always means level on the screen.
 
 Your hill leans each cue whichever way pulls you to one side, and leans the strongest a little further. Its track really falls to that side by a third of your total pull, so the other two thirds should look like a climb. If the pulls add up to less than 0.2°, no whole slope fits in the gap. The page then says so, and shows a stock hill.
 
-Eight readings are few, and you see a verdict after each, so this is a toy and not an eye test. The findings give a margin of error, and say when the winner could be chance.
+Eight readings are few, and you see a verdict after each, so this is a toy and not an eye test. The findings give a margin of error, and warn when the winner is small beside it.
 
 ## The rules, and what's proved
 
@@ -32,26 +41,26 @@ These are proved, for every input.
 |-|-|
 | A wagon stays put on a level track. On any other, as its clock runs, it rolls toward the lower end, never gains height, and goes the whole way. That holds of its place in the picture too, in the survey and on a hill, and no switch changes it. | `wagon.stet`, `ride.stet`, `staging.stet` |
 | The verdict names the way that the wagon went, and the slope. So do the tags on the canvas: the verdict's says "down" at the lower end, and each in the ring gives its own picture's slope and side. | `wording.stet`, `draw/plumb.stet`, `draw/sight.stet` |
-| Nothing tips the track once the wagon has been released. | `attempt.stet` |
+| Any move of the track lets the wagon be released, and nothing tips the track after that. The picture has no plumb line before the release, and has one by the verdict. | `attempt.stet`, `play.stet`, `staging.stet` |
 | Each cue leans left in four scenes and right in four, and every scene has a twin in which only that cue differs. Its picture has it leaning 15° either way. | `scene.stet`, `staging.stet` |
 | Painting a picture turns the pen by its slope and by its tracks' lean, and gives the ridges and trees its leans, with nothing added. | `draw/picture.stet` |
 | A survey has every scene exactly once. Recording a reading never replaces an earlier one, and there are no results until all eight are in. | `survey.stet` |
 | Releasing the wagon on a track that has been touched records the slope that the wagon is on. That reading reaches the findings under the scene that was in the picture. | `play.stet`, `staging.stet` |
 | Each pull and the steady tilt are as described above, to the nearest tenth. Adding the same tilt to all eight readings changes no cue's pull. If the readings are made of three pulls and a steady tilt, exactly those are found. | `eye.stet` |
 | The strongest cue is the one with the largest pull in either direction. A tie gives all that are in it, and no pull gives none. | `eye.stet` |
-| Any eye whose pulls add up to 0.2° gets a hill. By its measured pulls, that hill seems to tip the opposite way from its real slope, with or without the steady tilt. The climb that the page quotes is that seeming slope, without the steady tilt. | `hill.stet`, `wording.stet` |
+| Any eye whose pulls add up to 0.2° gets a hill. By its measured pulls, that hill seems to tip the opposite way from its real slope, with or without the steady tilt. Each cue on it leans by 15° to 20°. The climb that the page quotes is that seeming slope, without the steady tilt. | `hill.stet`, `wording.stet` |
 
 The last of these takes it that the pulls simply add up. Whether a person really sees a climb can't be proved, and hasn't been tried on people. The stock hill's figures are a guess.
 
-The compiler also checks that the page's code never uses the network, and writes to `Storage` only by way of the function that saves the survey (`app.stet`).
+The compiler also checks that the page's code never uses the network, and writes to `Storage` only by way of the function that saves the survey (`app.stet`). It's proved that starting over comes only after a yes in a dialog, and that each save comes after a look at what other tabs have saved (`journey.stet`). What a tab does about what it sees is only tested.
 
 A slope is a whole number of tenths of a degree, from 8° left to 8° right. That's its type, and its range is checked at run time wherever it isn't proved. A saved survey and a link are checked as they're read.
 
 The proofs stop at the canvas's own methods, and at the views and handlers. So these are only tested.
 
-- **What ends up on the canvas.** No claim says which shapes are drawn while the pen is turned, or how its turns add up. Tests measure that from the pixels: the track's slope to 0.03°, and the leans of the front ridge, the tall pines and both viaducts to 0.2°, in all eight scenes and on a hill. They also find the wagons and the plumb line. They see that a tag has lettering, but can't read it, and they don't measure the ring's small pictures.
-- **The page.** That covers handing the right picture and sentence to each view, running the wagons' clock, the findings' words, the margin of error, the average miss, dragging, touch, keys, links and phones' screens.
-- **Saving.** That covers reloads, full or damaged storage, two tabs, and a tab that missed another's saves. A browser has no lock on this storage, so if two tabs release their wagons within a few milliseconds, one reading can still replace the other.
+- **What ends up on the canvas.** No claim says which shapes are drawn while the pen is turned, or how its turns add up. Tests measure that from the pixels: the track's slope to 0.03°, and the leans of the front ridge, the tall pines and both viaducts to 0.2°, in all eight scenes and on a hill. They also find the wagons and the plumb line. In the ring's small pictures they measure only the track's slope. They see that a tag has lettering, and that the verdict's changes with the slope, but can't read it.
+- **The page.** That covers handing the right picture and sentence to each view, running the wagons' clock, the findings' words, the margin of error, the average miss, dragging, touch, keys, links, and fitting windows from 320 pixels wide.
+- **Saving.** A tab takes up whatever another has saved, even if it was frozen then or its own save had failed. Starting over replaces only the survey that the player was asked about. Tests cover damaged storage, and drawn mixtures of reloads, full storage and another tab's saves.
 
 ## The code
 
