@@ -16,7 +16,7 @@ claim never uses Storage.set except [journey.save]
 // Only these two save it, and each claims that it first looks at what other tabs have saved.
 claim never uses Storage.set except [journey.release, journey.start_over]
 
-// No survey is thrown away without a yes.
+// Starting over needs a yes from the player.
 claim before journey.start_over { dialog.confirm returned true }
 
 // The site works from any folder.

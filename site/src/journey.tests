@@ -108,13 +108,16 @@ test "a tab that missed another's saves catches up, and replaces none of its rea
   expect tab.is_visible("Stretch 6 of 8") and tab.is_disabled("Release the wagon")
 }
 
-test "a damaged save starts a new survey" {
+test "a damaged save starts a new survey, and is set aside" {
+  damaged = `{"survey":{"seed":1,"order":[],"slopes":[4]}}`
   tab = open_saved(survey_after(3))
   expect tab.is_visible("Stretch 4 of 8")
-  tab.store(:local, "survey", `{"survey":{"seed":1,"order":[],"slopes":[4]}}`)
+  tab.store(:local, "survey", damaged)
   tab.reload()
   tab.click("Start the survey")
   expect tab.is_visible("Stretch 1 of 8")
+  take_reading(tab)
+  expect saved_survey(tab).slopes.size == 1 and tab.stored(:local, "survey.unread") == damaged
 }
 
 test "play goes on when nothing can be saved" {
