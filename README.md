@@ -16,22 +16,26 @@ It's written in Stet, whose pages are experimental. It has only been tried in Ch
     stet prove          # proves the claims
     stet release        # writes the site to site/dist
 
-## Questions for the owner
-
-The spec leaves these open.
-
-- **How sure should a finding be?** A winner is called possible chance if its pull is under twice the margin of error, or the next cue is within one margin of it. A simulated player whom nothing sways, with 0.5° to 2° of random error, still gets a winner with no such warning about one time in six. A stricter test would warn more of the players who really are swayed.
-- **Should a finding that could be chance get a hill?** Today it does, and the hill's screen speaks of "your weakness" with no warning. That same player gets such a hill at least nine times in ten. The alternative is the stock hill.
-- **Should a player be told that their saved survey couldn't be read?** Today they get the first screen, as a newcomer would.
-- **Which reading should stay when two tabs disagree?** The one that was saved last does. So if two tabs release on the same stretch within a few milliseconds, the earlier reading of that stretch goes. A tab that couldn't save its readings also gives them up once another tab saves. The alternative is a survey for each tab.
-
 ## How it measures
 
 In every stretch, each of the three cues leans 15° to the left or to the right. The eight stretches are the eight combinations, in a shuffled order. A cue's *pull* is half the gap between your average reading when it leaned right and your average when it leaned left. A crooked screen adds the same to both, so it drops out, and is reported separately as a *steady tilt*. "Level" always means level on the screen.
 
 Your hill leans each cue whichever way pulls you to one side, and leans the strongest a little further. Its track really falls to that side by a third of your total pull, so the other two thirds should look like a climb. If the pulls add up to less than 0.2°, no whole slope fits in the gap. The page then says so, and shows a stock hill.
 
-Eight readings are few, and you see a verdict after each, so this is a toy and not an eye test. The findings give a margin of error, and warn when the winner is small beside it.
+Eight readings are few, and you see a verdict after each, so this is a toy and not an eye test. The findings say when they're in doubt.
+
+## When a finding is in doubt
+
+- The *margin of error* is the standard error of each pull, to the nearest tenth. It's never under 0.1°, since readings are no finer. The page shows and uses that one figure.
+- A finding *could be chance* when the strongest pull is under four margins, and the findings then say so. Otherwise they say if the next cue is *too close behind*, which is within one margin. A player whom nothing sways should get a winner with neither warning about one time in twenty.
+- With either warning, the heading says "may sway". "Nothing sways you." names no cue, and has no warning.
+- A finding that could be chance still gets its hill, with the same slope, leans and link. The hill's screen calls it a guess, and doesn't speak of a weakness. "Too close behind" changes nothing there, and the stock hill's screen is the same for everyone.
+
+## Saving, and limits
+
+- If the saved survey can't be read, the first screen says so, under a friend's link too, until a new reading is saved. That save first sets the damaged one aside, under the key `survey.unread`. There's no notice if nothing was saved, or if the browser has no storage.
+- When two tabs disagree, the last save wins. So if two tabs release on the same stretch within a few milliseconds, the earlier reading of that stretch goes. A tab that couldn't save its readings also gives them up once another tab saves.
+- The R key needs a Latin keyboard layout. On any other, use the button.
 
 ## The rules, and what's proved
 
