@@ -86,15 +86,45 @@ pub fn Eye.strongest(self) -> List<Cue> {
   Cue.all.filter(cue => most > 0 and @sway(cue) == most)
 }
 
-// The standard error of each pull, in tenths, judged by how far the readings stray from the eye
-// that best explains them.
-pub fn margin(readings: Readings) -> Int {
+// A margin of error is in tenths, and is never under one, since readings are no finer.
+pub type Margin = Int where it >= 1
+
+// The standard error of each pull, judged by how far the readings stray from the eye that best
+// explains them.
+pub fn margin(readings: Readings) -> Margin {
+  claim result >= 1
+
   eye = measure(readings)
   squares = Scene.all.sum(scene => (readings[Int(scene)] - eye.level_in(scene)).pow(2))
 
   // Three pulls and an offset were fitted to the readings, which leaves four to judge them by.
   variance = F64(squares) / F64(scene_count - 4)
-  (variance / F64(scene_count)).sqrt().round().to_int_clamped()
+  max(1, (variance / F64(scene_count)).sqrt().round().to_int_clamped())
+}
+
+// Why the strongest cue may not be what really sways the player most.
+pub type Doubt = chance | close_behind(Cue)
+
+// This is none for a clear finding, and when nothing sways the eye, since no cue is named then.
+pub fn Eye.doubt(self, margin: Margin) -> Doubt? {
+  spec is_swayed = any cue: Cue { @pull.of(cue) != 0 }
+  spec stands_out = any cue: Cue { @pull.of(cue).abs() >= 4 * margin }
+  claim (result is some(:chance)) == (is_swayed and not stands_out)
+  claim (result is some(:close_behind(_)))
+    == (stands_out and (any cue: Cue { is_close_behind(self, cue, margin) }))
+  claim if result is some(:close_behind(cue)) { is_close_behind(self, cue, margin) }
+
+  strongest = @strongest()
+  sway = @sway(try strongest.first())
+  if sway < 4 * margin { return :chance }
+  rival = try Cue.all.filter(cue => not strongest.has(cue)).max_by(cue => @sway(cue))
+  if sway - @sway(rival) <= margin { :close_behind(rival) } else { none }
+}
+
+// Whether a cue's pull falls short of the strongest, but by no more than the margin.
+spec fn is_close_behind(eye: Eye, cue: Cue, margin: Int) -> Bool {
+  (any other: Cue { eye.pull.of(other).abs() > eye.pull.of(cue).abs() })
+    and (every other: Cue { eye.pull.of(other).abs() <= eye.pull.of(cue).abs() + margin })
 }
 
 // How far from level the player left the track, on average.

@@ -23,7 +23,7 @@ pub view Findings(readings: Readings) {
   <div class="panel">
     <p class="eyebrow">"Your findings"</p>
     <div class="message">
-      <h2 tabindex="-1" autofocus>{wording.finding(@eye)}</h2>
+      <h2 tabindex="-1" autofocus>{wording.finding(@eye, margin(readings))}</h2>
       <p>{wording.finding_detail(@eye, margin(readings))}</p>
     </div>
     <Pulls eye={@eye}/>

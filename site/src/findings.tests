@@ -18,14 +18,58 @@ test "the findings give each cue's pull, and keep the screen's tilt apart" {
   expect tab.texts(css(".pulls b")) == ["0.3° along", "1.2° along", "0.5° against"]
   expect tab.texts(css(".strongest span")) == ["Tree trunks"]
   expect bar_percents(tab) == [25, 100, 41]
-  expect tab.texts(css(".figures dd")) == ["0.0°", "1.3°", "0.7° right"]
+  expect tab.texts(css(".figures dd")) == ["0.1°", "1.3°", "0.7° right"]
 }
 
 test "a crooked screen and a habit of stopping short are blamed on no cue" {
   tab = open_saved(survey_after(8, readings: [-30, -10, -30, -10, -30, -10, -30, -10]))
   expect tab.is_visible("Nothing sways you.") and tab.count(css(".strongest")) == 0
+  expect tab.is_visible("On average, no cue moved you by as much as a tenth of a degree.")
   expect tab.texts(css(".pulls b")) == ["no pull", "no pull", "no pull"]
   expect tab.texts(css(".figures dd")) == ["0.5°", "2.0°", "2.0° left"]
+}
+
+// The heading, the sentences under it and the margin of error.
+fn finding_shown(readings: Readings) -> List<Text> {
+  tab = open_saved(survey_after(8, readings: readings))
+  tab.texts(css(".message > *")) + [tab.texts(css(".figures dd"))[0]]
+}
+
+test "a pull of under four margins could be chance" {
+  expect finding_shown([-12, 12, -10, 10, 2, -2, 4, -4]) == [
+    "Ridges may sway you most.",
+    "You tipped the track 0.7° along with their lean. That is small beside the margin of error, so it could be chance.",
+    "0.2°",
+  ]
+}
+
+test "a pull of exactly four margins gets no warning" {
+  expect finding_shown([-13, 13, -11, 11, 3, -3, 5, -5])
+    == ["Ridges sway you most.", "You tipped the track 0.8° along with their lean.", "0.2°"]
+}
+
+test "a cue that's too close behind puts the heading in doubt too" {
+  expect finding_shown([-18, 18, -6, 6, -2, 2, 10, -10]) == [
+    "Ridges may sway you most.",
+    "You tipped the track 0.8° along with their lean. Tree trunks were too close behind to be sure.",
+    "0.2°",
+  ]
+}
+
+test "readings with no scatter still have a margin of 0.1°" {
+  expect finding_shown([-1, 1, -1, 1, 1, -1, 1, -1]) == [
+    "Ridges may sway you most.",
+    "You tipped the track 0.1° along with their lean. That is small beside the margin of error, so it could be chance.",
+    "0.1°",
+  ]
+}
+
+test "a tie could be chance too" {
+  expect finding_shown([-2, 2, 0, 0, 0, 0, 2, -2]) == [
+    "Ridges and tree trunks may sway you equally.",
+    "Each of them moved your idea of level by 0.1°. That is small beside the margin of error, so it could be chance.",
+    "0.1°",
+  ]
 }
 
 test "every stretch in the ring has a tag, and a screen reader gets the readings too" {

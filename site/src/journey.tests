@@ -61,7 +61,7 @@ test "a whole survey, played with the keys, finds the cue that was followed" {
 
   expect tab.is_visible("Neighboring tracks sway you most.")
   expect tab.texts(css(".pulls b")) == ["no pull", "no pull", "2.0° along"]
-  expect tab.texts(css(".figures dd")) == ["0.0°", "2.0°", "1.0° left"]
+  expect tab.texts(css(".figures dd")) == ["0.1°", "2.0°", "1.0° left"]
 }
 
 test "two tabs share one survey" {

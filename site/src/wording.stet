@@ -1,5 +1,5 @@
 // The sentences that report a result.
-import ./eye { Eye }
+import ./eye { Eye, Margin }
 import ./hill { hill_for, seeming_climb, seeming_slope }
 import ./scene { Cue }
 import ./slope { Slope, degrees, lower_end }
@@ -44,17 +44,18 @@ pub fn pull(tenths: Int) -> Text {
   "{degrees(tenths)} {if tenths > 0 { "along" } else { "against" }}"
 }
 
-pub fn finding(eye: Eye) -> Text {
+pub fn finding(eye: Eye, margin: Margin) -> Text {
+  sway = if eye.doubt(margin) is none { "sway" } else { "may sway" }
   match eye.strongest() {
     [] => "Nothing sways you."
-    [cue] => "{cue.title} sway you most."
-    [first, second] => "{first.title} and {second.title.lower_ascii()} sway you equally."
-    else => "All three sway you equally."
+    [cue] => "{cue.title} {sway} you most."
+    [first, second] => "{first.title} and {second.title.lower_ascii()} {sway} you equally."
+    else => "All three {sway} you equally."
   }
 }
 
 // Eight readings are few, so this says when the finding could be chance.
-pub fn finding_detail(eye: Eye, margin: Int) -> Text {
+pub fn finding_detail(eye: Eye, margin: Margin) -> Text {
   strongest = eye.strongest()
   leader =
     strongest.first() else return "On average, no cue moved you by as much as a tenth of a degree."
@@ -65,16 +66,11 @@ pub fn finding_detail(eye: Eye, margin: Int) -> Text {
     else => "Each of them moved your idea of level by {degrees(sway)}."
   }
 
-  if sway < 2 * margin {
-    return "{effect} Your readings were scattered, so that could be chance."
+  match eye.doubt(margin) {
+    some(:chance) => "{effect} That is small beside the margin of error, so it could be chance."
+    some(:close_behind(cue)) => "{effect} {cue.title} were too close behind to be sure."
+    none => effect
   }
-
-  rival = Cue.all.filter(cue => not strongest.has(cue)).max_by(cue => eye.sway(cue))
-  if rival is some(cue) and sway - eye.sway(cue) <= margin {
-    return "{effect} {cue.title} were too close behind to be sure."
-  }
-
-  effect
 }
 
 pub fn hill_title(eye: Eye) -> Text {
