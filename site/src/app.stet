@@ -1,7 +1,6 @@
 import site
 import widgets/dialog
 import widgets/toasts
-import ./eye { measure }
 import ./findings { Findings }
 import ./journey
 import ./keys
@@ -39,7 +38,7 @@ view Page() {
     match (journey.screen, journey.survey.readings()) {
       (:welcome, _) => <Welcome/>
       (:findings, some(readings)) => <Findings readings={readings}/>
-      (:own_hill, some(readings)) => <OwnHill eye={measure(readings)}/>
+      (:own_hill, some(readings)) => <OwnHill readings={readings}/>
       else => <Leveling key={journey.stretch}/>
     }
     <dialog.ConfirmDialog/>

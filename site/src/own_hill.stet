@@ -1,11 +1,12 @@
 // The screen with the player's own hill, which they can take apart to see how it works.
-import ./eye { Eye }
+import ./eye { margin, measure }
 import ./hill { hill_for, stock_hill }
 import ./hillside { Hillside }
 import ./journey
 import ./ride { Ride }
 import ./scene { Cue }
 import ./sharing { ShareButton }
+import ./survey { Readings }
 import ./wording
 
 table switch_label(cue: Cue) -> Str {
@@ -14,9 +15,10 @@ table switch_label(cue: Cue) -> Str {
   :tracks => "Neighboring tracks"
 }
 
-pub view OwnHill(eye: Eye) {
+pub view OwnHill(readings: Readings) {
   var ride = Ride()
-  live hill = hill_for(eye) else stock_hill
+  live eye = measure(readings)
+  live hill = hill_for(@eye) else stock_hill
 
   <Hillside hill={@hill} ride={edit @ride}/>
   <div class="panel">
@@ -26,8 +28,8 @@ pub view OwnHill(eye: Eye) {
         <h2>"Downhill all along."</h2>
         <p>"{wording.descent(@hill.slope)} Nothing moved the track or pushed the wagons."</p>
       } else {
-        <h2>{wording.hill_title(eye)}</h2>
-        <p>{wording.hill_detail(eye)}</p>
+        <h2>{wording.hill_title(@eye, margin(readings))}</h2>
+        <p>{wording.hill_detail(@eye, margin(readings))}</p>
       }
     </div>
     <fieldset class="switches">
@@ -44,7 +46,7 @@ pub view OwnHill(eye: Eye) {
     <button class="primary" on.click={@ride.roll()}>"Roll the wagons"</button>
     <div class="choices">
       <button on.click={journey.resume()}>"Back to findings"</button>
-      if hill_for(eye) is not none { <ShareButton eye={eye}/> }
+      if hill_for(@eye) is not none { <ShareButton eye={@eye}/> }
     </div>
   </div>
 }

@@ -1,6 +1,5 @@
 import test_tabs { BrowserTab, css, wait }
 import ./helpers { open_saved, shows_plumb, shows_track, shows_wagon, survey_after }
-import ./survey { Readings }
 
 with test_tabs
 
@@ -45,6 +44,39 @@ test "someone who wasn't swayed is told that the hill isn't their own" {
   expect tab.is_visible("You’re hard to fool.") and shows_track(tab, 3)
   tab.click("Back to findings")
   expect tab.is_visible("Nothing sways you.")
+}
+
+test "a finding that could be chance gets its hill and its link, as a guess" {
+  (readings, climb, slope, code): (Readings, Str, Int, Str) = each(
+    ([-12, 12, -10, 10, 2, -2, 4, -4], "0.6°", 2, "7_1_0_0"),
+    ([-2, 2, 0, 0, 0, 0, 2, -2], "0.1°", 1, "1_1_0_0"),
+  )
+  tab = open_hill(readings)
+  expect tab.texts(css(".message > *")) == [
+    "Do they climb?",
+    "Your findings could be chance, so this hill is only a guess. If they’re right, the wagons should seem to go up a slope of about {climb}.",
+  ]
+  expect shows_track(tab, slope)
+  tab.click("Copy a link")
+  expect tab.value("The link to your hill").ends_with("/?hill={code}")
+}
+
+test "a pull of four margins is a weakness, even with another cue close behind" {
+  (readings, climb): (Readings, Str) =
+    each(([-13, 13, -11, 11, 3, -3, 5, -5], "0.6°"), ([-18, 18, -6, 6, -2, 2, 10, -10], "1.0°"))
+  expect open_hill(readings).texts(css(".message > *")) == [
+    "Watch them climb.",
+    "This hill plays on your weakness for ridges. By your survey, the wagons should seem to go up a slope of about {climb}.",
+  ]
+}
+
+test "a chance finding that's too slight for a hill gets the stock hill's screen" {
+  tab = open_hill([-1, 1, -1, 1, 1, -1, 1, -1])
+  expect tab.texts(css(".message > *")) == [
+    "You’re hard to fool.",
+    "The scenery hardly moved you, so there’s no hill to build from it. Here is our stock one, to try on a friend.",
+  ]
+  expect shows_track(tab, 3) and not tab.is_visible("Copy a link")
 }
 
 test "with reduced motion, the wagons wait to be asked" {

@@ -73,22 +73,28 @@ pub fn finding_detail(eye: Eye, margin: Margin) -> Text {
   }
 }
 
-pub fn hill_title(eye: Eye) -> Text {
-  if hill_for(eye) is none { "You’re hard to fool." } else { "Watch them climb." }
+pub fn hill_title(eye: Eye, margin: Margin) -> Text {
+  if hill_for(eye) is none { return "You’re hard to fool." }
+  if eye.doubt(margin) == :chance { "Do they climb?" } else { "Watch them climb." }
 }
 
-pub fn hill_detail(eye: Eye) -> Text {
+pub fn hill_detail(eye: Eye, margin: Margin) -> Text {
   claim if hill_for(eye) is some(built) {
     result.ends_with(" go up a slope of about {degrees(seeming_slope(eye, built).abs())}.")
   }
 
   hill = hill_for(eye)
     else return "The scenery hardly moved you, so there’s no hill to build from it. Here is our stock one, to try on a friend."
+  climb = "the wagons should seem to go up a slope of about {degrees(seeming_climb(eye, hill))}."
+  if eye.doubt(margin) == :chance {
+    return "Your findings could be chance, so this hill is only a guess. If they’re right, {climb}"
+  }
+
   weakness = match eye.strongest() {
     [cue] => cue.title.lower_ascii()
     [first, second] => "{first.title.lower_ascii()} and {second.title.lower_ascii()}"
     else => "all three cues"
   }
 
-  "This hill plays on your weakness for {weakness}. By your survey, the wagons should seem to go up a slope of about {degrees(seeming_climb(eye, hill))}."
+  "This hill plays on your weakness for {weakness}. By your survey, {climb}"
 }
