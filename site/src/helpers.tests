@@ -34,13 +34,15 @@ pub fn survey_after(stretches: Int, readings: Readings = sample_readings) -> Sur
 
 pub fn saved_text(survey: Survey) -> Text { "\{\"survey\":{json.encode(survey)}}" }
 
-pub fn open_saved(survey: Survey) -> BrowserTab {
+pub fn open_stored(text: Str) -> BrowserTab {
   tab = open_blank_tab()
   tab.set_frame_rate(5)
-  tab.store(:local, "survey", saved_text(survey))
+  tab.store(:local, "survey", text)
   tab.visit("/")
   tab
 }
+
+pub fn open_saved(survey: Survey) -> BrowserTab { open_stored(saved_text(survey)) }
 
 // The page never shows the slope, so this runs the track to its stop at 8° left and counts back.
 pub fn set_slope(tab: BrowserTab, slope: Int) {

@@ -11,8 +11,8 @@ Saved is Json
 
 const storage_key = "survey"
 
-// The slot is only written. Once a save has failed, it holds on to that value and stops hearing
-// other tabs, so it can't say what's really stored.
+// The survey is never read from the slot. Once a save has failed, it holds on to that value and
+// stops hearing other tabs, so it can't say what's really stored.
 live slot = storage.slot(storage_key, Saved {})
 live other_tabs = storage.watch(storage_key, on.outside_change: follow_other_tab())
 
@@ -26,6 +26,10 @@ pub live survey = @play.survey
 pub live screen = @play.screen
 pub live stretch = @play.stretch
 pub live attempt = @play.attempt
+
+// This is for the first screen, which comes before any save, so the slot is still to be trusted.
+// A tab that read the survey before it was damaged has lost nothing.
+pub live has_lost_survey = @slot.is_unreadable and @survey.slopes.is_empty()
 
 // Someone who has been here before goes on from where they were, unless they came to see a hill.
 task begin {

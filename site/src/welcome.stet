@@ -60,6 +60,11 @@ pub view Welcome() {
       <button disabled={@guess is not none} on.click={answer(:down)}>"Down"</button>
       <button class="ghost" on.click={@ride.roll()}>"Roll again"</button>
     </div>
+    if journey.has_lost_survey {
+      <p class="alert warning" role="alert">
+        "Your saved survey couldn’t be read, so you’ll be starting a new one."
+      </p>
+    }
     <button id="start" class="primary" on.click={start()}>{start_label(journey.survey)}</button>
     <p class="hint">
       "Level {scene_count} stretches of railway by eye. You’ll learn whether ridges, trees or tracks fool you most, and get a hill of your own where wagons seem to climb."
