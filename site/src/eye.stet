@@ -92,8 +92,6 @@ pub type Margin = Int where it >= 1
 // The standard error of each pull, judged by how far the readings stray from the eye that best
 // explains them.
 pub fn margin(readings: Readings) -> Margin {
-  claim result >= 1
-
   eye = measure(readings)
   squares = Scene.all.sum(scene => (readings[Int(scene)] - eye.level_in(scene)).pow(2))
 

@@ -45,6 +45,10 @@ pub fn pull(tenths: Int) -> Text {
 }
 
 pub fn finding(eye: Eye, margin: Margin) -> Text {
+  claim if eye.doubt(margin) is not none {
+    result.ends_with(" may sway you most.") or result.ends_with(" may sway you equally.")
+  }
+
   sway = if eye.doubt(margin) is none { "sway" } else { "may sway" }
   match eye.strongest() {
     [] => "Nothing sways you."
@@ -56,6 +60,14 @@ pub fn finding(eye: Eye, margin: Margin) -> Text {
 
 // Eight readings are few, so this says when the finding could be chance.
 pub fn finding_detail(eye: Eye, margin: Margin) -> Text {
+  claim match eye.doubt(margin) {
+    some(:chance) => result.ends_with(" so it could be chance.")
+    some(:close_behind(cue)) => result.ends_with(" {cue.title} were too close behind to be sure.")
+    none => result.ends_with(" their lean.")
+      or result.ends_with("°.")
+      or result.ends_with(" of a degree.")
+  }
+
   strongest = eye.strongest()
   leader =
     strongest.first() else return "On average, no cue moved you by as much as a tenth of a degree."
@@ -97,4 +109,26 @@ pub fn hill_detail(eye: Eye, margin: Margin) -> Text {
   }
 
   "This hill plays on your weakness for {weakness}. By your survey, {climb}"
+}
+
+// A player who is told that their finding could be chance is told the same on their own hill, and
+// nobody else is. The stock hill's screen says nothing of the finding either way.
+pub proof fn screens_agree(eye: Eye, margin: Margin) {
+  spec said = finding_detail(eye, margin)
+  spec is_warned = said.ends_with(" so it could be chance.")
+  spec has_hill = hill_for(eye) is not none
+  spec detail = hill_detail(eye, margin)
+  claim (hill_title(eye, margin) == "Do they climb?") == (has_hill and is_warned)
+  claim detail.starts_with("Your findings could be chance") == (has_hill and is_warned)
+  claim detail.starts_with("This hill plays on your weakness") == (has_hill and not is_warned)
+
+  // Nobody is told for sure that a cue sways them, and then that they're hard to fool.
+  claim if not has_hill { is_warned or finding(eye, margin) == "Nothing sways you." }
+
+  // One letter is enough to tell each of these sentences from the others.
+  prove if is_warned { said[said.size - 3] == 'c' }
+  prove if eye.doubt(margin) != :chance { said[said.size - 3] != 'c' }
+  prove is_warned == (eye.doubt(margin) == :chance)
+  prove if detail.starts_with("Your findings could be chance") { detail[0] == 'Y' }
+  prove if detail.starts_with("This hill plays on your weakness") { detail[2] == 'i' }
 }
