@@ -3,6 +3,7 @@ import test_tabs { BrowserTab, css }
 import ./draw/color { Color }
 import ./draw/pen { Point }
 import ./draw/plumb { tag_cream }
+import ./slope { Side }
 import ./draw/stretch { girder_red, iron }
 
 // Turns a point clockwise about the pivot.
@@ -120,8 +121,8 @@ pub fn shared_angle(lines: [List<Point>]) -> F64? {
   if largest.size < 5 { none } else { largest.sum(angle => angle) / F64(largest.size) }
 }
 
-// Whether there's a tag here with dark lettering on it. What it says is left to the claims in
-// draw/plumb.stet, since the shapes of its letters depend on the machine's fonts.
+// Whether there's a tag here with dark lettering on it. Its figures are left to the claims in
+// draw/plumb.stet, since their shapes depend on the machine's fonts.
 pub fn Pixels.has_tag(self, center: Point, scale: F64 = 1.0) -> Bool {
   (x, y) = center
   @color((x, y - 22.0 * scale)) == tag_cream
@@ -135,4 +136,29 @@ pub fn Pixels.lettering(self, center: Point) -> List<Bool> {
   [-8.0, 0.0, 8.0].flat_map(y => List.filled_by(90, i => {
     @color((center.0 + 2.0 * F64(i - 45), center.1 + y)) is some(color) and red_in(color) < 128.0
   }))
+}
+
+// How far below a tag's middle its ink reaches, between two places along it.
+fn Pixels.ink_depth(self, from: Int, to: Int) -> Int? {
+  for y in reverse 0..=22 {
+    for x in from..to by 2 {
+      if @color((F64(x), F64(y))) is some(color) and red_in(color) < 128.0 { return y }
+    }
+  }
+
+  none
+}
+
+// Which side a tag such as "0.3° left" names. In any font, "left" stands on the same line as the
+// figures, and the g of "right" hangs below it.
+pub fn Pixels.side_on_tag(self, center: Point, scale: F64) -> Side? {
+  tag = @inset(center, 500.0 * scale)
+  var reach = 0
+  while tag.color((F64(reach), -24.0)) == tag_cream { reach += 1 }
+
+  match (try tag.ink_depth(0, reach)) - (try tag.ink_depth(-reach, -reach / 3)) {
+    -1..=1 => :left
+    4..=10 => :right
+    else => none
+  }
 }

@@ -158,6 +158,16 @@ test "the ring has each stretch as it was left, around the player's hill" {
   expect middle.slope == 6 and middle.lean == PerCue { ridges: 150, trunks: 190, tracks: -150 }
 }
 
+test "each tag in the ring is painted with its own reading's side" with test_tabs {
+  set_time_limit(120s)
+  survey = survey_after(8)
+  pixels = enlarged(open_saved(survey))
+  for stretch, slope in survey.slopes {
+    (x, y) = turned(0.0, -360.0, 450 * stretch)
+    expect pixels.side_on_tag((x, y + 76.0), 0.8) == if slope < 0 { Side.left } else { Side.right }
+  }
+}
+
 test "the ring's tracks are painted at their own slopes, clockwise from the top" with test_tabs {
   set_time_limit(120s)
   survey = survey_after(8)

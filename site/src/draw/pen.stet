@@ -59,6 +59,12 @@ pub fn box(pen: Pen, corner: Point, size: Point, fill: Str, rounding: F64 = 0.0)
   pen.fill()
 }
 
+// Text goes through here, since a claim can't name the canvas's own methods.
+pub fn lettering(pen: Pen, at: Point, text: Str, fill: Str) {
+  pen.fill_style = fill
+  pen.fill_text(text, at.0, at.1)
+}
+
 // A fill that changes from one color to another between two heights.
 pub fn fade(pen: Pen, top: F64, bottom: F64, from: Str, to: Str) -> CanvasGradient {
   gradient = pen.create_linear_gradient(0, top, 0, bottom)

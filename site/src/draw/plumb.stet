@@ -3,7 +3,7 @@ import browser
 import ../ride { plumb_fall }
 import ../slope { Slope, degrees, directed, lower_end }
 import ./color { css }
-import ./pen { Pen, Point, box, disc, line, placed, polygon, radians, view_radius }
+import ./pen { Pen, Point, box, disc, lettering, line, placed, polygon, radians, view_radius }
 
 pub const brass = 0xf0b73f
 pub const tag_cream = 0xf6eeda
@@ -93,14 +93,16 @@ pub fn paint_reading(pen: Pen, center: Point, slope: Slope) {
 }
 
 fn paint_tag(pen: Pen, center: Point, text: Str) {
+  claim lettering.calls.size == 1
+  claim before lettering(_, _, painted, _) { painted == text }
+
   (x, y) = center
   pen.font = "600 32px system-ui, sans-serif"
   pen.text_align = :center
   pen.text_baseline = :middle
   width = pen.measure_text(text).width + 44.0
   box(pen, (x - width / 2.0, y - 27.0), (width, 54.0), css(tag_cream), rounding: 27.0)
-  pen.fill_style = css(ink)
-  pen.fill_text(text, x, y + 1.0)
+  lettering(pen, (x, y + 1.0), text, css(ink))
 }
 
 expect swing(plumb_fall) == 0.0
