@@ -21,7 +21,7 @@ pub type Pixels {
   step: F64,
   // Where the picture is on the whole view, and how large.
   center: Point = (0.0, 0.0),
-  scale: F64 = 1.0,
+  pub readonly scale: F64 = 1.0,
 }
 
 pub fn Pixels.new(tab: BrowserTab) -> Pixels {
@@ -105,8 +105,8 @@ pub fn Pixels.edge(self, color: Color, inside: F64, outside: F64, path: fn(F64) 
 
 // The angle that some parallel lines of points share, in tenths of a degree. Trees and piers can
 // spoil most of the points, but not in the same way, so it's the angle that most pairs agree on.
-// It's none if too few do.
-pub fn shared_angle(lines: [List<Point>]) -> F64? {
+// It's none if too few do. A smaller picture has fewer pixels, so its pairs agree less closely.
+pub fn Pixels.shared_angle(self, lines: [List<Point>]) -> F64? {
   var angles = List<F64>()
   for points in lines {
     for from in points {
@@ -116,7 +116,7 @@ pub fn shared_angle(lines: [List<Point>]) -> F64? {
     }
   }
 
-  groups = angles.map(angle => angles.filter(other => (other - angle).abs() < 1.0))
+  groups = angles.map(angle => angles.filter(other => (other - angle).abs() < 1.0 / @scale))
   largest = try groups.max_by(group => group.size)
   if largest.size < 5 { none } else { largest.sum(angle => angle) / F64(largest.size) }
 }

@@ -8,7 +8,7 @@ import ./draw/terrain { crest, ground_at, weathered }
 import ./draw/viaduct { stone_color }
 import ./eye { measure }
 import ./helpers { open_saved, sample_readings, survey_after }
-import ./pixels { Pixels, shared_angle, turned }
+import ./pixels { Pixels, turned }
 
 // What it takes to find the scenery on the canvas.
 data Scenery { pixels: Pixels, seed: u32, light: Light }
@@ -36,12 +36,12 @@ fn Scenery.ridge_error(self, lean: Int) -> F64? {
     some((along, try @pixels.edge(color, 6.0, -6.0, below => turned(along, ground + below, lean))))
   })
 
-  shared_angle([points])
+  @pixels.shared_angle([points])
 }
 
 // A pine is symmetrical, so its trunk runs from its foot to halfway between its two sides.
 fn Scenery.trunk_error(self, lean: Int, ridges: Int) -> F64? {
-  shared_angle(tall_pines.flat_map(along => {
+  @pixels.shared_angle(tall_pines.flat_map(along => {
     foot = turned(along, ground_at(@outline(:below), along), ridges - lean)
     List.filled_by(20, i => 120.0 + 20.0 * F64(i)).filter_map(height => {
       middle = (foot.0, foot.1 - height)
@@ -72,17 +72,19 @@ fn Scenery.leg_error(self, leg: Leg, lean: Int, slope: Int) -> F64? {
     some((along, try @pixels.edge(stone, 11.0, 5.0, below => turned(x + along, y + below, lean))))
   })
 
-  shared_angle([points])
+  @pixels.shared_angle([points])
 }
 
-fn is_slight(error: F64?) -> Bool { error is some(tenths) and tenths.abs() < 2.0 }
+fn Scenery.is_slight(self, error: F64?) -> Bool {
+  error is some(tenths) and tenths.abs() < 2.0 / @pixels.scale
+}
 
 fn Scenery.shows_land(self, ridges: Int, trunks: Int) -> Bool {
-  is_slight(@ridge_error(ridges)) and is_slight(@trunk_error(trunks, ridges))
+  @is_slight(@ridge_error(ridges)) and @is_slight(@trunk_error(trunks, ridges))
 }
 
 fn Scenery.shows_tracks(self, lean: Int, slope: Int) -> Bool {
-  Leg.all.all(leg => is_slight(@leg_error(leg, lean, slope)))
+  Leg.all.all(leg => @is_slight(@leg_error(leg, lean, slope)))
 }
 
 test "every stretch is painted with its scene's leans" with test_tabs {
@@ -141,10 +143,10 @@ test "a lean that was off by 0.3° would be noticed" with test_tabs {
   set_time_limit(120s)
   scenery = visit_hill(open_saved(survey_after(8)))
   for slip in [-3, 0, 3] {
-    expect is_slight(scenery.ridge_error(150 + slip)) == (slip == 0)
-    expect is_slight(scenery.trunk_error(190 + slip, 150)) == (slip == 0)
+    expect scenery.is_slight(scenery.ridge_error(150 + slip)) == (slip == 0)
+    expect scenery.is_slight(scenery.trunk_error(190 + slip, 150)) == (slip == 0)
     for leg in Leg.all {
-      expect is_slight(scenery.leg_error(leg, -150 + slip, 6)) == (slip == 0)
+      expect scenery.is_slight(scenery.leg_error(leg, -150 + slip, 6)) == (slip == 0)
     }
   }
 }
@@ -178,4 +180,29 @@ test "the ring's tracks are painted at their own slopes, clockwise from the top"
   }
 
   expect pixels.inset((0.0, 0.0), 214.0).has_slope(6)
+}
+
+// These pictures are a quarter of the size, so each lean is measured to 0.8°.
+test "each picture in the ring is painted with its own stretch's leans" with test_tabs {
+  set_time_limit(120s)
+  survey = survey_after(8)
+  pixels = enlarged(open_saved(survey))
+  for stretch, scene in survey.order {
+    scenery = Scenery {
+      pixels: pixels.inset(turned(0.0, -360.0, 450 * stretch), 128.0),
+      seed: survey.seed + u32(stretch),
+      light: Light.all[stretch],
+    }
+
+    (ridges, trunks, tracks) =
+      (150 * scene.ridges.sign, 150 * scene.trunks.sign, 150 * scene.tracks.sign)
+    slope = survey.slopes[stretch]
+    expect scenery.shows_land(ridges, trunks) and scenery.shows_tracks(tracks, slope)
+    expect not scenery.shows_land(-ridges, trunks) and not scenery.shows_land(ridges, -trunks)
+    expect not scenery.shows_tracks(-tracks, slope)
+  }
+
+  // The readings -3 and 17 are those of the scenes in which everything leans one way.
+  expect survey.slopes.find(-3) == survey.order.find(:all_left)
+  expect survey.slopes.find(17) == survey.order.find(:all_right)
 }

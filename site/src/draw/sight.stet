@@ -18,6 +18,12 @@ pub fn Sight.paint(self, pen: Pen) {
     last paint_inset(_, inset, _, _) returned _ and inset.slope == slope
   }
 
+  // The hill is painted first, and then each small picture in turn, just as it was given.
+  claim if self is :ring(around, _) { paint_inset.calls.size == 1 + around.size }
+  claim before paint_inset(_, inset, _, _) {
+    self is :ring(around, middle) and identical(inset, ([middle] + around)[paint_inset.calls.size])
+  }
+
   match self {
     :whole(picture) => picture.paint(pen)
     :ring(around, middle) => {
@@ -35,6 +41,9 @@ pub fn Sight.paint(self, pen: Pen) {
 }
 
 fn paint_inset(pen: Pen, picture: Picture, center: Point, radius: F64) {
+  claim Picture.paint.calls.size == 1
+  claim before Picture.paint(painted, _) { identical(painted, picture) }
+
   disc(pen, center, radius + 2.5, css(0xb98c36))
   placed(pen, center, 0.0, () => {
     pen.scale(radius / view_radius, radius / view_radius)
