@@ -127,8 +127,9 @@ pub proof fn screens_agree(eye: Eye, margin: Margin) {
 
   // One letter is enough to tell each of these sentences from the others.
   prove if is_warned { said[said.size - 3] == 'c' }
+
+  // No other ending has a c there.
   prove if eye.doubt(margin) != :chance { said[said.size - 3] != 'c' }
   prove is_warned == (eye.doubt(margin) == :chance)
-  prove if detail.starts_with("Your findings could be chance") { detail[0] == 'Y' }
   prove if detail.starts_with("This hill plays on your weakness") { detail[2] == 'i' }
 }
