@@ -33,7 +33,7 @@ Eight readings are few, and you see a verdict after each, so this is a toy and n
 
 ## Saving, and limits
 
-- If the saved survey can't be read, the first screen says so, under a friend's link too, until a new reading is saved. That save first sets the damaged one aside, under the key `survey.unread`. There's no notice if nothing was saved, or if the browser has no storage.
+- If the saved survey can't be read, the first screen says so, under a friend's link too, until a new reading is saved. That save first sets the damaged one aside, under the key `survey.unread`. There's no notice if nothing was saved, or if the browser has no storage. A JSON object with no survey in it, such as `{}`, counts as nothing saved.
 - When two tabs disagree, the last save wins. So if two tabs release on the same stretch within a few milliseconds, the earlier reading of that stretch goes. A tab that couldn't save its readings also gives them up once another tab saves.
 - The R key needs a Latin keyboard layout. On any other, use the button.
 
@@ -44,27 +44,30 @@ These are proved, for every input.
 | Rule | Where |
 |-|-|
 | A wagon stays put on a level track. On any other, as its clock runs, it rolls toward the lower end, never gains height, and goes the whole way. That holds of its place in the picture too, in the survey and on a hill, and no switch changes it. | `wagon.stet`, `ride.stet`, `staging.stet` |
-| The verdict names the way that the wagon went, and the slope. So do the tags on the canvas: the verdict's says "down" at the lower end, and each in the ring gives its own picture's slope and side. | `wording.stet`, `draw/plumb.stet`, `draw/sight.stet` |
+| The verdict names the way that the wagon went, and the slope. So do the tags on the canvas: the verdict's says "down" at the lower end, and each in the ring gives its own picture's slope and side. A tag is lettered with the words that it was given. | `wording.stet`, `draw/plumb.stet`, `draw/sight.stet` |
 | Any move of the track lets the wagon be released, and nothing tips the track after that. The picture has no plumb line before the release, and has one by the verdict. | `attempt.stet`, `play.stet`, `staging.stet` |
 | Each cue leans left in four scenes and right in four, and every scene has a twin in which only that cue differs. Its picture has it leaning 15° either way. | `scene.stet`, `staging.stet` |
-| Painting a picture turns the pen by its slope and by its tracks' lean, and gives the ridges and trees its leans, with nothing added. | `draw/picture.stet` |
+| Painting a picture turns the pen by its slope and by its tracks' lean, and gives the ridges and trees its leans, with nothing added. The ring paints every one of its pictures just as it was given, so each has its own stretch's leans. | `draw/picture.stet`, `draw/sight.stet`, `staging.stet` |
 | A survey has every scene exactly once. Recording a reading never replaces an earlier one, and there are no results until all eight are in. | `survey.stet` |
 | Releasing the wagon on a track that has been touched records the slope that the wagon is on. That reading reaches the findings under the scene that was in the picture. | `play.stet`, `staging.stet` |
 | Each pull and the steady tilt are as described above, to the nearest tenth. Adding the same tilt to all eight readings changes no cue's pull. If the readings are made of three pulls and a steady tilt, exactly those are found. | `eye.stet` |
 | The strongest cue is the one with the largest pull in either direction. A tie gives all that are in it, and no pull gives none. | `eye.stet` |
+| For any pulls and margin, the findings warn of chance exactly when there's a strongest pull and it's under four margins. Otherwise they name a cue that's too close behind, if there is one. With either warning the heading says "may sway". | `eye.stet`, `wording.stet` |
+| Given the same pulls and margin, a player's own hill is called a guess exactly when the findings warn of chance, and speaks of a weakness exactly when they don't. Whoever gets the stock hill was either warned of chance or told that nothing sways them. | `wording.stet` |
 | Any eye whose pulls add up to 0.2° gets a hill. By its measured pulls, that hill seems to tip the opposite way from its real slope, with or without the steady tilt. Each cue on it leans by 15° to 20°. The climb that the page quotes is that seeming slope, without the steady tilt. | `hill.stet`, `wording.stet` |
 
 The last of these takes it that the pulls simply add up. Whether a person really sees a climb can't be proved, and hasn't been tried on people. The stock hill's figures are a guess.
 
 The compiler also checks that the page's code never uses the network, and writes to `Storage` only by way of the function that saves the survey (`app.stet`). It's proved that starting over comes only after a yes in a dialog, and that each save comes after a look at what other tabs have saved (`journey.stet`). What a tab does about what it sees is only tested.
 
-A slope is a whole number of tenths of a degree, from 8° left to 8° right. That's its type, and its range is checked at run time wherever it isn't proved. A saved survey and a link are checked as they're read.
+A slope is a whole number of tenths of a degree, from 8° left to 8° right. That's its type, and its range is checked at run time wherever it isn't proved. The same goes for a margin's floor of 0.1°. A saved survey and a link are checked as they're read.
 
 The proofs stop at the canvas's own methods, and at the views and handlers. So these are only tested.
 
-- **What ends up on the canvas.** No claim says which shapes are drawn while the pen is turned, or how its turns add up. Tests measure that from the pixels: the track's slope to 0.03°, and the leans of the front ridge, the tall pines and both viaducts to 0.2°, in all eight scenes and on a hill. They also find the wagons and the plumb line. In the ring's small pictures they measure only the track's slope. They see that a tag has lettering, and that the verdict's changes with the slope, but can't read it.
-- **The page.** That covers handing the right picture and sentence to each view, running the wagons' clock, the findings' words, the margin of error, the average miss, dragging, touch, keys, links, and fitting windows from 320 pixels wide.
-- **Saving.** A tab takes up whatever another has saved, even if it was frozen then or its own save had failed. Starting over replaces only the survey that the player was asked about. Tests cover damaged storage, and drawn mixtures of reloads, full storage and another tab's saves.
+- **What ends up on the canvas.** No claim says which shapes are drawn while the pen is turned, or how its turns add up. Tests measure that from the pixels: the track's slope to 0.03°, and the leans of the front ridge, the tall pines and both viaducts to 0.2°, in all eight scenes and on a hill. They also find the wagons and the plumb line. In the ring's small pictures they measure the track's slope to 0.03°, and the same leans to 0.8°. They tell "left" from "right" on each of the ring's tags, and see that the verdict's tag changes with the slope, but can't read a tag's figures.
+- **The page.** That covers handing the right picture and sentence to each view, giving the findings and the hill's screen the same margin, running the wagons' clock, the average miss, dragging, touch, keys, links, and fitting windows from 320 pixels wide.
+- **The margin of error, and the rest of the findings' words.** A plain model checks the margin, and that "may sway" and "too close behind" never appear without cause. A simulated player whom nothing sways, with 0.5° to 2° of random error, gets a winner with no warning one time in 20 to 25.
+- **Saving.** A tab takes up whatever another has saved, even if it was frozen then or its own save had failed. Starting over replaces only the survey that the player was asked about. Tests cover damaged storage and its notice, and drawn mixtures of reloads, full storage and another tab's saves.
 
 ## The code
 
