@@ -5,7 +5,8 @@ On some mountain roads things seem to roll uphill, because the horizon is hidden
 1. **Level eight stretches** of a zigzag railway by eye. Drag either end of the red track, or use the buttons or the ← and → keys. Shift makes the steps bigger.
 2. **Release the wagon,** with its button or R. It rolls to the lower end, and a plumb line drops to show how far off you were.
 3. **Read your findings:** how far the ridges, the tree trunks and the neighboring tracks each pulled you.
-4. **Visit your hill,** where the wagons should seem to climb. Switch the cues off one by one to see how it's done, or send a friend the link.
+4. **Add a round** if the findings are in doubt. Up to five rounds count together.
+5. **Visit your hill,** where the wagons should seem to climb. Switch the cues off one by one to see how it's done, or send a friend the link.
 
 Your survey is kept in your browser, and nothing is sent anywhere. A link to your hill holds four numbers from your findings.
 
@@ -18,23 +19,42 @@ It's written in Stet, whose pages are experimental. It has only been tried in Ch
 
 ## How it measures
 
-In every stretch, each of the three cues leans 15° to the left or to the right. The eight stretches are the eight combinations, in a shuffled order. A cue's *pull* is half the gap between your average reading when it leaned right and your average when it leaned left. A crooked screen adds the same to both, so it drops out, and is reported separately as a *steady tilt*. "Level" always means level on the screen.
+In every stretch, each of the three cues leans 15° to the left or to the right. A round's eight stretches are the eight combinations, in a shuffled order. A cue's *pull* is half the gap between your average reading when it leaned right and your average when it leaned left. A crooked screen adds the same to both, so it drops out, and is reported separately as a *steady tilt*. "Level" always means level on the screen.
 
 Your hill leans each cue whichever way pulls you to one side, and leans the strongest a little further. Its track really falls to that side by a third of your total pull, so the other two thirds should look like a climb. If the pulls add up to less than 0.2°, no whole slope fits in the gap. The page then says so, and shows a stock hill.
 
 Eight readings are few, and you see a verdict after each, so this is a toy and not an eye test. The findings say when they're in doubt.
 
+## Rounds
+
+- A survey has one to five rounds. Each is all eight scenes, freshly shuffled, with new mountains and starting slopes.
+- The pulls, the steady tilt and the average miss come from all the readings of the finished rounds, rounded once. The hill and its link follow from those. An unfinished round counts toward nothing.
+- From the second round on, "Back to findings" leaves a round and keeps every released reading. The findings then offer "Continue round 2" in place of "Add a round". That button is the main one when the findings give either warning, and otherwise "Visit your hill" is. After five rounds, "Your survey is complete." replaces it.
+- With two finished rounds or more, the findings list each round's own pulls and steady tilt. The ring shows the latest, or the one that's chosen in the list, around the combined hill. Choosing changes no figure.
+- "Survey again" asks first, and replaces every round.
+
+These must always hold.
+
+- A crooked screen changes no pull and no margin, even if it's crooked differently in each round.
+- Adding or playing a round never changes an earlier reading. The findings change only when a round is finished, or the player starts over.
+- With one round, the figures, warnings, hill and link are what they were before there were rounds.
+
 ## When a finding is in doubt
 
-- The *margin of error* is the standard error of each pull, to the nearest tenth. It's never under 0.1°, since readings are no finer. The page shows and uses that one figure.
-- A finding *could be chance* when the strongest pull is under four margins, and the findings then say so. Otherwise they say if the next cue is *too close behind*, which is within one margin. A player whom nothing sways should get a winner with neither warning about one time in twenty.
+- The *margin of error* is the standard error of each pull, to the nearest tenth. It goes by how far each reading is from what the combined pulls and its own round's steady tilt predict, both as shown. With k rounds, it's the root of the sum of those squares over 8k(7k − 3). It's never under 0.1°, since readings are no finer. The page shows and uses that one figure.
+- A finding *could be chance* when the strongest pull is under four margins, or under three with two rounds or more, and the findings then say so. Otherwise they say if the next cue is *too close behind*, which is within one margin. A player whom nothing sways should get a winner with neither warning about one time in twenty from one round.
 - With either warning, the heading says "may sway". "Nothing sways you." names no cue, and has no warning.
 - A finding that could be chance still gets its hill, with the same slope, leans and link. The hill's screen calls it a guess, and doesn't speak of a weakness. "Too close behind" changes nothing there, and the stock hill's screen is the same for everyone.
 
 ## Saving, and limits
 
+- A survey that was saved before there were rounds opens as round 1. A round is saved as it's added, and a reload goes to an unfinished round's next stretch.
+- Tabs share all the rounds. "Add a round" in a tab that has fallen behind first catches up, so it never replaces readings, or opens a second unfinished round or a sixth.
+- A save with more than five rounds, or with an unfinished round before its last, can't be read.
 - If the saved survey can't be read, the first screen says so, under a friend's link too, until a new reading is saved. That save first sets the damaged one aside, under the key `survey.unread`. There's no notice if nothing was saved, or if the browser has no storage. A JSON object with no survey in it, such as `{}`, counts as nothing saved.
 - When two tabs disagree, the last save wins. So if two tabs release on the same stretch within a few milliseconds, the earlier reading of that stretch goes. A tab that couldn't save its readings also gives them up once another tab saves.
+- A progress circle gives its miss and its side. A level reading has no side.
+- The distant train keeps well clear of the wagons. The viaducts' piers sink into mist, which gives away neither level nor upright.
 - The R key needs a Latin keyboard layout. On any other, use the button.
 
 ## The rules, and what's proved
