@@ -1,7 +1,7 @@
 // What a finished survey says about the player's eye.
 import ./scene { Cue, PerCue, Scene, scene_count }
 import ./slope { Side, Slope }
-import ./survey { Readings }
+import ./round { Readings }
 
 pub data Eye {
   // How far each cue drags the player's idea of level along with it. A pull is negative if they

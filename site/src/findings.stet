@@ -7,7 +7,7 @@ import ./scene { Cue }
 import ./scope { Scope }
 import ./slope { degrees, directed }
 import ./staging { survey_ring }
-import ./survey { Readings }
+import ./round { Readings }
 import ./wording
 
 pub view Findings(readings: Readings) {

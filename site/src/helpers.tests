@@ -2,7 +2,7 @@
 import json
 import test_tabs { BrowserTab, css, open_blank_tab, wait }
 import ./pixels { Pixels, turned }
-import ./survey { Readings, Survey }
+import ./round { Readings, Round }
 import ./draw/color { Color }
 import ./draw/plumb { brass }
 import ./draw/stretch { girder_red }
@@ -26,13 +26,13 @@ pub fn open_survey() -> BrowserTab {
 pub const sample_readings: Readings = [-3, 17, 11, 3, -7, 21, 27, -13]
 
 // A survey in which the first few stretches have been given these readings.
-pub fn survey_after(stretches: Int, readings: Readings = sample_readings) -> Survey {
-  var survey = Survey(7)
+pub fn survey_after(stretches: Int, readings: Readings = sample_readings) -> Round {
+  var survey = Round(7)
   for stretch in 0..stretches { survey.record(stretch, readings[Int(survey.order[stretch])]) }
   survey
 }
 
-pub fn saved_text(survey: Survey) -> Text { "\{\"survey\":{json.encode(survey)}}" }
+pub fn saved_text(survey: Round) -> Text { "\{\"survey\":{json.encode(survey)}}" }
 
 pub fn open_stored(text: Str) -> BrowserTab {
   tab = open_blank_tab()
@@ -42,7 +42,7 @@ pub fn open_stored(text: Str) -> BrowserTab {
   tab
 }
 
-pub fn open_saved(survey: Survey) -> BrowserTab { open_stored(saved_text(survey)) }
+pub fn open_saved(survey: Round) -> BrowserTab { open_stored(saved_text(survey)) }
 
 // The page never shows the slope, so this runs the track to its stop at 8° left and counts back.
 pub fn set_slope(tab: BrowserTab, slope: Int) {

@@ -4,9 +4,9 @@ import storage
 import ./frames { each_frame }
 import ./play { Play }
 import ./sharing
-import ./survey { Survey }
+import ./round { Round }
 
-data Saved { survey: Survey? = none }
+data Saved { survey: Round? = none }
 Saved is Json
 
 const storage_key = "survey"
@@ -42,9 +42,9 @@ task roll {
   await each_frame(milliseconds => @play.advance(milliseconds))
 }
 
-fn new_survey() -> Survey { Survey(u32(Random.below(1 << 32))) }
+fn new_survey() -> Round { Round(u32(Random.below(1 << 32))) }
 
-fn stored_survey() -> Survey? {
+fn stored_survey() -> Round? {
   saved = try json.try_decode<Saved>(try Storage.get(:local, storage_key))
   saved.survey
 }
@@ -60,7 +60,7 @@ pub fn visit_hill() { @play.visit_hill() }
 
 // The player has only agreed to give up the survey that they were asked about. This returns false
 // if another tab has saved a different one since, which is kept.
-pub fn start_over(asked_about: Survey) -> Bool {
+pub fn start_over(asked_about: Round) -> Bool {
   claim before save() { follow_other_tab called }
 
   follow_other_tab()

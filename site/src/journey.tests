@@ -170,7 +170,7 @@ test "a tab whose save failed still follows another, and replaces none of its re
 test "starting over replaces only the survey that the player was asked about" {
   (stretches, goal) = each((5, "Stretch 6 of 8"), (8, "Nothing sways you."))
   is_heard = each(true, false)
-  var newer = Survey(8)
+  var newer = Round(8)
   for stretch in 0..stretches { newer.record(stretch, 5) }
 
   tab = open_saved(survey_after(8))
@@ -198,12 +198,12 @@ fn drawn_steps(seed: u32) -> List<Step> {
   steps
 }
 
-fn saved_survey(tab: BrowserTab) -> Survey {
+fn saved_survey(tab: BrowserTab) -> Round {
   text = tab.stored(:local, "survey") else panic("a survey was saved")
   json.decode<Saved>(text).survey else panic("a survey was saved")
 }
 
-fn has_readings_of(survey: Survey, earlier: Survey) -> Bool {
+fn has_readings_of(survey: Round, earlier: Round) -> Bool {
   survey.seed == earlier.seed
     and survey.slopes.size >= earlier.slopes.size
     and survey.slopes[..earlier.slopes.size] == earlier.slopes
@@ -216,8 +216,8 @@ fn readings_shown(tab: BrowserTab) -> Int {
 }
 
 // The other tab takes two more readings, in a new survey if this one is finished.
-fn played_on(survey: Survey) -> Survey {
-  var next = if survey.is_finished() { Survey(survey.seed +% 1) } else { copy survey }
+fn played_on(survey: Round) -> Round {
+  var next = if survey.is_finished() { Round(survey.seed +% 1) } else { copy survey }
   for _ in 0..2 { next.record(next.slopes.size, 5) }
   next
 }
@@ -238,7 +238,7 @@ test "whatever two tabs and their storage do, no saved reading is lost unasked" 
   set_time_limit(120s)
   tab = open_saved(survey_after(6))
   var has_missed_a_save = false
-  var given_up: Survey? = none
+  var given_up: Round? = none
   for step in drawn_steps(each(1, 2, 3, 4, 5, 6)) {
     earlier = saved_survey(tab)
     match step {

@@ -6,7 +6,7 @@ import ./journey
 import ./ride { Ride }
 import ./scene { Cue }
 import ./sharing { ShareButton }
-import ./survey { Readings }
+import ./round { Readings }
 import ./wording
 
 table switch_label(cue: Cue) -> Str {

@@ -2,13 +2,13 @@
 import ./attempt { Attempt }
 import ./scene { Scene, scene_count }
 import ./slope { tipped }
-import ./survey { Survey }
+import ./round { Round }
 import ./wagon { longest_roll }
 
 pub type Screen = welcome | leveling | findings | own_hill
 
 pub type Play {
-  pub readonly survey: Survey,
+  pub readonly survey: Round,
   pub readonly screen: Screen = :welcome,
   pub readonly stretch: Int = 0,
   pub readonly attempt: Attempt = Attempt(0),
@@ -24,7 +24,7 @@ pub type Play {
   // In this tab, only a release changes the survey.
   claim every method except [release, adopt] { @survey == old @survey }
 
-pub fn Play.new(survey: Survey) -> Play { Play { survey } }
+pub fn Play.new(survey: Round) -> Play { Play { survey } }
 
 pub fn Play.scene(self) -> Scene { @survey.order[@stretch] }
 
@@ -52,7 +52,7 @@ pub fn Play.visit_hill(edit self) {
 }
 
 // Takes up another survey: a new one, or one that another tab has saved.
-pub fn Play.adopt(edit self, survey: Survey) {
+pub fn Play.adopt(edit self, survey: Round) {
   claim @survey == survey
 
   // A track that was leveled under one scene is never carried into another.

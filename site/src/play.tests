@@ -2,7 +2,7 @@ import ./scene { PerCue }
 import ./staging { attempt_picture }
 
 test "the findings get each slope under the scene that was in its picture" (seed: u32) {
-  var play = Play(Survey(seed))
+  var play = Play(Round(seed))
   for _ in 0..8 {
     play.resume()
 
@@ -16,7 +16,7 @@ test "the findings get each slope under the scene that was in its picture" (seed
 }
 
 test "no reading is taken from the first screen, and there's no hill before the findings" {
-  var play = Play(Survey(7))
+  var play = Play(Round(7))
   play.tip(5)
   play.visit_hill()
   expect not play.release() and play.screen == :welcome

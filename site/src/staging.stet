@@ -10,7 +10,7 @@ import ./play { Play }
 import ./ride { Ride, all_under_way, keeps_going, plumb_fall, ride_time, wagon_count }
 import ./scene { Cue, PerCue, Scene, test_lean }
 import ./slope { Side, Slope, lower_end }
-import ./survey { Survey }
+import ./round { Round }
 import ./wagon { longest_roll, never_climbs, whole_way }
 
 // Every hill has the same mountains, which were picked for their looks.
@@ -26,7 +26,7 @@ spec fn shows_scene(picture: Picture, scene: Scene) -> Bool {
   }
 }
 
-fn stretch_picture(survey: Survey, stretch: Int, slope: Slope) -> Picture {
+fn stretch_picture(survey: Round, stretch: Int, slope: Slope) -> Picture {
   claim result.slope == slope and shows_scene(result, survey.order[stretch])
 
   scene = survey.order[stretch]
@@ -98,7 +98,7 @@ pub proof fn attempt_never_climbs(earlier: Play, later: Play) {
 
 // However the survey goes on, the slope that a loose wagon is pictured on reaches the findings as
 // the reading for the scene in that picture.
-pub proof fn reading_is_what_was_shown(play: Play, finished: Survey, scene: Scene) {
+pub proof fn reading_is_what_was_shown(play: Play, finished: Round, scene: Scene) {
   require play.attempt.is_released and shows_scene(attempt_picture(play), scene)
   require finished.continues(play.survey)
   claim if finished.readings() is some(readings) {
@@ -188,7 +188,7 @@ pub proof fn ride_never_climbs(slope: Slope, earlier: Ride, later: Ride, wagon: 
   prove if from > to { was > now }
 }
 
-pub fn survey_ring(survey: Survey, eye: Eye) -> Sight {
+pub fn survey_ring(survey: Round, eye: Eye) -> Sight {
   claim result is :ring(pictures, _)
     and pictures.size == survey.slopes.size
     and (every i, shown in pictures {

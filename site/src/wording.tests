@@ -1,7 +1,7 @@
 import random
 import ./eye { margin, measure }
 import ./scene { PerCue, Scene }
-import ./survey { Readings }
+import ./round { Readings }
 
 fn pulled(ridges: Slope, trunks: Slope, tracks: Slope) -> Eye {
   Eye { pull: PerCue { ridges, trunks, tracks }, offset: 0 }

@@ -1,10 +1,10 @@
-// A survey takes the player through every scene once, and keeps the slope that they left in each.
+// A round takes the player through every scene once, and keeps the slope that they left in each.
 import json { Json }
 import random
 import ./scene { Scene, scene_count }
 import ./slope { Slope }
 
-pub type Survey {
+pub type Round {
   // This decides the shapes of the mountains, and how far from level each track starts.
   pub readonly seed: u32,
   pub readonly order: List<Scene>,
@@ -20,25 +20,25 @@ pub type Survey {
   // No reading is ever replaced, or filed under another scene.
   claim every method { @continues(old self) }
 
-pub Survey is Json
+pub Round is Json
 
 // The slope that looked level in each scene, in the order of `Scene.all`.
 pub type Readings = [Slope; scene_count]
 
-pub fn Survey.new(seed: u32) -> Survey {
+pub fn Round.new(seed: u32) -> Round {
   claim result.slopes.is_empty()
 
   // The order is shuffled, so that practice doesn't always help with the same scenes.
   var order: List<Scene> = Scene.all
   var rng = random.new(seed)
   rng.shuffle(edit order)
-  Survey { seed, order, slopes: [] }
+  Round { seed, order, slopes: [] }
 }
 
-pub fn Survey.is_finished(self) -> Bool { @slopes.size == scene_count }
+pub fn Round.is_finished(self) -> Bool { @slopes.size == scene_count }
 
-// Whether this is the same survey, with all the readings that it had then and perhaps more.
-pub spec fn Survey.continues(self, earlier: Survey) -> Bool {
+// Whether this is the same round, with all the readings that it had then and perhaps more.
+pub spec fn Round.continues(self, earlier: Round) -> Bool {
   @seed == earlier.seed
     and @order == earlier.order
     and @slopes.size >= earlier.slopes.size
@@ -46,7 +46,7 @@ pub spec fn Survey.continues(self, earlier: Survey) -> Bool {
 }
 
 // Where the track stands before the player touches it. Stretches are counted from 0.
-pub fn Survey.starting_slope(self, stretch: Int) -> Slope {
+pub fn Round.starting_slope(self, stretch: Int) -> Slope {
   require 0 <= stretch < scene_count
   claim 30 <= result * @order[stretch].start.sign <= 55
 
@@ -55,7 +55,7 @@ pub fn Survey.starting_slope(self, stretch: Int) -> Slope {
 }
 
 // Only the next stretch can be recorded, so a reading is never replaced or counted twice.
-pub fn Survey.record(edit self, stretch: Int, slope: Slope) {
+pub fn Round.record(edit self, stretch: Int, slope: Slope) {
   spec is_next = stretch == (old @slopes).size and stretch < scene_count
   claim if is_next { @slopes == old @slopes + [slope] } else { @slopes == old @slopes }
   claim @order == old @order and @seed == old @seed
@@ -64,7 +64,7 @@ pub fn Survey.record(edit self, stretch: Int, slope: Slope) {
 }
 
 // This is none until every scene has been read, since only then do the leans balance.
-pub fn Survey.readings(self) -> Readings? {
+pub fn Round.readings(self) -> Readings? {
   claim (result is none) == (@slopes.size < scene_count)
   claim if result is some(readings) {
     every stretch in 0..scene_count { readings[Int(@order[stretch])] == @slopes[stretch] }

@@ -1,0 +1,35 @@
+import json
+
+test "a round visits every scene once" (seed: u32) {
+  expect Round(seed).order.sorted_by(scene => Int(scene)) == Scene.all
+}
+
+test "rounds differ in their order" { expect Round(1).order != Round(2).order }
+
+test "each reading is filed under its own scene" (seed: u32) {
+  var round = Round(seed)
+  for stretch in 0..8 {
+    expect round.readings() is none
+    round.record(stretch, 10 * Int(round.order[stretch]))
+  }
+
+  expect round.readings() == some([0, 10, 20, 30, 40, 50, 60, 70])
+}
+
+test "a stretch that's recorded twice or out of turn is ignored" {
+  var round = Round(7)
+  round.record(0, 12)
+  round.record(0, -30)
+  round.record(2, 5)
+  expect round.slopes == [12]
+}
+
+test "a saved round reads back, unless its slopes or its scenes are impossible" {
+  var round = Round(7)
+  round.record(0, -12)
+  saved = json.encode(round)
+  expect json.try_decode<Round>(saved) == round
+  expect json.try_decode<Round>(saved.replace("[-12]", "[-1.2]")) is none
+  expect json.try_decode<Round>(saved.replace("[-12]", "[-81]")) is none
+  expect json.try_decode<Round>(saved.replace("all_left", "all_right")) is none
+}
