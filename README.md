@@ -46,6 +46,17 @@ These must always hold.
 - With either warning, the heading says "may sway". "Nothing sways you." names no cue, and has no warning.
 - A finding that could be chance still gets its hill, with the same slope, leans and link. The hill's screen calls it a guess, and doesn't speak of a weakness. "Too close behind" changes nothing there, and the stock hill's screen is the same for everyone.
 
+This is how often a simulated player whom nothing sways gets a winner with no warning. Their random error is the standard deviation of their readings.
+
+| Random error | After round 1 | 2 | 3 | 4 | 5 | After any of the five |
+|-|-|-|-|-|-|-|
+| 0.5° | 5% | 8% | 3% | 1% | 0.4% | 14% |
+| 0.8° | 5% | 6% | 8% | 10% | 9% | 25% |
+| 1° | 5% | 5% | 4% | 4% | 7% | 18% |
+| 2° | 4% | 4% | 3% | 3% | 2% | 11% |
+
+So someone who adds rounds until the warning goes gets a false winner one time in four to nine. It's worst near 0.8°, where a margin of nearly 0.15° is rounded down to 0.1°.
+
 ## Saving, and limits
 
 - A survey that was saved before there were rounds opens as round 1. A round is saved as it's added, and a reload goes to an unfinished round's next stretch.

@@ -37,8 +37,8 @@ view Page() {
     <h1 id="title">"Uphill or Down"</h1>
     match (journey.screen, journey.survey.readings()) {
       (:welcome, _) => <Welcome/>
-      (:findings, some(readings)) => <Findings readings={readings}/>
-      (:own_hill, some(readings)) => <OwnHill readings={readings}/>
+      (:findings, some(readings)) => <Findings results={[readings]}/>
+      (:own_hill, some(readings)) => <OwnHill results={[readings]}/>
       else => <Leveling key={journey.stretch}/>
     }
     <dialog.ConfirmDialog/>

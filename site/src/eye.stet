@@ -1,7 +1,8 @@
-// What a finished survey says about the player's eye.
+// What a survey's finished rounds say about the player's eye.
 import ./scene { Cue, PerCue, Scene, scene_count }
 import ./slope { Side, Slope }
 import ./round { Readings }
+import ./survey { Results, most_rounds }
 
 pub data Eye {
   // How far each cue drags the player's idea of level along with it. A pull is negative if they
@@ -23,53 +24,71 @@ spec fn total_when(readings: Readings, cue: Cue, side: Side) -> Int {
   Scene.all.sum(scene => if scene.lean(cue) == side { Int(readings[Int(scene)]) } else { 0 })
 }
 
-pub fn measure(readings: Readings) -> Eye {
-  // To the nearest tenth, a pull is half the gap between two averages of four readings, and the
-  // offset is the average of all eight.
+pub fn measure(results: Results) -> Eye {
+  // To the nearest tenth, a pull is half the gap between the averages of two halves of the
+  // readings, and the offset is the average of them all.
+  spec count = 8 * results.size
   claim every cue: Cue {
-    spec gap = total_when(readings, cue, :right) - total_when(readings, cue, :left)
-    (8 * result.pull.of(cue) - gap).abs() <= 4
+    spec gap =
+      results.sum(readings => total_when(readings, cue, :right) - total_when(readings, cue, :left))
+    (count * result.pull.of(cue) - gap).abs() <= count / 2
   }
 
-  claim (8 * result.offset - readings.sum(slope => Int(slope))).abs() <= 4
+  spec total = results.sum(readings => readings.sum(slope => Int(slope)))
+  claim (count * result.offset - total).abs() <= count / 2
 
   Eye {
     pull: PerCue {
-      ridges: pull_of(:ridges, readings),
-      trunks: pull_of(:trunks, readings),
-      tracks: pull_of(:tracks, readings),
+      ridges: pull_of(:ridges, results),
+      trunks: pull_of(:trunks, results),
+      tracks: pull_of(:tracks, results),
     },
-    offset: average(Scene.all.sum(scene => Int(readings[Int(scene)]))),
+    offset: average(results.sum(total_of), results.size),
   }
 }
+
+fn total_of(readings: Readings) -> Int { Scene.all.sum(scene => Int(readings[Int(scene)])) }
 
 // Half the gap between the readings in which the cue leaned right and those in which it leaned
-// left. Whatever the two groups have in common cancels out.
-fn pull_of(cue: Cue, readings: Readings) -> Slope {
-  average(Scene.all.sum(scene => scene.lean(cue).sign * readings[Int(scene)]))
+// left. Whatever the two groups have in common cancels out, round by round.
+fn pull_of(cue: Cue, results: Results) -> Slope {
+  average(results.sum(readings => gap_in(readings, cue)), results.size)
 }
 
-// A total's share for each scene, to the nearest tenth. Halves round away from zero, so that left
-// and right are treated alike.
-fn average(total: Int) -> Int {
-  claim (result * scene_count - total).abs() <= scene_count / 2
-
-  half = if total < 0 { -scene_count / 2 } else { scene_count / 2 }
-  (total + half) / scene_count
+fn gap_in(readings: Readings, cue: Cue) -> Int {
+  Scene.all.sum(scene => scene.lean(cue).sign * readings[Int(scene)])
 }
 
-// A crooked screen adds the same tilt to every reading, and that changes no cue's pull.
-pub proof fn ignores_a_crooked_screen(straight: Readings, crooked: Readings, tilt: Int) {
-  claim if (every i in 0..scene_count { crooked[i] == straight[i] + tilt }) {
-    measure(crooked).pull == measure(straight).pull
+// A total's share for each reading of so many rounds, to the nearest tenth. Halves round away from
+// zero, so that left and right are treated alike.
+fn average(total: Int, rounds: Int) -> Int {
+  require 1 <= rounds <= most_rounds
+  claim (result * scene_count * rounds - total).abs() <= scene_count * rounds / 2
+
+  count = scene_count * rounds
+  half = if total < 0 { -count / 2 } else { count / 2 }
+  (total + half) / count
+}
+
+// A crooked screen adds the same tilt to every reading of a round. That changes no cue's pull and
+// no margin, even if each round has a tilt of its own.
+pub proof fn ignores_a_crooked_screen(straight: Results, crooked: Results, tilts: [Int]) {
+  require crooked.size == straight.size and tilts.size == straight.size
+  require every round in 0..straight.size {
+    every i in 0..scene_count { crooked[round][i] == straight[round][i] + tilts[round] }
   }
+
+  claim measure(crooked).pull == measure(straight).pull
+  claim margin(crooked) == margin(straight)
 }
 
 // If someone's readings do come from three pulls and an offset, the survey finds exactly those.
-pub proof fn finds_the_true_eye(eye: Eye, readings: Readings) {
-  claim if (every scene in Scene.all { readings[Int(scene)] == eye.level_in(scene) }) {
-    measure(readings) == eye
+pub proof fn finds_the_true_eye(eye: Eye, results: Results) {
+  require every readings in results {
+    every scene in Scene.all { readings[Int(scene)] == eye.level_in(scene) }
   }
+
+  claim measure(results) == eye
 }
 
 pub fn Eye.sway(self, cue: Cue) -> Int { @pull.of(cue).abs() }
@@ -86,18 +105,28 @@ pub fn Eye.strongest(self) -> List<Cue> {
   Cue.all.filter(cue => most > 0 and @sway(cue) == most)
 }
 
-// A margin of error is in tenths, and is never under one, since readings are no finer.
-pub type Margin = Int where it >= 1
+// A margin of error is never under a tenth, since readings are no finer. How far it can be trusted
+// depends on how many rounds it comes from.
+pub data Margin { tenths: Int, rounds: Int } where tenths >= 1 and 1 <= rounds <= most_rounds
 
-// The standard error of each pull, judged by how far the readings stray from the eye that best
-// explains them.
-pub fn margin(readings: Readings) -> Margin {
-  eye = measure(readings)
-  squares = Scene.all.sum(scene => (readings[Int(scene)] - eye.level_in(scene)).pow(2))
+// The standard error of each pull, judged by how far the readings stray from what best explains
+// them.
+pub fn margin(results: Results) -> Margin {
+  claim result.rounds == results.size
 
-  // Three pulls and an offset were fitted to the readings, which leaves four to judge them by.
-  variance = F64(squares) / F64(scene_count - 4)
-  max(1, (variance / F64(scene_count)).sqrt().round().to_int_clamped())
+  pull = measure(results).pull
+  squares = results.sum(readings => squared_strays(readings, pull))
+
+  // Three pulls and each round's offset were fitted to the readings. The rest are left to judge by.
+  count = scene_count * results.size
+  variance = F64(squares) / F64(count * (count - 3 - results.size))
+  Margin { tenths: max(1, variance.sqrt().round().to_int_clamped()), rounds: results.size }
+}
+
+// A round is judged by its own offset, since the screen may be crooked differently in each.
+fn squared_strays(readings: Readings, pull: PerCue<Slope>) -> Int {
+  eye = Eye { pull, offset: measure([readings]).offset }
+  Scene.all.sum(scene => (readings[Int(scene)] - eye.level_in(scene)).pow(2))
 }
 
 // Why the strongest cue may not be what really sways the player most.
@@ -106,17 +135,19 @@ pub type Doubt = chance | close_behind(Cue)
 // This is none for a clear finding, and when nothing sways the eye, since no cue is named then.
 pub fn Eye.doubt(self, margin: Margin) -> Doubt? {
   spec is_swayed = any cue: Cue { @pull.of(cue) != 0 }
-  spec stands_out = any cue: Cue { @pull.of(cue).abs() >= 4 * margin }
+  spec least = if margin.rounds >= 2 { 3 * margin.tenths } else { 4 * margin.tenths }
+  spec stands_out = any cue: Cue { @pull.of(cue).abs() >= least }
   claim (result is some(:chance)) == (is_swayed and not stands_out)
   claim (result is some(:close_behind(_)))
-    == (stands_out and (any cue: Cue { is_close_behind(self, cue, margin) }))
-  claim if result is some(:close_behind(cue)) { is_close_behind(self, cue, margin) }
+    == (stands_out and (any cue: Cue { is_close_behind(self, cue, margin.tenths) }))
+  claim if result is some(:close_behind(cue)) { is_close_behind(self, cue, margin.tenths) }
 
   strongest = @strongest()
   sway = @sway(try strongest.first())
-  if sway < 4 * margin { return :chance }
+  margins_needed = if margin.rounds == 1 { 4 } else { 3 }
+  if sway < margins_needed * margin.tenths { return :chance }
   rival = try Cue.all.filter(cue => not strongest.has(cue)).max_by(cue => @sway(cue))
-  if sway - @sway(rival) <= margin { :close_behind(rival) } else { none }
+  if sway - @sway(rival) <= margin.tenths { :close_behind(rival) } else { none }
 }
 
 // Whether a cue's pull falls short of the strongest, but by no more than the margin.
@@ -126,4 +157,6 @@ spec fn is_close_behind(eye: Eye, cue: Cue, margin: Int) -> Bool {
 }
 
 // How far from level the player left the track, on average.
-pub fn average_miss(readings: Readings) -> Int { average(readings.sum(slope => slope.abs())) }
+pub fn average_miss(results: Results) -> Int {
+  average(results.sum(readings => readings.sum(slope => slope.abs())), results.size)
+}

@@ -1,36 +1,39 @@
 // Readings are in the order of `Scene.all`: all left, all right, and then the ridges, the trunks
 // and the tracks each leaning left and right against the other two.
 import random
+import ./helpers { doubtful_readings, sample_readings, tilted }
+
+const two_tenths = Margin { tenths: 2, rounds: 1 }
 
 fn pulled(ridges: Slope, trunks: Slope, tracks: Slope) -> Eye {
   Eye { pull: PerCue { ridges, trunks, tracks }, offset: 0 }
 }
 
 test "a perfect survey finds nothing" {
-  eye = measure([0; 8])
+  eye = measure([[0; 8]])
   expect eye == pulled(0, 0, 0)
   expect eye.strongest().is_empty()
 }
 
 test "a crooked screen alone sways nobody" {
-  eye = measure([23; 8])
+  eye = measure([[23; 8]])
   expect eye == Eye { ..pulled(0, 0, 0), offset: 23 }
-  expect eye.strongest().is_empty() and margin([23; 8]) == 1
+  expect eye.strongest().is_empty() and margin([[23; 8]]).tenths == 1
 }
 
 test "each cue's pull is told apart from the others and from the screen" {
   // The ridges pull by 3, the trunks by 12 and the tracks by -5, on a screen that's off by 7.
   readings: Readings = [-3, 17, 11, 3, -7, 21, 27, -13]
-  expect measure(readings) == Eye { ..pulled(3, 12, -5), offset: 7 }
-  expect measure(readings).strongest() == [:trunks]
-  expect margin(readings) == 1
-  expect average_miss(readings) == 13
+  expect measure([readings]) == Eye { ..pulled(3, 12, -5), offset: 7 }
+  expect measure([readings]).strongest() == [:trunks]
+  expect margin([readings]).tenths == 1
+  expect average_miss([readings]) == 13
 }
 
 test "stopping short on the starting side is scatter, and not a cue's pull" {
   readings: Readings = [-20, 20, -20, 20, -20, 20, -20, 20]
-  expect measure(readings) == pulled(0, 0, 0)
-  expect margin(readings) == 10
+  expect measure([readings]) == pulled(0, 0, 0)
+  expect margin([readings]).tenths == 10
 }
 
 test "tipping against a cue is being swayed by it too" {
@@ -41,44 +44,111 @@ test "a tie names every cue that's in it" {
   expect pulled(6, 2, -6).strongest() == [:ridges, :tracks]
 }
 
-test "mirroring the readings mirrors the findings" (readings: Readings) {
-  var mirrored = readings
-  for edit slope in mirrored { slope = -slope }
-  (eye, other) = (measure(readings), measure(mirrored))
+test "mirroring the readings mirrors the findings" (results: Results) {
+  mirrored = results.map(readings => {
+    var flipped = readings
+    for edit slope in flipped { slope = -slope }
+    flipped
+  })
+
+  (eye, other) = (measure(results), measure(mirrored))
   expect other.offset == -eye.offset
   for cue in Cue.all { expect other.pull.of(cue) == -eye.pull.of(cue) }
 }
 
 test "a pull could be chance until it's four margins, whichever way it goes" {
   sign = each(1, -1)
-  expect pulled(0, 7 * sign, 0).doubt(2) == :chance
-  expect pulled(0, 8 * sign, 0).doubt(2) is none
-  expect pulled(0, 0, 0).doubt(2) is none
+  expect pulled(0, 7 * sign, 0).doubt(two_tenths) == :chance
+  expect pulled(0, 8 * sign, 0).doubt(two_tenths) is none
+  expect pulled(0, 0, 0).doubt(two_tenths) is none
+}
+
+test "with two rounds or more, three margins are enough" {
+  margin_of_rounds = Margin { tenths: 2, rounds: each(2, 3, 4, 5) }
+  expect pulled(0, 0, -5).doubt(margin_of_rounds) == :chance
+  expect pulled(0, 0, -6).doubt(margin_of_rounds) is none
+  expect pulled(4, 0, -6).doubt(margin_of_rounds) == :close_behind(:ridges)
+}
+
+test "rounds count together" {
+  (a, b) = (doubtful_readings, sample_readings)
+  expect measure([a, b]) == Eye { ..pulled(5, 7, -3), offset: 4 }
+  expect margin([a, b]).tenths == 2 and average_miss([a, b]) == 10
+  expect measure([a, a, b, b, b]) == Eye { ..pulled(5, 8, -3), offset: 4 }
+  expect margin([a, a, b, b, b]).tenths == 1
+}
+
+test "the figures are rounded once, and not round by round" {
+  // Alone, this round's figures are all half a tenth, and round up.
+  slight: Readings = [0, 4, 0, 0, 0, 0, 0, 0]
+  expect measure([slight]) == Eye { ..pulled(1, 1, 1), offset: 1 } and average_miss([slight]) == 1
+  expect measure([slight, [0; 8]]) == pulled(0, 0, 0) and average_miss([slight, [0; 8]]) == 0
+}
+
+test "a screen that's crooked differently in each round changes no pull and no margin" (seed: u32) {
+  var rng = random.new(seed)
+  straight = List.filled_by(rng.between(1, 5), _ => unswayed_readings(edit rng, 4.0))
+  crooked = straight.map(readings => tilted(readings, rng.between(-40, 40)))
+  expect measure(crooked).pull == measure(straight).pull and margin(crooked) == margin(straight)
 }
 
 test "a cue is too close behind within one margin, unless the finding could be chance anyway" {
-  expect pulled(8, -6, 0).doubt(2) == :close_behind(:trunks)
-  expect pulled(8, -5, 0).doubt(2) is none
-  expect pulled(8, 6, 7).doubt(2) == :close_behind(:tracks)
-  expect pulled(6, 8, -8).doubt(2) == :close_behind(:ridges)
-  expect pulled(8, 8, 8).doubt(2) is none
-  expect pulled(7, -6, 0).doubt(2) == :chance
+  expect pulled(8, -6, 0).doubt(two_tenths) == :close_behind(:trunks)
+  expect pulled(8, -5, 0).doubt(two_tenths) is none
+  expect pulled(8, 6, 7).doubt(two_tenths) == :close_behind(:tracks)
+  expect pulled(6, 8, -8).doubt(two_tenths) == :close_behind(:ridges)
+  expect pulled(8, 8, 8).doubt(two_tenths) is none
+  expect pulled(7, -6, 0).doubt(two_tenths) == :chance
+}
+
+// `error` is the standard deviation of the player's random error, in tenths.
+fn unswayed_readings(edit rng: random.Rng, error: F64) -> Readings {
+  var readings: Readings = [0; 8]
+  for edit slope in readings {
+    slope = (error * rng.normal()).round().to_int_clamped(-80, 80)
+  }
+
+  readings
+}
+
+fn has_unwarned_winner(results: Results) -> Bool {
+  eye = measure(results)
+  not eye.strongest().is_empty() and eye.doubt(margin(results)) is none
 }
 
 test "a player whom nothing sways gets a winner with no warning about one time in twenty" {
-  // This is the standard deviation of the player's random error, in tenths.
   error = each(5.0, 10.0, 20.0)
   var rng = random.new(1)
   var unwarned = 0
   for _ in 0..4000 {
-    var readings: Readings = [0; 8]
-    for edit slope in readings {
-      slope = (error * rng.normal()).round().to_int_clamped(-80, 80)
-    }
-
-    eye = measure(readings)
-    if not eye.strongest().is_empty() and eye.doubt(margin(readings)) is none { unwarned += 1 }
+    if has_unwarned_winner([unswayed_readings(edit rng, error)]) { unwarned += 1 }
   }
 
   expect 4000 / 30 <= unwarned <= 4000 / 15
+}
+
+// The percentage of unswayed players who get an unwarned winner after each of five rounds, and then
+// of those who get one after any.
+fn false_winners(error: F64, players: Int) -> List<F64> {
+  var rng = random.new(1)
+  var counts = List.filled(6, 0)
+  for _ in 0..players {
+    rounds = List.filled_by(5, _ => unswayed_readings(edit rng, error))
+    wins = List.filled_by(5, round => has_unwarned_winner(rounds[..=round]))
+    for i, has_won in wins + [wins.has(true)] {
+      if has_won { counts[i] += 1 }
+    }
+  }
+
+  counts.map(count => 100.0 * F64(count) / F64(players))
+}
+
+test "an unswayed player gets an unwarned winner as often as README.md's table says" {
+  (error, percents): (F64, List<F64>) = each(
+    (5.0, [5.0, 8.0, 3.0, 1.0, 0.4, 14.0]),
+    (8.0, [5.0, 6.0, 8.0, 10.0, 9.0, 25.0]),
+    (10.0, [5.0, 5.0, 4.0, 4.0, 7.0, 18.0]),
+    (20.0, [4.0, 4.0, 3.0, 3.0, 2.0, 11.0]),
+  )
+  for i, found in false_winners(error, 20_000) { expect (found - percents[i]).abs() < 1.0 }
 }

@@ -7,11 +7,11 @@ import ./scene { Cue }
 import ./scope { Scope }
 import ./slope { degrees, directed }
 import ./staging { survey_ring }
-import ./round { Readings }
+import ./survey { Results }
 import ./wording
 
-pub view Findings(readings: Readings) {
-  live eye = measure(readings)
+pub view Findings(results: Results) {
+  live eye = measure(results)
   live listed = journey.survey.slopes.map(slope => directed(slope)).join(", ")
 
   <div class="scope">
@@ -23,13 +23,13 @@ pub view Findings(readings: Readings) {
   <div class="panel">
     <p class="eyebrow">"Your findings"</p>
     <div class="message">
-      <h2 tabindex="-1" autofocus>{wording.finding(@eye, margin(readings))}</h2>
-      <p>{wording.finding_detail(@eye, margin(readings))}</p>
+      <h2 tabindex="-1" autofocus>{wording.finding(@eye, margin(results))}</h2>
+      <p>{wording.finding_detail(@eye, margin(results))}</p>
     </div>
     <Pulls eye={@eye}/>
     <dl class="figures">
-      <div><dt>"Each pull, give or take"</dt><dd>{degrees(margin(readings))}</dd></div>
-      <div><dt>"Average miss"</dt><dd>{degrees(average_miss(readings))}</dd></div>
+      <div><dt>"Each pull, give or take"</dt><dd>{degrees(margin(results).tenths)}</dd></div>
+      <div><dt>"Average miss"</dt><dd>{degrees(average_miss(results))}</dd></div>
       <div><dt>"Steady tilt"</dt><dd>{directed(@eye.offset)}</dd></div>
     </dl>
     <p class="hint">

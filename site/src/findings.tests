@@ -1,6 +1,7 @@
 import test_tabs { BrowserTab, css }
 import ./helpers { open_saved, survey_after }
 import ./pixels { Pixels, turned }
+import ./round { Readings }
 
 with test_tabs
 

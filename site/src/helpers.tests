@@ -25,6 +25,16 @@ pub fn open_survey() -> BrowserTab {
 // The ridges pull by 3, the trunks by 12 and the tracks by -5, on a screen that's off by 7.
 pub const sample_readings: Readings = [-3, 17, 11, 3, -7, 21, 27, -13]
 
+// The ridges pull by 7 and the trunks by 1, which could be chance after one round.
+pub const doubtful_readings: Readings = [-12, 12, -10, 10, 2, -2, 4, -4]
+
+// The same readings, on a screen that's further off by `tilt`.
+pub fn tilted(readings: Readings, tilt: Int) -> Readings {
+  var shifted = readings
+  for edit slope in shifted { slope += tilt }
+  shifted
+}
+
 // A survey in which the first few stretches have been given these readings.
 pub fn survey_after(stretches: Int, readings: Readings = sample_readings) -> Round {
   var survey = Round(7)

@@ -6,7 +6,7 @@ import ./journey
 import ./ride { Ride }
 import ./scene { Cue }
 import ./sharing { ShareButton }
-import ./round { Readings }
+import ./survey { Results }
 import ./wording
 
 table switch_label(cue: Cue) -> Str {
@@ -15,9 +15,9 @@ table switch_label(cue: Cue) -> Str {
   :tracks => "Neighboring tracks"
 }
 
-pub view OwnHill(readings: Readings) {
+pub view OwnHill(results: Results) {
   var ride = Ride()
-  live eye = measure(readings)
+  live eye = measure(results)
   live hill = hill_for(@eye) else stock_hill
 
   <Hillside hill={@hill} ride={edit @ride}/>
@@ -28,8 +28,8 @@ pub view OwnHill(readings: Readings) {
         <h2>"Downhill all along."</h2>
         <p>"{wording.descent(@hill.slope)} Nothing moved the track or pushed the wagons."</p>
       } else {
-        <h2>{wording.hill_title(@eye, margin(readings))}</h2>
-        <p>{wording.hill_detail(@eye, margin(readings))}</p>
+        <h2>{wording.hill_title(@eye, margin(results))}</h2>
+        <p>{wording.hill_detail(@eye, margin(results))}</p>
       }
     </div>
     <fieldset class="switches">

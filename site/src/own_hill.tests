@@ -1,5 +1,6 @@
 import test_tabs { BrowserTab, css, wait }
 import ./helpers { open_saved, shows_plumb, shows_track, shows_wagon, survey_after }
+import ./round { Readings }
 
 with test_tabs
 

@@ -153,7 +153,7 @@ test "a lean that was off by 0.3° would be noticed" with test_tabs {
 
 test "the ring has each stretch as it was left, around the player's hill" {
   survey = survey_after(8)
-  :ring(around, middle) = survey_ring(survey, measure(sample_readings)) else panic("it's a ring")
+  :ring(around, middle) = survey_ring(survey, measure([sample_readings])) else panic("it's a ring")
   expect around.map(picture => picture.slope) == survey.slopes
   expect around.map(picture => picture.lean.trunks)
     == survey.order.map(scene => 150 * scene.trunks.sign)

@@ -58,7 +58,7 @@ pub fn finding(eye: Eye, margin: Margin) -> Text {
   }
 }
 
-// Eight readings are few, so this says when the finding could be chance.
+// The readings are few, so this says when the finding could be chance.
 pub fn finding_detail(eye: Eye, margin: Margin) -> Text {
   claim match eye.doubt(margin) {
     some(:chance) => result.ends_with(" so it could be chance.")
