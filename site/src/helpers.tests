@@ -3,6 +3,8 @@ import json
 import test_tabs { BrowserTab, css, open_blank_tab, wait }
 import ./pixels { Pixels, turned }
 import ./round { Readings, Round }
+import ./slope { Slope }
+import ./survey { Survey }
 import ./draw/color { Color }
 import ./draw/plumb { brass }
 import ./draw/stretch { girder_red }
@@ -35,10 +37,30 @@ pub fn tilted(readings: Readings, tilt: Int) -> Readings {
   shifted
 }
 
-// A survey in which the first few stretches have been given these readings.
+// A round in which the first few stretches have been given these readings.
+pub fn round_after(stretches: Int, readings: Readings = sample_readings) -> Round {
+  var round = Round(7)
+  for stretch in 0..stretches { round.record(stretch, readings[Int(round.order[stretch])]) }
+  round
+}
+
 pub fn survey_after(stretches: Int, readings: Readings = sample_readings) -> Round {
-  var survey = Round(7)
-  for stretch in 0..stretches { survey.record(stretch, readings[Int(survey.order[stretch])]) }
+  round_after(stretches, readings: readings)
+}
+
+// A survey with these finished rounds, and then perhaps another that has got this far.
+pub fn survey_of(finished: [Readings], begun: List<Slope>? = none) -> Survey {
+  var survey = Survey(7)
+  for readings in finished {
+    _ = survey.add_round()
+    for stretch in 0..8 { survey.record(stretch, readings[Int(survey.latest().order[stretch])]) }
+  }
+
+  if begun is some(slopes) {
+    _ = survey.add_round()
+    for stretch, slope in slopes { survey.record(stretch, slope) }
+  }
+
   survey
 }
 

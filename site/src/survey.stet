@@ -1,7 +1,95 @@
 // A survey is up to five rounds, which count together.
-import ./round { Readings }
+import ./round { Readings, Round }
+import ./scene { scene_count }
+import ./slope { Slope }
 
 pub const most_rounds = 5
 
 // The readings of each finished round, in the order of play.
 pub type Results = List<Readings> where 1 <= it.size <= most_rounds
+
+pub type Survey { pub readonly rounds: List<Round> }
+  claim 1 <= @rounds.size <= most_rounds
+  // Only the latest round can be unfinished.
+  claim every i in 0..@rounds.size - 1 { @rounds[i].slopes.size == scene_count }
+  // No round is ever dropped, and none of its readings is replaced.
+  claim every method { @continues(old self) }
+
+pub fn Survey.new(seed: u32) -> Survey {
+  claim result.rounds.size == 1 and result.is_blank()
+
+  Survey { rounds: [Round(seed)] }
+}
+
+// This is none if no survey could have these rounds.
+pub fn Survey.from_rounds(take rounds: List<Round>) -> Survey? {
+  claim (result is not none)
+    == (1 <= rounds.size <= 5 and (every i in 0..rounds.size - 1 { rounds[i].slopes.size == 8 }))
+  claim if result is some(survey) { survey.rounds == rounds }
+
+  if rounds.is_empty() or rounds.size > most_rounds { return none }
+  if rounds[..rounds.size - 1].any(round => not round.is_finished()) { return none }
+  Survey { rounds }
+}
+
+// Whether this is the same survey, with all the readings that it had then and perhaps more.
+pub spec fn Survey.continues(self, earlier: Survey) -> Bool {
+  @rounds.size >= earlier.rounds.size
+    and (every i, round in earlier.rounds { @rounds[i].continues(round) })
+}
+
+pub fn Survey.latest(self) -> read Round { @rounds[@rounds.size - 1] }
+
+pub fn Survey.is_blank(self) -> Bool { @rounds[0].slopes.is_empty() }
+
+pub fn Survey.finished_count(self) -> Int {
+  claim every i, round in @rounds { (i < result) == (round.slopes.size == scene_count) }
+
+  if @latest().is_finished() { @rounds.size } else { @rounds.size - 1 }
+}
+
+pub fn Survey.can_add_round(self) -> Bool { @latest().is_finished() and @rounds.size < most_rounds }
+
+// Returns false if a round is under way, or the survey is complete.
+pub fn Survey.add_round(edit self) -> Bool {
+  claim result == old (@latest().slopes.size == 8 and @rounds.size < 5)
+  claim if result {
+    @rounds.size == old @rounds.size + 1 and @latest().slopes.is_empty()
+  } else {
+    self == old self
+  }
+
+  claim @results() == old @results()
+
+  if not @can_add_round() { return false }
+
+  // A round's mountains use one seed for each stretch, so this is the first that's unused. Two tabs
+  // that add a round at the same moment also add the same one.
+  @rounds.push(Round(@latest().seed +% scene_count))
+  true
+}
+
+// Records a stretch of the latest round, if it's the next one.
+pub fn Survey.record(edit self, stretch: Int, slope: Slope) {
+  spec earlier = old @latest().slopes
+  spec is_next = stretch == earlier.size and stretch < scene_count
+  claim @rounds.size == old @rounds.size
+  claim if is_next { @latest().slopes == earlier + [slope] } else { @latest().slopes == earlier }
+
+  // Only the reading that finishes a round changes the results.
+  claim if not is_next or stretch < scene_count - 1 { @results() == old @results() }
+
+  @rounds[@rounds.size - 1].record(stretch, slope)
+}
+
+// An unfinished round counts toward nothing, so this is none until the first one is finished.
+pub fn Survey.results(self) -> Results? {
+  claim (result is none) == (@finished_count() == 0)
+  claim if result is some(results) {
+    results.size == @finished_count()
+      and (every i, readings in results { @rounds[i].readings() == readings })
+  }
+
+  if @finished_count() == 0 { return none }
+  List.filled_by(@finished_count(), i => @rounds[i].readings() else panic("the round is finished"))
+}

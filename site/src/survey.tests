@@ -1,0 +1,43 @@
+import ./helpers { doubtful_readings, round_after, sample_readings, survey_of }
+
+test "a round is added only after a finished one, and never a sixth" (seed: u32) {
+  var survey = Survey(seed)
+  for round in 1..=5 {
+    for stretch in 0..8 {
+      expect not survey.add_round() and survey.rounds.size == round
+      survey.record(stretch, round)
+    }
+
+    expect survey.add_round() == (round < 5)
+  }
+
+  expect survey.results() == some([[1; 8], [2; 8], [3; 8], [4; 8], [5; 8]])
+}
+
+test "an unfinished round counts toward nothing" {
+  expect Survey(7).results() is none
+  var survey = survey_of([doubtful_readings])
+  expect survey.add_round()
+  for stretch in 0..8 {
+    expect survey.results() == some([doubtful_readings])
+    survey.record(stretch, 80)
+  }
+
+  expect survey.results() == some([doubtful_readings, [80; 8]])
+}
+
+test "each round has an order and starting slopes of its own" {
+  rounds = survey_of(List.filled(5, sample_readings)).rounds
+  expect Set.of(rounds.map(round => round.order)).size == 5
+  starts = rounds.map(round => List.filled_by(8, stretch => round.starting_slope(stretch).abs()))
+  expect Set.of(starts).size == 5
+}
+
+test "no survey has six rounds, or an unfinished round before its last" {
+  (whole, short) = (round_after(8), round_after(7))
+  expect Survey.from_rounds([whole, whole, whole, whole, short]) is not none
+  expect Survey.from_rounds([whole, whole, whole, whole, whole, short]) is none
+  expect Survey.from_rounds([short, whole]) is none
+  expect Survey.from_rounds([whole, short, short]) is none
+  expect Survey.from_rounds([]) is none
+}
