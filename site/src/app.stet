@@ -35,10 +35,10 @@ view Page() {
     on.keydown={if journey.screen == :leveling { keys.press(event) }}
   >
     <h1 id="title">"Uphill or Down"</h1>
-    match (journey.screen, journey.survey.readings()) {
+    match (journey.screen, journey.survey.results()) {
       (:welcome, _) => <Welcome/>
-      (:findings, some(readings)) => <Findings results={[readings]}/>
-      (:own_hill, some(readings)) => <OwnHill results={[readings]}/>
+      (:findings, some(results)) => <Findings results={results}/>
+      (:own_hill, some(results)) => <OwnHill results={results}/>
       else => <Leveling key={journey.stretch}/>
     }
     <dialog.ConfirmDialog/>

@@ -6,22 +6,31 @@ import ./journey
 import ./scene { Cue }
 import ./scope { Scope }
 import ./slope { degrees, directed }
-import ./staging { survey_ring }
+import ./staging { round_ring }
 import ./survey { Results }
 import ./wording
 
 pub view Findings(results: Results) {
   live eye = measure(results)
-  live listed = journey.survey.slopes.map(slope => directed(slope)).join(", ")
+  live shown = journey.survey.rounds[results.size - 1]
+  live listed = @shown.slopes.map(slope => directed(slope)).join(", ")
 
   <div class="scope">
     <Scope
-      sight={survey_ring(journey.survey, @eye)}
+      sight={round_ring(@shown, @eye)}
       label="The stretches as you left them, in a ring around your hill: {@listed}"
     />
   </div>
   <div class="panel">
-    <p class="eyebrow">"Your findings"</p>
+    <p class="eyebrow">
+      {
+        if results.size == 1 {
+          "Your findings"
+        } else {
+          "Your findings, from {results.size} rounds"
+        }
+      }
+    </p>
     <div class="message">
       <h2 tabindex="-1" autofocus>{wording.finding(@eye, margin(results))}</h2>
       <p>{wording.finding_detail(@eye, margin(results))}</p>

@@ -1,5 +1,5 @@
 import test_tabs { BrowserTab, css }
-import ./helpers { open_saved, survey_after }
+import ./helpers { doubtful_readings, open_saved, sample_readings, survey_after, survey_of, tilted }
 import ./pixels { Pixels, turned }
 import ./round { Readings }
 
@@ -71,6 +71,49 @@ test "a tie could be chance too" {
     "Each of them moved your idea of level by 0.1°. That is small beside the margin of error, so it could be chance.",
     "0.1°",
   ]
+}
+
+test "two rounds on screens that are crooked differently settle a doubt" {
+  tab = open_saved(survey_of([doubtful_readings, tilted(doubtful_readings, -20)]))
+  expect tab.is_visible("Your findings, from 2 rounds")
+  expect tab.texts(css(".message > *"))
+    == ["Ridges sway you most.", "You tipped the track 0.7° along with their lean."]
+  expect tab.texts(css(".pulls b")) == ["0.7° along", "0.1° along", "no pull"]
+  expect tab.texts(css(".figures dd")) == ["0.1°", "1.4°", "1.0° left"]
+}
+
+test "two rounds that disagree leave a cue too close behind" {
+  tab = open_saved(survey_of([doubtful_readings, sample_readings]))
+  expect tab.texts(css(".message > *")) == [
+    "Tree trunks may sway you most.",
+    "You tipped the track 0.7° along with their lean. Ridges were too close behind to be sure.",
+  ]
+  expect tab.texts(css(".pulls b")) == ["0.5° along", "0.7° along", "0.3° against"]
+  expect tab.texts(css(".figures dd")) == ["0.2°", "1.0°", "0.4° right"]
+}
+
+test "with two rounds, exactly three margins get no warning on either screen, and less do" {
+  (readings, pull, heading, is_chance, title): (Readings, Str, Str, Bool, Str) = each(
+    (
+      [-12, 12, -10, 10, 0, 0, 2, -2],
+      "0.6° along",
+      "Ridges sway you most.",
+      false,
+      "Watch them climb.",
+    ),
+    (
+      [-11, 11, -9, 9, -1, 1, 1, -1],
+      "0.5° along",
+      "Ridges may sway you most.",
+      true,
+      "Do they climb?",
+    ),
+  )
+  tab = open_saved(survey_of([readings, readings]))
+  expect tab.texts(css(".pulls b"))[0] == pull and tab.texts(css(".figures dd"))[0] == "0.2°"
+  expect tab.is_visible(heading) and tab.has_text(css(".message"), "could be chance") == is_chance
+  tab.click("Visit your hill")
+  expect tab.is_visible(title)
 }
 
 test "every stretch in the ring has a tag, and a screen reader gets the readings too" {

@@ -44,8 +44,8 @@ pub fn round_after(stretches: Int, readings: Readings = sample_readings) -> Roun
   round
 }
 
-pub fn survey_after(stretches: Int, readings: Readings = sample_readings) -> Round {
-  round_after(stretches, readings: readings)
+pub fn survey_after(stretches: Int, readings: Readings = sample_readings) -> Survey {
+  Survey.from_rounds([round_after(stretches, readings: readings)]) else panic("one round will do")
 }
 
 // A survey with these finished rounds, and then perhaps another that has got this far.
@@ -53,7 +53,9 @@ pub fn survey_of(finished: [Readings], begun: List<Slope>? = none) -> Survey {
   var survey = Survey(7)
   for readings in finished {
     _ = survey.add_round()
-    for stretch in 0..8 { survey.record(stretch, readings[Int(survey.latest().order[stretch])]) }
+    for stretch in 0..8 {
+      survey.record(stretch, readings[Int(survey.latest().order[stretch])])
+    }
   }
 
   if begun is some(slopes) {
@@ -64,7 +66,13 @@ pub fn survey_of(finished: [Readings], begun: List<Slope>? = none) -> Survey {
   survey
 }
 
-pub fn saved_text(survey: Round) -> Text { "\{\"survey\":{json.encode(survey)}}" }
+// A single round is written as the page saved it before there were rounds.
+pub fn saved_rounds(rounds: [Round]) -> Text {
+  later = if rounds.size > 1 { ",\"later_rounds\":{json.encode(rounds[1..])}" } else { "" }
+  "\{\"survey\":{json.encode(rounds[0])}{later}}"
+}
+
+pub fn saved_text(survey: Survey) -> Text { saved_rounds(survey.rounds) }
 
 pub fn open_stored(text: Str) -> BrowserTab {
   tab = open_blank_tab()
@@ -74,7 +82,7 @@ pub fn open_stored(text: Str) -> BrowserTab {
   tab
 }
 
-pub fn open_saved(survey: Round) -> BrowserTab { open_stored(saved_text(survey)) }
+pub fn open_saved(survey: Survey) -> BrowserTab { open_stored(saved_text(survey)) }
 
 // The page never shows the slope, so this runs the track to its stop at 8° left and counts back.
 pub fn set_slope(tab: BrowserTab, slope: Int) {

@@ -5,8 +5,13 @@ import ./frames { each_frame }
 import ./play { Play }
 import ./sharing
 import ./round { Round }
+import ./survey { Survey }
 
-data Saved { survey: Round? = none }
+// The first round is where the whole survey was before there were rounds. So an old save opens, and
+// a tab that still has the old page can read a new one.
+data Saved { survey: Round? = none, later_rounds: List<Round> = [] }
+  where survey is not some(first) or Survey.from_rounds([first] + later_rounds) is not none
+
 Saved is Json
 
 const storage_key = "survey"
@@ -29,11 +34,11 @@ pub live attempt = @play.attempt
 
 // This is for the first screen, which comes before any save, so the slot is still to be trusted.
 // A tab that read the survey before it was damaged has lost nothing.
-pub live has_lost_survey = @slot.is_unreadable and @survey.slopes.is_empty()
+pub live has_lost_survey = @slot.is_unreadable and @survey.is_blank()
 
 // Someone who has been here before goes on from where they were, unless they came to see a hill.
 task begin {
-  if not @survey.slopes.is_empty() and not sharing.has_link() { resume() }
+  if not @survey.is_blank() and not sharing.has_link() { resume() }
 }
 
 task roll {
@@ -42,15 +47,16 @@ task roll {
   await each_frame(milliseconds => @play.advance(milliseconds))
 }
 
-fn new_survey() -> Round { Round(u32(Random.below(1 << 32))) }
+fn new_survey() -> Survey { Survey(u32(Random.below(1 << 32))) }
 
-fn stored_survey() -> Round? {
+fn stored_survey() -> Survey? {
   saved = try json.try_decode<Saved>(try Storage.get(:local, storage_key))
-  saved.survey
+  Survey.from_rounds([try saved.survey] + saved.later_rounds)
 }
 
 fn save() {
-  @slot.set(Saved { survey: @play.survey })
+  rounds = @play.survey.rounds
+  @slot.set(Saved { survey: rounds[0], later_rounds: rounds[1..] })
   @last_seen = stored_survey()
 }
 
@@ -60,7 +66,7 @@ pub fn visit_hill() { @play.visit_hill() }
 
 // The player has only agreed to give up the survey that they were asked about. This returns false
 // if another tab has saved a different one since, which is kept.
-pub fn start_over(asked_about: Round) -> Bool {
+pub fn start_over(asked_about: Survey) -> Bool {
   claim before save() { follow_other_tab called }
 
   follow_other_tab()

@@ -2,7 +2,7 @@ import json
 import random
 import test_tabs { BrowserTab, css, wait }
 import ./helpers {
-  open_survey, open_saved, let_roll, saved_text, set_slope, shows_plumb, survey_after,
+  open_survey, open_saved, let_roll, round_after, saved_text, set_slope, shows_plumb, survey_after,
 }
 
 with test_tabs
@@ -37,7 +37,7 @@ test "a reload while the wagon rolls keeps the reading, in whole tenths" {
 
 test "the last stretch leads to the findings" {
   tab = open_saved(survey_after(7))
-  set_slope(tab, survey_after(8).slopes[7])
+  set_slope(tab, round_after(8).slopes[7])
   let_roll(tab)
   tab.click("See what sways you")
   expect tab.is_visible("Tree trunks sway you most.")
@@ -45,8 +45,8 @@ test "the last stretch leads to the findings" {
 
 test "a whole survey, played with the keys, finds the cue that was followed" {
   set_time_limit(120s)
-  planned = survey_after(0)
-  tab = open_saved(planned)
+  planned = round_after(0)
+  tab = open_saved(survey_after(0))
   tab.click("Start the survey")
   for i, scene in planned.order {
     // This player follows the tracks by 2°, on a screen that's off by 1° to the left.
@@ -117,7 +117,7 @@ test "a damaged save starts a new survey, and is set aside" {
   tab.click("Start the survey")
   expect tab.is_visible("Stretch 1 of 8")
   take_reading(tab)
-  expect saved_survey(tab).slopes.size == 1 and tab.stored(:local, "survey.unread") == damaged
+  expect all_slopes(saved_survey(tab)).size == 1 and tab.stored(:local, "survey.unread") == damaged
 }
 
 test "play goes on when nothing can be saved" {
@@ -170,7 +170,7 @@ test "a tab whose save failed still follows another, and replaces none of its re
 test "starting over replaces only the survey that the player was asked about" {
   (stretches, goal) = each((5, "Stretch 6 of 8"), (8, "Nothing sways you."))
   is_heard = each(true, false)
-  var newer = Round(8)
+  var newer = Survey(8)
   for stretch in 0..stretches { newer.record(stretch, 5) }
 
   tab = open_saved(survey_after(8))
@@ -198,15 +198,23 @@ fn drawn_steps(seed: u32) -> List<Step> {
   steps
 }
 
-fn saved_survey(tab: BrowserTab) -> Round {
+fn saved_survey(tab: BrowserTab) -> Survey {
   text = tab.stored(:local, "survey") else panic("a survey was saved")
-  json.decode<Saved>(text).survey else panic("a survey was saved")
+  saved = json.decode<Saved>(text)
+  first = saved.survey else panic("a survey was saved")
+  Survey.from_rounds([first] + saved.later_rounds) else panic("its rounds are in order")
 }
 
-fn has_readings_of(survey: Round, earlier: Round) -> Bool {
-  survey.seed == earlier.seed
-    and survey.slopes.size >= earlier.slopes.size
-    and survey.slopes[..earlier.slopes.size] == earlier.slopes
+fn all_slopes(survey: Survey) -> List<Int> {
+  survey.rounds.flat_map(round => round.slopes.map(slope => Int(slope)))
+}
+
+fn has_readings_of(survey: Survey, earlier: Survey) -> Bool {
+  (now, then) = (all_slopes(survey), all_slopes(earlier))
+  survey.rounds.size >= earlier.rounds.size
+    and survey.rounds[..earlier.rounds.size].map(it => it.seed) == earlier.rounds.map(it => it.seed)
+    and now.size >= then.size
+    and now[..then.size] == then
 }
 
 fn is_at_findings(tab: BrowserTab) -> Bool { tab.count(css(".pulls")) == 1 }
@@ -216,9 +224,10 @@ fn readings_shown(tab: BrowserTab) -> Int {
 }
 
 // The other tab takes two more readings, in a new survey if this one is finished.
-fn played_on(survey: Round) -> Round {
-  var next = if survey.is_finished() { Round(survey.seed +% 1) } else { copy survey }
-  for _ in 0..2 { next.record(next.slopes.size, 5) }
+fn played_on(survey: Survey) -> Survey {
+  round = survey.latest()
+  var next = if round.is_finished() { Survey(round.seed +% 1) } else { copy survey }
+  for _ in 0..2 { next.record(next.latest().slopes.size, 5) }
   next
 }
 
@@ -238,7 +247,7 @@ test "whatever two tabs and their storage do, no saved reading is lost unasked" 
   set_time_limit(120s)
   tab = open_saved(survey_after(6))
   var has_missed_a_save = false
-  var given_up: Round? = none
+  var given_up: Survey? = none
   for step in drawn_steps(each(1, 2, 3, 4, 5, 6)) {
     earlier = saved_survey(tab)
     match step {
@@ -251,20 +260,21 @@ test "whatever two tabs and their storage do, no saved reading is lost unasked" 
         if is_starting_over and not has_missed_a_save { given_up = earlier }
 
         // The tab either catches up or does as it's told, and saves that if there's room.
-        expect readings_shown(tab) == if has_missed_a_save { earlier.slopes.size } else { goal }
-        expect is_full or saved_survey(tab).slopes.size == readings_shown(tab)
+        expect readings_shown(tab)
+          == if has_missed_a_save { all_slopes(earlier).size } else { goal }
+        expect is_full or all_slopes(saved_survey(tab)).size == readings_shown(tab)
         expect given_up == earlier or has_readings_of(saved_survey(tab), earlier)
         has_missed_a_save = false
       }
       :other_tab_saves(is_heard) => {
         tab.store(:local, "survey", saved_text(played_on(earlier)), is_heard: is_heard)
-        expect not is_heard or readings_shown(tab) == saved_survey(tab).slopes.size
+        expect not is_heard or readings_shown(tab) == all_slopes(saved_survey(tab)).size
         has_missed_a_save = not is_heard
       }
       :reload => {
         tab.reload()
-        if earlier.slopes.is_empty() { tab.click("Start the survey") }
-        expect saved_survey(tab) == earlier and readings_shown(tab) == earlier.slopes.size
+        if earlier.is_blank() { tab.click("Start the survey") }
+        expect saved_survey(tab) == earlier and readings_shown(tab) == all_slopes(earlier).size
         has_missed_a_save = false
         given_up = none
       }

@@ -32,7 +32,7 @@ pub view Leveling() {
     </div>
     if journey.attempt.has_verdict() {
       <button class="primary" autofocus on.click={journey.resume()}>
-        if journey.survey.is_finished() { "See what sways you" } else { "Next stretch" }
+        if journey.survey.latest().is_finished() { "See what sways you" } else { "Next stretch" }
       </button>
     } else {
       <button
@@ -95,13 +95,17 @@ view Nudge(side: Side, tenths: Int) {
 
 // A reading shows here only once the wagon has given it away.
 view Progress() {
+  live round = journey.survey.rounds.size
   live known = journey.stretch + if journey.attempt.has_verdict() { 1 } else { 0 }
 
-  <p class="eyebrow">"Stretch {journey.stretch + 1} of {scene_count}"</p>
+  <p class="eyebrow">
+    {if @round == 1 { "Stretch" } else { "Round {@round}, stretch" }}
+    " {journey.stretch + 1} of {scene_count}"
+  </p>
   <ol class="progress" aria-label="How far from level you left each stretch">
     for stretch in 0..scene_count {
       <li aria-current={if stretch == journey.stretch { "step" }}>
-        if stretch < @known { {degrees(journey.survey.slopes[stretch])} }
+        if stretch < @known { {degrees(journey.survey.latest().slopes[stretch])} }
       </li>
     }
   </ol>

@@ -1,5 +1,8 @@
 import test_tabs { BrowserTab, css, wait }
-import ./helpers { open_saved, shows_plumb, shows_track, shows_wagon, survey_after }
+import ./helpers {
+  doubtful_readings, survey_of, tilted, open_saved, shows_plumb, shows_track, shows_wagon,
+  survey_after,
+}
 import ./round { Readings }
 
 with test_tabs
@@ -78,6 +81,14 @@ test "a chance finding that's too slight for a hill gets the stock hill's screen
     "The scenery hardly moved you, so there’s no hill to build from it. Here is our stock one, to try on a friend.",
   ]
   expect shows_track(tab, 3) and not tab.is_visible("Copy a link")
+}
+
+test "the hill and its link follow from all the rounds" {
+  tab = open_saved(survey_of([doubtful_readings, tilted(doubtful_readings, -20)]))
+  tab.click("Visit your hill")
+  expect tab.is_visible("Watch them climb.") and shows_track(tab, -2)
+  tab.click("Copy a link")
+  expect tab.value("The link to your hill").ends_with("/?hill=7_1_0_-10")
 }
 
 test "with reduced motion, the wagons wait to be asked" {

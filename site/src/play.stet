@@ -2,57 +2,61 @@
 import ./attempt { Attempt }
 import ./scene { Scene, scene_count }
 import ./slope { tipped }
-import ./round { Round }
+import ./survey { Survey }
 import ./wagon { longest_roll }
 
 pub type Screen = welcome | leveling | findings | own_hill
 
 pub type Play {
-  pub readonly survey: Round,
+  pub readonly survey: Survey,
   pub readonly screen: Screen = :welcome,
+  // This is a stretch of the latest round.
   pub readonly stretch: Int = 0,
   pub readonly attempt: Attempt = Attempt(0),
 }
   claim 0 <= @stretch < scene_count
   // The stretch that's being leveled is the first that has no reading.
-  claim if @screen == :leveling and not @attempt.is_released { @survey.slopes.size == @stretch }
+  claim if @screen == :leveling and not @attempt.is_released {
+    @survey.latest().slopes.size == @stretch
+  }
   // Once its wagon is loose, its reading is the slope that the wagon is on.
   claim if @attempt.is_released {
-    @survey.slopes.size == @stretch + 1 and @survey.slopes[@stretch] == @attempt.slope
+    @survey.latest().slopes.size == @stretch + 1
+      and @survey.latest().slopes[@stretch] == @attempt.slope
   }
-  claim if @screen is :findings | :own_hill { @survey.slopes.size == scene_count }
+  claim if @screen is :findings | :own_hill { @survey.finished_count() >= 1 }
   // In this tab, only a release changes the survey.
   claim every method except [release, adopt] { @survey == old @survey }
 
-pub fn Play.new(survey: Round) -> Play { Play { survey } }
+pub fn Play.new(survey: Survey) -> Play { Play { survey } }
 
-pub fn Play.scene(self) -> Scene { @survey.order[@stretch] }
+pub fn Play.scene(self) -> Scene { @survey.latest().order[@stretch] }
 
 // Goes to the first stretch that has no reading, or to the findings if there's none left.
 pub fn Play.resume(edit self) {
-  claim @screen == if @survey.slopes.size == scene_count { :findings } else { :leveling }
+  claim @screen == if @survey.latest().slopes.size == scene_count { :findings } else { :leveling }
   claim if @screen == :leveling {
     not @attempt.is_touched
       and not @attempt.is_released
       and @attempt.slope * @scene().start.sign >= 30
   }
 
-  if @survey.is_finished() {
+  if @survey.latest().is_finished() {
     @screen = :findings
     return
   }
 
-  @stretch = @survey.slopes.size
-  @attempt = Attempt(@survey.starting_slope(@stretch))
+  @stretch = @survey.latest().slopes.size
+  @attempt = Attempt(@survey.latest().starting_slope(@stretch))
   @screen = :leveling
 }
 
 pub fn Play.visit_hill(edit self) {
-  if @survey.is_finished() { @screen = :own_hill }
+  if @survey.finished_count() > 0 { @screen = :own_hill }
 }
 
 // Takes up another survey: a new one, or one that another tab has saved.
-pub fn Play.adopt(edit self, survey: Round) {
+pub fn Play.adopt(edit self, survey: Survey) {
   claim @survey == survey
 
   // A track that was leveled under one scene is never carried into another.
@@ -88,12 +92,12 @@ pub fn Play.release(edit self) -> Bool {
   claim if result {
     @attempt.is_released
       and @stretch == old @stretch
-      and @survey.slopes == old @survey.slopes + [old @attempt.slope]
+      and @survey.latest().slopes == old @survey.latest().slopes + [old @attempt.slope]
   } else {
     self == old self
   }
 
-  claim @survey.order == old @survey.order and @survey.seed == old @survey.seed
+  claim @survey.continues(old @survey) and @survey.rounds.size == old @survey.rounds.size
 
   if @screen != :leveling or not @attempt.can_release() { return false }
   @attempt.release()

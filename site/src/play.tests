@@ -2,7 +2,7 @@ import ./scene { PerCue }
 import ./staging { attempt_picture }
 
 test "the findings get each slope under the scene that was in its picture" (seed: u32) {
-  var play = Play(Round(seed))
+  var play = Play(Survey(seed))
   for _ in 0..8 {
     play.resume()
 
@@ -12,11 +12,11 @@ test "the findings get each slope under the scene that was in its picture" (seed
     expect play.release() and not play.release()
   }
 
-  expect play.survey.readings() == some([-7, 7, -1, 1, 3, -3, 5, -5])
+  expect play.survey.results() == some([[-7, 7, -1, 1, 3, -3, 5, -5]])
 }
 
 test "no reading is taken from the first screen, and there's no hill before the findings" {
-  var play = Play(Round(7))
+  var play = Play(Survey(7))
   play.tip(5)
   play.visit_hill()
   expect not play.release() and play.screen == :welcome

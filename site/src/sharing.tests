@@ -1,5 +1,5 @@
 import test_tabs { css }
-import ./helpers { open_page, open_saved, shows_track, survey_after }
+import ./helpers { doubtful_readings, open_page, open_saved, shows_track, survey_after, survey_of }
 
 with test_tabs
 
@@ -22,6 +22,13 @@ test "a friend's hill shows first, and leaves the player's own survey alone" {
   tab.click("Continue your survey")
   tab.reload()
   expect tab.is_visible("Stretch 4 of 8") and tab.address() == "/"
+}
+
+test "under a friend's link, a round that's under way is offered, even with no readings yet" {
+  tab = open_saved(survey_of([doubtful_readings], begun: []))
+  tab.visit("/?hill=30_20_10_-2")
+  tab.click("Continue your survey")
+  expect tab.is_visible("Round 2, stretch 1 of 8")
 }
 
 test "a damaged link says so" {

@@ -11,6 +11,7 @@ import ./ride { Ride, all_under_way, keeps_going, plumb_fall, ride_time, wagon_c
 import ./scene { Cue, PerCue, Scene, test_lean }
 import ./slope { Side, Slope, lower_end }
 import ./round { Round }
+import ./survey { Survey }
 import ./wagon { longest_roll, never_climbs, whole_way }
 
 // Every hill has the same mountains, which were picked for their looks.
@@ -26,12 +27,12 @@ spec fn shows_scene(picture: Picture, scene: Scene) -> Bool {
   }
 }
 
-fn stretch_picture(survey: Round, stretch: Int, slope: Slope) -> Picture {
-  claim result.slope == slope and shows_scene(result, survey.order[stretch])
+fn stretch_picture(round: Round, stretch: Int, slope: Slope) -> Picture {
+  claim result.slope == slope and shows_scene(result, round.order[stretch])
 
-  scene = survey.order[stretch]
+  scene = round.order[stretch]
   Picture {
-    seed: survey.seed +% u32(stretch),
+    seed: round.seed +% u32(stretch),
     light: Light.all[stretch],
     lean: PerCue {
       ridges: scene.ridges.sign * test_lean,
@@ -73,7 +74,7 @@ pub fn attempt_picture(play: Play) -> Picture {
   claim if play.attempt.elapsed == longest_roll { result.plumb_time >= plumb_fall }
 
   Picture {
-    ..stretch_picture(play.survey, play.stretch, play.attempt.slope),
+    ..stretch_picture(play.survey.latest(), play.stretch, play.attempt.slope),
     wagons: [Wagon { x: rolled(farthest_stop, play.attempt.wagon_travel()), cargo: :goat }],
     plumb_time: play.attempt.plumb_time(),
   }
@@ -97,12 +98,14 @@ pub proof fn attempt_never_climbs(earlier: Play, later: Play) {
 }
 
 // However the survey goes on, the slope that a loose wagon is pictured on reaches the findings as
-// the reading for the scene in that picture.
-pub proof fn reading_is_what_was_shown(play: Play, finished: Round, scene: Scene) {
+// its round's reading for the scene in that picture.
+pub proof fn reading_is_what_was_shown(play: Play, later: Survey, scene: Scene) {
   require play.attempt.is_released and shows_scene(attempt_picture(play), scene)
-  require finished.continues(play.survey)
-  claim if finished.readings() is some(readings) {
-    readings[Int(scene)] == attempt_picture(play).slope
+  require later.continues(play.survey)
+
+  spec round = play.survey.rounds.size - 1
+  claim if later.results() is some(results) and round < results.size {
+    results[round][Int(scene)] == attempt_picture(play).slope
   }
 }
 
@@ -188,13 +191,13 @@ pub proof fn ride_never_climbs(slope: Slope, earlier: Ride, later: Ride, wagon: 
   prove if from > to { was > now }
 }
 
-pub fn survey_ring(survey: Round, eye: Eye) -> Sight {
+pub fn round_ring(round: Round, eye: Eye) -> Sight {
   claim result is :ring(pictures, _)
-    and pictures.size == survey.slopes.size
+    and pictures.size == round.slopes.size
     and (every i, shown in pictures {
-      shown.slope == survey.slopes[i] and shows_scene(shown, survey.order[i])
+      shown.slope == round.slopes[i] and shows_scene(shown, round.order[i])
     })
 
-  around = List.filled_by(survey.slopes.size, i => stretch_picture(survey, i, survey.slopes[i]))
+  around = List.filled_by(round.slopes.size, i => stretch_picture(round, i, round.slopes[i]))
   :ring(around, ride_picture(hill_for(eye) else stock_hill, Ride()))
 }

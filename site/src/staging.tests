@@ -7,7 +7,7 @@ import ./draw/pen { Point }
 import ./draw/terrain { crest, ground_at, weathered }
 import ./draw/viaduct { stone_color }
 import ./eye { measure }
-import ./helpers { open_saved, sample_readings, survey_after }
+import ./helpers { open_saved, round_after, sample_readings, survey_after }
 import ./pixels { Pixels, turned }
 
 // What it takes to find the scenery on the canvas.
@@ -90,18 +90,18 @@ fn Scenery.shows_tracks(self, lean: Int, slope: Int) -> Bool {
 test "every stretch is painted with its scene's leans" with test_tabs {
   set_time_limit(120s)
   stretch = each(0..8)
-  survey = survey_after(stretch)
-  tab = open_saved(survey)
+  round = round_after(stretch)
+  tab = open_saved(survey_after(stretch))
   if stretch == 0 { tab.click("Start the survey") }
-  scene = survey.order[stretch]
+  scene = round.order[stretch]
   scenery = Scenery {
     pixels: enlarged(tab),
-    seed: survey.seed + u32(stretch),
+    seed: round.seed + u32(stretch),
     light: Light.all[stretch],
   }
 
   expect scenery.shows_land(150 * scene.ridges.sign, 150 * scene.trunks.sign)
-  expect scenery.shows_tracks(150 * scene.tracks.sign, survey.starting_slope(stretch))
+  expect scenery.shows_tracks(150 * scene.tracks.sign, round.starting_slope(stretch))
 }
 
 // The wagons are kept still, since each of their frames would have to be painted.
@@ -152,19 +152,19 @@ test "a lean that was off by 0.3° would be noticed" with test_tabs {
 }
 
 test "the ring has each stretch as it was left, around the player's hill" {
-  survey = survey_after(8)
-  :ring(around, middle) = survey_ring(survey, measure([sample_readings])) else panic("it's a ring")
-  expect around.map(picture => picture.slope) == survey.slopes
+  round = round_after(8)
+  :ring(around, middle) = round_ring(round, measure([sample_readings])) else panic("it's a ring")
+  expect around.map(picture => picture.slope) == round.slopes
   expect around.map(picture => picture.lean.trunks)
-    == survey.order.map(scene => 150 * scene.trunks.sign)
+    == round.order.map(scene => 150 * scene.trunks.sign)
   expect middle.slope == 6 and middle.lean == PerCue { ridges: 150, trunks: 190, tracks: -150 }
 }
 
 test "each tag in the ring is painted with its own reading's side" with test_tabs {
   set_time_limit(120s)
-  survey = survey_after(8)
-  pixels = enlarged(open_saved(survey))
-  for stretch, slope in survey.slopes {
+  round = round_after(8)
+  pixels = enlarged(open_saved(survey_after(8)))
+  for stretch, slope in round.slopes {
     (x, y) = turned(0.0, -360.0, 450 * stretch)
     expect pixels.side_on_tag((x, y + 76.0), 0.8) == if slope < 0 { Side.left } else { Side.right }
   }
@@ -172,9 +172,9 @@ test "each tag in the ring is painted with its own reading's side" with test_tab
 
 test "the ring's tracks are painted at their own slopes, clockwise from the top" with test_tabs {
   set_time_limit(120s)
-  survey = survey_after(8)
-  pixels = enlarged(open_saved(survey))
-  for stretch, slope in survey.slopes {
+  round = round_after(8)
+  pixels = enlarged(open_saved(survey_after(8)))
+  for stretch, slope in round.slopes {
     inset = pixels.inset(turned(0.0, -360.0, 450 * stretch), 128.0)
     expect inset.has_slope(slope) and not inset.has_slope(slope + 1)
   }
@@ -185,24 +185,24 @@ test "the ring's tracks are painted at their own slopes, clockwise from the top"
 // These pictures are a quarter of the size, so each lean is measured to 0.8°.
 test "each picture in the ring is painted with its own stretch's leans" with test_tabs {
   set_time_limit(120s)
-  survey = survey_after(8)
-  pixels = enlarged(open_saved(survey))
-  for stretch, scene in survey.order {
+  round = round_after(8)
+  pixels = enlarged(open_saved(survey_after(8)))
+  for stretch, scene in round.order {
     scenery = Scenery {
       pixels: pixels.inset(turned(0.0, -360.0, 450 * stretch), 128.0),
-      seed: survey.seed + u32(stretch),
+      seed: round.seed + u32(stretch),
       light: Light.all[stretch],
     }
 
     (ridges, trunks, tracks) =
       (150 * scene.ridges.sign, 150 * scene.trunks.sign, 150 * scene.tracks.sign)
-    slope = survey.slopes[stretch]
+    slope = round.slopes[stretch]
     expect scenery.shows_land(ridges, trunks) and scenery.shows_tracks(tracks, slope)
     expect not scenery.shows_land(-ridges, trunks) and not scenery.shows_land(ridges, -trunks)
     expect not scenery.shows_tracks(-tracks, slope)
   }
 
   // The readings -3 and 17 are those of the scenes in which everything leans one way.
-  expect survey.slopes.find(-3) == survey.order.find(:all_left)
-  expect survey.slopes.find(17) == survey.order.find(:all_right)
+  expect round.slopes.find(-3) == round.order.find(:all_left)
+  expect round.slopes.find(17) == round.order.find(:all_right)
 }

@@ -5,7 +5,7 @@ import ./journey
 import ./ride { Ride }
 import ./scene { scene_count }
 import ./sharing
-import ./round { Round }
+import ./survey { Survey }
 import ./wording
 
 type Guess = uphill | down
@@ -16,9 +16,9 @@ fn instruction() -> Str {
   "Go by your eye alone."
 }
 
-fn start_label(survey: Round) -> Str {
-  if survey.slopes.is_empty() { return "Start the survey" }
-  if survey.is_finished() { "See your own findings" } else { "Continue your survey" }
+fn start_label(survey: Survey) -> Str {
+  if survey.is_blank() { return "Start the survey" }
+  if survey.latest().is_finished() { "See your own findings" } else { "Continue your survey" }
 }
 
 fn start() {

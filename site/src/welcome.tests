@@ -1,6 +1,7 @@
 import test_tabs { BrowserTab, css, open_blank_tab, wait }
 import ./helpers {
-  open_page, open_saved, open_stored, saved_text, shows_plumb, shows_wagon, survey_after,
+  open_page, open_saved, open_stored, round_after, saved_rounds, saved_text, shows_plumb,
+  shows_wagon, survey_after,
 }
 
 with test_tabs
@@ -58,6 +59,15 @@ test "an unreadable save gets a notice, under a friend's link too, until a readi
 test "a save that's empty, cut short or against the survey's rules is unreadable too" {
   whole = saved_text(survey_after(3))
   expect has_notice(open_stored(each("", whole.first_bytes(40), whole.replace("[27,", "[81,"))))
+}
+
+test "a save with six rounds, or an unfinished round before its last, is unreadable" {
+  sizes: List<Int> = each([8, 8, 8, 8, 8, 8], [8, 8, 8, 8, 8, 0], [7, 8], [7, 0], [8, 7, 3])
+  damaged = saved_rounds(sizes.map(stretches => round_after(stretches)))
+  tab = open_stored(damaged)
+  expect has_notice(tab)
+  release_first_wagon(tab)
+  expect tab.is_visible("Stretch 1 of 8") and tab.stored(:local, "survey.unread") == damaged
 }
 
 test "the notice is in sight on a phone, and fits a narrow one" {
