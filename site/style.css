@@ -84,6 +84,7 @@ h1 { grid-area: 1 / 2; margin: 0.75rem 0 0; font-size: 1.35rem; color: var(--bra
 
 .choices { display: flex; flex-wrap: wrap; gap: 0.5rem; }
 .choices button { flex: 1; white-space: nowrap; }
+.choices .complete { flex: 1 1 auto; align-self: center; text-align: center; color: var(--haze); }
 .choices input { width: 100%; }
 
 .switches { display: grid; grid-template-columns: repeat(auto-fit, minmax(max(8.5rem, 40%), 1fr)); gap: 0.2rem 0.5rem; margin: 0; padding: 0; border: 0; }

@@ -7,11 +7,13 @@ import ./scene { Cue }
 import ./scope { Scope }
 import ./slope { degrees, directed }
 import ./staging { round_ring }
-import ./survey { Results }
+import ./survey { Results, most_rounds }
 import ./wording
 
 pub view Findings(results: Results) {
   live eye = measure(results)
+  live is_complete = results.size == most_rounds
+  live needs_round = @eye.doubt(margin(results)) is not none and not @is_complete
   live shown = journey.survey.rounds[results.size - 1]
   live listed = @shown.slopes.map(slope => directed(slope)).join(", ")
 
@@ -44,11 +46,28 @@ pub view Findings(results: Results) {
     <p class="hint">
       "A steady tilt may be your screen or your head. Each cue leaned both ways, so it counts toward none of them."
     </p>
-    <button class="primary" on.click={journey.visit_hill()}>"Visit your hill"</button>
+    if @needs_round { <RoundButton class="primary"/> } else { <HillButton class="primary"/> }
     <div class="choices">
+      if @is_complete {
+        <p class="complete">"Your survey is complete."</p>
+      } else if @needs_round {
+        <HillButton/>
+      } else {
+        <RoundButton/>
+      }
       <button on.click={await ask_to_start_over()}>"Survey again"</button>
     </div>
   </div>
+}
+
+view HillButton(...button) {<button on.click={journey.visit_hill()} ...>"Visit your hill"</button>}
+
+view RoundButton(...button) {
+  live is_under_way = not journey.survey.latest().is_finished()
+
+  <button on.click={if @is_under_way { journey.resume() } else { journey.add_round() }} ...>
+    {if @is_under_way { "Continue round {journey.survey.rounds.size}" } else { "Add a round" }}
+  </button>
 }
 
 fn ask_to_start_over() {

@@ -2,6 +2,7 @@ import test_tabs { BrowserTab, css }
 import ./helpers { doubtful_readings, open_saved, sample_readings, survey_after, survey_of, tilted }
 import ./pixels { Pixels, turned }
 import ./round { Readings }
+import ./survey { Survey }
 
 with test_tabs
 
@@ -114,6 +115,25 @@ test "with two rounds, exactly three margins get no warning on either screen, an
   expect tab.is_visible(heading) and tab.has_text(css(".message"), "could be chance") == is_chance
   tab.click("Visit your hill")
   expect tab.is_visible(title)
+}
+
+test "a round is the main thing to do with either warning, until the survey is complete" {
+  (a, b, close): (Readings, Readings, Readings) =
+    (doubtful_readings, sample_readings, [-18, 18, -6, 6, -2, 2, 10, -10])
+  slight: Readings = [-1, 1, -1, 1, 1, -1, 1, -1]
+  (survey, offered): (Survey, List<Text>) = each(
+    (survey_of([a]), ["Add a round", "Visit your hill"]),
+    (survey_of([close]), ["Add a round", "Visit your hill"]),
+    (survey_of([b]), ["Visit your hill", "Add a round"]),
+    (survey_of([[0; 8]]), ["Visit your hill", "Add a round"]),
+    (survey_of([b], begun: [3]), ["Visit your hill", "Continue round 2"]),
+    (survey_of(List.filled(4, slight), begun: []), ["Continue round 5", "Visit your hill"]),
+    (survey_of(List.filled(5, slight)), ["Visit your hill", "Your survey is complete."]),
+  )
+  tab = open_saved(survey)
+  if not survey.latest().is_finished() { tab.click("Back to findings") }
+  expect tab.texts(css(".primary")) == offered[..1]
+  expect tab.texts(css(".choices > *")) == [offered[1], "Survey again"]
 }
 
 test "every stretch in the ring has a tag, and a screen reader gets the readings too" {

@@ -96,6 +96,17 @@ pub fn let_roll(tab: BrowserTab) {
   wait(4s)
 }
 
+// Levels a stretch with the keys, releases its wagon, and goes on to whatever comes next.
+pub fn play_stretch(tab: BrowserTab, round: Round, stretch: Int, slope: Int) {
+  steps = slope - round.starting_slope(stretch)
+  key = if steps < 0 { "left" } else { "right" }
+  for _ in 0..steps.abs() / 10 { tab.press("shift+{key}") }
+  for _ in 0..steps.abs() % 10 { tab.press(key) }
+  tab.press("r")
+  wait(2s)
+  tab.press("enter")
+}
+
 // Turns the drawing's units, which run from -500 to 500, into pixels on the canvas.
 pub fn on_canvas(tab: BrowserTab, units: F64) -> F64 {
   (units + 500.0) / 1000.0 * tab.bounding_box(css("canvas")).width

@@ -62,6 +62,8 @@ fn save() {
 
 pub fn resume() { @play.resume() }
 
+pub fn show_findings() { @play.show_findings() }
+
 pub fn visit_hill() { @play.visit_hill() }
 
 // The player has only agreed to give up the survey that they were asked about. This returns false
@@ -74,6 +76,14 @@ pub fn start_over(asked_about: Survey) -> Bool {
   @play.adopt(new_survey())
   save()
   true
+}
+
+pub fn add_round() {
+  claim before save() { follow_other_tab called }
+
+  // Another tab may already have added one.
+  follow_other_tab()
+  if @play.add_round() { save() }
 }
 
 pub fn tip(tenths: Int) { @play.tip(tenths) }

@@ -43,6 +43,9 @@ pub view Leveling() {
         "Release the wagon"
       </button>
     }
+    if journey.survey.rounds.size > 1 {
+      <button on.click={journey.show_findings()}>"Back to findings"</button>
+    }
     <KeyHints/>
   </div>
 }

@@ -45,7 +45,7 @@ pub view OwnHill(results: Results) {
     </fieldset>
     <button class="primary" on.click={@ride.roll()}>"Roll the wagons"</button>
     <div class="choices">
-      <button on.click={journey.resume()}>"Back to findings"</button>
+      <button on.click={journey.show_findings()}>"Back to findings"</button>
       if hill_for(@eye) is not none { <ShareButton eye={@eye}/> }
     </div>
   </div>

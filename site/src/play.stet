@@ -25,8 +25,14 @@ pub type Play {
       and @survey.latest().slopes[@stretch] == @attempt.slope
   }
   claim if @screen is :findings | :own_hill { @survey.finished_count() >= 1 }
-  // In this tab, only a release changes the survey.
-  claim every method except [release, adopt] { @survey == old @survey }
+  // In this tab, only a release or a new round changes the survey, and neither replaces a reading.
+  claim every method except [release, add_round, adopt] { @survey == old @survey }
+  claim every method except [adopt] { @survey.continues(old @survey) }
+  // The findings change only when a round is finished.
+  claim every method except [adopt] {
+    @survey.results() == old @survey.results()
+      or @survey.finished_count() > old @survey.finished_count()
+  }
 
 pub fn Play.new(survey: Survey) -> Play { Play { survey } }
 
@@ -51,6 +57,29 @@ pub fn Play.resume(edit self) {
   @screen = :leveling
 }
 
+// This leaves any round that's under way, and keeps its readings.
+pub fn Play.show_findings(edit self) {
+  claim if @survey.finished_count() > 0 { @screen == :findings }
+
+  if @survey.finished_count() > 0 { self = Play { survey: @survey, screen: :findings } }
+}
+
+// Returns false if no round can be added. Play then goes on with the one that's under way, if any.
+pub fn Play.add_round(edit self) -> Bool {
+  claim result == old @survey.can_add_round()
+  claim if result {
+    @survey.rounds.size == old @survey.rounds.size + 1 and @screen == :leveling and @stretch == 0
+  } else {
+    @survey == old @survey
+  }
+
+  var survey = @survey
+  is_added = survey.add_round()
+  self = Play(survey)
+  @resume()
+  is_added
+}
+
 pub fn Play.visit_hill(edit self) {
   if @survey.finished_count() > 0 { @screen = :own_hill }
 }
@@ -62,9 +91,15 @@ pub fn Play.adopt(edit self, survey: Survey) {
   // A track that was leveled under one scene is never carried into another.
   claim not @attempt.is_touched
 
-  has_begun = @screen != :welcome
+  (screen, results) = (@screen, @survey.results())
   self = Play(survey)
-  if has_begun { @resume() }
+  match screen {
+    :welcome => {}
+    // A round that's being played elsewhere takes nobody away from their findings or their hill.
+    :own_hill if survey.results() == results => @visit_hill()
+    :findings | :own_hill if survey.finished_count() > 0 => @show_findings()
+    else => @resume()
+  }
 }
 
 pub fn Play.tip(edit self, tenths: Int) {
