@@ -399,3 +399,76 @@ test "whatever two tabs and their storage do, no saved reading is lost unasked" 
     }
   }
 }
+
+// A plain model of how far a survey has got.
+data Reached { rounds: Int, readings: Int }
+
+fn reached(survey: Survey) -> Reached {
+  Reached { rounds: survey.rounds.size, readings: all_slopes(survey).size }
+}
+
+fn Reached.is_between_rounds(self) -> Bool { @readings == 8 * @rounds }
+
+fn Reached.label(self, is_reading_findings: Bool) -> Text {
+  if not is_reading_findings { return "Round {@rounds}, stretch {@readings % 8 + 1} of 8" }
+  if @readings < 16 { "Your findings" } else { "Your findings, from {@readings / 8} rounds" }
+}
+
+// The other tab takes up to five more readings, in a new round if this one is finished.
+fn played_on_in_rounds(survey: Survey) -> Survey {
+  var next = copy survey
+  _ = next.add_round()
+  for _ in 0..5 { next.record(next.latest().slopes.size, 5) }
+  next
+}
+
+test "whatever two tabs and their storage do over five rounds, no saved reading changes" {
+  set_time_limit(120s)
+  seed: u32 = each(1, 2, 3, 4)
+  var rng = random.new(seed + 100)
+  tab = open_saved(survey_of([doubtful_readings]))
+  var mine = reached(saved_survey(tab)), is_reading = true, has_missed_a_save = false
+  for step in drawn_steps(seed) {
+    earlier = saved_survey(tab)
+    var stored = reached(earlier)
+    match step {
+      :play(_) if mine.readings == 40 => {}
+      :play(_) if is_reading and not mine.is_between_rounds() => {
+        tab.click("Continue round {mine.rounds}")
+        is_reading = false
+      }
+      :play(is_full) => {
+        tab.set_storage_full(is_full)
+        if is_reading { tab.click("Add a round") } else { take_reading(tab) }
+        tab.set_storage_full(false)
+        if has_missed_a_save { mine = stored }
+        from = mine
+        if is_reading and mine.is_between_rounds() and mine.rounds < 5 { mine.rounds += 1 }
+        if not is_reading and not has_missed_a_save { mine.readings += 1 }
+        if mine != from and not is_full { stored = mine }
+        (is_reading, has_missed_a_save) = (mine.is_between_rounds(), false)
+      }
+      :other_tab_saves(_) if stored.readings == 40 => {}
+      :other_tab_saves(is_heard) => {
+        newer = played_on_in_rounds(earlier)
+        tab.store(:local, "survey", saved_text(newer), is_heard: is_heard)
+        (stored, has_missed_a_save) = (reached(newer), not is_heard)
+        if is_heard {
+          (mine, is_reading) = (stored, is_reading or stored.is_between_rounds())
+        }
+      }
+      :reload => {
+        tab.reload()
+        (mine, is_reading, has_missed_a_save) = (stored, stored.is_between_rounds(), false)
+      }
+    }
+
+    if not is_reading and rng.below(4) == 0 {
+      tab.click("Back to findings")
+      is_reading = true
+    }
+
+    expect tab.is_visible(mine.label(is_reading)) and reached(saved_survey(tab)) == stored
+    expect has_readings_of(saved_survey(tab), earlier)
+  }
+}
