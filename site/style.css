@@ -99,8 +99,31 @@ h1 { grid-area: 1 / 2; margin: 0.75rem 0 0; font-size: 1.35rem; color: var(--bra
 .strongest .bar div { background: var(--brass); }
 
 .figures { display: flex; justify-content: space-between; gap: 1rem; margin: 0.25rem 0 0; }
+.figures div { display: grid; align-content: space-between; }
 .figures dt { font-size: 0.8rem; color: var(--haze); }
 .figures dd { margin: 0; white-space: nowrap; font-size: 1.2rem; font-weight: 600; }
+
+/* A round's label covers its whole row, so a click anywhere on that chooses it. */
+.rounds { container-type: inline-size; margin: 0; padding: 0; }
+.rounds :is(th, td) { height: auto; padding: 0.2rem 0.3rem; font-size: 0.8rem; line-height: 1.2rem; white-space: normal; vertical-align: middle; }
+.rounds th { color: var(--haze); font-weight: 400; }
+.rounds tr { position: relative; --row-background: var(--night); }
+.rounds tr:has(:checked) { color: var(--brass); --row-background: #2e3024; }
+.rounds label { display: flex; align-items: center; gap: 0.4rem; margin: 0; font: inherit; color: inherit; }
+.rounds label::after { content: ""; position: absolute; inset: 0; cursor: pointer; }
+.rounds input { margin: 0; }
+
+/* Where some figures would wrap, they all do. */
+@container (max-width: 23rem) {
+  .rounds :is(th, td) { padding-inline: 0.2rem; line-height: 1.05rem; word-spacing: 100vw; }
+}
+
+/* The findings close up to make room for the rounds. */
+.panel:has(.rounds) { gap: 0.6rem; padding-bottom: 0; }
+.panel:has(.rounds) h2 { font-size: 1.5rem; }
+.panel:has(.rounds) .message { gap: 0.3rem; min-height: 0; }
+.panel:has(.rounds) .pulls { gap: 0.3rem; }
+.panel:has(.rounds) .pulls li { gap: 0.1rem; }
 
 .hint { font-size: 0.85rem; color: var(--haze); }
 .keys { display: flex; justify-content: space-between; }
@@ -134,4 +157,10 @@ h1 { grid-area: 1 / 2; margin: 0.75rem 0 0; font-size: 1.35rem; color: var(--bra
   .panel { gap: 0.7rem; padding-bottom: 0.5rem; }
   .message { min-height: 5.4rem; gap: 0.4rem; }
   .message.tall { min-height: 6.75rem; }
+
+  /* The ring moves down to the list of rounds, so that a choice there can be seen. */
+  main:has(.rounds) { gap: 0.7rem; }
+  main:has(.rounds) .scope { order: 1; margin-block: 0.6rem; }
+  .panel:has(.rounds) { display: contents; }
+  .rounds, .rounds ~ * { order: 2; }
 }

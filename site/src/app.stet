@@ -37,7 +37,7 @@ view Page() {
     <h1 id="title">"Uphill or Down"</h1>
     match (journey.screen, journey.survey.results()) {
       (:welcome, _) => <Welcome/>
-      (:findings, some(results)) => <Findings results={results}/>
+      (:findings, some(results)) => <Findings key={results.size} results={results}/>
       (:own_hill, some(results)) => <OwnHill results={results}/>
       else => <Leveling key={journey.stretch}/>
     }

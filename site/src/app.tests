@@ -1,6 +1,7 @@
 import test_tabs { BrowserTab, css, wait }
-import ./helpers { let_roll, open_page, open_saved, survey_after }
+import ./helpers { let_roll, open_page, open_saved, survey_after, survey_of }
 import ./play { Screen }
+import ./round { Readings }
 
 with test_tabs
 
@@ -40,14 +41,43 @@ test "a window that's zoomed to 400% doesn't scroll sideways" {
   expect not tab.overflows_horizontally(css("html"))
 }
 
+// These give the longest heading, and the longest figures. The cues pull by -1, -2 and -2, and the
+// readings stray by 40, on a screen that's off by 10.
+const wordy_readings: Readings = [-25, 45, -33, 53, -31, 51, -31, 51]
+
+test "five rounds fit 1280 by 800 without scrolling, even with the longest words" {
+  tab = open_saved(survey_of(List.filled(each(4, 5), wordy_readings)))
+  tab.resize(1280, 800)
+  expect tab.is_visible("Tree trunks and neighboring tracks may sway you equally.")
+  expect tab.has_text(css(".message"), "could be chance")
+  expect is_in_window(tab, css("main"), 800) and not tab.overflows_horizontally(css("html"))
+}
+
+test "on a narrow phone, the ring and all five rounds are in sight together" {
+  tab = open_saved(survey_of(List.filled(5, wordy_readings)))
+  tab.resize(320, 568)
+  (ring, rounds) = (tab.bounding_box(css("canvas")), tab.bounding_box(css(".rounds")))
+  expect ring.y < rounds.y and rounds.y + rounds.height - ring.y <= 568.0
+}
+
+// In one column, a panel that lists rounds has no box of its own, and its parts go in the page's.
+fn panel_box(tab: BrowserTab) -> Str {
+  if tab.count(css(".rounds")) == 0 { return ".panel" }
+  ring = tab.bounding_box(css("canvas"))
+  if tab.bounding_box(css(".rounds")).x < ring.x + ring.width { "main" } else { ".panel" }
+}
+
 test "no screen spills out of the window, its panel or a control, at any size" {
   set_time_limit(120s)
-  screen = each(Screen.all)
-  tab = open_saved(survey_after(match screen {
-    :welcome => 0
-    :leveling => 7
-    else => 8
-  }))
+  (screen, survey) = each(
+    (Screen.welcome, survey_after(0)),
+    (Screen.leveling, survey_after(7)),
+    (Screen.leveling, survey_of([wordy_readings], begun: List.filled(7, 80))),
+    (Screen.findings, survey_after(8)),
+    (Screen.findings, survey_of(List.filled(5, wordy_readings))),
+    (Screen.own_hill, survey_after(8)),
+  )
+  tab = open_saved(survey)
 
   tab.set_reduced_motion(true)
   match screen {
@@ -64,7 +94,9 @@ test "no screen spills out of the window, its panel or a control, at any size" {
   for width in [320, 426, 480, 559, 560, 568, 667, 864, 865, 1280] {
     for height in [240, 320, 512, 513, 900] {
       tab.resize(width, height)
-      if tab.overflows_horizontally(css("html, .panel, .panel :is(button, label, li)")) {
+      if tab.overflows_horizontally(
+        css("html, {panel_box(tab)}, .panel :is(button, label, li, .rounds, td)")
+      ) {
         spills.push("{width} by {height}")
       }
     }
@@ -75,6 +107,13 @@ test "no screen spills out of the window, its panel or a control, at any size" {
 
 test "the page survives a monkey" {
   set_time_limit(120s)
-  tab = open_saved(survey_after(each(0, 7, 8)))
+  tab = open_saved(
+    each(
+      survey_after(0),
+      survey_after(7),
+      survey_after(8),
+      survey_of(List.filled(4, wordy_readings)),
+    )
+  )
   tab.run_random_steps(40)
 }

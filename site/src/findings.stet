@@ -3,6 +3,7 @@ import widgets/dialog
 import widgets/toasts
 import ./eye { Eye, average_miss, margin, measure }
 import ./journey
+import ./round_list { RoundList }
 import ./scene { Cue }
 import ./scope { Scope }
 import ./slope { degrees, directed }
@@ -11,16 +12,23 @@ import ./survey { Results, most_rounds }
 import ./wording
 
 pub view Findings(results: Results) {
+  var chosen = results.size
   live eye = measure(results)
   live is_complete = results.size == most_rounds
   live needs_round = @eye.doubt(margin(results)) is not none and not @is_complete
-  live shown = journey.survey.rounds[results.size - 1]
+  live shown = journey.survey.rounds[@chosen - 1]
+  live stretches = if results.size == 1 {
+    "The stretches"
+  } else {
+    "The stretches of round {@chosen}"
+  }
+
   live listed = @shown.slopes.map(slope => directed(slope)).join(", ")
 
   <div class="scope">
     <Scope
       sight={round_ring(@shown, @eye)}
-      label="The stretches as you left them, in a ring around your hill: {@listed}"
+      label="{@stretches} as you left them, in a ring around your hill: {@listed}"
     />
   </div>
   <div class="panel">
@@ -46,6 +54,7 @@ pub view Findings(results: Results) {
     <p class="hint">
       "A steady tilt may be your screen or your head. Each cue leaned both ways, so it counts toward none of them."
     </p>
+    if results.size > 1 { <RoundList results={results} chosen={edit @chosen}/> }
     if @needs_round { <RoundButton class="primary"/> } else { <HillButton class="primary"/> }
     <div class="choices">
       if @is_complete {

@@ -7,7 +7,9 @@ import ./draw/pen { Point }
 import ./draw/terrain { crest, ground_at, weathered }
 import ./draw/viaduct { stone_color }
 import ./eye { measure }
-import ./helpers { open_saved, round_after, sample_readings, survey_after }
+import ./helpers {
+  doubtful_readings, survey_of, open_saved, round_after, sample_readings, survey_after,
+}
 import ./pixels { Pixels, turned }
 
 // What it takes to find the scenery on the canvas.
@@ -104,6 +106,25 @@ test "every stretch is painted with its scene's leans" with test_tabs {
   expect scenery.shows_tracks(150 * scene.tracks.sign, round.starting_slope(stretch))
 }
 
+test "a later round's stretch is painted with that round's mountains and scene" with test_tabs {
+  set_time_limit(120s)
+  survey = survey_of([sample_readings], begun: [5, 5])
+  round = survey.rounds[1]
+  scene = round.order[2]
+  scenery = Scenery { pixels: enlarged(open_saved(survey)), seed: round.seed + 2, light: :morning }
+  expect scene != survey.rounds[0].order[2]
+  expect scenery.shows_land(150 * scene.ridges.sign, 150 * scene.trunks.sign)
+  expect scenery.shows_tracks(150 * scene.tracks.sign, round.starting_slope(2))
+}
+
+test "no two stretches of a survey have the same mountains" {
+  seeds = survey_of(List.filled(5, sample_readings)).rounds.flat_map(round => {
+    List.filled_by(8, stretch => stretch_picture(round, stretch, 0).seed)
+  })
+
+  expect Set.of(seeds).size == 40
+}
+
 // The wagons are kept still, since each of their frames would have to be painted.
 fn visit_hill(tab: BrowserTab) -> Scenery {
   tab.set_reduced_motion(true)
@@ -185,8 +206,9 @@ test "the ring's tracks are painted at their own slopes, clockwise from the top"
 // These pictures are a quarter of the size, so each lean is measured to 0.8°.
 test "each picture in the ring is painted with its own stretch's leans" with test_tabs {
   set_time_limit(120s)
-  round = round_after(8)
-  pixels = enlarged(open_saved(survey_after(8)))
+  survey = each(survey_after(8), survey_of([doubtful_readings, sample_readings]))
+  round = survey.latest()
+  pixels = enlarged(open_saved(survey))
   for stretch, scene in round.order {
     scenery = Scenery {
       pixels: pixels.inset(turned(0.0, -360.0, 450 * stretch), 128.0),
