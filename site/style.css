@@ -66,15 +66,18 @@ h1 { grid-area: 1 / 2; margin: 0.75rem 0 0; font-size: 1.35rem; color: var(--bra
 .progress li {
   display: grid;
   place-items: center;
-  flex: 0 1 2.4rem;
+  align-content: center;
+  flex: 0 1 2.6rem;
   aspect-ratio: 1;
   counter-increment: stretch;
   margin: 0;
   font-size: 0.75rem;
+  line-height: 1;
   border: 1.5px solid #ffffff24;
   border-radius: 50%;
 }
 
+.progress small { font-size: 0.65rem; line-height: 1; color: var(--haze); }
 .progress li:empty::before { content: counter(stretch); color: #8b9ca0; }
 .progress li:not(:empty) { background: #ffffff14; }
 .progress li[aria-current] { border-color: var(--brass); }

@@ -19,12 +19,17 @@ test "a reading is listed only after its verdict, and the next stretch starts af
   wait(1s)
   expect misses(tab).is_empty() and not tab.is_visible("Next stretch")
   wait(1s)
-  expect misses(tab) == ["1.2°"] and tab.is_focused("Next stretch")
+  expect misses(tab) == ["1.2° left"] and tab.is_focused("Next stretch")
 
   tab.double_click("Next stretch")
   wait(4s)
   expect tab.is_visible("Stretch 2 of 8") and tab.is_disabled("Release the wagon")
-  expect misses(tab) == ["1.2°"] and not shows_plumb(tab)
+  expect misses(tab) == ["1.2° left"] and not shows_plumb(tab)
+}
+
+test "a miss is listed with its side, and a level reading with none" {
+  tab = open_saved(survey_of([], begun: [-1, 0, 80]))
+  expect misses(tab) == ["0.1° left", "0.0°", "8.0° right"]
 }
 
 test "a reload while the wagon rolls keeps the reading, in whole tenths" {
@@ -32,7 +37,7 @@ test "a reload while the wagon rolls keeps the reading, in whole tenths" {
   set_slope(tab, -12)
   tab.click("Release the wagon")
   tab.reload()
-  expect tab.is_visible("Stretch 2 of 8") and misses(tab) == ["1.2°"]
+  expect tab.is_visible("Stretch 2 of 8") and misses(tab) == ["1.2° left"]
   expect (tab.stored(:local, "survey") else "").contains(`"slopes":[-12]`)
 }
 
@@ -111,7 +116,7 @@ test "a round can be left and taken up again, and counts toward nothing meanwhil
   tab.click("Continue round 2")
   expect tab.is_visible("Round 2, stretch 4 of 8")
   tab.reload()
-  expect tab.is_visible("Round 2, stretch 4 of 8") and misses(tab) == ["8.0°", "8.0°", "8.0°"]
+  expect tab.is_visible("Round 2, stretch 4 of 8") and misses(tab) == List.filled(3, "8.0° right")
 }
 
 test "a round is saved as it's added, and leaving while its wagon rolls keeps that reading" {
@@ -193,7 +198,7 @@ test "two tabs share one survey" {
 
   set_slope(second, -20)
   let_roll(second)
-  expect first.is_visible("Stretch 3 of 8") and misses(first) == ["0.5°", "2.0°"]
+  expect first.is_visible("Stretch 3 of 8") and misses(first) == ["0.5° right", "2.0° left"]
 }
 
 test "two tabs that release on one stretch at the same moment both keep the later reading" {
@@ -203,7 +208,8 @@ test "two tabs that release on one stretch at the same moment both keep the late
 
   // The other tab looked at storage before this one's save had reached it.
   tab.store(:local, "survey", saved_text(survey_after(3)))
-  expect tab.is_visible("Stretch 4 of 8") and misses(tab) == ["2.7°", "0.3°", "1.1°"]
+  expect tab.is_visible("Stretch 4 of 8")
+    and misses(tab) == ["2.7° right", "0.3° left", "1.1° right"]
   expect tab.stored(:local, "survey") == saved_text(survey_after(3))
 }
 
@@ -244,7 +250,7 @@ test "play goes on when nothing can be saved" {
   set_slope(tab, 5)
   let_roll(tab)
   tab.click("Next stretch")
-  expect tab.is_visible("Stretch 2 of 8") and misses(tab) == ["0.5°"]
+  expect tab.is_visible("Stretch 2 of 8") and misses(tab) == ["0.5° right"]
 }
 
 test "an older save doesn't undo readings that couldn't be saved" {

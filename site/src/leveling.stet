@@ -5,7 +5,7 @@ import ./journey
 import ./keys { KeyHints }
 import ./scene { scene_count }
 import ./scope { Scope }
-import ./slope { Side, degrees }
+import ./slope { Side, degrees, lower_end }
 import ./staging { attempt_picture }
 import ./wording
 
@@ -108,7 +108,11 @@ view Progress() {
   <ol class="progress" aria-label="How far from level you left each stretch">
     for stretch in 0..scene_count {
       <li aria-current={if stretch == journey.stretch { "step" }}>
-        if stretch < @known { {degrees(journey.survey.latest().slopes[stretch])} }
+        if stretch < @known {
+          miss = journey.survey.latest().slopes[stretch]
+          {degrees(miss)}
+          if lower_end(miss) is some(end) { <small>" {end.name}"</small> }
+        }
       </li>
     }
   </ol>
