@@ -2,6 +2,7 @@
 import ./draw/light { Light }
 import ./draw/picture { Picture }
 import ./draw/stretch { farthest_stop }
+import ./draw/viaduct { train_place_above }
 import ./draw/wagons { Cargo, Wagon, wagon_length }
 import ./draw/sight { Sight }
 import ./eye { Eye }
@@ -142,6 +143,7 @@ pub fn ride_picture(hill: Hill, ride: Ride) -> Picture {
     },
     slope: hill.slope,
     tracks_opacity: ride.presence(:tracks),
+    train_place: train_place_above((hill.lean.tracks - hill.slope).abs()),
     wagons: List.filled_by(wagon_count, wagon => hill_wagon(hill.slope, ride, wagon)),
     plumb_time: ride.plumb_time,
   }

@@ -5,11 +5,12 @@ import test_tabs { BrowserTab, wait }
 import ./draw/landscape { Ridge, tall_pines }
 import ./draw/pen { Point }
 import ./draw/terrain { crest, ground_at, weathered }
-import ./draw/viaduct { stone_color }
+import ./draw/viaduct { stone_color, train_length, train_window }
 import ./eye { measure }
 import ./helpers {
-  doubtful_readings, survey_of, open_saved, round_after, sample_readings, survey_after,
+  doubtful_readings, survey_of, open_page, open_saved, round_after, sample_readings, survey_after,
 }
+import ./link
 import ./pixels { Pixels, turned }
 
 // What it takes to find the scenery on the canvas.
@@ -227,4 +228,67 @@ test "each picture in the ring is painted with its own stretch's leans" with tes
   // The readings -3 and 17 are those of the scenes in which everything leans one way.
   expect round.slopes.find(-3) == round.order.find(:all_left)
   expect round.slopes.find(17) == round.order.find(:all_right)
+}
+
+// Where a point is in the picture, given how far it is along one of the legs and below its rail.
+fn on_leg(picture: Picture, leg: Leg, along: F64, below: F64) -> Point {
+  lean = picture.lean.tracks
+  heading = if lean < 0 { -leg.heading } else { leg.heading }
+  (x, y) = turned(-300.0 * heading, 0.0, picture.slope - lean)
+  turned(x + heading * along, y + below, lean)
+}
+
+// The gap between the train's wheels and the nearest wagon. The goat's horns are 105 units high,
+// and no other load is over 82.
+fn train_gap(picture: Picture) -> F64 {
+  var gap = 1000.0
+  for step in 0..=10 {
+    wheel = on_leg(picture, :upper, picture.train_place + train_length * F64(step) / 10.0, 0.0)
+    (x, y) = turned(wheel.0, wheel.1, -picture.slope)
+    for wagon in picture.wagons {
+      top = if wagon.cargo == :goat { 105.0 } else { 82.0 }
+      gap = min(gap, max(0.0, (x - wagon.x).abs() - 44.0).hypot(max(0.0, -y - top)))
+    }
+  }
+
+  gap
+}
+
+test "on any hill, the train is half a wagon clear of the wagons all the way" (eye: Eye) {
+  steepest_eye = Eye { pull: PerCue { ridges: 80, trunks: 80, tracks: 79 }, offset: 0 }
+  for hill in [stock_hill, hill_for(eye) else stock_hill, hill_for(steepest_eye) else stock_hill] {
+    var ride = Ride()
+    ride.roll()
+    while ride.is_moving() {
+      expect train_gap(ride_picture(hill, ride)) >= 44.0
+      ride.advance(100)
+    }
+  }
+}
+
+test "in the survey, the train never moves on its leg, and is as clear of the wagon" {
+  stretch = each(0..8)
+  for slope in -80..=80 {
+    var play = Play(survey_after(stretch))
+    play.resume()
+    waiting = attempt_picture(play).train_place
+    play.tip(160)
+    play.tip(slope - 80)
+    expect play.release()
+    while play.attempt.is_moving() {
+      picture = attempt_picture(play)
+      expect picture.train_place == waiting and train_gap(picture) >= 44.0
+      play.advance(100)
+    }
+  }
+}
+
+test "the train is painted at its place" with test_tabs {
+  code = each("4_3_3_0", "5_8_-3_-4", "41_40_39_0")
+  tab = open_page("/?hill={code}")
+  picture = ride_picture(link.hill_from(code) else panic("it's a hill"), Ride())
+
+  // This is the middle of the carriage's first window.
+  expect Pixels(tab).color(on_leg(picture, :upper, picture.train_place + 11.6, -20.0))
+    == train_window
 }

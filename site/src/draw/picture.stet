@@ -8,7 +8,7 @@ import ./light { Light }
 import ./pen { Pen, is_turn, placed, radians, view_radius }
 import ./plumb { paint_gap, paint_plumb }
 import ./stretch { junction, paint_stretch }
-import ./viaduct { paint_train, paint_viaduct }
+import ./viaduct { paint_train, paint_viaduct, usual_train_place }
 import ./wagons { Wagon }
 
 pub data Picture {
@@ -19,6 +19,8 @@ pub data Picture {
   slope: Slope,
   // The neighboring tracks can't be made level, so a hill fades them out.
   tracks_opacity: F64 = 1.0,
+  // In the survey this never changes, or the train would give a clue to the slope.
+  train_place: F64 = usual_train_place,
   wagons: List<Wagon> = [],
   // How many milliseconds ago the plumb line was dropped. It's out of sight at 0.
   plumb_time: Int = 0,
@@ -75,7 +77,7 @@ fn Picture.paint_neighbors(self, pen: Pen) {
   downhill = if @lean.tracks < 0 { -1.0 } else { 1.0 }
   @along_leg(pen, -downhill, () => {
     paint_viaduct(pen, @light, 0.3)
-    placed(pen, (480.0, 0.0), 0.0, () => paint_train(pen, @light))
+    paint_train(pen, @light, @train_place)
   })
 
   @along_leg(pen, downhill, () => paint_viaduct(pen, @light, 0.0))

@@ -4,7 +4,7 @@ import browser
 import math { pi }
 import ./color { Color, css, mix }
 import ./light { Light }
-import ./pen { Pen, box, disc, fade, line }
+import ./pen { Pen, box, disc, fade, line, placed, radians }
 
 const span = 74.0
 const spans = 16
@@ -51,18 +51,39 @@ fn trace_arches(pen: Pen) {
   }
 }
 
-// A little engine and its carriage, which stand on the upper leg with the rail at the origin.
-pub fn paint_train(pen: Pen, light: Light) {
-  body = mix(light.near, light.far, 0.2)
+// This far along the upper leg, the train's tail is well above the goat's horns.
+pub const usual_train_place = 620.0
+pub const train_length = 104.0
+pub const train_window = 0xffe9ad
+
+// A steep hill's wagons wait close under the upper leg, so its train stands further on, where the
+// leg has climbed clear of them. `climb` is the angle between the two, in tenths of a degree.
+pub fn train_place_above(climb: Int) -> F64 {
+  max(usual_train_place, 135.0 / radians(F64(climb)).sin())
+}
+
+// `place` is how far along the leg the train's tail is.
+pub fn paint_train(pen: Pen, light: Light, place: F64) {
+  placed(pen, (place, 0.0), 0.0, () => {
+    pen.scale(train_length / 130.0, train_length / 130.0)
+    pen.translate(70, 0)
+    paint_engine_and_carriage(pen, light)
+  })
+}
+
+// These run from -70 to 60, with the rail at the origin.
+fn paint_engine_and_carriage(pen: Pen, light: Light) {
+  // The tall pines stand behind the train, so it needs a color of its own.
+  body = mix(0x3f74c4, light.far, 0.15)
   paint_car(pen, -66.0, 60.0, body)
   box(pen, (-66.0, -36.0), (60.0, 26.0), css(body), rounding: 5.0)
   for x in [-60.0, -47.0, -34.0, -21.0] {
-    box(pen, (x, -30.0), (9.0, 10.0), css(0xffe9ad), rounding: 2.0)
+    box(pen, (x, -30.0), (9.0, 10.0), css(train_window), rounding: 2.0)
   }
 
   paint_car(pen, 0.0, 58.0, body)
   box(pen, (0.0, -40.0), (21.0, 30.0), css(body), rounding: 3.0)
-  box(pen, (6.0, -34.0), (9.0, 10.0), css(0xffe9ad), rounding: 2.0)
+  box(pen, (6.0, -34.0), (9.0, 10.0), css(train_window), rounding: 2.0)
   box(pen, (16.0, -29.0), (41.0, 19.0), css(body), rounding: 8.0)
   box(pen, (43.0, -42.0), (8.0, 16.0), css(body), rounding: 1.0)
   for i in 0..4 {
