@@ -5,7 +5,7 @@ import test_tabs { BrowserTab, wait }
 import ./draw/landscape { Ridge, tall_pines }
 import ./draw/pen { Point }
 import ./draw/terrain { crest, ground_at, weathered }
-import ./draw/viaduct { stone_color, train_length, train_window }
+import ./draw/viaduct { mist_color, stone_color, train_length, train_window }
 import ./eye { measure }
 import ./helpers {
   doubtful_readings, survey_of, open_page, open_saved, round_after, sample_readings, survey_after,
@@ -291,4 +291,37 @@ test "the train is painted at its place" with test_tabs {
   // This is the middle of the carriage's first window.
   expect Pixels(tab).color(on_leg(picture, :upper, picture.train_place + 11.6, -20.0))
     == train_window
+}
+
+// How many of a leg's piers can be seen to end in thick mist. The rest are out of the view, or
+// behind the track, the other leg or the front ridge.
+fn piers_in_mist(pixels: Pixels, picture: Picture, leg: Leg) -> Int {
+  List
+    .filled_by(11, pier => on_leg(picture, leg, 74.0 * F64(pier), 170.0))
+    .count(foot => pixels.color(foot) == mist_color(picture.light, leg.distance))
+}
+
+test "in every scene, both viaducts' piers end in mist that leans with them" with test_tabs {
+  set_time_limit(120s)
+  stretch = each(0..8)
+  round = round_after(stretch)
+  tab = open_saved(survey_after(stretch))
+  if stretch == 0 { tab.click("Start the survey") }
+  picture = stretch_picture(round, stretch, round.starting_slope(stretch))
+  expect piers_in_mist(Pixels(tab), picture, :lower) >= 4
+
+  // At some slopes, the lower leg's deck runs in front of all the upper one's feet but the last
+  // two.
+  expect piers_in_mist(Pixels(tab), picture, :upper) >= 2
+}
+
+test "the hill's mist goes when its neighboring tracks do" with test_tabs {
+  set_time_limit(120s)
+  tab = open_saved(survey_after(8))
+  pixels = visit_hill(tab).pixels
+  picture = ride_picture(hill_for(measure([sample_readings])) else panic("it's a hill"), Ride())
+  expect piers_in_mist(pixels, picture, :lower) >= 4
+  tab.click("Neighboring tracks")
+  wait(2s)
+  expect Leg.all.all(leg => piers_in_mist(pixels, picture, leg) == 0)
 }

@@ -1,7 +1,7 @@
 // The zigzag's other two legs. Each is drawn running right from the origin, where it meets the
-// stretch, and its piers lean with it.
+// stretch. Its piers lean with it, and so does the mist that they sink into.
 import browser
-import math { pi }
+import math { pi, tau }
 import ./color { Color, css, mix }
 import ./light { Light }
 import ./pen { Pen, box, disc, fade, line, placed, radians }
@@ -9,7 +9,7 @@ import ./pen { Pen, box, disc, fade, line, placed, radians }
 const span = 74.0
 const spans = 16
 const pier_width = 15.0
-const pier_height = 190.0
+const pier_height = 172.0
 
 // `distance` is 0 for a viaduct that's close, and grows toward 1 as the mist takes it.
 pub fn stone_color(light: Light, distance: F64) -> Color {
@@ -22,7 +22,7 @@ pub fn paint_viaduct(pen: Pen, light: Light, distance: F64) {
   length = span * F64(spans)
 
   trace_arches(pen)
-  pen.fill_style = fade(pen, 40.0, pier_height, css(stone), css(mix(stone, shade, 0.5), 0.0))
+  pen.fill_style = fade(pen, 40.0, pier_height, css(stone), css(mix(stone, shade, 0.3)))
   pen.fill()
   for i in 0..spans {
     pen.begin_path()
@@ -35,6 +35,38 @@ pub fn paint_viaduct(pen: Pen, light: Light, distance: F64) {
   line(pen, [(0.0, 16.0), (length, 16.0)], 3.0, css(shade, 0.25))
   for i in 0..spans * 6 { box(pen, (F64(i) * span / 6.0, 2.0), (7.0, 6.0), css(shade)) }
   line(pen, [(0.0, 1.5), (length, 1.5)], 3.5, css(shade))
+  paint_mist(pen, light, distance)
+}
+
+pub fn mist_color(light: Light, distance: F64) -> Color {
+  mix(mix(light.mist, 0xffffff, 0.3), light.far, 0.1 + distance * 0.6)
+}
+
+// A bank of billows that runs along the leg, since one that lay level would give the horizon away.
+// It's thick where the piers end, and thins out below them so that the trunks still show.
+fn paint_mist(pen: Pen, light: Light, distance: F64) {
+  color = mist_color(light, distance)
+  trace_billows(pen, 0.4, 1.2)
+  pen.fill_style =
+    fade(pen, pier_height - 20.0, pier_height + 45.0, css(color, 0.45), css(color, 0.0))
+  pen.fill()
+  trace_billows(pen, 0.0, 1.0)
+  pen.fill_style = fade(pen, pier_height + 2.0, pier_height + 30.0, css(color), css(color, 0.0))
+  pen.fill()
+}
+
+// Every pier has a billow at its foot, and there's another between each two. Their sizes never
+// repeat.
+fn trace_billows(pen: Pen, shift: F64, scale: F64) {
+  pen.begin_path()
+  for i in -1..=2 * spans {
+    step = F64(i) + shift
+    radius = scale
+      * if i < 0 { 16.0 } else { 30.0 + 7.0 * (step * 2.4).sin() + 5.0 * (step * 0.9).cos() }
+    (x, y) = (step * span / 2.0, pier_height + 8.0)
+    pen.move_to(x + radius * 1.4, y)
+    pen.ellipse(x, y, radius * 1.4, radius, 0, 0, tau)
+  }
 }
 
 fn trace_arches(pen: Pen) {
