@@ -24,14 +24,16 @@ spec fn total_when(readings: Readings, cue: Cue, side: Side) -> Int {
   Scene.all.sum(scene => if scene.lean(cue) == side { Int(readings[Int(scene)]) } else { 0 })
 }
 
+spec fn total_gap(results: [Readings], cue: Cue) -> Int {
+  results.sum(readings => total_when(readings, cue, :right) - total_when(readings, cue, :left))
+}
+
 pub fn measure(results: Results) -> Eye {
   // To the nearest tenth, a pull is half the gap between the averages of two halves of the
   // readings, and the offset is the average of them all.
   spec count = 8 * results.size
   claim every cue: Cue {
-    spec gap =
-      results.sum(readings => total_when(readings, cue, :right) - total_when(readings, cue, :left))
-    (count * result.pull.of(cue) - gap).abs() <= count / 2
+    (count * result.pull.of(cue) - total_gap(results, cue)).abs() <= count / 2
   }
 
   spec total = results.sum(readings => readings.sum(slope => Int(slope)))
@@ -52,10 +54,15 @@ fn total_of(readings: Readings) -> Int { Scene.all.sum(scene => Int(readings[Int
 // Half the gap between the readings in which the cue leaned right and those in which it leaned
 // left. Whatever the two groups have in common cancels out, round by round.
 fn pull_of(cue: Cue, results: Results) -> Slope {
+  claim (8 * results.size * result - total_gap(results, cue)).abs() <= 4 * results.size
+
+  prove results.sum(readings => gap_in(readings, cue)) == total_gap(results, cue)
   average(results.sum(readings => gap_in(readings, cue)), results.size)
 }
 
 fn gap_in(readings: Readings, cue: Cue) -> Int {
+  claim result == total_when(readings, cue, :right) - total_when(readings, cue, :left)
+
   Scene.all.sum(scene => scene.lean(cue).sign * readings[Int(scene)])
 }
 
@@ -80,6 +87,48 @@ pub proof fn ignores_a_crooked_screen(straight: Results, crooked: Results, tilts
 
   claim measure(crooked).pull == measure(straight).pull
   claim margin(crooked) == margin(straight)
+
+  pull = measure(straight).pull
+  prove every round in 0..straight.size {
+    (every cue: Cue { gap_in(crooked[round], cue) == gap_in(straight[round], cue) })
+      and squared_strays(crooked[round], pull) == squared_strays(straight[round], pull)
+  } by {
+    tilt_drops_out(straight[round], crooked[round], tilts[round], pull)
+  }
+
+  prove every cue: Cue {
+    crooked.sum(readings => gap_in(readings, cue))
+      == straight.sum(readings => gap_in(readings, cue))
+  }
+
+  prove measure(crooked).pull == pull
+  prove crooked.sum(readings => squared_strays(readings, pull))
+    == straight.sum(readings => squared_strays(readings, pull))
+}
+
+// A round's offset follows the tilt, unless it's an exact half that now rounds the other way. It's
+// then half a tenth out either way, which leaves the same squares.
+proof fn tilt_drops_out(straight: Readings, crooked: Readings, tilt: Int, pull: PerCue<Slope>) {
+  require every i in 0..scene_count { crooked[i] == straight[i] + tilt }
+  claim every cue: Cue { gap_in(crooked, cue) == gap_in(straight, cue) }
+  claim squared_strays(crooked, pull) == squared_strays(straight, pull)
+
+  (was, now) = (measure([straight]).offset, measure([crooked]).offset)
+  (before, after) = (Eye { pull, offset: was }, Eye { pull, offset: now })
+  step = now - was - tilt
+  prove step == 0 or (step.abs() == 1 and total_of(straight) == 8 * was + 4 * step)
+  same_squares(strays(straight, before), strays(crooked, after), step)
+}
+
+proof fn same_squares(from: [Int], to: [Int], step: Int) {
+  require from.size == 8 and to.size == 8
+  require every i in 0..8 { to[i] == from[i] - step }
+  require step == 0 or (step.abs() == 1 and from.sum() == 4 * step)
+  claim to.sum(it => it * it) == from.sum(it => it * it)
+
+  prove every i in 0..8 {
+    to[i] * to[i] == from[i] * from[i] - 2 * step * from[i] + step * step
+  }
 }
 
 // If someone's readings do come from three pulls and an offset, the survey finds exactly those.
@@ -89,6 +138,19 @@ pub proof fn finds_the_true_eye(eye: Eye, results: Results) {
   }
 
   claim measure(results) == eye
+
+  prove every readings in results {
+    total_of(readings) == 8 * eye.offset
+      and (every cue: Cue { gap_in(readings, cue) == 8 * eye.pull.of(cue) })
+  }
+
+  prove results.sum(total_of) == results.size * 8 * eye.offset
+  prove every cue: Cue {
+    results.sum(readings => gap_in(readings, cue)) == results.size * 8 * eye.pull.of(cue)
+  }
+
+  prove measure(results).offset == eye.offset
+  prove every cue: Cue { pull_of(cue, results) == eye.pull.of(cue) }
 }
 
 pub fn Eye.sway(self, cue: Cue) -> Int { @pull.of(cue).abs() }
@@ -126,7 +188,11 @@ pub fn margin(results: Results) -> Margin {
 // A round is judged by its own offset, since the screen may be crooked differently in each.
 fn squared_strays(readings: Readings, pull: PerCue<Slope>) -> Int {
   eye = Eye { pull, offset: measure([readings]).offset }
-  Scene.all.sum(scene => (readings[Int(scene)] - eye.level_in(scene)).pow(2))
+  strays(readings, eye).sum(it => it * it)
+}
+
+fn strays(readings: Readings, eye: Eye) -> List<Int> {
+  Scene.all.map(scene => readings[Int(scene)] - eye.level_in(scene))
 }
 
 // Why the strongest cue may not be what really sways the player most.
@@ -158,5 +224,8 @@ spec fn is_close_behind(eye: Eye, cue: Cue, margin: Int) -> Bool {
 
 // How far from level the player left the track, on average.
 pub fn average_miss(results: Results) -> Int {
+  spec total = results.sum(readings => readings.sum(slope => slope.abs()))
+  claim (8 * results.size * result - total).abs() <= 4 * results.size
+
   average(results.sum(readings => readings.sum(slope => slope.abs())), results.size)
 }
