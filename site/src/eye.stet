@@ -56,7 +56,6 @@ fn total_of(readings: Readings) -> Int { Scene.all.sum(scene => Int(readings[Int
 fn pull_of(cue: Cue, results: Results) -> Slope {
   claim (8 * results.size * result - total_gap(results, cue)).abs() <= 4 * results.size
 
-  prove results.sum(readings => gap_in(readings, cue)) == total_gap(results, cue)
   average(results.sum(readings => gap_in(readings, cue)), results.size)
 }
 
@@ -120,15 +119,12 @@ proof fn tilt_drops_out(straight: Readings, crooked: Readings, tilt: Int, pull: 
   same_squares(strays(straight, before), strays(crooked, after), step)
 }
 
+// Moving eight strays from half a tenth over to half a tenth under keeps the sum of their squares.
 proof fn same_squares(from: [Int], to: [Int], step: Int) {
   require from.size == 8 and to.size == 8
   require every i in 0..8 { to[i] == from[i] - step }
   require step == 0 or (step.abs() == 1 and from.sum() == 4 * step)
   claim to.sum(it => it * it) == from.sum(it => it * it)
-
-  prove every i in 0..8 {
-    to[i] * to[i] == from[i] * from[i] - 2 * step * from[i] + step * step
-  }
 }
 
 // If someone's readings do come from three pulls and an offset, the survey finds exactly those.

@@ -40,9 +40,13 @@ pub proof fn never_climbs(slope: Slope, earlier: Int, later: Int) {
     (from, to) = (earlier.clamp(0, longest_roll), later.clamp(0, longest_roll))
     acceleration = head_start + slope.abs()
 
-    // The distance only grows with time, and it's always toward the same end.
+    // The distance only grows with time.
     prove acceleration * from * from <= acceleration * to * to
+
+    // It's always toward the right on a track that tips right.
     prove if slope > 0 { travel(slope, earlier) <= travel(slope, later) }
+
+    // It's always toward the left on one that tips left.
     prove if slope < 0 { travel(slope, earlier) >= travel(slope, later) }
   }
 }
