@@ -17,11 +17,17 @@ It's written in Stet, whose pages are experimental. It has only been tried in Ch
     stet prove          # proves the claims
     stet release        # writes the site to site/dist
 
+## A question for the owner
+
+Should the bar for chance stay at three margins? The margin is rounded before it's compared, so a steady player whom nothing sways gets an unwarned winner up to one time in ten at a single round, and one time in four over five (see the table below). The page does as the ticket says. Comparing with the unrounded margin should even that out, but the warning would no longer follow from the figures shown.
+
 ## How it measures
 
 In every stretch, each of the three cues leans 15° to the left or to the right. A round's eight stretches are the eight combinations, in a shuffled order. A cue's *pull* is half the gap between your average reading when it leaned right and your average when it leaned left. A crooked screen adds the same to both, so it drops out, and is reported separately as a *steady tilt*. "Level" always means level on the screen.
 
 Your hill leans each cue whichever way pulls you to one side, and leans the strongest a little further. Its track really falls to that side by a third of your total pull, so the other two thirds should look like a climb. If the pulls add up to less than 0.2°, no whole slope fits in the gap. The page then says so, and shows a stock hill.
+
+The progress circles give each miss with its side, and a level reading has none. The viaducts' piers sink into mist that leans with them, so it gives away neither level nor upright. The distant train keeps at least half a wagon's length from the wagons. On a very steep hill, that can take it out of the view.
 
 Eight readings are few, and you see a verdict after each, so this is a toy and not an eye test. The findings say when they're in doubt.
 
@@ -30,13 +36,13 @@ Eight readings are few, and you see a verdict after each, so this is a toy and n
 - A survey has one to five rounds. Each is all eight scenes, freshly shuffled, with new mountains and starting slopes.
 - The pulls, the steady tilt and the average miss come from all the readings of the finished rounds, rounded once. The hill and its link follow from those. An unfinished round counts toward nothing.
 - From the second round on, "Back to findings" leaves a round and keeps every released reading. The findings then offer "Continue round 2" in place of "Add a round". That button is the main one when the findings give either warning, and otherwise "Visit your hill" is. After five rounds, "Your survey is complete." replaces it.
-- With two finished rounds or more, the findings list each round's own pulls and steady tilt. The ring shows the latest, or the one that's chosen in the list, around the combined hill. Choosing changes no figure.
+- With two finished rounds or more, the findings list each round's own pulls and steady tilt. The ring shows the latest, or the one that's chosen in the list, around the combined hill. Choosing changes no figure. On a narrow screen the ring then sits just above the list.
 - "Survey again" asks first, and replaces every round.
 
 These must always hold.
 
 - A crooked screen changes no pull and no margin, even if it's crooked differently in each round.
-- Adding or playing a round never changes an earlier reading. The findings change only when a round is finished, or the player starts over.
+- Adding or playing a round never changes an earlier reading. The findings change only when a round is finished, or the player starts over. The one exception to both is that the last save wins, as under Saving.
 - With one round, the figures, warnings, hill and link are what they were before there were rounds.
 
 ## When a finding is in doubt
@@ -60,12 +66,11 @@ So someone who adds rounds until the warning goes gets a false winner one time i
 ## Saving, and limits
 
 - A survey that was saved before there were rounds opens as round 1. A round is saved as it's added, and a reload goes to an unfinished round's next stretch.
-- Tabs share all the rounds. "Add a round" in a tab that has fallen behind first catches up, so it never replaces readings, or opens a second unfinished round or a sixth.
+- Tabs share all the rounds. "Add a round" in a tab that has fallen behind first catches up, so it never replaces readings, or opens a second unfinished round or a sixth. If the other tab has finished its round, this adds the next.
+- A tab that shows the findings or the hill stays there while another plays a round. When that round is finished, it shows the new findings.
 - A save with more than five rounds, or with an unfinished round before its last, can't be read.
 - If the saved survey can't be read, the first screen says so, under a friend's link too, until a new reading is saved. That save first sets the damaged one aside, under the key `survey.unread`. There's no notice if nothing was saved, or if the browser has no storage. A JSON object with no survey in it, such as `{}`, counts as nothing saved.
 - When two tabs disagree, the last save wins. So if two tabs release on the same stretch within a few milliseconds, the earlier reading of that stretch goes. A tab that couldn't save its readings also gives them up once another tab saves.
-- A progress circle gives its miss and its side. A level reading has no side.
-- The distant train keeps well clear of the wagons. The viaducts' piers sink into mist, which gives away neither level nor upright.
 - The R key needs a Latin keyboard layout. On any other, use the button.
 
 ## The rules, and what's proved
@@ -79,11 +84,12 @@ These are proved, for every input.
 | Any move of the track lets the wagon be released, and nothing tips the track after that. The picture has no plumb line before the release, and has one by the verdict. | `attempt.stet`, `play.stet`, `staging.stet` |
 | Each cue leans left in four scenes and right in four, and every scene has a twin in which only that cue differs. Its picture has it leaning 15° either way. | `scene.stet`, `staging.stet` |
 | Painting a picture turns the pen by its slope and by its tracks' lean, and gives the ridges and trees its leans, with nothing added. The ring paints every one of its pictures just as it was given, so each has its own stretch's leans. | `draw/picture.stet`, `draw/sight.stet`, `staging.stet` |
-| A survey has every scene exactly once. Recording a reading never replaces an earlier one, and there are no results until all eight are in. | `survey.stet` |
-| Releasing the wagon on a track that has been touched records the slope that the wagon is on. That reading reaches the findings under the scene that was in the picture. | `play.stet`, `staging.stet` |
-| Each pull and the steady tilt are as described above, to the nearest tenth. Adding the same tilt to all eight readings changes no cue's pull. If the readings are made of three pulls and a steady tilt, exactly those are found. | `eye.stet` |
+| A round has every scene exactly once. A survey has one to five rounds, and only its last can be unfinished. A round is added exactly when the last is finished and there are fewer than five. | `round.stet`, `survey.stet` |
+| Adding or playing a round never replaces a reading. The results are the readings of just the finished rounds, and change only when one is finished, unless the tab takes up a new survey or another tab's. | `survey.stet`, `play.stet` |
+| Releasing the wagon on a track that has been touched records the slope that the wagon is on. Once its round is finished, that reading reaches the results under the scene that was in the picture. | `play.stet`, `staging.stet` |
+| For one to five rounds, each pull, the steady tilt and the average miss are as described above, to the nearest tenth. Adding a tilt to all of a round's readings changes no pull and no margin, even if each round gets a different one. If the readings are made of three pulls and a steady tilt, exactly those are found. | `eye.stet` |
 | The strongest cue is the one with the largest pull in either direction. A tie gives all that are in it, and no pull gives none. | `eye.stet` |
-| For any pulls and margin, the findings warn of chance exactly when there's a strongest pull and it's under four margins. Otherwise they name a cue that's too close behind, if there is one. With either warning the heading says "may sway". | `eye.stet`, `wording.stet` |
+| For any pulls and margin, the findings warn of chance exactly when there's a strongest pull and it's under four margins, or three with two rounds or more. Otherwise they name a cue that's too close behind, if there is one. With either warning the heading says "may sway". | `eye.stet`, `wording.stet` |
 | Given the same pulls and margin, a player's own hill is called a guess exactly when the findings warn of chance, and speaks of a weakness exactly when they don't. Whoever gets the stock hill was either warned of chance or told that nothing sways them. | `wording.stet` |
 | Any eye whose pulls add up to 0.2° gets a hill. By its measured pulls, that hill seems to tip the opposite way from its real slope, with or without the steady tilt. Each cue on it leans by 15° to 20°. The climb that the page quotes is that seeming slope, without the steady tilt. | `hill.stet`, `wording.stet` |
 
@@ -95,13 +101,14 @@ A slope is a whole number of tenths of a degree, from 8° left to 8° right. Tha
 
 The proofs stop at the canvas's own methods, and at the views and handlers. So these are only tested.
 
-- **What ends up on the canvas.** No claim says which shapes are drawn while the pen is turned, or how its turns add up. Tests measure that from the pixels: the track's slope to 0.03°, and the leans of the front ridge, the tall pines and both viaducts to 0.2°, in all eight scenes and on a hill. They also find the wagons and the plumb line. In the ring's small pictures they measure the track's slope to 0.03°, and the same leans to 0.8°. They tell "left" from "right" on each of the ring's tags, and see that the verdict's tag changes with the slope, but can't read a tag's figures.
-- **The page.** That covers handing the right picture and sentence to each view, giving the findings and the hill's screen the same margin, running the wagons' clock, the average miss, dragging, touch, keys, links, and fitting windows from 320 pixels wide.
-- **The margin of error, and the rest of the findings' words.** A plain model checks the margin, and that "may sway" and "too close behind" never appear without cause. A simulated player whom nothing sways, with 0.5° to 2° of random error, gets a winner with no warning one time in 20 to 25.
-- **Saving.** A tab takes up whatever another has saved, even if it was frozen then or its own save had failed. Starting over replaces only the survey that the player was asked about. Tests cover damaged storage and its notice, and drawn mixtures of reloads, full storage and another tab's saves.
+- **What ends up on the canvas.** No claim says which shapes are drawn while the pen is turned, or how its turns add up. Tests measure that from the pixels: the track's slope to 0.03°, and the leans of the front ridge, the tall pines and both viaducts to 0.2°, in all eight scenes and on a hill. They also find the wagons, the plumb line, the train and the mist at the piers' feet. The train's distance from the wagons is worked out from their places, on drawn hills and at every slope in the survey. In the ring's small pictures they measure the track's slope to 0.03°, and the same leans to 0.8°. They tell "left" from "right" on each of the ring's tags, and see that the verdict's tag changes with the slope, but can't read a tag's figures.
+- **The page.** That covers handing the right picture and sentence to each view, giving the findings and the hill's screen the same margin, which buttons are offered and which is the main one, the list of rounds and the round that's in the ring, the progress circles, running the wagons' clock, dragging, touch, keys, links, fitting windows from 320 pixels wide, and fitting five rounds in 1280 by 800.
+- **That each round is new.** Tests find a different order, different starting slopes and different mountains in each round of a sample survey.
+- **The margin of error, and the rest of the findings' words.** For one to five rounds, a plain model checks the margin's size, which way an exact half is rounded, and that "may sway" and "too close behind" never appear without cause. A test repeats the simulation behind the table above, to within one point.
+- **Saving.** A tab takes up whatever another has saved, even if it was frozen then or its own save had failed. Starting over replaces only the survey that the player was asked about. Tests cover a save from before there were rounds, damaged storage and its notice, and drawn mixtures of added rounds, reloads, full storage and another tab's saves.
 
 ## The code
 
-It's all in site/src. The files in the table above, with `slope.stet`, `grip.stet` and `link.stet`, have no vars or views. `play.stet` has the state of play, `journey.stet` holds and saves it, `staging.stet` turns it into pictures, and `draw/` paints them. `pixels.tests` measures the canvas for the other tests. The screens are `welcome.stet`, `leveling.stet`, `findings.stet` and `own_hill.stet`.
+It's all in site/src. The files in the table above, with `slope.stet`, `grip.stet` and `link.stet`, have no vars or views. `play.stet` has the state of play, `journey.stet` holds and saves it, `staging.stet` turns it into pictures, and `draw/` paints them. `pixels.tests` measures the canvas for the other tests. The screens are `welcome.stet`, `leveling.stet`, `findings.stet` with its `round_list.stet`, and `own_hill.stet`.
 
-The page uses Stet's look, icons, dialog, toasts and shortcuts. It has no slider for the track, since a slider's middle would give level away. It leaves out extra/data_table, since the three pulls are a bar chart and the eight readings are pictures.
+The page uses Stet's look, icons, dialog, toasts and shortcuts, and extra/data_table for the list of rounds. It has no slider for the track, since a slider's middle would give level away. The three combined pulls are a bar chart and the readings are pictures, so those aren't tables.
