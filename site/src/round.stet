@@ -35,7 +35,11 @@ pub fn Round.new(seed: u32) -> Round {
   Round { seed, order, slopes: [] }
 }
 
-pub fn Round.is_finished(self) -> Bool { @slopes.size == scene_count }
+pub fn Round.is_finished(self) -> Bool {
+  claim result == (@slopes.size == @order.size)
+
+  @slopes.size == scene_count
+}
 
 // Whether this is the same round, with all the readings that it had then and perhaps more.
 pub spec fn Round.continues(self, earlier: Round) -> Bool {

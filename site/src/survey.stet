@@ -38,7 +38,11 @@ pub spec fn Survey.continues(self, earlier: Survey) -> Bool {
     and (every i, round in earlier.rounds { @rounds[i].continues(round) })
 }
 
-pub fn Survey.latest(self) -> read Round { @rounds[@rounds.size - 1] }
+pub fn Survey.latest(self) -> read Round {
+  claim @rounds.last() == result
+
+  @rounds[@rounds.size - 1]
+}
 
 pub fn Survey.is_blank(self) -> Bool { @rounds[0].slopes.is_empty() }
 
