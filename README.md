@@ -3,7 +3,7 @@
 On some mountain roads things seem to roll uphill, because the horizon is hidden and the scenery leans. This page finds out which part of the scenery fools you, and then builds a hill that uses it against you.
 
 1. **Level eight stretches** of a zigzag railway by eye. Drag either end of the red track, or use the buttons or the ← and → keys. Shift makes the steps bigger.
-2. **Release the wagon,** with its button or R. It rolls to the lower end, and a plumb line drops to show how far off you were.
+2. **Release the wagon,** with its button or R. It rolls to the lower end, and a plumb line drops to show how far off you were. If your hand slipped, you can take that back, once in each round.
 3. **Read your findings:** how far the ridges, the tree trunks and the neighboring tracks each pulled you.
 4. **Add a round** if the findings are in doubt. Up to five rounds count together.
 5. **Visit your hill,** where the wagons should seem to climb. Switch the cues off one by one to see how it's done, or send a friend the link.
@@ -16,10 +16,6 @@ It's written in Stet, whose pages are experimental. It has only been tried in Ch
     stet test           # runs the tests
     stet prove          # proves the claims
     stet release        # writes the site to site/dist
-
-## A question for the owner
-
-Should the bar for chance stay at three margins? The margin is rounded before it's compared, so a steady player whom nothing sways gets an unwarned winner up to one time in ten at a single round, and one time in four over five (see the table below). The page does as the ticket says. Comparing with the unrounded margin should even that out, but the warning would no longer follow from the figures shown.
 
 ## How it measures
 
@@ -42,13 +38,28 @@ Eight readings are few, and you see a verdict after each, so this is a toy and n
 These must always hold.
 
 - A crooked screen changes no pull and no margin, even if it's crooked differently in each round.
-- Adding or playing a round never changes an earlier reading. The findings change only when a round is finished, or the player starts over. The one exception to both is that the last save wins, as under Saving.
+- Adding or playing a round never changes an earlier reading. The findings change only when a round is finished, when its last reading is taken back as a slip, or when the player starts over. The one exception to both is that the last save wins, as under Saving.
 - With one round, the figures, warnings, hill and link are what they were before there were rounds.
+
+## Slips
+
+- With the verdict comes a button, "That was a slip". It's not the main one, and doesn't take the focus.
+- It drops the reading that the verdict is about, from the save too, and the stretch begins again just as it first did.
+- Each round allows one. A new round or a new survey has its own, and so does a round that was saved before there were slips.
+- Once the player has left a verdict, by a button or a reload, its reading stays.
+- Taking back a round's eighth reading makes that round unfinished again. Another tab that had gone on to its findings goes back to the earlier rounds' findings, or in round 1 to the eighth stretch.
+
+These must always hold.
+
+- Taking back a slip changes no other reading.
+- A slip that was taken back counts toward no figure, hill or link.
+- A round gives one slip at most, whatever is reloaded or opened.
 
 ## When a finding is in doubt
 
-- The *margin of error* is the standard error of each pull, to the nearest tenth. It goes by how far each reading is from what the combined pulls and its own round's steady tilt predict, both as shown. With k rounds, it's the root of the sum of those squares over 8k(7k − 3). It's never under 0.1°, since readings are no finer. The page shows and uses that one figure.
-- A finding *could be chance* when the strongest pull is under four margins, or under three with two rounds or more, and the findings then say so. Otherwise they say if the next cue is *too close behind*, which is within one margin. A player whom nothing sways should get a winner with neither warning about one time in twenty from one round.
+- The *margin of error* is the standard error of each pull, to the nearest tenth. It goes by how far each reading is from what the combined pulls and its own round's steady tilt predict, both as shown. With k rounds, it's the root of the sum of those squares over 8k(7k − 3). It's never under 0.1°, since readings are no finer.
+- A finding *could be chance* when the strongest pull is under four margins, both as shown, and the findings then say so. With two rounds or more, it's when that pull, as shown, is under three times the margin before that's rounded, which is never under 0.1° either. So a pull of 0.3° can be warned of beside a margin that's shown as 0.1°, and one of 0.5° can pass beside 0.2°.
+- Otherwise the findings say if the next cue is *too close behind*, which is within one margin, as shown. A player whom nothing sways should get a winner with neither warning about one time in twenty from one round.
 - With either warning, the heading says "may sway". "Nothing sways you." names no cue, and has no warning.
 - A finding that could be chance still gets its hill, with the same slope, leans and link. The hill's screen calls it a guess, and doesn't speak of a weakness. "Too close behind" changes nothing there, and the stock hill's screen is the same for everyone.
 
