@@ -67,12 +67,12 @@ This is how often a simulated player whom nothing sways gets a winner with no wa
 
 | Random error | After round 1 | 2 | 3 | 4 | 5 | After any of the five |
 |-|-|-|-|-|-|-|
-| 0.5° | 5% | 8% | 3% | 1% | 0.4% | 14% |
-| 0.8° | 5% | 6% | 8% | 10% | 9% | 25% |
-| 1° | 5% | 5% | 4% | 4% | 7% | 18% |
-| 2° | 4% | 4% | 3% | 3% | 2% | 11% |
+| 0.5° | 5% | 2% | 2% | 1% | 0.4% | 8% |
+| 0.8° | 5% | 3% | 2% | 2% | 1% | 10% |
+| 1° | 5% | 3% | 2% | 2% | 1% | 9% |
+| 2° | 4% | 3% | 2% | 2% | 1% | 9% |
 
-So someone who adds rounds until the warning goes gets a false winner one time in four to nine. It's worst near 0.8°, where a margin of nearly 0.15° is rounded down to 0.1°.
+So someone who adds rounds until the warning goes gets a false winner one time in ten to twelve.
 
 ## Saving, and limits
 
@@ -100,7 +100,7 @@ These are proved, for every input.
 | Releasing the wagon on a track that has been touched records the slope that the wagon is on. Once its round is finished, that reading reaches the results under the scene that was in the picture. | `play.stet`, `staging.stet` |
 | For one to five rounds, each pull, the steady tilt and the average miss are as described above, to the nearest tenth. Adding a tilt to all of a round's readings changes no pull and no margin, even if each round gets a different one. If the readings are made of three pulls and a steady tilt, exactly those are found. | `eye.stet` |
 | The strongest cue is the one with the largest pull in either direction. A tie gives all that are in it, and no pull gives none. | `eye.stet` |
-| For any pulls and margin, the findings warn of chance exactly when there's a strongest pull and it's under four margins, or three with two rounds or more. Otherwise they name a cue that's too close behind, if there is one. With either warning the heading says "may sway". | `eye.stet`, `wording.stet` |
+| For any pulls and margin, the findings warn of chance exactly when there's a strongest pull and it's under four margins as shown, or with two rounds or more, under three unrounded ones or 0.3°. Otherwise they name a cue that's too close behind, if there is one. With either warning the heading says "may sway". | `eye.stet`, `wording.stet` |
 | Given the same pulls and margin, a player's own hill is called a guess exactly when the findings warn of chance, and speaks of a weakness exactly when they don't. Whoever gets the stock hill was either warned of chance or told that nothing sways them. | `wording.stet` |
 | Any eye whose pulls add up to 0.2° gets a hill. By its measured pulls, that hill seems to tip the opposite way from its real slope, with or without the steady tilt. Each cue on it leans by 15° to 20°. The climb that the page quotes is that seeming slope, without the steady tilt. | `hill.stet`, `wording.stet` |
 

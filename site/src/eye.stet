@@ -164,8 +164,10 @@ pub fn Eye.strongest(self) -> List<Cue> {
 }
 
 // A margin of error is never under a tenth, since readings are no finer. How far it can be trusted
-// depends on how many rounds it comes from.
-pub data Margin { tenths: Int, rounds: Int } where tenths >= 1 and 1 <= rounds <= most_rounds
+// depends on how many rounds it comes from. `tenths` is the figure that's shown, and `squares` is
+// the sum of the squared strays, which gives the margin before it's rounded.
+pub data Margin { tenths: Int, squares: Size, rounds: Int }
+  where tenths >= 1 and 1 <= rounds <= most_rounds
 
 // The standard error of each pull, judged by how far the readings stray from what best explains
 // them.
@@ -174,11 +176,22 @@ pub fn margin(results: Results) -> Margin {
 
   pull = measure(results).pull
   squares = results.sum(readings => squared_strays(readings, pull))
+  variance = F64(squares) / F64(variance_divisor(results.size))
+  tenths = max(1, variance.sqrt().round().to_int_clamped())
+  Margin { tenths, squares, rounds: results.size }
+}
 
-  // Three pulls and each round's offset were fitted to the readings. The rest are left to judge by.
-  count = scene_count * results.size
-  variance = F64(squares) / F64(count * (count - 3 - results.size))
-  Margin { tenths: max(1, variance.sqrt().round().to_int_clamped()), rounds: results.size }
+// Three pulls and each round's offset were fitted to the readings. The rest are left to judge by.
+fn variance_divisor(rounds: Int) -> Int {
+  count = scene_count * rounds
+  count * (count - 3 - rounds)
+}
+
+// Whether a pull is too large to put down to chance. With two rounds or more, that goes by the
+// margin before it's rounded. Comparing their squares keeps it exact.
+fn Margin.is_cleared_by(self, sway: Int) -> Bool {
+  if @rounds == 1 { return sway >= 4 * @tenths }
+  sway >= 3 and sway * sway * variance_divisor(@rounds) >= 9 * @squares
 }
 
 // A round is judged by its own offset, since the screen may be crooked differently in each.
@@ -197,8 +210,7 @@ pub type Doubt = chance | close_behind(Cue)
 // This is none for a clear finding, and when nothing sways the eye, since no cue is named then.
 pub fn Eye.doubt(self, margin: Margin) -> Doubt? {
   spec is_swayed = any cue: Cue { @pull.of(cue) != 0 }
-  spec least = if margin.rounds >= 2 { 3 * margin.tenths } else { 4 * margin.tenths }
-  spec stands_out = any cue: Cue { @pull.of(cue).abs() >= least }
+  spec stands_out = any cue: Cue { is_beyond_chance(@pull.of(cue).abs(), margin) }
   claim (result is some(:chance)) == (is_swayed and not stands_out)
   claim (result is some(:close_behind(_)))
     == (stands_out and (any cue: Cue { is_close_behind(self, cue, margin.tenths) }))
@@ -206,10 +218,20 @@ pub fn Eye.doubt(self, margin: Margin) -> Doubt? {
 
   strongest = @strongest()
   sway = @sway(try strongest.first())
-  margins_needed = if margin.rounds == 1 { 4 } else { 3 }
-  if sway < margins_needed * margin.tenths { return :chance }
+  if not margin.is_cleared_by(sway) { return :chance }
   rival = try Cue.all.filter(cue => not strongest.has(cue)).max_by(cue => @sway(cue))
   if sway - @sway(rival) <= margin.tenths { :close_behind(rival) } else { none }
+}
+
+// With one round, that's four margins as shown. With k rounds, it's three times the root of the
+// squares over 8k(7k - 3), and three times the floor of one tenth.
+spec fn is_beyond_chance(sway: Int, margin: Margin) -> Bool {
+  spec k = margin.rounds
+  if k == 1 {
+    sway >= 4 * margin.tenths
+  } else {
+    sway >= 3 * 1 and sway * sway * 8 * k * (7 * k - 3) >= 3 * 3 * margin.squares
+  }
 }
 
 // Whether a cue's pull falls short of the strongest, but by no more than the margin.

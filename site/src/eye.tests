@@ -3,7 +3,7 @@
 import random
 import ./helpers { doubtful_readings, sample_readings, tilted }
 
-const two_tenths = Margin { tenths: 2, rounds: 1 }
+const two_tenths = Margin { tenths: 2, squares: 128, rounds: 1 }
 
 fn pulled(ridges: Slope, trunks: Slope, tracks: Slope) -> Eye {
   Eye { pull: PerCue { ridges, trunks, tracks }, offset: 0 }
@@ -64,10 +64,22 @@ test "a pull could be chance until it's four margins, whichever way it goes" {
 }
 
 test "with two rounds or more, three margins are enough" {
-  margin_of_rounds = Margin { tenths: 2, rounds: each(2, 3, 4, 5) }
+  // These squares give exactly two tenths.
+  (rounds, squares): (Int, Size) = each((2, 704), (3, 1728), (4, 3200), (5, 5120))
+  margin_of_rounds = Margin { tenths: 2, squares, rounds }
   expect pulled(0, 0, -5).doubt(margin_of_rounds) == :chance
   expect pulled(0, 0, -6).doubt(margin_of_rounds) is none
   expect pulled(4, 0, -6).doubt(margin_of_rounds) == :close_behind(:ridges)
+
+  // The least bit more is too much, though it's shown as the same margin.
+  expect pulled(0, 0, -6).doubt(Margin { ..margin_of_rounds, squares: squares + 1 }) == :chance
+}
+
+test "one round, and a cue that's close behind, go by the margin as it's shown" {
+  // Both margins are rounded up from about 0.15°.
+  expect pulled(7, 0, 0).doubt(Margin { tenths: 2, squares: 73, rounds: 1 }) == :chance
+  expect pulled(5, 3, 0).doubt(Margin { tenths: 2, squares: 400, rounds: 2 })
+    == :close_behind(:trunks)
 }
 
 test "rounds count together" {
@@ -145,10 +157,10 @@ fn false_winners(error: F64, players: Int) -> List<F64> {
 
 test "an unswayed player gets an unwarned winner as often as README.md's table says" {
   (error, percents): (F64, List<F64>) = each(
-    (5.0, [5.0, 8.0, 3.0, 1.0, 0.4, 14.0]),
-    (8.0, [5.0, 6.0, 8.0, 10.0, 9.0, 25.0]),
-    (10.0, [5.0, 5.0, 4.0, 4.0, 7.0, 18.0]),
-    (20.0, [4.0, 4.0, 3.0, 3.0, 2.0, 11.0]),
+    (5.0, [5.0, 2.0, 2.0, 1.0, 0.4, 8.0]),
+    (8.0, [5.0, 3.0, 2.0, 2.0, 1.0, 10.0]),
+    (10.0, [5.0, 3.0, 2.0, 2.0, 1.0, 9.0]),
+    (20.0, [4.0, 3.0, 2.0, 2.0, 1.0, 9.0]),
   )
   for i, found in false_winners(error, 20_000) { expect (found - percents[i]).abs() < 1.0 }
 }

@@ -93,28 +93,24 @@ test "two rounds that disagree leave a cue too close behind" {
   expect tab.texts(css(".figures dd")) == ["0.2°", "1.0°", "0.4° right"]
 }
 
-test "with two rounds, exactly three margins get no warning on either screen, and less do" {
-  (readings, pull, heading, is_chance, title): (Readings, Str, Str, Bool, Str) = each(
-    (
-      [-12, 12, -10, 10, 0, 0, 2, -2],
-      "0.6° along",
-      "Ridges sway you most.",
-      false,
-      "Watch them climb.",
-    ),
-    (
-      [-11, 11, -9, 9, -1, 1, 1, -1],
-      "0.5° along",
-      "Ridges may sway you most.",
-      true,
-      "Do they climb?",
-    ),
+test "with two rounds, both screens warn of a pull under three margins, before those are rounded" {
+  (readings, pull, shown, is_chance): (Readings, Str, Str, Bool) = each(
+    // These margins are about 0.151°, 0.151° and 0.121°.
+    ([-12, 12, -10, 10, 0, 0, 2, -2], "0.6° along", "0.2°", false),
+    ([-11, 11, -9, 9, -1, 1, 1, -1], "0.5° along", "0.2°", false),
+    ([-7, 7, -7, 7, -1, 1, -1, 1], "0.3° along", "0.1°", true),
+    // These are at the floor, and the second has no scatter at all.
+    ([-6, 6, -6, 6, 0, 0, 0, 0], "0.3° along", "0.1°", false),
+    ([-2, 2, -2, 2, 2, -2, 2, -2], "0.2° along", "0.1°", true),
   )
   tab = open_saved(survey_of([readings, readings]))
-  expect tab.texts(css(".pulls b"))[0] == pull and tab.texts(css(".figures dd"))[0] == "0.2°"
-  expect tab.is_visible(heading) and tab.has_text(css(".message"), "could be chance") == is_chance
+  expect tab.texts(css(".pulls b"))[0] == pull and tab.texts(css(".figures dd"))[0] == shown
+  expect tab.is_visible(
+    if is_chance { "Ridges may sway you most." } else { "Ridges sway you most." }
+  )
+  expect tab.has_text(css(".message"), "could be chance") == is_chance
   tab.click("Visit your hill")
-  expect tab.is_visible(title)
+  expect tab.is_visible(if is_chance { "Do they climb?" } else { "Watch them climb." })
 }
 
 test "a round is the main thing to do with either warning, until the survey is complete" {

@@ -8,7 +8,7 @@ fn pulled(ridges: Slope, trunks: Slope, tracks: Slope) -> Eye {
   Eye { pull: PerCue { ridges, trunks, tracks }, offset: 0 }
 }
 
-fn one_round(tenths: Int) -> Margin { Margin { tenths, rounds: 1 } }
+fn one_round(tenths: Int) -> Margin { Margin { tenths, squares: 32 * tenths * tenths, rounds: 1 } }
 
 expect verdict(-1) == "The wagon rolls left."
 expect verdict_detail(14) == "The track runs 1.4° downhill to the right. The goat noticed."
@@ -49,9 +49,7 @@ fn plain_pull(results: [Readings], cue: Cue) -> Int {
   })))
 }
 
-// The variance of a pull is the squared strays over 8k(7k - 3), and this rounds its root without
-// floats.
-fn plain_margin(results: [Readings]) -> Int {
+fn plain_squares(results: [Readings]) -> Int {
   var squares = 0
   for readings in results {
     for scene in Scene.all {
@@ -60,10 +58,25 @@ fn plain_margin(results: [Readings]) -> Int {
     }
   }
 
-  k = results.size
+  squares
+}
+
+// The variance of a pull is the squared strays over 8k(7k - 3), and this rounds its root without
+// floats.
+fn plain_margin(results: [Readings]) -> Int {
+  (k, squares) = (results.size, plain_squares(results))
   var tenths = 1
   while 8 * k * (7 * k - 3) * (2 * tenths + 1).pow(2) <= 4 * squares { tenths += 1 }
   tenths
+}
+
+// A pull that's under this could be chance.
+fn plain_bar(results: [Readings]) -> F64 {
+  k = results.size
+  if k == 1 { return 4.0 * F64(plain_margin(results)) }
+
+  // The 3 goes under the root, so that a bar that's a whole number comes out exactly.
+  max(3.0, (F64(9 * plain_squares(results)) / F64(8 * k * (7 * k - 3))).sqrt())
 }
 
 // A player with some pulls and some scatter, all small enough to land on each limit often. Each
@@ -93,7 +106,7 @@ test "the figures and both screens' words follow a plain model" (seed: u32, wild
 
     sways = [eye.pull.ridges.abs(), eye.pull.trunks.abs(), eye.pull.tracks.abs()].sorted()
     most = sways[2]
-    is_chance = 0 < most < (if results.size == 1 { 4 } else { 3 }) * tenths
+    is_chance = most > 0 and F64(most) < plain_bar(results)
     is_close = not is_chance and sways.any(sway => most - tenths <= sway < most)
     expect finding(eye, found).contains(" may sway ") == (is_chance or is_close)
     expect finding_detail(eye, found).contains("chance") == is_chance
