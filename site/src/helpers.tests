@@ -66,7 +66,7 @@ pub fn survey_of(finished: [Readings], begun: List<Slope>? = none) -> Survey {
   survey
 }
 
-// A single round is written as the page saved it before there were rounds.
+// With a single round, "later_rounds" is left out, as it was before there were rounds.
 pub fn saved_rounds(rounds: [Round]) -> Text {
   later = if rounds.size > 1 { ",\"later_rounds\":{json.encode(rounds[1..])}" } else { "" }
   "\{\"survey\":{json.encode(rounds[0])}{later}}"

@@ -25,11 +25,12 @@ pub type Play {
       and @survey.latest().slopes[@stretch] == @attempt.slope
   }
   claim if @screen is :findings | :own_hill { @survey.finished_count() >= 1 }
-  // In this tab, only a release or a new round changes the survey, and neither replaces a reading.
-  claim every method except [release, add_round, adopt] { @survey == old @survey }
-  claim every method except [adopt] { @survey.continues(old @survey) }
-  // The findings change only when a round is finished.
-  claim every method except [adopt] {
+  // In this tab, only a release, a slip or a new round changes the survey, and only a slip drops a
+  // reading.
+  claim every method except [release, take_back, add_round, adopt] { @survey == old @survey }
+  claim every method except [take_back, adopt] { @survey.continues(old @survey) }
+  // Apart from a slip, the findings change only when a round is finished.
+  claim every method except [take_back, adopt] {
     @survey.results() == old @survey.results()
       or @survey.finished_count() > old @survey.finished_count()
   }
@@ -137,5 +138,30 @@ pub fn Play.release(edit self) -> Bool {
   if @screen != :leveling or not @attempt.can_release() { return false }
   @attempt.release()
   @survey.record(@stretch, @attempt.slope)
+  true
+}
+
+// The last stretch's verdict outlasts its screen, so this looks at the screen too.
+pub fn Play.can_take_back(self) -> Bool {
+  @screen == :leveling and @attempt.has_verdict() and not @survey.latest().is_slip_used
+}
+
+// Drops the reading that the verdict is about and begins its stretch again, or returns false if
+// that's not on offer.
+pub fn Play.take_back(edit self) -> Bool {
+  claim result
+    == old (@screen == :leveling and @attempt.has_verdict() and not @survey.latest().is_slip_used)
+  claim if result { @survey.has_taken_back(old @survey) } else { self == old self }
+  claim if result {
+    @screen == :leveling
+      and @stretch == old @stretch
+      and @attempt == Attempt(old @survey.latest().starting_slope(@stretch))
+  }
+
+  if not @can_take_back() { return false }
+  var survey = @survey
+  survey.take_back()
+  self = Play(survey)
+  @resume()
   true
 }

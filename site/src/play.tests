@@ -1,3 +1,4 @@
+import ./helpers { sample_readings, survey_of }
 import ./scene { PerCue }
 import ./staging { attempt_picture }
 
@@ -20,4 +21,56 @@ test "no reading is taken from the first screen, and there's no hill before the 
   play.tip(5)
   play.visit_hill()
   expect not play.release() and play.screen == :welcome
+}
+
+fn reach_verdict(edit play: Play, slope: Int) {
+  play.tip(1)
+  play.tip(slope - play.attempt.slope)
+  expect play.release()
+  play.advance(1600)
+}
+
+test "a slip on any stretch brings back its picture, and leaves no trace in the results" (
+  seed: u32,
+  round: u8,
+  stretch: u8,
+) {
+  slip_at = Int(round % 5) * 8 + Int(stretch % 8)
+  var steady = Play(Survey(seed)), shaky = Play(Survey(seed))
+  for turn in 0..40 {
+    _ = steady.add_round()
+    _ = shaky.add_round()
+    if turn == slip_at {
+      reach_verdict(edit shaky, 80)
+      expect shaky.take_back() and not shaky.take_back()
+      expect attempt_picture(shaky) == attempt_picture(steady) and shaky.attempt == steady.attempt
+      expect shaky.survey.results() == steady.survey.results()
+    }
+
+    reach_verdict(edit steady, turn)
+    reach_verdict(edit shaky, turn)
+    expect shaky.survey.results() == steady.survey.results() and steady.can_take_back()
+    expect shaky.can_take_back() == (turn < slip_at or turn / 8 > slip_at / 8)
+  }
+}
+
+test "there's no slip before the verdict, or once it has been left" {
+  var play = Play(survey_of([sample_readings], begun: List.filled(each(2, 7), 5)))
+  play.resume()
+  play.tip(1)
+  expect not play.take_back() and play.release()
+  play.advance(1599)
+  expect not play.take_back()
+  play.advance(1)
+  expect play.can_take_back()
+
+  survey = copy play.survey
+  match each("next", "findings", "reload") {
+    "next" => play.resume()
+    "findings" => play.show_findings()
+    else => play = Play(survey)
+  }
+
+  play.advance(5000)
+  expect not play.take_back() and play.survey == survey
 }

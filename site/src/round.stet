@@ -9,6 +9,8 @@ pub type Round {
   pub readonly seed: u32,
   pub readonly order: List<Scene>,
   pub readonly slopes: List<Slope>,
+  // Each round allows one slip, so that nobody can retry until they're level.
+  pub readonly is_slip_used: Bool = false,
 }
   claim @order.size == scene_count and @slopes.size <= scene_count
   // No scene is left out, and none comes twice.
@@ -17,8 +19,8 @@ pub type Round {
   claim every later in 0..@order.size {
     every earlier in 0..later { @order[earlier] != @order[later] }
   }
-  // No reading is ever replaced, or filed under another scene.
-  claim every method { @continues(old self) }
+  // Apart from a slip, no reading is ever replaced, or filed under another scene.
+  claim every method except [take_back] { @continues(old self) }
 
 pub Round is Json
 
@@ -26,7 +28,7 @@ pub Round is Json
 pub type Readings = [Slope; scene_count]
 
 pub fn Round.new(seed: u32) -> Round {
-  claim result.slopes.is_empty()
+  claim result.slopes.is_empty() and not result.is_slip_used
 
   // The order is shuffled, so that practice doesn't always help with the same scenes.
   var order: List<Scene> = Scene.all
@@ -41,12 +43,14 @@ pub fn Round.is_finished(self) -> Bool {
   @slopes.size == scene_count
 }
 
-// Whether this is the same round, with all the readings that it had then and perhaps more.
+// Whether this is the same round, with all the readings that it had then and perhaps more, and
+// hasn't been given its slip back.
 pub spec fn Round.continues(self, earlier: Round) -> Bool {
   @seed == earlier.seed
     and @order == earlier.order
     and @slopes.size >= earlier.slopes.size
     and @slopes[..earlier.slopes.size] == earlier.slopes
+    and (@is_slip_used or not earlier.is_slip_used)
 }
 
 // Where the track stands before the player touches it. Stretches are counted from 0.
@@ -62,9 +66,19 @@ pub fn Round.starting_slope(self, stretch: Int) -> Slope {
 pub fn Round.record(edit self, stretch: Int, slope: Slope) {
   spec is_next = stretch == (old @slopes).size and stretch < scene_count
   claim if is_next { @slopes == old @slopes + [slope] } else { @slopes == old @slopes }
-  claim @order == old @order and @seed == old @seed
+  claim self == Round { ..old self, slopes: @slopes }
 
   if stretch == @slopes.size and not @is_finished() { @slopes.push(slope) }
+}
+
+// Drops the latest reading, which uses up the round's slip.
+pub fn Round.take_back(edit self) {
+  proved require not @is_slip_used and not @slopes.is_empty()
+  claim @is_slip_used and @slopes == (old @slopes)[..(old @slopes).size - 1]
+  claim @order == old @order and @seed == old @seed
+
+  _ = @slopes.pop()
+  @is_slip_used = true
 }
 
 // This is none until every scene has been read, since only then do the leans balance.

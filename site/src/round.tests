@@ -33,3 +33,13 @@ test "a saved round reads back, unless its slopes or its scenes are impossible" 
   expect json.try_decode<Round>(saved.replace("[-12]", "[-81]")) is none
   expect json.try_decode<Round>(saved.replace("all_left", "all_right")) is none
 }
+
+// A full storage still takes a text that's shorter than the one that it replaces.
+test "a used slip is saved, in less room than the reading took" {
+  var round = Round(7)
+  round.record(0, 0)
+  before = json.encode(round)
+  round.take_back()
+  expect json.try_decode<Round>(json.encode(round))?.is_slip_used == true
+  expect json.encode(round).size < before.size
+}

@@ -12,11 +12,11 @@ pub type Survey { pub readonly rounds: List<Round> }
   claim 1 <= @rounds.size <= most_rounds
   // Only the latest round can be unfinished.
   claim every i in 0..@rounds.size - 1 { @rounds[i].slopes.size == scene_count }
-  // No round is ever dropped, and none of its readings is replaced.
-  claim every method { @continues(old self) }
+  // No round is ever dropped, and apart from a slip, none of its readings is replaced.
+  claim every method except [take_back] { @continues(old self) }
 
 pub fn Survey.new(seed: u32) -> Survey {
-  claim result.rounds.size == 1 and result.is_blank()
+  claim result.rounds.size == 1 and result.is_blank() and not result.latest().is_slip_used
 
   Survey { rounds: [Round(seed)] }
 }
@@ -58,7 +58,9 @@ pub fn Survey.can_add_round(self) -> Bool { @latest().is_finished() and @rounds.
 pub fn Survey.add_round(edit self) -> Bool {
   claim result == old (@latest().slopes.size == 8 and @rounds.size < 5)
   claim if result {
-    @rounds.size == old @rounds.size + 1 and @latest().slopes.is_empty()
+    @rounds.size == old @rounds.size + 1
+      and @latest().slopes.is_empty()
+      and not @latest().is_slip_used
   } else {
     self == old self
   }
@@ -84,6 +86,29 @@ pub fn Survey.record(edit self, stretch: Int, slope: Slope) {
   claim if not is_next or stretch < scene_count - 1 { @results() == old @results() }
 
   @rounds[@rounds.size - 1].record(stretch, slope)
+}
+
+// Drops the latest round's latest reading, which uses up that round's slip.
+pub fn Survey.take_back(edit self) {
+  proved require not @latest().is_slip_used and not @latest().slopes.is_empty()
+  claim @has_taken_back(old self)
+
+  @rounds[@rounds.size - 1].take_back()
+}
+
+// Whether this is the same survey without its very last reading, in a round that had its slip to
+// use and now hasn't.
+pub spec fn Survey.has_taken_back(self, earlier: Survey) -> Bool {
+  spec last = earlier.rounds.size - 1
+  spec was = earlier.rounds[last]
+  @rounds.size == earlier.rounds.size
+    and (every i in 0..last { @rounds[i] == earlier.rounds[i] })
+    and @rounds[last].seed == was.seed
+    and @rounds[last].order == was.order
+    and @rounds[last].slopes.size == was.slopes.size - 1
+    and was.slopes[..was.slopes.size - 1] == @rounds[last].slopes
+    and @rounds[last].is_slip_used
+    and not was.is_slip_used
 }
 
 // An unfinished round counts toward nothing, so this is none until the first one is finished.
