@@ -12,8 +12,13 @@ import ./welcome { Welcome }
 claim never uses network
 claim never uses Storage.set except [journey.save]
 
-// Only these three save it, and each claims that it first looks at what other tabs have saved.
-claim never uses Storage.set except [journey.release, journey.add_round, journey.start_over]
+// Only these four save it, and each claims that it first looks at what other tabs have saved.
+claim never uses Storage.set except [
+  journey.release,
+  journey.take_back,
+  journey.add_round,
+  journey.start_over,
+]
 
 // Starting over needs a yes from the player.
 claim before journey.start_over { dialog.confirm returned true }

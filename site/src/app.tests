@@ -26,6 +26,19 @@ test "on a phone, the track and its controls are in sight together" {
   expect is_in_window(tab, css("canvas"), height) and is_in_window(tab, "Release the wagon", height)
 }
 
+test "the slip is in sight with its verdict, and moves no other button" {
+  (width, height) = each((1280, 800), (320, 720), (390, 664), (844, 390))
+  tab = open_saved(survey_of([[0; 8]], begun: List.filled(7, 80)))
+  tab.resize(width, height)
+  tab.press("left")
+  others = tab.bounding_boxes(css(".primary, .primary ~ button"))
+  let_roll(tab)
+  expect is_in_window(tab, "That was a slip", height) and is_in_window(tab, css("canvas"), height)
+  expect tab.bounding_boxes(css(".primary, .primary ~ button")) == others
+  expect not tab.overflows_horizontally(css("html"))
+  expect width != 1280 or is_in_window(tab, css("main"), height)
+}
+
 test "the findings and the hill fit a narrow phone, and the hill opens at its view" {
   tab = open_saved(survey_after(8))
   tab.resize(320, 568)

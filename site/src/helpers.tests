@@ -96,14 +96,19 @@ pub fn let_roll(tab: BrowserTab) {
   wait(4s)
 }
 
-// Levels a stretch with the keys, releases its wagon, and goes on to whatever comes next.
-pub fn play_stretch(tab: BrowserTab, round: Round, stretch: Int, slope: Int) {
+// Levels a stretch with the keys, releases its wagon, and waits for the verdict.
+pub fn release_at(tab: BrowserTab, round: Round, stretch: Int, slope: Int) {
   steps = slope - round.starting_slope(stretch)
   key = if steps < 0 { "left" } else { "right" }
   for _ in 0..steps.abs() / 10 { tab.press("shift+{key}") }
   for _ in 0..steps.abs() % 10 { tab.press(key) }
   tab.press("r")
   wait(2s)
+}
+
+// The same, and then goes on to whatever comes next.
+pub fn play_stretch(tab: BrowserTab, round: Round, stretch: Int, slope: Int) {
+  release_at(tab, round, stretch, slope)
   tab.press("enter")
 }
 

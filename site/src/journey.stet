@@ -97,6 +97,14 @@ pub fn release() {
   if @play.release() { save() }
 }
 
+pub fn take_back() {
+  claim before save() { follow_other_tab called }
+
+  // If another tab has played on, the verdict is over and its reading stays.
+  follow_other_tab()
+  if @play.take_back() { save() }
+}
+
 // Two tabs share one survey, so that neither saves over the other's readings. What another tab has
 // saved wins over any readings that this one couldn't save.
 fn follow_other_tab() {

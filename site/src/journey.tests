@@ -1,9 +1,11 @@
 import json
 import random
 import test_tabs { BrowserTab, css, wait }
+import ./pixels { Pixels }
 import ./helpers {
   open_survey, open_saved, doubtful_readings, let_roll, play_stretch, sample_readings, survey_of,
-  round_after, saved_text, set_slope, shows_plumb, survey_after,
+  release_at, round_after, saved_text, set_slope, shows_plumb, shows_track, shows_wagon,
+  survey_after,
 }
 
 with test_tabs
@@ -303,6 +305,124 @@ test "starting over replaces only the survey that the player was asked about" {
   tab.click("Start over")
   expect tab.stored(:local, "survey") == saved_text(newer) and tab.is_visible(goal)
   expect tab.is_visible("Your survey has changed in another tab, so it wasn’t replaced.")
+}
+
+const slip = "That was a slip"
+
+// The canvas's color at points all over it.
+fn picture_shown(tab: BrowserTab) -> List<Int?> {
+  pixels = Pixels(tab)
+  List.filled_by(144, i => pixels.color((F64(i % 12 * 70 - 385), F64(i / 12 * 70 - 385))))
+}
+
+test "a slip comes with the verdict, and begins its stretch again" {
+  set_time_limit(120s)
+  tab = open_saved(survey_of([], begun: [-3, 11]))
+  start = saved_survey(tab).latest().starting_slope(2)
+  began = picture_shown(tab)
+  set_slope(tab, 40)
+  expect not tab.is_visible(slip)
+  tab.click("Release the wagon")
+  wait(1s)
+  expect tab.is_visible("Brakes off…") and not tab.is_visible(slip)
+  wait(1s)
+  expect tab.is_visible("The wagon rolls right.") and tab.is_visible(slip)
+  expect tab.is_focused("Next stretch") and main_button(tab) == ["Next stretch"]
+  expect picture_shown(tab) != began
+
+  // The wagon is still rolling.
+  tab.click(slip)
+  wait(2s)
+  expect tab.is_visible("Stretch 3 of 8") and tab.is_visible("Make it look level.")
+  expect picture_shown(tab) == began and shows_track(tab, start)
+  expect shows_wagon(tab, start, 0.0) and not shows_plumb(tab)
+  expect tab.is_disabled("Release the wagon") and misses(tab) == ["0.3° left", "1.1° right"]
+  tab.press("right")
+  expect shows_track(tab, start + 1) and tab.is_enabled("Release the wagon")
+
+  tab.reload()
+  expect tab.is_visible("Stretch 3 of 8") and misses(tab) == ["0.3° left", "1.1° right"]
+}
+
+test "a double click on the slip doesn't press the button that takes its place" {
+  tab = open_saved(survey_after(2))
+  release_at(tab, round_after(2), 2, 0)
+  tab.point_at(slip, 30.0, 20.0)
+  tab.double_click(slip)
+  expect tab.is_visible("Make it look level.") and tab.is_disabled("Release the wagon")
+}
+
+test "a slip counts toward nothing, and each round and each survey has just one" {
+  set_time_limit(120s)
+  round = round_after(8)
+  tab = open_saved(survey_after(0))
+  tab.click("Start the survey")
+  release_at(tab, round, 0, -40)
+  tab.click(slip)
+  for stretch, slope in round.slopes {
+    if stretch == 4 { tab.reload() }
+    release_at(tab, round, stretch, slope)
+    expect tab.has_text(css(".message"), "The wagon rolls") and not tab.is_visible(slip)
+    tab.press("enter")
+  }
+
+  found = findings_shown(tab)
+  expect tab.is_visible("Tree trunks sway you most.")
+  expect tab.texts(css(".pulls b")) == ["0.3° along", "1.2° along", "0.5° against"]
+  expect tab.texts(css(".figures dd")) == ["0.1°", "1.3°", "0.7° right"]
+  expect tab.name_of(css("canvas")).ends_with(
+    ": 2.7° right, 0.3° left, 1.1° right, 0.3° right, 0.7° left, 1.3° left, 1.7° right, 2.1° right"
+  )
+  tab.click("Visit your hill")
+  tab.click("Copy a link")
+  expect tab.value("The link to your hill").ends_with("/?hill=3_12_-5_7")
+
+  tab.click("Back to findings")
+  tab.click("Add a round")
+  release_at(tab, saved_survey(tab).latest(), 0, 80)
+  tab.click(slip)
+  expect tab.is_visible("Round 2, stretch 1 of 8")
+  tab.click("Back to findings")
+  expect findings_shown(tab) == found and tab.is_visible("Continue round 2")
+
+  confirm_new_survey(tab)
+  release_at(tab, saved_survey(tab).latest(), 0, 0)
+  expect tab.is_visible(slip)
+}
+
+test "a slip on the very first stretch stays used after a reload" {
+  tab = open_survey()
+  tab.press("left")
+  let_roll(tab)
+  tab.click(slip)
+  tab.reload()
+  tab.click("Start the survey")
+  tab.press("left")
+  let_roll(tab)
+  expect tab.is_visible("Next stretch") and not tab.is_visible(slip)
+}
+
+// This is the very text that the page saved before there were slips.
+const save_without_slips = `{"survey":{"seed":7,"order":["tracks_left","all_left","ridges_left","ridges_right","trunks_left","tracks_right","all_right","trunks_right"],"slopes":[4,-12,-10,10,2,-4,12,-2]},"later_rounds":[{"seed":15,"order":["ridges_right","tracks_right","trunks_left","tracks_left","all_left","all_right","ridges_left","trunks_right"],"slopes":[3,-11,0]}]}`
+
+test "an older save has its slip, and leaving a verdict keeps both that and the reading" {
+  tab = helpers.open_stored(save_without_slips)
+  round = saved_survey(tab).latest()
+  release_at(tab, round, 3, 80)
+  expect tab.is_visible(slip)
+  match each("reload", "next", "findings") {
+    "reload" => tab.reload()
+    "next" => tab.click("Next stretch")
+    else => {
+      tab.click("Back to findings")
+      tab.click("Continue round 2")
+    }
+  }
+
+  expect tab.is_visible("Round 2, stretch 5 of 8") and not tab.is_visible(slip)
+  expect misses(tab) == ["0.3° right", "1.1° left", "0.0°", "8.0° right"]
+  release_at(tab, round, 4, 0)
+  expect tab.is_visible(slip)
 }
 
 // What can happen between one tab, another that shares its storage, and the storage itself.

@@ -24,12 +24,17 @@ pub view Leveling() {
         <p>"Drag either end of the red track up or down, and finish with the buttons."</p>
       }
     </div>
-    <div class="nudges">
-      <Nudge side={:left} tenths={10}/>
-      <Nudge side={:left} tenths={1}/>
-      <Nudge side={:right} tenths={1}/>
-      <Nudge side={:right} tenths={10}/>
-    </div>
+    // The track is locked by now, so its buttons can lend their row, and nothing else has to move.
+    if journey.play.can_take_back() {
+      <button on.click={journey.take_back()}>"That was a slip"</button>
+    } else {
+      <div class="nudges">
+        <Nudge side={:left} tenths={10}/>
+        <Nudge side={:left} tenths={1}/>
+        <Nudge side={:right} tenths={1}/>
+        <Nudge side={:right} tenths={10}/>
+      </div>
+    }
     if journey.attempt.has_verdict() {
       <button class="primary" autofocus on.click={journey.resume()}>
         if journey.survey.latest().is_finished() { "See what sways you" } else { "Next stretch" }
