@@ -111,5 +111,9 @@ fn follow_other_tab() {
   stored = stored_survey()
   if stored == @last_seen { return }
   @last_seen = stored
-  if stored is some(other) and other != @play.survey { @play.adopt(other) }
+  var other = stored else return
+
+  // The other tab may not know of this one's slip, if that couldn't be saved or its page is older.
+  other.keep_used_slip(@play.survey)
+  if other != @play.survey { @play.adopt(other) }
 }

@@ -425,6 +425,98 @@ test "an older save has its slip, and leaving a verdict keeps both that and the 
   expect tab.is_visible(slip)
 }
 
+test "two tabs share a round's slip" {
+  first = open_saved(survey_of([], begun: [-3, 11]))
+  second = helpers.open_page()
+  round = saved_survey(first).latest()
+  release_at(first, round, 2, 40)
+  expect second.is_visible("Stretch 4 of 8") and not second.is_visible(slip)
+  first.click(slip)
+  for tab in [first, second] {
+    expect tab.is_visible("Stretch 3 of 8") and misses(tab) == ["0.3° left", "1.1° right"]
+  }
+
+  release_at(second, round, 2, 5)
+  expect second.is_visible("The wagon rolls right.") and not second.is_visible(slip)
+}
+
+test "a slip on the first round's last stretch takes the findings and the hill from every tab" {
+  playing = open_saved(survey_after(7))
+  (reading, riding) = (helpers.open_page(), helpers.open_page())
+  riding.set_reduced_motion(true)
+  release_at(playing, round_after(7), 7, -80)
+  riding.click("Visit your hill")
+  expect playing.is_focused("See what sways you") and is_at_findings(reading)
+  playing.click(slip)
+  expect [playing, reading, riding].all(tab => tab.is_visible("Stretch 8 of 8"))
+
+  play_stretch(playing, round_after(7), 7, round_after(8).slopes[7])
+  for tab in [playing, reading, riding] {
+    expect tab.texts(css(".pulls b")) == ["0.3° along", "1.2° along", "0.5° against"]
+  }
+}
+
+test "a slip on a later round's last stretch brings back the earlier findings, hill and link" {
+  set_time_limit(120s)
+  finished = each(1, 4)
+  playing = open_saved(survey_of(List.filled(finished, sample_readings), begun: List.filled(7, 0)))
+  (reading, riding) = (helpers.open_page(), helpers.open_page())
+  riding.set_reduced_motion(true)
+  reading.click("Back to findings")
+  found = findings_shown(reading)
+  release_at(playing, saved_survey(playing).latest(), 7, 80)
+  expect reading.is_visible("Your findings, from {finished + 1} rounds")
+  riding.click("Visit your hill")
+  riding.click("Copy a link")
+
+  playing.click(slip)
+  expect playing.is_visible("Round {finished + 1}, stretch 8 of 8")
+  playing.click("Back to findings")
+  for tab in [playing, reading, riding] {
+    expect findings_shown(tab) == found and tab.is_visible("Continue round {finished + 1}")
+  }
+
+  riding.click("Visit your hill")
+  riding.click("Copy a link")
+  expect riding.value("The link to your hill").ends_with("/?hill=3_12_-5_7")
+}
+
+test "a slip in a tab that has fallen behind drops no reading" {
+  (stretches, goal) = each((1, "Stretch 8 of 8"), (7, "Round 2, stretch 6 of 8"))
+  tab = open_saved(survey_after(stretches))
+  release_at(tab, round_after(0), stretches, 40)
+  newer = saved_text(played_on_in_rounds(saved_survey(tab)))
+  tab.store(:local, "survey", newer, is_heard: false)
+  tab.click(slip)
+  expect tab.stored(:local, "survey") == newer and tab.is_visible(goal)
+}
+
+test "a save that knows nothing of a tab's slip doesn't give it back" {
+  is_full = each(true, false)
+  tab = helpers.open_stored(save_without_slips)
+  round = saved_survey(tab).latest()
+  tab.set_storage_full(is_full)
+  release_at(tab, round, 3, 80)
+  tab.click(slip)
+  tab.set_storage_full(false)
+
+  // A tab that still has the older page takes the fourth reading.
+  tab.store(:local, "survey", save_without_slips.replace("[3,-11,0]", "[3,-11,0,5]"))
+  release_at(tab, round, 4, 80)
+  expect tab.is_visible("Next stretch") and not tab.is_visible(slip)
+  expect saved_survey(tab).latest().slopes == [3, -11, 0, 5, 80]
+  expect saved_survey(tab).latest().is_slip_used
+}
+
+test "another tab's new survey has its own slip" {
+  tab = open_saved(survey_after(2))
+  release_at(tab, round_after(2), 2, 40)
+  tab.click(slip)
+  tab.store(:local, "survey", saved_text(Survey(8)))
+  release_at(tab, Round(8), 0, 40)
+  expect tab.is_visible(slip)
+}
+
 // What can happen between one tab, another that shares its storage, and the storage itself.
 // To play is to take a reading, or to start over from the findings.
 type Step = play(is_full: Bool) | other_tab_saves(is_heard: Bool) | reload
@@ -597,4 +689,51 @@ test "whatever two tabs and their storage do over five rounds, no saved reading 
     expect tab.is_visible(mine.label(is_reading)) and reached(saved_survey(tab)) == stored
     expect has_readings_of(saved_survey(tab), earlier)
   }
+}
+
+test "whatever two tabs release, take back and reload, a round gives one slip and keeps the rest" {
+  set_time_limit(120s)
+  seed: u32 = each(1, 2, 3, 4)
+  var rng = random.new(seed)
+  tabs = [open_saved(survey_of([], begun: List.filled(5, 0))), helpers.open_page()]
+
+  // This is a plain model. Only the tab that took the latest reading can be at a verdict.
+  var slopes = List.filled(5, 0), slipped_rounds = List<Int>(), at_verdict: Int? = none
+  for _ in 0..30 {
+    who = rng.below(2)
+    tab = tabs[who]
+    if rng.below(6) == 0 {
+      tab.reload()
+      if at_verdict == who { at_verdict = none }
+    } else if at_verdict == who {
+      if tab.is_visible(slip) and rng.below(3) == 0 {
+        tab.click(slip)
+        slipped_rounds.push((slopes.size - 1) / 8)
+        _ = slopes.pop()
+      } else {
+        tab.click(css(".primary"))
+      }
+
+      at_verdict = none
+    } else if tab.is_visible("Add a round") {
+      tab.click("Add a round")
+      at_verdict = none
+    } else if is_at_findings(tab) {
+      tab.click("Continue round {slopes.size / 8 + 1}")
+    } else {
+      slopes.push(saved_survey(tab).latest().starting_slope(slopes.size % 8) - 1)
+      tab.press("left")
+      tab.press("r")
+      wait(2s)
+      at_verdict = who
+    }
+
+    expect all_slopes(saved_survey(tab)) == slopes
+    for i, each_tab in tabs {
+      expect each_tab.is_visible(slip)
+        == (at_verdict == i and not slipped_rounds.has((slopes.size - 1) / 8))
+    }
+  }
+
+  expect not slipped_rounds.is_empty()
 }

@@ -81,6 +81,16 @@ pub fn Round.take_back(edit self) {
   @is_slip_used = true
 }
 
+// A copy of this round may know that its slip has been used.
+pub fn Round.keep_used_slip(edit self, known: [Round]) {
+  claim self == Round { ..old self, is_slip_used: @is_slip_used }
+  claim @is_slip_used
+    == (old @is_slip_used or (any other in known { other.seed == @seed and other.is_slip_used }))
+
+  seed = @seed
+  if known.any(other => other.seed == seed and other.is_slip_used) { @is_slip_used = true }
+}
+
 // This is none until every scene has been read, since only then do the leans balance.
 pub fn Round.readings(self) -> Readings? {
   claim (result is none) == (@slopes.size < scene_count)
