@@ -41,6 +41,14 @@ task begin {
   if not @survey.is_blank() and not sharing.has_link() { resume() }
 }
 
+// A tab that was frozen may have missed a slip, and mustn't go on showing findings that count it.
+task catch_up {
+  loop {
+    await Window.wait_for(["visibilitychange"])
+    follow_other_tab()
+  }
+}
+
 task roll {
   run while @attempt.is_moving()
 

@@ -481,6 +481,26 @@ test "a slip on a later round's last stretch brings back the earlier findings, h
   expect riding.value("The link to your hill").ends_with("/?hill=3_12_-5_7")
 }
 
+test "a tab that was frozen during a slip drops it from its findings as it comes back" {
+  tab = open_saved(survey_after(8))
+  var slipped = survey_after(8)
+  slipped.take_back()
+  tab.hide()
+  tab.store(:local, "survey", saved_text(slipped), is_heard: false)
+  expect is_at_findings(tab)
+  tab.show()
+  expect tab.is_visible("Stretch 8 of 8")
+}
+
+test "a tab that's hidden for a while keeps its verdict and its slip" {
+  tab = open_saved(survey_after(2))
+  tab.set_storage_full(each(true, false))
+  release_at(tab, round_after(2), 2, 40)
+  tab.hide()
+  tab.show()
+  expect tab.is_visible("The wagon rolls right.") and tab.is_visible(slip)
+}
+
 test "a slip in a tab that has fallen behind drops no reading" {
   (stretches, goal) = each((1, "Stretch 8 of 8"), (7, "Round 2, stretch 6 of 8"))
   tab = open_saved(survey_after(stretches))
