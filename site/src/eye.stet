@@ -166,7 +166,7 @@ pub fn Eye.strongest(self) -> List<Cue> {
 // A margin of error is never under a tenth, since readings are no finer. How far it can be trusted
 // depends on how many rounds it comes from. `tenths` is the figure that's shown, and `squares` is
 // the sum of the squared strays, which gives the margin before it's rounded.
-pub data Margin { tenths: Int, squares: Size, rounds: Int }
+pub data Margin { tenths: Int, squares: Int, rounds: Int }
   where tenths >= 1 and 1 <= rounds <= most_rounds
 
 // The standard error of each pull, judged by how far the readings stray from what best explains

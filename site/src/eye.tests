@@ -65,7 +65,7 @@ test "a pull could be chance until it's four margins, whichever way it goes" {
 
 test "with two rounds or more, three margins are enough" {
   // These squares give exactly two tenths.
-  (rounds, squares): (Int, Size) = each((2, 704), (3, 1728), (4, 3200), (5, 5120))
+  (rounds, squares) = each((2, 704), (3, 1728), (4, 3200), (5, 5120))
   margin_of_rounds = Margin { tenths: 2, squares, rounds }
   expect pulled(0, 0, -5).doubt(margin_of_rounds) == :chance
   expect pulled(0, 0, -6).doubt(margin_of_rounds) is none

@@ -34,8 +34,19 @@ pub type Play {
     @survey.results() == old @survey.results()
       or @survey.finished_count() > old @survey.finished_count()
   }
+  // Only a release leads to a verdict, so there's no way back to one that has been left.
+  claim every method except [release] {
+    if @is_judging() { old @is_judging() and @survey == old @survey }
+  }
 
-pub fn Play.new(survey: Survey) -> Play { Play { survey } }
+// From a wagon's release until its verdict is left.
+spec fn Play.is_judging(self) -> Bool { @screen == :leveling and @attempt.is_released }
+
+pub fn Play.new(survey: Survey) -> Play {
+  claim result.survey == survey and not result.is_judging()
+
+  Play { survey }
+}
 
 pub fn Play.scene(self) -> Scene { @survey.latest().order[@stretch] }
 
@@ -143,6 +154,8 @@ pub fn Play.release(edit self) -> Bool {
 
 // The last stretch's verdict outlasts its screen, so this looks at the screen too.
 pub fn Play.can_take_back(self) -> Bool {
+  claim if result { @is_judging() }
+
   @screen == :leveling and @attempt.has_verdict() and not @survey.latest().is_slip_used
 }
 
@@ -164,4 +177,30 @@ pub fn Play.take_back(edit self) -> Bool {
   self = Play(survey)
   @resume()
   true
+}
+
+// Taking back a release leaves every other reading, and the results, as they were before it.
+pub proof fn slip_leaves_no_trace(before: Play, milliseconds: Size) {
+  spec after = slipped(before, milliseconds)
+  claim if after is some(play) {
+    play.survey.continues(before.survey)
+      and play.survey.rounds.size == before.survey.rounds.size
+      and play.survey.latest().slopes == before.survey.latest().slopes
+      and play.survey.results() == before.survey.results()
+  }
+}
+
+// Releases the wagon, watches it for a while, and takes that back. This is none if either is
+// refused.
+spec fn slipped(before: Play, milliseconds: Size) -> Play? {
+  var play = before
+  if not play.release() { return none }
+  play.advance(milliseconds)
+  if play.take_back() { play } else { none }
+}
+
+// However a round goes on after its slip, in whichever tab, it doesn't offer another.
+pub proof fn one_slip_in_a_round(before: Survey, after: Survey, later: Play) {
+  require after.has_taken_back(before) and later.survey.continues(after)
+  claim if later.survey.rounds.size == after.rounds.size { not later.can_take_back() }
 }

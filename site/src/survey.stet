@@ -114,8 +114,9 @@ pub spec fn Survey.has_taken_back(self, earlier: Survey) -> Bool {
 // Only the latest round can still offer a slip, and it doesn't if `known` has seen that one used.
 pub fn Survey.keep_used_slip(edit self, known: Survey) {
   claim @rounds.size == old @rounds.size and @latest().slopes == old @latest().slopes
-  claim @latest().is_slip_used == (old @latest().is_slip_used
-    or (any round in known.rounds { round.seed == @latest().seed and round.is_slip_used }))
+  claim @latest().is_slip_used
+    == (old @latest().is_slip_used
+      or (any round in known.rounds { round.seed == @latest().seed and round.is_slip_used }))
 
   @rounds[@rounds.size - 1].keep_used_slip(known.rounds)
 }
