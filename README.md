@@ -17,6 +17,10 @@ It's written in Stet, whose pages are experimental. It has only been tried in Ch
     stet prove          # proves the claims
     stet release        # writes the site to site/dist
 
+## A question for the owner
+
+Is it all right that a slip on a round's eighth stretch changes the findings in another tab? The round is finished at that release, so a second tab shows its findings at once, and withdraws them if the slip is taken. A link that was copied there in between keeps its numbers. The rule was that the findings change only when a round is finished, but a slip must count toward no figure, so the rule now names this case. The tab that's playing never shows those findings. The other way is to hold them back in every tab until the verdict is left, which would have to be saved too.
+
 ## How it measures
 
 In every stretch, each of the three cues leans 15° to the left or to the right. A round's eight stretches are the eight combinations, in a shuffled order. A cue's *pull* is half the gap between your average reading when it leaned right and your average when it leaned left. A crooked screen adds the same to both, so it drops out, and is reported separately as a *steady tilt*. "Level" always means level on the screen.
@@ -43,13 +47,14 @@ These must always hold.
 
 ## Slips
 
-- With the verdict comes a button, "That was a slip". It's not the main one, and doesn't take the focus.
+- With the verdict comes a button, "That was a slip". It's not the main one, and doesn't take the focus. It stands in the place of the buttons that tip the track, which are locked by then.
 - It drops the reading that the verdict is about, from the save too, and the stretch begins again just as it first did.
 - Each round allows one. A new round or a new survey has its own, and so does a round that was saved before there were slips.
-- Once the player has left a verdict, by a button or a reload, its reading stays.
+- Once the player has left a verdict, by a button or a reload, its reading stays. So it does once another tab has played on. Only the tab that released the wagon shows the verdict.
+- After a slip on a survey's very first stretch there's no reading, so a reload shows the first screen. The survey is the same one, and its slip stays used.
 - Taking back a round's eighth reading makes that round unfinished again. Another tab that had gone on to its findings goes back to the earlier rounds' findings, or in round 1 to the eighth stretch.
 
-These must always hold.
+These must always hold, as far as the browser keeps what's saved (see Saving).
 
 - Taking back a slip changes no other reading.
 - A slip that was taken back counts toward no figure, hill or link.
@@ -82,6 +87,9 @@ So someone who adds rounds until the warning goes gets a false winner one time i
 - A save with more than five rounds, or with an unfinished round before its last, can't be read.
 - If the saved survey can't be read, the first screen says so, under a friend's link too, until a new reading is saved. That save first sets the damaged one aside, under the key `survey.unread`. There's no notice if nothing was saved, or if the browser has no storage. A JSON object with no survey in it, such as `{}`, counts as nothing saved.
 - When two tabs disagree, the last save wins. So if two tabs release on the same stretch within a few milliseconds, the earlier reading of that stretch goes. A tab that couldn't save its readings also gives them up once another tab saves.
+- A slip is saved in less room than its reading took, so storage that's merely full still takes it. If that save fails anyway, a reload or another tab's save brings back the reading that was saved.
+- A tab remembers that a round's slip is used even if another tab's save doesn't, as when that tab still has the page from before there were slips. Its next save puts that right, but a reload before then finds the slip unused.
+- A tab that was frozen catches up as it comes back into view.
 - The R key needs a Latin keyboard layout. On any other, use the button.
 
 ## The rules, and what's proved
@@ -92,12 +100,14 @@ These are proved, for every input.
 |-|-|
 | A wagon stays put on a level track. On any other, as its clock runs, it rolls toward the lower end, never gains height, and goes the whole way. That holds of its place in the picture too, in the survey and on a hill, and no switch changes it. | `wagon.stet`, `ride.stet`, `staging.stet` |
 | The verdict names the way that the wagon went, and the slope. So do the tags on the canvas: the verdict's says "down" at the lower end, and each in the ring gives its own picture's slope and side. A tag is lettered with the words that it was given. | `wording.stet`, `draw/plumb.stet`, `draw/sight.stet` |
-| Any move of the track lets the wagon be released, and nothing tips the track after that. The picture has no plumb line before the release, and has one by the verdict. | `attempt.stet`, `play.stet`, `staging.stet` |
+| Any move of the track lets the wagon be released, and nothing tips the track after that, unless a slip begins the stretch again. The picture has no plumb line before the release, and has one by the verdict. | `attempt.stet`, `play.stet`, `staging.stet` |
 | Each cue leans left in four scenes and right in four, and every scene has a twin in which only that cue differs. Its picture has it leaning 15° either way. | `scene.stet`, `staging.stet` |
 | Painting a picture turns the pen by its slope and by its tracks' lean, and gives the ridges and trees its leans, with nothing added. The ring paints every one of its pictures just as it was given, so each has its own stretch's leans. | `draw/picture.stet`, `draw/sight.stet`, `staging.stet` |
 | A round has every scene exactly once. A survey has one to five rounds, and only its last can be unfinished. A round is added exactly when the last is finished and there are fewer than five. | `round.stet`, `survey.stet` |
-| Adding or playing a round never replaces a reading. The results are the readings of just the finished rounds, and change only when one is finished, unless the tab takes up a new survey or another tab's. | `survey.stet`, `play.stet` |
-| Releasing the wagon on a track that has been touched records the slope that the wagon is on. Once its round is finished, that reading reaches the results under the scene that was in the picture. | `play.stet`, `staging.stet` |
+| Apart from a slip, adding or playing a round never replaces a reading. The results are the readings of just the finished rounds, and change only when one is finished, unless its last reading is taken back, or the tab takes up a new survey or another tab's. | `survey.stet`, `play.stet` |
+| A slip can be taken exactly while a verdict is showing in a round whose slip is unused, and there's no way back to a verdict that has been left. It drops just that verdict's reading, and leaves the other readings and the results as they were before the release. The same stretch then begins again, untouched and at its starting slope. | `play.stet`, `survey.stet` |
+| A new round or survey has its slip. Once it's used, no play in that round gives it back. That it stays used through a save, a reload or another tab is only tested. | `round.stet`, `survey.stet`, `play.stet` |
+| Releasing the wagon on a track that has been touched records the slope that the wagon is on. Unless it's taken back, that reading reaches the results once its round is finished, under the scene that was in the picture. | `play.stet`, `staging.stet` |
 | For one to five rounds, each pull, the steady tilt and the average miss are as described above, to the nearest tenth. Adding a tilt to all of a round's readings changes no pull and no margin, even if each round gets a different one. If the readings are made of three pulls and a steady tilt, exactly those are found. | `eye.stet` |
 | The strongest cue is the one with the largest pull in either direction. A tie gives all that are in it, and no pull gives none. | `eye.stet` |
 | For any pulls and margin, the findings warn of chance exactly when there's a strongest pull and it's under four margins as shown, or with two rounds or more, under three unrounded ones or 0.3°. Otherwise they name a cue that's too close behind, if there is one. With either warning the heading says "may sway". | `eye.stet`, `wording.stet` |
@@ -113,10 +123,10 @@ A slope is a whole number of tenths of a degree, from 8° left to 8° right. Tha
 The proofs stop at the canvas's own methods, and at the views and handlers. So these are only tested.
 
 - **What ends up on the canvas.** No claim says which shapes are drawn while the pen is turned, or how its turns add up. Tests measure that from the pixels: the track's slope to 0.03°, and the leans of the front ridge, the tall pines and both viaducts to 0.2°, in all eight scenes and on a hill. They also find the wagons, the plumb line, the train and the mist at the piers' feet. The train's distance from the wagons is worked out from their places, on drawn hills and at every slope in the survey. In the ring's small pictures they measure the track's slope to 0.03°, and the same leans to 0.8°. They tell "left" from "right" on each of the ring's tags, and see that the verdict's tag changes with the slope, but can't read a tag's figures.
-- **The page.** That covers handing the right picture and sentence to each view, giving the findings and the hill's screen the same margin, which buttons are offered and which is the main one, the list of rounds and the round that's in the ring, the progress circles, running the wagons' clock, dragging, touch, keys, links, fitting windows from 320 pixels wide, and fitting five rounds in 1280 by 800.
+- **The page.** That covers handing the right picture and sentence to each view, giving the findings and the hill's screen the same margin, which buttons are offered and which is the main one, the focus and the picture after a slip, the list of rounds and the round that's in the ring, the progress circles, running the wagons' clock, dragging, touch, keys, links, fitting windows from 320 pixels wide, and fitting a verdict or five rounds in 1280 by 800.
 - **That each round is new.** Tests find a different order, different starting slopes and different mountains in each round of a sample survey.
-- **The margin of error, and the rest of the findings' words.** For one to five rounds, a plain model checks the margin's size, which way an exact half is rounded, and that "may sway" and "too close behind" never appear without cause. A test repeats the simulation behind the table above, to within one point.
-- **Saving.** A tab takes up whatever another has saved, even if it was frozen then or its own save had failed. Starting over replaces only the survey that the player was asked about. Tests cover a save from before there were rounds, damaged storage and its notice, and drawn mixtures of added rounds, reloads, full storage and another tab's saves.
+- **The margin of error, and the rest of the findings' words.** For one to five rounds, a plain model checks the margin's size both before and after it's rounded, which way an exact half is rounded, and that "may sway" and "too close behind" never appear without cause. A test repeats the simulation behind the table above, to within one point.
+- **Saving.** A tab takes up whatever another has saved, even if it was frozen then or its own save had failed. Starting over replaces only the survey that the player was asked about. Tests cover saves from before there were rounds and slips, damaged storage and its notice, drawn mixtures of added rounds, reloads, full storage and another tab's saves, and drawn runs of two tabs that release, take back and reload.
 
 ## The code
 

@@ -98,8 +98,8 @@ pub proof fn attempt_never_climbs(earlier: Play, later: Play) {
   every_step_shows(farthest_stop, from, to)
 }
 
-// However the survey goes on, the slope that a loose wagon is pictured on reaches the findings as
-// its round's reading for the scene in that picture.
+// Unless it's taken back, the slope that a loose wagon is pictured on reaches the findings as its
+// round's reading for the scene in that picture.
 pub proof fn reading_is_what_was_shown(play: Play, later: Survey, scene: Scene) {
   require play.attempt.is_released and shows_scene(attempt_picture(play), scene)
   require later.continues(play.survey)

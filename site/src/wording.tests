@@ -101,6 +101,7 @@ test "the figures and both screens' words follow a plain model" (seed: u32, wild
     (eye, found, tenths) = (measure(results), margin(results), plain_margin(results))
     expect Cue.all.all(cue => eye.pull.of(cue) == plain_pull(results, cue))
     expect eye.offset == plain_tilt(results) and found.tenths == tenths
+    expect found.squares == plain_squares(results)
     expect average_miss(results)
       == plain_mean(results.flat_map(readings => readings.map(slope => Int(slope).abs())))
 
