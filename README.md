@@ -87,45 +87,48 @@ So someone who adds rounds until the warning goes gets a false winner one time i
 - A save with more than five rounds, or with an unfinished round before its last, can't be read.
 - If the saved survey can't be read, the first screen says so, under a friend's link too, until a new reading is saved. That save first sets the damaged one aside, under the key `survey.unread`. There's no notice if nothing was saved, or if the browser has no storage. A JSON object with no survey in it, such as `{}`, counts as nothing saved.
 - When two tabs disagree, the last save wins. So if two tabs release on the same stretch within a few milliseconds, the earlier reading of that stretch goes. A tab that couldn't save its readings also gives them up once another tab saves.
-- A slip is saved in less room than its reading took, so storage that's merely full still takes it. If that save fails anyway, a reload or another tab's save brings back the reading that was saved.
+- If a reading was saved, its slip takes less room, so storage that's merely full still takes it. If a slip can't be saved, a reload finds it unused, and a reload or another tab's save brings back any reading that was saved.
 - A tab remembers that a round's slip is used even if another tab's save doesn't, as when that tab still has the page from before there were slips. Its next save puts that right, but a reload before then finds the slip unused.
 - A tab that was frozen catches up as it comes back into view.
 - The R key needs a Latin keyboard layout. On any other, use the button.
 
 ## The rules, and what's proved
 
-These are proved, for every input.
+These are proved, for every input. They're about play in one tab. That they last through a save, a reload or another tab's play is only tested.
 
 | Rule | Where |
 |-|-|
-| A wagon stays put on a level track. On any other, as its clock runs, it rolls toward the lower end, never gains height, and goes the whole way. That holds of its place in the picture too, in the survey and on a hill, and no switch changes it. | `wagon.stet`, `ride.stet`, `staging.stet` |
-| The verdict names the way that the wagon went, and the slope. So do the tags on the canvas: the verdict's says "down" at the lower end, and each in the ring gives its own picture's slope and side. A tag is lettered with the words that it was given. | `wording.stet`, `draw/plumb.stet`, `draw/sight.stet` |
-| Any move of the track lets the wagon be released, and nothing tips the track after that, unless a slip begins the stretch again. The picture has no plumb line before the release, and has one by the verdict. | `attempt.stet`, `play.stet`, `staging.stet` |
-| Each cue leans left in four scenes and right in four, and every scene has a twin in which only that cue differs. Its picture has it leaning 15° either way. | `scene.stet`, `staging.stet` |
-| Painting a picture turns the pen by its slope and by its tracks' lean, and gives the ridges and trees its leans, with nothing added. The ring paints every one of its pictures just as it was given, so each has its own stretch's leans. | `draw/picture.stet`, `draw/sight.stet`, `staging.stet` |
-| A round has every scene exactly once. A survey has one to five rounds, and only its last can be unfinished. A round is added exactly when the last is finished and there are fewer than five. | `round.stet`, `survey.stet` |
-| Apart from a slip, adding or playing a round never replaces a reading. The results are the readings of just the finished rounds, and change only when one is finished, unless its last reading is taken back, or the tab takes up a new survey or another tab's. | `survey.stet`, `play.stet` |
-| A slip can be taken exactly while a verdict is showing in a round whose slip is unused, and there's no way back to a verdict that has been left. It drops just that verdict's reading, and leaves the other readings and the results as they were before the release. The same stretch then begins again, untouched and at its starting slope. | `play.stet`, `survey.stet` |
-| A new round or survey has its slip. Once it's used, no play in that round gives it back. That it stays used through a save, a reload or another tab is only tested. | `round.stet`, `survey.stet`, `play.stet` |
-| Releasing the wagon on a track that has been touched records the slope that the wagon is on. Unless it's taken back, that reading reaches the results once its round is finished, under the scene that was in the picture. | `play.stet`, `staging.stet` |
-| For one to five rounds, each pull, the steady tilt and the average miss are as described above, to the nearest tenth. Adding a tilt to all of a round's readings changes no pull and no margin, even if each round gets a different one. If the readings are made of three pulls and a steady tilt, exactly those are found. | `eye.stet` |
-| The strongest cue is the one with the largest pull in either direction. A tie gives all that are in it, and no pull gives none. | `eye.stet` |
-| For any pulls and margin, the findings warn of chance exactly when there's a strongest pull and it's under four margins as shown, or with two rounds or more, under three unrounded ones or 0.3°. Otherwise they name a cue that's too close behind, if there is one. With either warning the heading says "may sway". | `eye.stet`, `wording.stet` |
-| Given the same pulls and margin, a player's own hill is called a guess exactly when the findings warn of chance, and speaks of a weakness exactly when they don't. Whoever gets the stock hill was either warned of chance or told that nothing sways them. | `wording.stet` |
-| Any eye whose pulls add up to 0.2° gets a hill. By its measured pulls, that hill seems to tip the opposite way from its real slope, with or without the steady tilt. Each cue on it leans by 15° to 20°. The climb that the page quotes is that seeming slope, without the steady tilt. | `hill.stet`, `wording.stet` |
+| A wagon stays put on a level track. On any other it rolls toward the lower end, never gains height, and goes the whole way. That holds of its place in the picture too, in the survey and on a hill, whatever is switched off. | `wagon.stet`, `ride.stet`, `staging.stet` |
+| The verdict's heading names the way that the wagon went. Its tag on the canvas gives the slope, and says "down" at the lower end. Each tag in the ring gives its own picture's slope and side. | `wording.stet`, `draw/plumb.stet`, `draw/sight.stet` |
+| Any move of the track lets the wagon be released. The release locks the track, unless a slip begins the stretch again. The picture has no plumb line before the release, and has one by the verdict. | `attempt.stet`, `play.stet`, `staging.stet` |
+| Each cue leans 15° left in four scenes and 15° right in four. Every scene has a twin in which only that cue differs. | `scene.stet`, `staging.stet` |
+| The drawing code is given each picture's own slope and leans, with nothing added, in the ring too. | `draw/picture.stet`, `draw/sight.stet`, `staging.stet` |
+| A round has every scene exactly once. A survey has one to five rounds, and only its last can be unfinished. A round can be added exactly when the last is finished and there are fewer than five. | `round.stet`, `survey.stet` |
+| A release records the slope that the wagon is on. Unless it's taken back, that reading counts once its round is finished, under the scene that was in the picture. | `play.stet`, `staging.stet` |
+| Only finished rounds count. Apart from a slip, adding or playing a round never replaces a reading, and changes what counts only by finishing the round. | `survey.stet`, `play.stet` |
+| A slip can be taken exactly while a verdict is showing and the round's slip is unused. There's no way back to a verdict that has been left. | `play.stet` |
+| A slip drops just that verdict's reading, and everything that counts is as it was before the release. The same stretch begins again, untouched and at its starting slope. | `play.stet`, `survey.stet` |
+| A new round or survey has its slip. Once it's used, no play in that round gives it back. | `round.stet`, `survey.stet`, `play.stet` |
+| Each pull and the steady tilt are worked out as under "How it measures", and the average miss is the readings' average distance from level. All are to the nearest tenth. Readings that are made of three pulls and a steady tilt give back exactly those. | `eye.stet` |
+| A crooked screen changes no pull and no margin, even if it's crooked differently in each round. | `eye.stet` |
+| The strongest cue is the one with the largest pull, along or against. A tie gives all that are in it, and no pull gives none. That the page then names that cue is only tested. | `eye.stet` |
+| The findings warn of chance, or of a cue that's too close behind, whenever "When a finding is in doubt" says to, and the heading then says "may sway". They warn of chance at no other time. The margin that they go by is only tested. | `eye.stet`, `wording.stet` |
+| A player's own hill is called a guess when the findings warn of chance, and otherwise speaks of a weakness. Whoever gets the stock hill was either warned of chance or told that nothing sways them. | `wording.stet` |
+| Anyone whose pulls add up to 0.2° or more, along or against, gets a hill. Each cue on it leans by 15° to 20°. By those pulls, the wagons seem to climb as they really descend, with or without the steady tilt. The page quotes that seeming climb, without the steady tilt. | `hill.stet`, `wording.stet` |
 
 The last of these takes it that the pulls simply add up. Whether a person really sees a climb can't be proved, and hasn't been tried on people. The stock hill's figures are a guess.
 
-The compiler also checks that the page's code never uses the network, and writes to `Storage` only by way of the function that saves the survey (`app.stet`). It's proved that starting over comes only after a yes in a dialog, and that each save comes after a look at what other tabs have saved (`journey.stet`). What a tab does about what it sees is only tested.
+The compiler also checks that the page's code never uses the network, and calls `Storage.set` only by way of the function that saves the survey (`app.stet`). It's proved that "Survey again" replaces the survey only after a yes in a dialog, and that a tab looks at what other tabs have saved before each save (`journey.stet`).
 
-A slope is a whole number of tenths of a degree, from 8° left to 8° right. That's its type, and its range is checked at run time wherever it isn't proved. The same goes for a margin's floor of 0.1°. A saved survey and a link are checked as they're read.
+A slope is always a whole number of tenths of a degree, from 8° left to 8° right, and a margin is never under 0.1°. Wherever that isn't proved, it's checked as the page runs. A saved survey and a link are checked as they're read.
 
-The proofs stop at the canvas's own methods, and at the views and handlers. So these are only tested.
+The proofs don't reach the canvas itself, the screens or their buttons. These things are only tested.
 
-- **What ends up on the canvas.** No claim says which shapes are drawn while the pen is turned, or how its turns add up. Tests measure that from the pixels: the track's slope to 0.03°, and the leans of the front ridge, the tall pines and both viaducts to 0.2°, in all eight scenes and on a hill. They also find the wagons, the plumb line, the train and the mist at the piers' feet. The train's distance from the wagons is worked out from their places, on drawn hills and at every slope in the survey. In the ring's small pictures they measure the track's slope to 0.03°, and the same leans to 0.8°. They tell "left" from "right" on each of the ring's tags, and see that the verdict's tag changes with the slope, but can't read a tag's figures.
+- **What ends up on the canvas.** No claim says which shapes are drawn, or that they come out at the angles that were given. Tests measure that from the pixels: the track's slope to 0.03°, and the leans of the front ridge, the tall pines and both viaducts to 0.2°, in all eight scenes and on a hill. They also find the wagons, the plumb line, the train and the mist at the piers' feet. The train's distance from the wagons is worked out from their places, on drawn hills and at every slope in the survey. In the ring's small pictures they measure the track's slope to 0.03°, and the same leans to 0.8°. They tell "left" from "right" on each of the ring's tags, and see that the verdict's tag changes with the slope, but can't read a tag's figures.
 - **The page.** That covers handing the right picture and sentence to each view, giving the findings and the hill's screen the same margin, which buttons are offered and which is the main one, the focus and the picture after a slip, the list of rounds and the round that's in the ring, the progress circles, running the wagons' clock, dragging, touch, keys, links, fitting windows from 320 pixels wide, and fitting a verdict or five rounds in 1280 by 800.
 - **That each round is new.** Tests find a different order, different starting slopes and different mountains in each round of a sample survey.
-- **The margin of error, and the rest of the findings' words.** For one to five rounds, a plain model checks the margin's size both before and after it's rounded, which way an exact half is rounded, and that "may sway" and "too close behind" never appear without cause. A test repeats the simulation behind the table above, to within one point.
+- **The rest of the words.** That covers which cue the findings and the hill name, whether a pull is called "along" or "against", the steady tilt's side, and the slope in the sentence under the verdict's heading.
+- **The margin of error.** For one to five rounds, a plain model checks the margin's size both before and after it's rounded, which way an exact half is rounded, and that "may sway" and "too close behind" never appear without cause. A test repeats the simulation behind the table above, to within one point.
 - **Saving.** A tab takes up whatever another has saved, even if it was frozen then or its own save had failed. Starting over replaces only the survey that the player was asked about. Tests cover saves from before there were rounds and slips, damaged storage and its notice, drawn mixtures of added rounds, reloads, full storage and another tab's saves, and drawn runs of two tabs that release, take back and reload.
 
 ## The code
