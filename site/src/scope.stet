@@ -7,6 +7,14 @@ pub view Scope(sight: Sight, label: Str) {
   var canvas: HTMLCanvasElement? = none
   var pixels = pixels_across()
 
+  // When the browser restarts its graphics, it gives the canvas back empty.
+  var restores = 0
+
+  fn take_canvas(element: HTMLCanvasElement) {
+    @canvas = element
+    element.on_contextrestored(_ => @restores += 1)
+  }
+
   task follow_window {
     loop {
       await Window.wait_for(["resize"])
@@ -16,12 +24,12 @@ pub view Scope(sight: Sight, label: Str) {
 
   // Nothing is painted while the picture stands still.
   task repaint {
-    restart on sight, @canvas is none, @pixels
+    restart on sight, @canvas is none, @pixels, @restores
 
     if @canvas is some(canvas) { paint(canvas, @pixels, sight) }
   }
 
-  <canvas role="img" aria-label={label} on.mount={@canvas = element}></canvas>
+  <canvas role="img" aria-label={label} on.mount={take_canvas(element)}></canvas>
 }
 
 // The view is never larger than the window's shorter side.
