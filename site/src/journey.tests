@@ -2,6 +2,7 @@ import json
 import random
 import test_tabs { BrowserTab, css, wait }
 import ./pixels { Pixels }
+import ./slope { Slope }
 import ./helpers {
   open_survey, open_saved, doubtful_readings, let_roll, play_stretch, sample_readings, survey_of,
   release_at, round_after, saved_text, set_slope, shows_plumb, shows_track, shows_wagon,
@@ -756,4 +757,47 @@ test "whatever two tabs release, take back and reload, a round gives one slip an
   }
 
   expect not slipped_rounds.is_empty()
+}
+
+const seven_level: List<Slope> = [0, 0, 0, 0, 0, 0, 0]
+
+// This goes from the findings to the hill and back.
+fn link_given(tab: BrowserTab) -> Text {
+  tab.set_reduced_motion(true)
+  tab.click("Visit your hill")
+  tab.click("Copy a link")
+  link = tab.value("The link to your hill")
+  tab.click("Back to findings")
+  link.cut('?').1 else panic("a link has a query")
+}
+
+test "a slip on a later round's last stretch never reaches another tab's findings, hill or link" {
+  set_time_limit(120s)
+  finished = each(1, 4)
+  playing = open_saved(survey_of(List.filled(finished, sample_readings), begun: seven_level))
+  round = saved_survey(playing).latest()
+  (reading, riding) = (helpers.open_page(), helpers.open_page())
+  riding.set_reduced_motion(true)
+  for tab in [reading, riding] { tab.click("Back to findings") }
+  riding.click("Visit your hill")
+  (found, hill) = (findings_shown(reading), riding.screen())
+  expect reading.is_visible("Tree trunks sway you most.")
+
+  for is_taken_back in [false, true] {
+    if is_taken_back { playing.click(slip) } else { release_at(playing, round, 7, 80) }
+    expect findings_shown(reading) == found and riding.screen() == hill
+    expect link_given(reading) == "hill=3_12_-5_7"
+    expect reading.is_visible("Continue round {finished + 1}")
+  }
+
+  expect playing.is_visible("Round {finished + 1}, stretch 8 of 8")
+  release_at(playing, round, 7, 0)
+  playing.click("See what sways you")
+  for tab in [playing, reading, riding] {
+    expect tab.is_visible("Your findings, from {finished + 1} rounds")
+    if finished == 1 {
+      expect tab.texts(css(".pulls b")) == ["0.2° along", "0.6° along", "0.3° against"]
+      expect link_given(tab) == "hill=2_6_-3_4"
+    }
+  }
 }
