@@ -29,8 +29,8 @@ pub type Play {
   // reading.
   claim every method except [release, take_back, add_round, adopt] { @survey == old @survey }
   claim every method except [take_back, adopt] { @survey.continues(old @survey) }
-  // Apart from a slip, the findings change only when a round is finished.
-  claim every method except [take_back, adopt] {
+  // The findings change only when a round is finished.
+  claim every method except [adopt] {
     @survey.results() == old @survey.results()
       or @survey.finished_count() > old @survey.finished_count()
   }
@@ -155,6 +155,9 @@ pub fn Play.release(edit self) -> Bool {
 // The last stretch's verdict outlasts its screen, so this looks at the screen too.
 pub fn Play.can_take_back(self) -> Bool {
   claim if result { @is_judging() }
+
+  // A reading that may yet be taken back counts toward nothing.
+  claim if result { @survey.finished_count() < @survey.rounds.size }
 
   @screen == :leveling and @attempt.has_verdict() and not @survey.latest().is_slip_used
 }
