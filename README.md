@@ -17,10 +17,6 @@ It's written in Stet, whose pages are experimental. It has only been tried in Ch
     stet prove          # proves the claims
     stet release        # writes the site to site/dist
 
-## A question for the owner
-
-Is it all right that a slip on a round's eighth stretch changes the findings in another tab? The round is finished at that release, so a second tab shows its findings at once, and withdraws them if the slip is taken. A link that was copied there in between keeps its numbers. The rule was that the findings change only when a round is finished, but a slip must count toward no figure, so the rule now names this case. The tab that's playing never shows those findings. The other way is to hold them back in every tab until the verdict is left, which would have to be saved too.
-
 ## How it measures
 
 In every stretch, each of the three cues leans 15° to the left or to the right. A round's eight stretches are the eight combinations, in a shuffled order. A cue's *pull* is half the gap between your average reading when it leaned right and your average when it leaned left. A crooked screen adds the same to both, so it drops out, and is reported separately as a *steady tilt*. "Level" always means level on the screen.
@@ -42,7 +38,7 @@ Eight readings are few, and you see a verdict after each, so this is a toy and n
 These must always hold.
 
 - A crooked screen changes no pull and no margin, even if it's crooked differently in each round.
-- Adding or playing a round never changes an earlier reading. The findings change only when a round is finished, when its last reading is taken back as a slip, or when the player starts over. The one exception to both is that the last save wins, as under Saving.
+- Adding or playing a round never changes an earlier reading. The findings change only when a round is finished or the player starts over. Both hold as far as the browser keeps what's saved, and the last save wins, as under Saving.
 - With one round, the figures, warnings, hill and link are what they were before there were rounds.
 
 ## Slips
@@ -52,7 +48,9 @@ These must always hold.
 - Each round allows one. A new round or a new survey has its own, and so does a round that was saved before there were slips.
 - Once the player has left a verdict, by a button or a reload, its reading stays. So it does once another tab has played on. Only the tab that released the wagon shows the verdict.
 - After a slip on a survey's very first stretch there's no reading, so a reload shows the first screen. The survey is the same one, and its slip stays used.
-- Taking back a round's eighth reading makes that round unfinished again. Another tab that had gone on to its findings goes back to the earlier rounds' findings, or in round 1 to the eighth stretch.
+- A round is finished only once its eighth reading can no longer be taken back. Until then that reading is *pending*, and the round counts toward nothing in any tab. If the round's slip is already used, the eighth release finishes it.
+- Meanwhile, another tab on the findings or the hill stays as it was. One on that stretch says "Released in another tab.", has its track locked, and offers "See what sways you".
+- Leaving the verdict finishes the round, by a button or a reload. So does going on to that round's findings in another tab, as a newly opened one does. The verdict then stays, without its slip. "Back to findings" in another tab finishes nothing, and nor does opening a friend's link.
 
 These must always hold, as far as the browser keeps what's saved (see Saving).
 
@@ -81,7 +79,7 @@ So someone who adds rounds until the warning goes gets a false winner one time i
 
 ## Saving, and limits
 
-- A survey that was saved before there were rounds opens as round 1. A round is saved as it's added, and a reload goes to an unfinished round's next stretch.
+- A survey that was saved before there were rounds opens as round 1, and a round that an older page saved with eight readings is finished. A round is saved as it's added, and a reload goes to an unfinished round's next stretch.
 - Tabs share all the rounds. "Add a round" in a tab that has fallen behind first catches up, so it never replaces readings, or opens a second unfinished round or a sixth. If the other tab has finished its round, this adds the next.
 - A tab that shows the findings or the hill stays there while another plays a round. When that round is finished, it shows the new findings.
 - A save with more than five rounds, or with an unfinished round before its last, can't be read.

@@ -12,10 +12,11 @@ import ./welcome { Welcome }
 claim never uses network
 claim never uses Storage.set except [journey.save]
 
-// Only these four save it, and each claims that it first looks at what other tabs have saved.
+// Only these five save it, and each claims that it first looks at what other tabs have saved.
 claim never uses Storage.set except [
   journey.release,
   journey.take_back,
+  journey.resume,
   journey.add_round,
   journey.start_over,
 ]

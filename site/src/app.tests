@@ -1,8 +1,7 @@
 import test_tabs { BrowserTab, css, wait }
-import ./helpers { let_roll, open_page, open_saved, survey_after, survey_of }
+import ./helpers { let_roll, open_page, open_saved, survey_after, survey_of, with_slip_used }
 import ./play { Screen }
 import ./round { Readings }
-import ./survey { Survey }
 
 with test_tabs
 
@@ -81,18 +80,13 @@ fn panel_box(tab: BrowserTab) -> Str {
   if tab.bounding_box(css(".rounds")).x < ring.x + ring.width { "main" } else { ".panel" }
 }
 
-// Its verdicts show the buttons that tip the track, and not the slip's.
-fn with_slip_used(take survey: Survey) -> Survey {
-  survey.take_back()
-  survey
-}
-
 test "no screen spills out of the window, its panel or a control, at any size" {
   set_time_limit(120s)
   (screen, survey) = each(
     (Screen.welcome, survey_after(0)),
     (Screen.leveling, survey_after(7)),
-    (Screen.leveling, with_slip_used(survey_after(8))),
+    // This verdict shows the buttons that tip the track, and not the slip's.
+    (Screen.leveling, with_slip_used(survey_after(7))),
     (Screen.leveling, survey_of([wordy_readings], begun: List.filled(7, 80))),
     (Screen.findings, survey_after(8)),
     (Screen.findings, survey_of(List.filled(5, wordy_readings))),

@@ -41,6 +41,7 @@ pub fn tilted(readings: Readings, tilt: Int) -> Readings {
 pub fn round_after(stretches: Int, readings: Readings = sample_readings) -> Round {
   var round = Round(7)
   for stretch in 0..stretches { round.record(stretch, readings[Int(round.order[stretch])]) }
+  round.finish()
   round
 }
 
@@ -56,6 +57,8 @@ pub fn survey_of(finished: [Readings], begun: List<Slope>? = none) -> Survey {
     for stretch in 0..8 {
       survey.record(stretch, readings[Int(survey.latest().order[stretch])])
     }
+
+    survey.finish_round()
   }
 
   if begun is some(slopes) {
@@ -63,6 +66,13 @@ pub fn survey_of(finished: [Readings], begun: List<Slope>? = none) -> Survey {
     for stretch, slope in slopes { survey.record(stretch, slope) }
   }
 
+  survey
+}
+
+// The same survey, after a slip on its next stretch.
+pub fn with_slip_used(take survey: Survey) -> Survey {
+  survey.record(survey.latest().slopes.size, 80)
+  survey.take_back()
   survey
 }
 

@@ -41,7 +41,7 @@ task begin {
   if not @survey.is_blank() and not sharing.has_link() { resume() }
 }
 
-// A tab that was frozen may have missed a slip, and mustn't go on showing findings that count it.
+// A tab that was frozen may have missed another's saves.
 task catch_up {
   loop {
     await Window.wait_for(["visibilitychange"])
@@ -68,9 +68,21 @@ fn save() {
   @last_seen = stored_survey()
 }
 
-pub fn resume() { @play.resume() }
+pub fn resume() {
+  claim before save() { follow_other_tab called }
 
-pub fn show_findings() { @play.show_findings() }
+  // Another tab may have taken back the reading that this would finish the round with.
+  follow_other_tab()
+  before = @play.survey
+  @play.resume()
+  if @play.survey != before { save() }
+}
+
+pub fn show_findings() {
+  // Leaving a verdict may finish its round.
+  if @play.is_judging() { resume() }
+  @play.show_findings()
+}
 
 pub fn visit_hill() { @play.visit_hill() }
 

@@ -299,6 +299,7 @@ test "starting over replaces only the survey that the player was asked about" {
   is_heard = each(true, false)
   var newer = Survey(8)
   for stretch in 0..stretches { newer.record(stretch, 5) }
+  newer.finish_round()
 
   tab = open_saved(survey_after(8))
   tab.click("Survey again")
@@ -441,51 +442,160 @@ test "two tabs share a round's slip" {
   expect second.is_visible("The wagon rolls right.") and not second.is_visible(slip)
 }
 
-test "a slip on the first round's last stretch takes the findings and the hill from every tab" {
-  playing = open_saved(survey_after(7))
-  (reading, riding) = (helpers.open_page(), helpers.open_page())
-  riding.set_reduced_motion(true)
-  release_at(playing, round_after(7), 7, -80)
-  riding.click("Visit your hill")
-  expect playing.is_focused("See what sways you") and is_at_findings(reading)
-  playing.click(slip)
-  expect [playing, reading, riding].all(tab => tab.is_visible("Stretch 8 of 8"))
+const seven_level: List<Slope> = [0, 0, 0, 0, 0, 0, 0]
 
-  play_stretch(playing, round_after(7), 7, round_after(8).slopes[7])
-  for tab in [playing, reading, riding] {
-    expect tab.texts(css(".pulls b")) == ["0.3° along", "1.2° along", "0.5° against"]
-  }
+// This goes from the findings to the hill and back.
+fn link_given(tab: BrowserTab) -> Text {
+  tab.set_reduced_motion(true)
+  tab.click("Visit your hill")
+  tab.click("Copy a link")
+  link = tab.value("The link to your hill")
+  tab.click("Back to findings")
+  link.cut('?').1 else panic("a link has a query")
 }
 
-test "a slip on a later round's last stretch brings back the earlier findings, hill and link" {
+test "a slip on a later round's last stretch never reaches another tab's findings, hill or link" {
   set_time_limit(120s)
   finished = each(1, 4)
-  playing = open_saved(survey_of(List.filled(finished, sample_readings), begun: List.filled(7, 0)))
+  playing = open_saved(survey_of(List.filled(finished, sample_readings), begun: seven_level))
+  round = saved_survey(playing).latest()
   (reading, riding) = (helpers.open_page(), helpers.open_page())
   riding.set_reduced_motion(true)
-  reading.click("Back to findings")
-  found = findings_shown(reading)
-  release_at(playing, saved_survey(playing).latest(), 7, 80)
-  expect reading.is_visible("Your findings, from {finished + 1} rounds")
+  for tab in [reading, riding] { tab.click("Back to findings") }
   riding.click("Visit your hill")
-  riding.click("Copy a link")
+  (found, hill) = (findings_shown(reading), riding.screen())
+  expect reading.is_visible("Tree trunks sway you most.")
 
-  playing.click(slip)
-  expect playing.is_visible("Round {finished + 1}, stretch 8 of 8")
-  playing.click("Back to findings")
-  for tab in [playing, reading, riding] {
-    expect findings_shown(tab) == found and tab.is_visible("Continue round {finished + 1}")
+  for is_taken_back in [false, true] {
+    if is_taken_back { playing.click(slip) } else { release_at(playing, round, 7, 80) }
+    expect findings_shown(reading) == found and riding.screen() == hill
+    expect link_given(reading) == "hill=3_12_-5_7"
+    expect reading.is_visible("Continue round {finished + 1}")
   }
 
-  riding.click("Visit your hill")
-  riding.click("Copy a link")
-  expect riding.value("The link to your hill").ends_with("/?hill=3_12_-5_7")
+  expect playing.is_visible("Round {finished + 1}, stretch 8 of 8")
+  release_at(playing, round, 7, 0)
+  playing.click("See what sways you")
+  for tab in [playing, reading, riding] {
+    expect tab.is_visible("Your findings, from {finished + 1} rounds")
+    if finished == 1 {
+      expect tab.texts(css(".pulls b")) == ["0.2° along", "0.6° along", "0.3° against"]
+      expect link_given(tab) == "hill=2_6_-3_4"
+    }
+  }
 }
 
+test "leaving the last verdict finishes the round, and so does going on in another tab" {
+  set_time_limit(120s)
+  way = each("Continue round 2", "third tab", "reload", "Back to findings", "See what sways you")
+  playing = open_saved(survey_of([sample_readings], begun: seven_level))
+  reading = helpers.open_page()
+  reading.click("Back to findings")
+  release_at(playing, saved_survey(playing).latest(), 7, 80)
+  expect playing.is_visible(slip) and reading.is_visible("Your findings")
+  match way {
+    "Continue round 2" => reading.click(way)
+    "third tab" => expect helpers.open_page().is_visible("Your findings, from 2 rounds")
+    "reload" => playing.reload()
+    else => playing.click(way)
+  }
+
+  expect not playing.is_visible(slip)
+  if way is "Continue round 2" | "third tab" {
+    expect playing.is_visible("The wagon rolls right.") and misses(playing)[7] == "8.0° right"
+    playing.click("See what sways you")
+  }
+
+  for tab in [playing, reading] {
+    expect tab.is_visible("Your findings, from 2 rounds")
+    expect tab.texts(css(".pulls b")) == ["0.4° against", "1.1° along", "0.8° against"]
+  }
+
+  expect link_given(reading) == "hill=-4_11_-8_9"
+}
+
+test "another tab on the last stretch can't release a wagon until the reading is taken back" {
+  set_time_limit(120s)
+  round = round_after(7)
+  playing = open_saved(survey_after(7))
+  waiting = helpers.open_page()
+  waiting.press("left")
+  release_at(playing, round, 7, 80)
+  saved = saved_survey(playing)
+  release_at(waiting, round, 7, 0)
+  expect saved_survey(waiting) == saved and shows_track(waiting, round.starting_slope(7))
+  expect waiting.is_visible("Released in another tab.") and misses(waiting).size == 7
+  expect main_button(waiting) == ["See what sways you"] and waiting.is_disabled("Tip left 0.1°")
+  expect not is_at_findings(waiting) and not waiting.is_visible(slip)
+
+  playing.click(slip)
+  for tab in [playing, waiting] {
+    expect tab.is_visible("Stretch 8 of 8") and tab.is_visible("Make it look level.")
+  }
+
+  play_stretch(playing, round, 7, 21)
+  for tab in [playing, waiting] {
+    expect tab.is_visible("Tree trunks sway you most.") and link_given(tab) == "hill=3_12_-5_7"
+  }
+}
+
+test "another tab on the last stretch finishes the round by going on, and not by going back" {
+  playing = open_saved(survey_of([sample_readings], begun: seven_level))
+  (going_on, going_back) = (helpers.open_page(), helpers.open_page())
+  release_at(playing, saved_survey(playing).latest(), 7, 80)
+  going_back.click("Back to findings")
+  expect going_back.is_visible("Your findings") and playing.is_visible(slip)
+  going_on.click("See what sways you")
+  expect [going_on, going_back].all(tab => tab.is_visible("Your findings, from 2 rounds"))
+  expect playing.is_visible("The wagon rolls right.") and not playing.is_visible(slip)
+}
+
+test "a friend's link finishes no round, until the player goes on to their own findings" {
+  playing = open_saved(survey_after(7))
+  release_at(playing, round_after(7), 7, 21)
+  visiting = helpers.open_page(address: "/?hill=3_12_-5_7")
+  expect playing.is_visible(slip)
+  visiting.click("See your own findings")
+  expect visiting.is_visible("Tree trunks sway you most.") and not playing.is_visible(slip)
+}
+
+// Round 1 of `sample_readings`, up to a last reading of 8° right that can still be taken back.
+fn pending_survey() -> Survey {
+  var released = survey_after(7)
+  released.record(7, 80)
+  released
+}
+
+test "a tab that missed a slip doesn't finish the round with it" {
+  tab = open_saved(survey_after(7))
+  tab.store(:local, "survey", saved_text(pending_survey()))
+  slipped = helpers.with_slip_used(survey_after(7))
+  tab.store(:local, "survey", saved_text(slipped), is_heard: false)
+  tab.click("See what sways you")
+  expect tab.is_visible("Make it look level.") and saved_survey(tab) == slipped
+}
+
+test "a tab that missed a finished round doesn't take back its last reading" {
+  tab = open_saved(survey_after(7))
+  release_at(tab, round_after(7), 7, 21)
+  tab.store(:local, "survey", saved_text(survey_after(8)), is_heard: false)
+  tab.click(slip)
+  expect saved_survey(tab) == survey_after(8) and not tab.is_visible(slip)
+}
+
+// This is the very text that the page saved when the eighth release finished a round.
+const save_without_pending = `{"survey":{"seed":7,"order":["tracks_left","all_left","ridges_left","ridges_right","trunks_left","tracks_right","all_right","trunks_right"],"slopes":[27,-3,11,3,-7,-13,17,21],"is_slip_used":false},"later_rounds":[]}`
+
+test "an older save's round of eight readings is finished" {
+  tab = open_saved(survey_after(7))
+  tab.store(:local, "survey", save_without_pending)
+  expect tab.is_visible("Tree trunks sway you most.") and tab.is_visible("Add a round")
+}
+
+// Only a tab with an older page can take back a reading that has been saved as finished.
 test "a tab that was frozen during a slip drops it from its findings as it comes back" {
   tab = open_saved(survey_after(8))
-  var slipped = survey_after(8)
-  slipped.take_back()
+  slipped = helpers.with_slip_used(survey_after(7))
   tab.hide()
   tab.store(:local, "survey", saved_text(slipped), is_heard: false)
   expect is_at_findings(tab)
@@ -563,7 +673,7 @@ fn saved_survey(tab: BrowserTab) -> Survey {
 }
 
 fn all_slopes(survey: Survey) -> List<Int> {
-  survey.rounds.flat_map(round => round.slopes.map(slope => Int(slope)))
+  survey.rounds.flat_map(round => round.taken().map(slope => Int(slope)))
 }
 
 fn has_readings_of(survey: Survey, earlier: Survey) -> Bool {
@@ -576,6 +686,9 @@ fn has_readings_of(survey: Survey, earlier: Survey) -> Bool {
 
 fn is_at_findings(tab: BrowserTab) -> Bool { tab.count(css(".pulls")) == 1 }
 
+// A single round has no list.
+fn rounds_counted(tab: BrowserTab) -> Int { max(1, tab.count(css(".rounds tbody tr"))) }
+
 fn readings_shown(tab: BrowserTab) -> Int {
   if is_at_findings(tab) { 8 } else { misses(tab).size }
 }
@@ -585,6 +698,7 @@ fn played_on(survey: Survey) -> Survey {
   round = survey.latest()
   var next = if round.is_finished() { Survey(round.seed +% 1) } else { copy survey }
   for _ in 0..2 { next.record(next.latest().slopes.size, 5) }
+  next.finish_round()
   next
 }
 
@@ -656,8 +770,10 @@ fn Reached.label(self, is_reading_findings: Bool) -> Text {
 // The other tab takes up to five more readings, in a new round if this one is finished.
 fn played_on_in_rounds(survey: Survey) -> Survey {
   var next = copy survey
+  next.finish_round()
   _ = next.add_round()
   for _ in 0..5 { next.record(next.latest().slopes.size, 5) }
+  next.finish_round()
   next
 }
 
@@ -674,7 +790,8 @@ test "whatever two tabs and their storage do over five rounds, no saved reading 
       :play(_) if mine.readings == 40 => {}
       :play(_) if is_reading and not mine.is_between_rounds() => {
         tab.click("Continue round {mine.rounds}")
-        is_reading = false
+        if has_missed_a_save { mine = stored }
+        (is_reading, has_missed_a_save) = (mine.is_between_rounds(), false)
       }
       :play(is_full) => {
         tab.set_storage_full(is_full)
@@ -720,14 +837,17 @@ test "whatever two tabs release, take back and reload, a round gives one slip an
 
   // This is a plain model. Only the tab that took the latest reading can be at a verdict.
   var slopes = List.filled(5, 0), slipped_rounds = List<Int>(), at_verdict: Int? = none
-  for _ in 0..30 {
+  var is_pending = false
+  for step in 0..30 {
     who = rng.below(2)
     tab = tabs[who]
     if rng.below(6) == 0 {
       tab.reload()
+      is_pending = false
       if at_verdict == who { at_verdict = none }
     } else if at_verdict == who {
-      if tab.is_visible(slip) and rng.below(3) == 0 {
+      is_overdue = step > 15 and slipped_rounds.is_empty()
+      if tab.is_visible(slip) and (rng.below(3) == 0 or is_overdue) {
         tab.click(slip)
         slipped_rounds.push((slopes.size - 1) / 8)
         _ = slopes.pop()
@@ -735,69 +855,34 @@ test "whatever two tabs release, take back and reload, a round gives one slip an
         tab.click(css(".primary"))
       }
 
-      at_verdict = none
+      (at_verdict, is_pending) = (none, false)
     } else if tab.is_visible("Add a round") {
       tab.click("Add a round")
       at_verdict = none
+    } else if tab.is_visible("See what sways you") {
+      tab.click("See what sways you")
+      is_pending = false
     } else if is_at_findings(tab) {
-      tab.click("Continue round {slopes.size / 8 + 1}")
+      tab.click("Continue round {(slopes.size - Int(is_pending)) / 8 + 1}")
+      is_pending = false
     } else {
       slopes.push(saved_survey(tab).latest().starting_slope(slopes.size % 8) - 1)
       tab.press("left")
       tab.press("r")
       wait(2s)
       at_verdict = who
+      is_pending = slopes.size % 8 == 0 and not slipped_rounds.has(slopes.size / 8 - 1)
     }
 
     expect all_slopes(saved_survey(tab)) == slopes
     for i, each_tab in tabs {
+      is_open = is_pending or slopes.size % 8 != 0
       expect each_tab.is_visible(slip)
-        == (at_verdict == i and not slipped_rounds.has((slopes.size - 1) / 8))
+        == (at_verdict == i and is_open and not slipped_rounds.has((slopes.size - 1) / 8))
+      expect not is_at_findings(each_tab)
+        or rounds_counted(each_tab) == (slopes.size - Int(is_pending)) / 8
     }
   }
 
   expect not slipped_rounds.is_empty()
-}
-
-const seven_level: List<Slope> = [0, 0, 0, 0, 0, 0, 0]
-
-// This goes from the findings to the hill and back.
-fn link_given(tab: BrowserTab) -> Text {
-  tab.set_reduced_motion(true)
-  tab.click("Visit your hill")
-  tab.click("Copy a link")
-  link = tab.value("The link to your hill")
-  tab.click("Back to findings")
-  link.cut('?').1 else panic("a link has a query")
-}
-
-test "a slip on a later round's last stretch never reaches another tab's findings, hill or link" {
-  set_time_limit(120s)
-  finished = each(1, 4)
-  playing = open_saved(survey_of(List.filled(finished, sample_readings), begun: seven_level))
-  round = saved_survey(playing).latest()
-  (reading, riding) = (helpers.open_page(), helpers.open_page())
-  riding.set_reduced_motion(true)
-  for tab in [reading, riding] { tab.click("Back to findings") }
-  riding.click("Visit your hill")
-  (found, hill) = (findings_shown(reading), riding.screen())
-  expect reading.is_visible("Tree trunks sway you most.")
-
-  for is_taken_back in [false, true] {
-    if is_taken_back { playing.click(slip) } else { release_at(playing, round, 7, 80) }
-    expect findings_shown(reading) == found and riding.screen() == hill
-    expect link_given(reading) == "hill=3_12_-5_7"
-    expect reading.is_visible("Continue round {finished + 1}")
-  }
-
-  expect playing.is_visible("Round {finished + 1}, stretch 8 of 8")
-  release_at(playing, round, 7, 0)
-  playing.click("See what sways you")
-  for tab in [playing, reading, riding] {
-    expect tab.is_visible("Your findings, from {finished + 1} rounds")
-    if finished == 1 {
-      expect tab.texts(css(".pulls b")) == ["0.2° along", "0.6° along", "0.3° against"]
-      expect link_given(tab) == "hill=2_6_-3_4"
-    }
-  }
 }

@@ -19,6 +19,9 @@ pub view Leveling() {
         <p>{wording.verdict_detail(journey.attempt.slope)}</p>
       } else if journey.attempt.is_released {
         <h2>"Brakes off…"</h2>
+      } else if journey.play.is_waiting() {
+        <h2>"Released in another tab."</h2>
+        <p>"That was the round’s last wagon. If you go on, its reading stays."</p>
       } else {
         <h2>"Make it look level."</h2>
         <p>"Drag either end of the red track up or down, and finish with the buttons."</p>
@@ -35,9 +38,13 @@ pub view Leveling() {
         <Nudge side={:right} tenths={10}/>
       </div>
     }
-    if journey.attempt.has_verdict() {
+    if journey.attempt.has_verdict() or journey.play.is_waiting() {
       <button class="primary" autofocus on.click={journey.resume()}>
-        if journey.survey.latest().is_finished() { "See what sways you" } else { "Next stretch" }
+        if journey.survey.latest().has_every_reading() {
+          "See what sways you"
+        } else {
+          "Next stretch"
+        }
       </button>
     } else {
       <button
@@ -77,7 +84,7 @@ view Track() {
 
   <div
     class="scope"
-    class.loose={not journey.attempt.is_released}
+    class.loose={not journey.play.is_locked()}
     on.pointerdown={grab(event)}
     on.pointermove={drag(event)}
     on.pointerup={let_go(event)}
@@ -93,7 +100,7 @@ view Track() {
 view Nudge(side: Side, tenths: Int) {
   <button
     aria-label="Tip {side.name} {degrees(tenths)}"
-    disabled={journey.attempt.is_released}
+    disabled={journey.play.is_locked()}
     on.click={journey.tip(side.sign * tenths)}
   >
     <Icon name={if side == :left { icons.rotate_ccw } else { icons.rotate_cw }}/>
@@ -114,7 +121,7 @@ view Progress() {
     for stretch in 0..scene_count {
       <li aria-current={if stretch == journey.stretch { "step" }}>
         if stretch < @known {
-          miss = journey.survey.latest().slopes[stretch]
+          miss = journey.survey.latest().taken()[stretch]
           {degrees(miss)}
           if lower_end(miss) is some(end) { <small>" {end.name}"</small> }
         }

@@ -15,19 +15,23 @@ pub type Play {
   pub readonly attempt: Attempt = Attempt(0),
 }
   claim 0 <= @stretch < scene_count
-  // The stretch that's being leveled is the first that has no reading.
+  // The stretch that's being leveled is the first that has no reading, or whose reading is pending.
   claim if @screen == :leveling and not @attempt.is_released {
     @survey.latest().slopes.size == @stretch
   }
+  // A wagon that another tab has released can't be released here too.
+  claim if @is_waiting() { not @attempt.is_touched }
   // Once its wagon is loose, its reading is the slope that the wagon is on.
   claim if @attempt.is_released {
-    @survey.latest().slopes.size == @stretch + 1
-      and @survey.latest().slopes[@stretch] == @attempt.slope
+    @survey.latest().taken().size == @stretch + 1
+      and @survey.latest().taken()[@stretch] == @attempt.slope
   }
   claim if @screen is :findings | :own_hill { @survey.finished_count() >= 1 }
-  // In this tab, only a release, a slip or a new round changes the survey, and only a slip drops a
-  // reading.
-  claim every method except [release, take_back, add_round, adopt] { @survey == old @survey }
+  // In this tab, only a release, a slip, or finishing or adding a round changes the survey, and
+  // only a slip drops a reading.
+  claim every method except [release, take_back, resume, add_round, adopt] {
+    @survey == old @survey
+  }
   claim every method except [take_back, adopt] { @survey.continues(old @survey) }
   // The findings change only when a round is finished.
   claim every method except [adopt] {
@@ -36,11 +40,18 @@ pub type Play {
   }
   // Only a release leads to a verdict, so there's no way back to one that has been left.
   claim every method except [release] {
-    if @is_judging() { old @is_judging() and @survey == old @survey }
+    if @is_judging() {
+      old @is_judging() and (@survey == old @survey or @survey.has_finished(old @survey))
+    }
   }
 
 // From a wagon's release until its verdict is left.
-spec fn Play.is_judging(self) -> Bool { @screen == :leveling and @attempt.is_released }
+pub fn Play.is_judging(self) -> Bool { @screen == :leveling and @attempt.is_released }
+
+// On a last stretch whose wagon was released in another tab, which may still take that back.
+pub fn Play.is_waiting(self) -> Bool {
+  @screen == :leveling and not @attempt.is_released and @survey.latest().pending is not none
+}
 
 pub fn Play.new(survey: Survey) -> Play {
   claim result.survey == survey and not result.is_judging()
@@ -50,8 +61,26 @@ pub fn Play.new(survey: Survey) -> Play {
 
 pub fn Play.scene(self) -> Scene { @survey.latest().order[@stretch] }
 
-// Goes to the first stretch that has no reading, or to the findings if there's none left.
+// Goes to the first stretch that has no reading. If there's none left, this finishes the round and
+// goes to its findings.
 pub fn Play.resume(edit self) {
+  claim @screen == if old @survey.latest().taken().size == 8 { :findings } else { :leveling }
+  claim if old @survey.latest().pending is none {
+    @survey == old @survey
+  } else {
+    @survey.has_finished(old @survey)
+  }
+
+  claim not @is_judging() and not @is_waiting()
+
+  var survey = @survey
+  survey.finish_round()
+  self = Play(survey)
+  @rejoin()
+}
+
+// Goes to where the latest round has got to, and leaves a pending reading as it is.
+pub fn Play.rejoin(edit self) {
   claim @screen == if @survey.latest().slopes.size == scene_count { :findings } else { :leveling }
   claim if @screen == :leveling {
     not @attempt.is_touched
@@ -88,7 +117,7 @@ pub fn Play.add_round(edit self) -> Bool {
   var survey = @survey
   is_added = survey.add_round()
   self = Play(survey)
-  @resume()
+  @rejoin()
   is_added
 }
 
@@ -101,7 +130,24 @@ pub fn Play.adopt(edit self, survey: Survey) {
   claim @survey == survey
 
   // A track that was leveled under one scene is never carried into another.
-  claim not @attempt.is_touched
+  claim if old @is_judging() and survey.has_finished(old @survey) {
+    self == Play { ..old self, survey } and not @can_take_back()
+  } else {
+    not @attempt.is_touched
+  }
+
+  // Until a round is finished, the findings and the hill stay in view.
+  claim if old @screen is :findings | :own_hill and survey.results() == old @survey.results() {
+    @screen == old @screen
+  }
+
+  // A verdict stays when another tab goes on to the findings.
+  var finished = copy @survey
+  finished.finish_round()
+  if @is_judging() and survey != @survey and survey == finished {
+    @survey = survey
+    return
+  }
 
   (screen, results) = (@screen, @survey.results())
   self = Play(survey)
@@ -110,18 +156,30 @@ pub fn Play.adopt(edit self, survey: Survey) {
     // A round that's being played elsewhere takes nobody away from their findings or their hill.
     :own_hill if survey.results() == results => @visit_hill()
     :findings | :own_hill if survey.finished_count() > 0 => @show_findings()
-    else => @resume()
+    else => @rejoin()
   }
+}
+
+// A track is locked once its wagon is loose, here or in another tab.
+pub fn Play.is_locked(self) -> Bool {
+  claim result
+    == (@attempt.is_released or (@screen == :leveling and @survey.latest().pending is not none))
+
+  @attempt.is_released or @is_waiting()
 }
 
 pub fn Play.tip(edit self, tenths: Int) {
   claim self == Play { ..old self, attempt: @attempt }
-  claim if not old @attempt.is_released { @attempt.slope == tipped(old @attempt.slope, tenths) }
+  claim if old @is_locked() {
+    self == old self
+  } else {
+    @attempt.slope == tipped(old @attempt.slope, tenths)
+  }
 
   // Any move of the track is enough for the wagon to be released.
-  claim if not old @attempt.is_released and tenths != 0 { @attempt.can_release() }
+  claim if not old @is_locked() and tenths != 0 { @attempt.can_release() }
 
-  @attempt.tip(tenths)
+  if not @is_locked() { @attempt.tip(tenths) }
 }
 
 pub fn Play.advance(edit self, milliseconds: Size) {
@@ -139,7 +197,7 @@ pub fn Play.release(edit self) -> Bool {
   claim if result {
     @attempt.is_released
       and @stretch == old @stretch
-      and @survey.latest().slopes == old @survey.latest().slopes + [old @attempt.slope]
+      and @survey.latest().taken() == old @survey.latest().taken() + [old @attempt.slope]
   } else {
     self == old self
   }
@@ -152,21 +210,27 @@ pub fn Play.release(edit self) -> Bool {
   true
 }
 
-// The last stretch's verdict outlasts its screen, so this looks at the screen too.
 pub fn Play.can_take_back(self) -> Bool {
   claim if result { @is_judging() }
 
   // A reading that may yet be taken back counts toward nothing.
   claim if result { @survey.finished_count() < @survey.rounds.size }
 
-  @screen == :leveling and @attempt.has_verdict() and not @survey.latest().is_slip_used
+  round = @survey.latest()
+  @screen == :leveling
+    and @attempt.has_verdict()
+    and not round.is_slip_used
+    and not round.is_finished()
 }
 
 // Drops the reading that the verdict is about and begins its stretch again, or returns false if
 // that's not on offer.
 pub fn Play.take_back(edit self) -> Bool {
+  spec round = old @survey.latest()
   claim result
-    == old (@screen == :leveling and @attempt.has_verdict() and not @survey.latest().is_slip_used)
+    == (old (@screen == :leveling and @attempt.has_verdict())
+      and not round.is_slip_used
+      and round.slopes.size < 8)
   claim if result { @survey.has_taken_back(old @survey) } else { self == old self }
   claim if result {
     @screen == :leveling
@@ -178,7 +242,7 @@ pub fn Play.take_back(edit self) -> Bool {
   var survey = @survey
   survey.take_back()
   self = Play(survey)
-  @resume()
+  @rejoin()
   true
 }
 
@@ -188,7 +252,7 @@ pub proof fn slip_leaves_no_trace(before: Play, milliseconds: Size) {
   claim if after is some(play) {
     play.survey.continues(before.survey)
       and play.survey.rounds.size == before.survey.rounds.size
-      and play.survey.latest().slopes == before.survey.latest().slopes
+      and play.survey.latest().taken() == before.survey.latest().taken()
       and play.survey.results() == before.survey.results()
   }
 }
@@ -200,6 +264,12 @@ spec fn slipped(before: Play, milliseconds: Size) -> Play? {
   if not play.release() { return none }
   play.advance(milliseconds)
   if play.take_back() { play } else { none }
+}
+
+// Holding the last reading back costs no stretch its slip.
+pub proof fn every_stretch_has_a_slip(before: Play) {
+  require before.screen == :leveling and before.attempt.can_release()
+  claim (slipped(before, 1600) is none) == before.survey.latest().is_slip_used
 }
 
 // However a round goes on after its slip, in whichever tab, it doesn't offer another.

@@ -13,6 +13,7 @@ test "the findings get each slope under the scene that was in its picture" (seed
     expect play.release() and not play.release()
   }
 
+  play.resume()
   expect play.survey.results() == some([[-7, 7, -1, 1, 3, -3, 5, -5]])
 }
 
@@ -49,8 +50,11 @@ test "a slip on any stretch brings back its picture, and leaves no trace in the 
 
     reach_verdict(edit steady, turn)
     reach_verdict(edit shaky, turn)
-    expect shaky.survey.results() == steady.survey.results() and steady.can_take_back()
+    expect steady.can_take_back()
     expect shaky.can_take_back() == (turn < slip_at or turn / 8 > slip_at / 8)
+    steady.resume()
+    shaky.resume()
+    expect shaky.survey.results() == steady.survey.results()
   }
 }
 
@@ -64,13 +68,13 @@ test "there's no slip before the verdict, or once it has been left" {
   play.advance(1)
   expect play.can_take_back()
 
-  survey = copy play.survey
+  taken = play.survey.latest().taken()
   match each("next", "findings", "reload") {
     "next" => play.resume()
     "findings" => play.show_findings()
-    else => play = Play(survey)
+    else => play = Play(play.survey)
   }
 
   play.advance(5000)
-  expect not play.take_back() and play.survey == survey
+  expect not play.take_back() and play.survey.latest().taken() == taken
 }

@@ -11,8 +11,11 @@ pub type Round {
   pub readonly slopes: List<Slope>,
   // Each round allows one slip, so that nobody can retry until they're level.
   pub readonly is_slip_used: Bool = false,
+  // The last reading waits here while it can still be taken back, so that it counts toward nothing.
+  pub readonly pending: Slope? = none,
 }
   claim @order.size == scene_count and @slopes.size <= scene_count
+  claim if @pending is not none { @slopes.size == scene_count - 1 }
   // No scene is left out, and none comes twice.
   claim every scene in Scene.all { @order.has(scene) }
   // allow(slow-guard): the first claim has already limited the order to eight scenes.
@@ -28,7 +31,7 @@ pub Round is Json
 pub type Readings = [Slope; scene_count]
 
 pub fn Round.new(seed: u32) -> Round {
-  claim result.slopes.is_empty() and not result.is_slip_used
+  claim result.taken().is_empty() and not result.is_slip_used
 
   // The order is shuffled, so that practice doesn't always help with the same scenes.
   var order: List<Scene> = Scene.all
@@ -43,6 +46,17 @@ pub fn Round.is_finished(self) -> Bool {
   @slopes.size == scene_count
 }
 
+// Every reading so far in the order of play, with any that's pending.
+pub fn Round.taken(self) -> List<Slope> {
+  if @pending is some(slope) { @slopes + [slope] } else { @slopes }
+}
+
+pub fn Round.has_every_reading(self) -> Bool {
+  claim result == (@taken().size == scene_count)
+
+  @is_finished() or @pending is not none
+}
+
 // Whether this is the same round, with all the readings that it had then and perhaps more, and
 // hasn't been given its slip back.
 pub spec fn Round.continues(self, earlier: Round) -> Bool {
@@ -50,6 +64,7 @@ pub spec fn Round.continues(self, earlier: Round) -> Bool {
     and @order == earlier.order
     and @slopes.size >= earlier.slopes.size
     and @slopes[..earlier.slopes.size] == earlier.slopes
+    and (earlier.pending is none or @taken() == earlier.taken())
     and (@is_slip_used or not earlier.is_slip_used)
 }
 
@@ -64,20 +79,38 @@ pub fn Round.starting_slope(self, stretch: Int) -> Slope {
 
 // Only the next stretch can be recorded, so a reading is never replaced or counted twice.
 pub fn Round.record(edit self, stretch: Int, slope: Slope) {
-  spec is_next = stretch == (old @slopes).size and stretch < scene_count
-  claim if is_next { @slopes == old @slopes + [slope] } else { @slopes == old @slopes }
-  claim self == Round { ..old self, slopes: @slopes }
+  spec is_next = stretch == (old self).taken().size and stretch < scene_count
+  claim if is_next { @taken() == (old self).taken() + [slope] } else { self == old self }
+  claim if is_next {
+    @is_finished() == (stretch == scene_count - 1 and @is_slip_used)
+  }
 
-  if stretch == @slopes.size and not @is_finished() { @slopes.push(slope) }
+  claim self == Round { ..old self, slopes: @slopes, pending: @pending }
+
+  if stretch != @slopes.size or @has_every_reading() { return }
+  if stretch == scene_count - 1 and not @is_slip_used {
+    @pending = slope
+  } else {
+    @slopes.push(slope)
+  }
+}
+
+// Lets a pending reading count, after which it can't be taken back.
+pub fn Round.finish(edit self) {
+  claim self == Round { ..old self, slopes: (old self).taken(), pending: none }
+
+  self = Round { ..self, slopes: @taken(), pending: none }
 }
 
 // Drops the latest reading, which uses up the round's slip.
 pub fn Round.take_back(edit self) {
-  proved require not @is_slip_used and not @slopes.is_empty()
-  claim @is_slip_used and @slopes == (old @slopes)[..(old @slopes).size - 1]
+  spec was = (old self).taken()
+  proved require not @is_slip_used and not @slopes.is_empty() and not @is_finished()
+  claim @is_slip_used and @pending is none and @slopes == was[..was.size - 1]
   claim @order == old @order and @seed == old @seed
 
-  _ = @slopes.pop()
+  if @pending is none { _ = @slopes.pop() }
+  @pending = none
   @is_slip_used = true
 }
 
@@ -91,7 +124,7 @@ pub fn Round.keep_used_slip(edit self, known: [Round]) {
   if known.any(other => other.seed == seed and other.is_slip_used) { @is_slip_used = true }
 }
 
-// This is none until every scene has been read, since only then do the leans balance.
+// This is none until the round is finished, since the leans balance only over every scene.
 pub fn Round.readings(self) -> Readings? {
   claim (result is none) == (@slopes.size < scene_count)
   claim if result is some(readings) {

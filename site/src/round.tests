@@ -13,7 +13,19 @@ test "each reading is filed under its own scene" (seed: u32) {
     round.record(stretch, 10 * Int(round.order[stretch]))
   }
 
+  expect round.readings() is none
+  round.finish()
   expect round.readings() == some([0, 10, 20, 30, 40, 50, 60, 70])
+}
+
+test "the last reading is pending only while the round has its slip" {
+  var round = Round(7)
+  for stretch in 0..8 { round.record(stretch, 80) }
+  round.record(7, 5)
+  expect round.taken() == List.filled(8, 80) and not round.is_finished()
+  round.take_back()
+  round.record(7, 5)
+  expect round.slopes == List.filled(7, 80) + [5] and round.is_finished()
 }
 
 test "a stretch that's recorded twice or out of turn is ignored" {
@@ -31,6 +43,7 @@ test "a saved round reads back, unless its slopes or its scenes are impossible" 
   expect json.try_decode<Round>(saved) == round
   expect json.try_decode<Round>(saved.replace("[-12]", "[-1.2]")) is none
   expect json.try_decode<Round>(saved.replace("[-12]", "[-81]")) is none
+  expect json.try_decode<Round>(saved.replace("[-12]", `[-12],"pending":3`)) is none
   expect json.try_decode<Round>(saved.replace("all_left", "all_right")) is none
 }
 
@@ -41,5 +54,14 @@ test "a used slip is saved, in less room than the reading took" {
   before = json.encode(round)
   round.take_back()
   expect json.try_decode<Round>(json.encode(round))?.is_slip_used == true
+  expect json.encode(round).size < before.size
+}
+
+test "a pending reading is saved, and takes less room once it's kept or taken back" {
+  var round = Round(7)
+  for stretch in 0..8 { round.record(stretch, 0) }
+  before = json.encode(round)
+  expect json.try_decode<Round>(before) == round
+  if each(true, false) { round.finish() } else { round.take_back() }
   expect json.encode(round).size < before.size
 }

@@ -14,6 +14,10 @@ pub type Survey { pub readonly rounds: List<Round> }
   claim every i in 0..@rounds.size - 1 { @rounds[i].slopes.size == scene_count }
   // No round is ever dropped, and apart from a slip, none of its readings is replaced.
   claim every method except [take_back] { @continues(old self) }
+  // The results change only when a round is finished.
+  claim every method {
+    @results() == old @results() or @finished_count() > old @finished_count()
+  }
 
 pub fn Survey.new(seed: u32) -> Survey {
   claim result.rounds.size == 1 and result.is_blank() and not result.latest().is_slip_used
@@ -77,21 +81,43 @@ pub fn Survey.add_round(edit self) -> Bool {
 
 // Records a stretch of the latest round, if it's the next one.
 pub fn Survey.record(edit self, stretch: Int, slope: Slope) {
-  spec earlier = old @latest().slopes
+  spec earlier = old @latest().taken()
   spec is_next = stretch == earlier.size and stretch < scene_count
   claim @rounds.size == old @rounds.size
-  claim if is_next { @latest().slopes == earlier + [slope] } else { @latest().slopes == earlier }
+  claim if is_next { @latest().taken() == earlier + [slope] } else { @latest().taken() == earlier }
 
-  // Only the reading that finishes a round changes the results.
-  claim if not is_next or stretch < scene_count - 1 { @results() == old @results() }
+  // Only a last reading that can't be taken back changes the results.
+  spec is_final = is_next and stretch == scene_count - 1 and old @latest().is_slip_used
+  claim if is_final { @latest().is_finished() } else { @results() == old @results() }
 
   @rounds[@rounds.size - 1].record(stretch, slope)
+}
+
+// Finishes the latest round, if its last reading is pending.
+pub fn Survey.finish_round(edit self) {
+  claim if old @latest().pending is none { self == old self } else { @has_finished(old self) }
+
+  @rounds[@rounds.size - 1].finish()
+}
+
+// Whether this is the same survey, except that its pending reading now counts.
+pub spec fn Survey.has_finished(self, earlier: Survey) -> Bool {
+  spec last = earlier.rounds.size - 1
+  spec was = earlier.rounds[last]
+  @rounds.size == earlier.rounds.size
+    and (every i in 0..last { @rounds[i] == earlier.rounds[i] })
+    and was.pending is not none
+    and @rounds[last].seed == was.seed
+    and @rounds[last].order == was.order
+    and @rounds[last].slopes == was.taken()
+    and @rounds[last].is_slip_used == was.is_slip_used
 }
 
 // Drops the latest round's latest reading, which uses up that round's slip.
 pub fn Survey.take_back(edit self) {
   proved require not @latest().is_slip_used and not @latest().slopes.is_empty()
-  claim @has_taken_back(old self)
+  proved require not @latest().is_finished()
+  claim @has_taken_back(old self) and @results() == old @results()
 
   @rounds[@rounds.size - 1].take_back()
 }
@@ -105,15 +131,16 @@ pub spec fn Survey.has_taken_back(self, earlier: Survey) -> Bool {
     and (every i in 0..last { @rounds[i] == earlier.rounds[i] })
     and @rounds[last].seed == was.seed
     and @rounds[last].order == was.order
-    and @rounds[last].slopes.size == was.slopes.size - 1
-    and was.slopes[..was.slopes.size - 1] == @rounds[last].slopes
+    and @rounds[last].pending is none
+    and @rounds[last].slopes.size == was.taken().size - 1
+    and was.taken()[..was.taken().size - 1] == @rounds[last].slopes
     and @rounds[last].is_slip_used
     and not was.is_slip_used
 }
 
 // Only the latest round can still offer a slip, and it doesn't if `known` has seen that one used.
 pub fn Survey.keep_used_slip(edit self, known: Survey) {
-  claim @rounds.size == old @rounds.size and @latest().slopes == old @latest().slopes
+  claim @rounds.size == old @rounds.size and @latest().taken() == old @latest().taken()
   claim @latest().is_slip_used
     == (old @latest().is_slip_used
       or (any round in known.rounds { round.seed == @latest().seed and round.is_slip_used }))

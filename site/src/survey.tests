@@ -8,6 +8,8 @@ test "a round is added only after a finished one, and never a sixth" (seed: u32)
       survey.record(stretch, round)
     }
 
+    expect not survey.add_round()
+    survey.finish_round()
     expect survey.add_round() == (round < 5)
   }
 
@@ -23,6 +25,8 @@ test "an unfinished round counts toward nothing" {
     survey.record(stretch, 80)
   }
 
+  expect survey.results() == some([doubtful_readings])
+  survey.finish_round()
   expect survey.results() == some([doubtful_readings, [80; 8]])
 }
 

@@ -18,7 +18,7 @@ fn instruction() -> Str {
 
 fn start_label(survey: Survey) -> Str {
   if survey.is_blank() { return "Start the survey" }
-  if survey.latest().is_finished() { "See your own findings" } else { "Continue your survey" }
+  if survey.latest().has_every_reading() { "See your own findings" } else { "Continue your survey" }
 }
 
 fn start() {
