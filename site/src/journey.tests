@@ -2,7 +2,7 @@ import json
 import random
 import test_tabs { BrowserTab, css, wait }
 import ./pixels { Pixels }
-import ./slope { Slope }
+import ./slope { Slope, directed }
 import ./helpers {
   open_survey, open_saved, doubtful_readings, let_roll, play_stretch, sample_readings, survey_of,
   release_at, round_after, saved_text, set_slope, shows_plumb, shows_track, shows_wagon,
@@ -646,6 +646,35 @@ test "another tab's new survey has its own slip" {
   tab.store(:local, "survey", saved_text(Survey(8)))
   release_at(tab, Round(8), 0, 40)
   expect tab.is_visible(slip)
+}
+
+const slip_refused = "That slip couldn’t be saved, so the reading stays."
+
+test "a slip is refused while the browser won't drop its reading from the save" {
+  saved = each(2, 7)
+  tab = open_saved(survey_after(saved))
+  release_at(tab, round_after(0), saved, 40)
+  tab.set_storage_full(true)
+  tab.click(slip)
+  expect tab.is_visible("The wagon rolls right.") and misses(tab)[saved] == "4.0° right"
+  expect tab.is_visible(slip_refused)
+
+  tab.set_storage_full(false)
+  wait(1s)
+  tab.click(slip)
+  expect tab.is_visible("Make it look level.") and not tab.is_visible(slip_refused)
+  tab.reload()
+  expect tab.is_visible("Stretch {saved + 1} of 8") and misses(tab).size == saved
+}
+
+test "a reading that was never saved can be taken back while nothing can be saved" {
+  saved = each(2, 7)
+  tab = open_saved(survey_after(saved))
+  tab.set_storage_full(true)
+  release_at(tab, round_after(0), saved, 40)
+  tab.click(slip)
+  expect tab.is_visible("Make it look level.") and misses(tab).size == saved
+  expect not tab.is_visible(slip_refused)
 }
 
 // What can happen between one tab, another that shares its storage, and the storage itself.
