@@ -2,7 +2,7 @@ import json
 import random
 import test_tabs { BrowserTab, css, wait }
 import ./pixels { Pixels }
-import ./slope { Slope, directed }
+import ./slope { Slope }
 import ./helpers {
   open_survey, open_saved, doubtful_readings, let_roll, play_stretch, sample_readings, survey_of,
   release_at, round_after, saved_text, set_slope, shows_plumb, shows_track, shows_wagon,
@@ -914,4 +914,46 @@ test "whatever two tabs release, take back and reload, a round gives one slip an
   }
 
   expect not slipped_rounds.is_empty()
+}
+
+// The first round's readings as a tab words them, in its progress circles or for its ring.
+fn readings_in(tab: BrowserTab) -> Text {
+  if is_at_findings(tab) { tab.name_of(css("canvas")) } else { misses(tab).join(", ") }
+}
+
+test "whichever saves the browser refuses, a slip that was taken back never counts" {
+  set_time_limit(120s)
+  saved = each(6, 7)
+  playing = open_saved(survey_after(saved))
+  other = helpers.open_page()
+  playing.set_storage_full(each(false, true))
+  release_at(playing, round_after(0), saved, 40)
+
+  (meanwhile, is_refused) = each(
+    ("waits", false),
+    ("goes on", false),
+    ("goes on", true),
+    ("reloads", false),
+    ("reloads", true),
+  )
+  other.set_storage_full(is_refused)
+  match meanwhile {
+    "goes on" => take_reading(other)
+    "reloads" => other.reload()
+    else => {}
+  }
+
+  // No other reading is 4° right.
+  for is_full in [true, false] {
+    if not playing.is_visible(slip) { break }
+    must_stay = is_full and all_slopes(saved_survey(playing)).has(40)
+    playing.set_storage_full(is_full)
+    playing.click(slip)
+    wait(1s)
+    expect playing.is_visible("The wagon rolls right.") == must_stay
+    if not must_stay {
+      expect not all_slopes(saved_survey(playing)).has(40)
+      expect [playing, other].all(tab => not readings_in(tab).contains("4.0° right"))
+    }
+  }
 }
