@@ -45,6 +45,7 @@ These must always hold.
 
 - With the verdict comes a button, "That was a slip". It's not the main one, and doesn't take the focus. It stands in the place of the buttons that tip the track, which are locked by then.
 - It drops the reading that the verdict is about, from the save too, and the stretch begins again just as it first did.
+- If that reading is in the save and the browser won't drop it, the slip is refused. The verdict stays, the slip is still unused, and the page says "That slip couldn’t be saved, so the reading stays." until the slip is taken or no longer offered. A reading that was never saved can always be taken back.
 - Each round allows one. A new round or a new survey has its own, and so does a round that was saved before there were slips.
 - Once the player has left a verdict, by a button or a reload, its reading stays. So it does once another tab has played on. Only the tab that released the wagon shows the verdict.
 - After a slip on a survey's very first stretch there's no reading, so a reload shows the first screen. The survey is the same one, and its slip stays used.
@@ -85,7 +86,7 @@ So someone who adds rounds until the warning goes gets a false winner one time i
 - A save with more than five rounds, or with an unfinished round before its last, can't be read.
 - If the saved survey can't be read, the first screen says so, under a friend's link too, until a new reading is saved. That save first sets the damaged one aside, under the key `survey.unread`. There's no notice if nothing was saved, or if the browser has no storage. A JSON object with no survey in it, such as `{}`, counts as nothing saved.
 - When two tabs disagree, the last save wins. So if two tabs release on the same stretch within a few milliseconds, the earlier reading of that stretch goes. A tab that couldn't save its readings also gives them up once another tab saves.
-- If a reading was saved, its slip takes less room, so storage that's merely full still takes it. If a slip can't be saved, a reload finds it unused, and a reload or another tab's save brings back any reading that was saved.
+- If a reading was saved, its slip takes less room, so storage that's merely full still takes it. If neither the reading nor its slip could be saved, a reload finds the slip unused.
 - A tab remembers that a round's slip is used even if another tab's save doesn't, as when that tab still has the page from before there were slips. Its next save puts that right, but a reload before then finds the slip unused.
 - A tab that was frozen catches up as it comes back into view.
 - The R key needs a Latin keyboard layout. On any other, use the button.

@@ -62,20 +62,20 @@ fn stored_survey() -> Survey? {
   Survey.from_rounds([try saved.survey] + saved.later_rounds)
 }
 
-fn save() {
-  rounds = @play.survey.rounds
+fn save(latest: Survey) {
+  rounds = latest.rounds
   @slot.set(Saved { survey: rounds[0], later_rounds: rounds[1..] })
   @last_seen = stored_survey()
 }
 
 pub fn resume() {
-  claim before save() { follow_other_tab called }
+  claim before save(_) { follow_other_tab called }
 
   // Another tab may have taken back the reading that this would finish the round with.
   follow_other_tab()
   before = @play.survey
   @play.resume()
-  if @play.survey != before { save() }
+  if @play.survey != before { save(@play.survey) }
 }
 
 pub fn show_findings() {
@@ -89,40 +89,49 @@ pub fn visit_hill() { @play.visit_hill() }
 // The player has only agreed to give up the survey that they were asked about. This returns false
 // if another tab has saved a different one since, which is kept.
 pub fn start_over(asked_about: Survey) -> Bool {
-  claim before save() { follow_other_tab called }
+  claim before save(_) { follow_other_tab called }
 
   follow_other_tab()
   if @play.survey != asked_about { return false }
   @play.adopt(new_survey())
-  save()
+  save(@play.survey)
   true
 }
 
 pub fn add_round() {
-  claim before save() { follow_other_tab called }
+  claim before save(_) { follow_other_tab called }
 
   // Another tab may already have added one.
   follow_other_tab()
-  if @play.add_round() { save() }
+  if @play.add_round() { save(@play.survey) }
 }
 
 pub fn tip(tenths: Int) { @play.tip(tenths) }
 
 // The reading is saved before the wagon moves, so a reload can't take back a bad one.
 pub fn release() {
-  claim before save() { follow_other_tab called }
+  claim before save(_) { follow_other_tab called }
 
   // A tab that was frozen hasn't heard of the readings that were saved meanwhile.
   follow_other_tab()
-  if @play.release() { save() }
+  if @play.release() { save(@play.survey) }
 }
 
-pub fn take_back() {
-  claim before save() { follow_other_tab called }
+// Returns false if the slip is refused because it couldn't be saved.
+pub fn take_back() -> Bool {
+  claim before save(_) { follow_other_tab called }
 
   // If another tab has played on, the verdict is over and its reading stays.
   follow_other_tab()
-  if @play.take_back() { save() }
+  var next = @play
+  if not next.take_back() { return true }
+  save(next.survey)
+
+  // A reload would bring back a reading that's still in the save.
+  reading = @play.survey.entries().last() else panic("a verdict has a reading")
+  if stored_survey() is some(stored) and stored.entries().has(reading) { return false }
+  @play = next
+  true
 }
 
 // Two tabs share one survey, so that neither saves over the other's readings. What another tab has

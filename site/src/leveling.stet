@@ -29,7 +29,7 @@ pub view Leveling() {
     </div>
     // The track is locked by now, so its buttons can lend their row, and nothing else has to move.
     if journey.play.can_take_back() {
-      <button on.click={journey.take_back()}>"That was a slip"</button>
+      <SlipButton/>
     } else {
       <div class="nudges">
         <Nudge side={:left} tenths={10}/>
@@ -95,6 +95,15 @@ view Track() {
       label="A red stretch of zigzag railway, among tilted ridges and leaning trees"
     />
   </div>
+}
+
+view SlipButton() {
+  var is_refused = false
+
+  if @is_refused {
+    <p class="alert warning" role="alert">"That slip couldn’t be saved, so the reading stays."</p>
+  }
+  <button on.click={@is_refused = not journey.take_back()}>"That was a slip"</button>
 }
 
 view Nudge(side: Side, tenths: Int) {

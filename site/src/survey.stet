@@ -8,6 +8,9 @@ pub const most_rounds = 5
 // The readings of each finished round, in the order of play.
 pub type Results = List<Readings> where 1 <= it.size <= most_rounds
 
+// One reading, and the stretch that it's of. A round is known by its seed.
+pub data Entry { seed: u32, stretch: Int, slope: Slope }
+
 pub type Survey { pub readonly rounds: List<Round> }
   claim 1 <= @rounds.size <= most_rounds
   // Only the latest round can be unfinished.
@@ -49,6 +52,14 @@ pub fn Survey.latest(self) -> read Round {
 }
 
 pub fn Survey.is_blank(self) -> Bool { @rounds[0].slopes.is_empty() }
+
+// Every reading so far, for comparing one copy of a survey with another.
+pub fn Survey.entries(self) -> List<Entry> {
+  @rounds.flat_map(round => {
+    taken = round.taken()
+    List.filled_by(taken.size, stretch => Entry { seed: round.seed, stretch, slope: taken[stretch] })
+  })
+}
 
 pub fn Survey.finished_count(self) -> Int {
   claim every i, round in @rounds { (i < result) == (round.slopes.size == scene_count) }
