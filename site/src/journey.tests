@@ -677,6 +677,34 @@ test "a reading that was never saved can be taken back while nothing can be save
   expect not tab.is_visible(slip_refused)
 }
 
+const finish_refused = "The browser wouldn’t save that, so this round isn’t finished yet."
+
+test "another tab can't finish a round without saving that, since its slip is still on offer" {
+  is_new = each(false, true)
+  playing = open_saved(survey_after(7))
+  waiting = helpers.open_page()
+  release_at(playing, round_after(7), 7, 80)
+  waiting.set_storage_full(true)
+  other = if is_new { helpers.open_page() } else { waiting }
+  if not is_new { other.click("See what sways you") }
+  expect playing.is_visible(slip) and not is_at_findings(other)
+  expect other.is_visible(finish_refused)
+
+  other.set_storage_full(false)
+  wait(1s)
+  other.click("See what sways you")
+  expect is_at_findings(other) and not playing.is_visible(slip)
+}
+
+test "leaving the last verdict finishes the round even if that can't be saved" {
+  way = each("reload", "Back to findings", "See what sways you")
+  tab = open_saved(survey_of([sample_readings], begun: seven_level))
+  release_at(tab, saved_survey(tab).latest(), 7, 80)
+  tab.set_storage_full(true)
+  if way == "reload" { tab.reload() } else { tab.click(way) }
+  expect tab.is_visible("Your findings, from 2 rounds") and not tab.is_visible(finish_refused)
+}
+
 // What can happen between one tab, another that shares its storage, and the storage itself.
 // To play is to take a reading, or to start over from the findings.
 type Step = play(is_full: Bool) | other_tab_saves(is_heard: Bool) | reload
