@@ -974,6 +974,9 @@ test "whichever saves the browser refuses, a slip that was taken back never coun
   // No other reading is 4° right.
   for is_full in [true, false] {
     if not playing.is_visible(slip) { break }
+
+    // An eighth reading doesn't count while it can be taken back.
+    expect not (is_at_findings(other) and readings_in(other).ends_with("4.0° right"))
     must_stay = is_full and all_slopes(saved_survey(playing)).has(40)
     playing.set_storage_full(is_full)
     playing.click(slip)
