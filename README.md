@@ -52,6 +52,7 @@ These must always hold.
 - A round is finished only once its eighth reading can no longer be taken back. Until then that reading is *pending*, and the round counts toward nothing in any tab. If the round's slip is already used, the eighth release finishes it.
 - Meanwhile, another tab on the findings or the hill stays as it was. One on that stretch says "Released in another tab.", has its track locked, and offers "See what sways you".
 - Leaving the verdict finishes the round, by a button or a reload. So does going on to that round's findings in another tab, as a newly opened one does. The verdict then stays, without its slip. "Back to findings" in another tab finishes nothing, and nor does opening a friend's link.
+- Another tab finishes the round only if it can save that, since the slip would otherwise still be on offer. If it can't, it says so and shows the eighth stretch. The tab that had the verdict needs no save, even after a reload.
 
 These must always hold, as far as the browser keeps what's saved (see Saving).
 

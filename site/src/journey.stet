@@ -1,6 +1,7 @@
 // The state of play, and how it's kept from one visit to the next and between tabs.
 import json { Json }
 import storage
+import widgets/toasts
 import ./frames { each_frame }
 import ./play { Play }
 import ./sharing
@@ -15,6 +16,9 @@ data Saved { survey: Round? = none, later_rounds: List<Round> = [] }
 Saved is Json
 
 const storage_key = "survey"
+
+// The tab that saves a pending reading notes its round's seed here, to know it after a reload.
+const verdict_key = "verdict"
 
 // The survey is never read from the slot. Once a save has failed, it holds on to that value and
 // stops hearing other tabs, so it can't say what's really stored.
@@ -62,10 +66,18 @@ fn stored_survey() -> Survey? {
   Survey.from_rounds([try saved.survey] + saved.later_rounds)
 }
 
-fn save(latest: Survey) {
-  rounds = latest.rounds
+fn save(changed: Survey) {
+  rounds = changed.rounds
   @slot.set(Saved { survey: rounds[0], later_rounds: rounds[1..] })
   @last_seen = stored_survey()
+  if changed.latest().pending is not none {
+    _ = Storage.set(:session, verdict_key, "{changed.latest().seed}")
+  }
+}
+
+// If so, no other tab can take back the pending reading.
+fn is_own_verdict() -> Bool {
+  @play.is_judging() or Storage.get(:session, verdict_key) == "{@play.survey.latest().seed}"
 }
 
 pub fn resume() {
@@ -73,9 +85,22 @@ pub fn resume() {
 
   // Another tab may have taken back the reading that this would finish the round with.
   follow_other_tab()
-  before = @play.survey
-  @play.resume()
-  if @play.survey != before { save(@play.survey) }
+  var next = @play
+  next.resume()
+  if next.survey != @play.survey {
+    save(next.survey)
+
+    // The tab with the verdict goes on offering its slip until it hears that the round is finished.
+    if @slot.has_failed and not is_own_verdict() {
+      toasts.show(
+        "The browser wouldn’t save that, so this round isn’t finished yet.",
+        kind: :warning,
+      )
+      return @play.rejoin()
+    }
+  }
+
+  @play = next
 }
 
 pub fn show_findings() {
