@@ -294,6 +294,46 @@ test "a tab whose save failed still follows another, and replaces none of its re
   expect tab.is_visible("Stretch 8 of 8") and tab.is_disabled("Release the wagon")
 }
 
+const readings_gone =
+  "Another tab has saved this survey, so the readings that couldn’t be saved here are gone."
+
+const dismiss_warning = css("[data-kind=warning] button")
+
+test "a tab that gives up readings which it couldn't save says so, until that's dismissed" {
+  set_time_limit(120s)
+  round = round_after(8)
+  first = open_saved(survey_after(2))
+  second = helpers.open_page()
+  first.set_storage_full(true)
+  for stretch in 2..8 { play_stretch(first, round, stretch, round.slopes[stretch]) }
+  first.set_storage_full(false)
+  expect first.is_visible("Tree trunks sway you most.")
+
+  release_at(second, round, 2, 5)
+  expect first.is_visible("Stretch 4 of 8")
+  expect misses(first) == ["2.7° right", "0.3° left", "0.5° right"]
+  wait(1m)
+  expect first.is_visible(readings_gone) and not second.is_visible(readings_gone)
+  first.click(dismiss_warning)
+  wait(1s)
+  expect not first.is_visible(readings_gone)
+}
+
+test "a tab that has lost no reading to a failed save catches up without a word" {
+  how = each("saved later", "taken back", "the same in both tabs", "storage cleared")
+  round = round_after(8)
+  tab = open_saved(survey_after(2))
+  tab.set_storage_full(how != "storage cleared")
+  release_at(tab, round, 2, if how == "the same in both tabs" { 11 } else { 40 })
+  tab.click(if how == "taken back" { slip } else { "Next stretch" })
+  tab.set_storage_full(false)
+  if how == "saved later" { take_reading(tab) }
+  if how == "storage cleared" { tab.store(:local, "survey", none) }
+
+  tab.store(:local, "survey", saved_text(survey_after(6)))
+  expect tab.is_visible("Stretch 7 of 8") and not tab.is_visible(readings_gone)
+}
+
 test "starting over replaces only the survey that the player was asked about" {
   (stretches, goal) = each((5, "Stretch 6 of 8"), (8, "Nothing sways you."))
   is_heard = each(true, false)
