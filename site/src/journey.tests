@@ -811,13 +811,23 @@ fn confirm_new_survey(tab: BrowserTab) {
   tab.click("Start over")
 }
 
-test "whatever two tabs and their storage do, no saved reading is lost unasked" {
+// Whether the tab says that it has given up readings, which this then dismisses.
+fn has_told_of_loss(tab: BrowserTab) -> Bool {
+  if not tab.is_visible(readings_gone) { return false }
+  tab.click(dismiss_warning)
+  wait(1s)
+  true
+}
+
+test "whatever two tabs and their storage do, no reading is lost unasked and untold" {
   set_time_limit(120s)
   tab = open_saved(survey_after(6))
   var has_missed_a_save = false
   var given_up: Survey? = none
+  var has_unsaved = false
   for step in drawn_steps(each(1, 2, 3, 4, 5, 6)) {
     earlier = saved_survey(tab)
+    var has_lost = false
     match step {
       :play(is_full) => {
         is_starting_over = is_at_findings(tab)
@@ -832,21 +842,26 @@ test "whatever two tabs and their storage do, no saved reading is lost unasked" 
           == if has_missed_a_save { all_slopes(earlier).size } else { goal }
         expect is_full or all_slopes(saved_survey(tab)).size == readings_shown(tab)
         expect given_up == earlier or has_readings_of(saved_survey(tab), earlier)
+        has_lost = has_unsaved and has_missed_a_save
+        has_unsaved = is_full and not has_missed_a_save and not is_starting_over
         has_missed_a_save = false
       }
       :other_tab_saves(is_heard) => {
         tab.store(:local, "survey", saved_text(played_on(earlier)), is_heard: is_heard)
         expect not is_heard or readings_shown(tab) == all_slopes(saved_survey(tab)).size
         has_missed_a_save = not is_heard
+        if is_heard { (has_lost, has_unsaved) = (has_unsaved, false) }
       }
       :reload => {
         tab.reload()
         if earlier.is_blank() { tab.click("Start the survey") }
         expect saved_survey(tab) == earlier and readings_shown(tab) == all_slopes(earlier).size
         has_missed_a_save = false
-        given_up = none
+        (given_up, has_unsaved) = (none, false)
       }
     }
+
+    expect has_told_of_loss(tab) == has_lost
   }
 }
 
@@ -880,9 +895,11 @@ test "whatever two tabs and their storage do over five rounds, no saved reading 
   var rng = random.new(seed + 100)
   tab = open_saved(survey_of([doubtful_readings]))
   var mine = reached(saved_survey(tab)), is_reading = true, has_missed_a_save = false
+  var has_unsaved = false
   for step in drawn_steps(seed) {
     earlier = saved_survey(tab)
     var stored = reached(earlier)
+    had_missed_a_save = has_missed_a_save
     match step {
       :play(_) if mine.readings == 40 => {}
       :play(_) if is_reading and not mine.is_between_rounds() => {
@@ -899,6 +916,7 @@ test "whatever two tabs and their storage do over five rounds, no saved reading 
         if is_reading and mine.is_between_rounds() and mine.rounds < 5 { mine.rounds += 1 }
         if not is_reading and not has_missed_a_save { mine.readings += 1 }
         if mine != from and not is_full { stored = mine }
+        if not had_missed_a_save { has_unsaved = mine.readings > stored.readings }
         (is_reading, has_missed_a_save) = (mine.is_between_rounds(), false)
       }
       :other_tab_saves(_) if stored.readings == 40 => {}
@@ -913,8 +931,14 @@ test "whatever two tabs and their storage do over five rounds, no saved reading 
       :reload => {
         tab.reload()
         (mine, is_reading, has_missed_a_save) = (stored, stored.is_between_rounds(), false)
+        has_unsaved = false
       }
     }
+
+    has_caught_up = not has_missed_a_save
+      and (had_missed_a_save or step is :other_tab_saves(_) and stored != reached(earlier))
+    expect has_told_of_loss(tab) == (has_caught_up and has_unsaved)
+    if has_caught_up { has_unsaved = false }
 
     if not is_reading and rng.below(4) == 0 {
       tab.click("Back to findings")
