@@ -86,7 +86,8 @@ So someone who adds rounds until the warning goes gets a false winner one time i
 - A tab that shows the findings or the hill stays there while another plays a round. When that round is finished, it shows the new findings.
 - A save with more than five rounds, or with an unfinished round before its last, can't be read.
 - If the saved survey can't be read, the first screen says so, under a friend's link too, until a new reading is saved. That save first sets the damaged one aside, under the key `survey.unread`. There's no notice if nothing was saved, or if the browser has no storage. A JSON object with no survey in it, such as `{}`, counts as nothing saved.
-- When two tabs disagree, the last save wins. So if two tabs release on the same stretch within a few milliseconds, the earlier reading of that stretch goes. A tab that couldn't save its readings also gives them up once another tab saves.
+- When two tabs disagree, the last save wins. So if two tabs release on the same stretch within a few milliseconds, the earlier reading of that stretch goes.
+- A tab that couldn't save its readings gives them up once another tab saves. It then says "Another tab has saved this survey, so the readings that couldn’t be saved here are gone.", until that's dismissed. A catch-up that loses no such reading says nothing. Reloading or closing the tab loses them too, and the only word of that is the notice that a save failed.
 - If a reading was saved, its slip takes less room, so storage that's merely full still takes it. If neither the reading nor its slip could be saved, a reload finds the slip unused.
 - A tab remembers that a round's slip is used even if another tab's save doesn't, as when that tab still has the page from before there were slips. Its next save puts that right, but a reload before then finds the slip unused.
 - A tab that was frozen catches up as it comes back into view.

@@ -25,11 +25,12 @@ const verdict_key = "verdict"
 live slot = storage.slot(storage_key, Saved {})
 live other_tabs = storage.watch(storage_key, on.outside_change: follow_other_tab())
 
-// What was stored when this tab last looked. Anything else there is another tab's doing.
-var last_seen = stored_survey()
+// The survey that this tab began with, or last read or saved. Any other in storage is another tab's
+// doing, and any other reading in this tab is one that couldn't be saved.
+var last_seen = stored_survey() else new_survey()
 
 // Play goes on from this copy, even in a browser that can't save it.
-pub var play = Play(@last_seen else new_survey())
+pub var play = Play(@last_seen)
 
 pub live survey = @play.survey
 pub live screen = @play.screen
@@ -69,7 +70,7 @@ fn stored_survey() -> Survey? {
 fn save(changed: Survey) {
   rounds = changed.rounds
   @slot.set(Saved { survey: rounds[0], later_rounds: rounds[1..] })
-  @last_seen = stored_survey()
+  if not @slot.has_failed { @last_seen = changed }
   if changed.latest().pending is not none {
     _ = Storage.set(:session, verdict_key, "{changed.latest().seed}")
   }
@@ -162,10 +163,17 @@ pub fn take_back() -> Bool {
 // Two tabs share one survey, so that neither saves over the other's readings. What another tab has
 // saved wins over any readings that this one couldn't save.
 fn follow_other_tab() {
-  stored = stored_survey()
-  if stored == @last_seen { return }
-  @last_seen = stored
-  var other = stored else return
+  var other = stored_survey() else return
+  if other == @last_seen { return }
+  saved = @last_seen.entries() + other.entries()
+  @last_seen = other
+  if @play.survey.entries().any(reading => not saved.has(reading)) {
+    toasts.show(
+      "Another tab has saved this survey, so the readings that couldn’t be saved here are gone.",
+      kind: :warning,
+      duration: 0s,
+    )
+  }
 
   // The other tab may not know of this one's slip, if that couldn't be saved or its page is older.
   other.keep_used_slip(@play.survey)
