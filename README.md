@@ -84,8 +84,9 @@ So someone who adds rounds until the warning goes gets a false winner one time i
 - A survey that was saved before there were rounds opens as round 1, and a round that an older page saved with eight readings is finished. A round is saved as it's added, and a reload goes to an unfinished round's next stretch.
 - Tabs share all the rounds. "Add a round" in a tab that has fallen behind first catches up, so it never replaces readings, or opens a second unfinished round or a sixth. If the other tab has finished its round, this adds the next.
 - A tab that shows the findings or the hill stays there while another plays a round. When that round is finished, it shows the new findings.
-- A save with more than five rounds, or with an unfinished round before its last, can't be read.
-- If the saved survey can't be read, the first screen says so, under a friend's link too, until a new reading is saved. That save first sets the damaged one aside, under the key `survey.unread`. There's no notice if nothing was saved, or if the browser has no storage. A JSON object with no survey in it, such as `{}`, counts as nothing saved.
+- A save with more than five rounds, or with an unfinished round before its last, can't be read whole.
+- A save that can't be read whole keeps its rounds from the first on, so long as each is readable and finished, and five at most. The page opens on their findings, and every screen says "Part of your saved survey couldn’t be read, so it now ends after round 4.", with that round's number, until a save works in any tab. That save first sets the damaged one aside, under the key `survey.unread`. A tab that had already read those rounds keeps all that it has, and gives no notice.
+- If no round can be kept, or the text isn't JSON, as when it's cut short, the first screen says that the survey couldn't be read, under a friend's link too, until a new reading is saved. That save sets the damaged one aside too. There's no notice if nothing was saved, or if the browser has no storage. A JSON object with no survey in it, such as `{}`, counts as nothing saved.
 - When two tabs disagree, the last save wins. So if two tabs release on the same stretch within a few milliseconds, the earlier reading of that stretch goes.
 - A tab that couldn't save its readings gives them up once another tab saves. It then says "Another tab has saved this survey, so the readings that couldn’t be saved here are gone.", until that's dismissed. A catch-up that loses no such reading says nothing. Reloading or closing the tab loses them too, and the only word of that is the notice that a save failed.
 - If a reading was saved, its slip takes less room, so storage that's merely full still takes it. If neither the reading nor its slip could be saved, a reload finds the slip unused.

@@ -1,8 +1,9 @@
-// Saves that can be read only in part.
 import json
 import test_tabs { BrowserTab, css }
-import ./helpers { open_stored, sample_readings, saved_text, survey_of }
-import ./round { Round }
+import ./helpers {
+  open_page, open_saved, open_stored, round_after, sample_readings, saved_rounds, saved_text,
+  survey_after, survey_of,
+}
 import ./slope { Slope }
 
 with test_tabs
@@ -49,6 +50,57 @@ test "a bad reading costs its round and the later ones, and in round 1 the whole
     expect tab.is_visible("Your findings") and ends_after(tab, 1)
     expect tab.texts(css(".pulls b")) == ["0.3° along", "1.2° along", "0.5° against"]
   }
+}
+
+test "a save with six rounds keeps five, and one with an unfinished round keeps those before it" {
+  (sizes, kept): (List<Int>, Int) =
+    each(([8, 8, 8, 8, 8, 8], 5), ([8, 8, 8, 8, 8, 0], 5), ([8, 7, 3], 1))
+  damaged = saved_rounds(sizes.map(stretches => round_after(stretches)))
+  tab = open_stored(damaged)
+  expect ends_after(tab, kept) and tab.is_visible("Your survey is complete.") == (kept == 5)
+  tab.click("Survey again")
+  tab.click("Start over")
+  expect tab.is_visible("Stretch 1 of 8") and has_no_notice(tab)
+  expect tab.stored(:local, "survey.unread") == damaged
+}
+
+test "later rounds that aren't rounds at all leave the first, but a text that's cut short leaves none" {
+  first = json.encode(round_after(8))
+  later = each("5", "\{}", "[null]", "[[]]", "[\{}]")
+  expect readable_part("\{\"survey\":{first},\"later_rounds\":{later}}") == survey_after(8)
+  whole = bad_fifth_round()
+  expect every size in 0..whole.size { readable_part(whole.first_bytes(size)) is none }
+}
+
+test "the notice shows under a friend's link too, and goes when another tab saves" {
+  playing = open_stored(bad_fifth_round())
+  visiting = open_page(address: "/?hill=3_12_-5_7")
+  expect visiting.is_visible("See your own findings") and ends_after(visiting, 4)
+  playing.click("Survey again")
+  playing.click("Start over")
+  expect has_no_notice(visiting) and visiting.count(css("[data-kind=warning]")) == 0
+}
+
+test "the notice outlasts a save that's refused" {
+  tab = open_stored(bad_fifth_round())
+  tab.set_storage_full(true)
+  tab.click("Add a round")
+  expect tab.is_visible("Round 5, stretch 1 of 8") and ends_after(tab, 4)
+  expect tab.stored(:local, "survey") == bad_fifth_round()
+}
+
+test "a tab that read the save before it was damaged keeps all of it" {
+  tab = open_saved(survey_of(List.filled(4, sample_readings), begun: [5, 80]))
+  tab.store(:local, "survey", bad_fifth_round())
+  expect tab.is_visible("Round 5, stretch 3 of 8") and has_no_notice(tab)
+}
+
+test "a tab that has fallen behind a damaged save doesn't save over its good rounds" {
+  tab = open_saved(survey_of([sample_readings]))
+  tab.store(:local, "survey", bad_fifth_round(), is_heard: each(true, false))
+  tab.click("Add a round")
+  expect tab.is_visible("Round 5, stretch 1 of 8")
+  expect tab.stored(:local, "survey.unread") == bad_fifth_round()
 }
 
 // Each of these spoils a finished round's text, which ends with a reading of 80.

@@ -1,6 +1,7 @@
 // The screen that tells the player what the survey found.
 import widgets/dialog
 import widgets/toasts
+import ./damage_notice { DamageNotice }
 import ./eye { Eye, average_miss, margin, measure }
 import ./journey
 import ./round_list { RoundList }
@@ -32,6 +33,7 @@ pub view Findings(results: Results) {
     />
   </div>
   <div class="panel">
+    <DamageNotice/>
     <p class="eyebrow">
       {
         if results.size == 1 {

@@ -2,6 +2,7 @@
 import json { Json }
 import storage
 import widgets/toasts
+import ./damage { readable_part }
 import ./frames { each_frame }
 import ./play { Play }
 import ./sharing
@@ -27,7 +28,10 @@ live other_tabs = storage.watch(storage_key, on.outside_change: follow_other_tab
 
 // The survey that this tab began with, or last read or saved. Any other in storage is another tab's
 // doing, and any other reading in this tab is one that couldn't be saved.
-var last_seen = stored_survey() else new_survey()
+var last_seen = stored_survey() else stored_part() else new_survey()
+
+// How many rounds this tab took from a damaged save, until that's replaced.
+pub var rounds_kept = stored_part()?.rounds.size
 
 // Play goes on from this copy, even in a browser that can't save it.
 pub var play = Play(@last_seen)
@@ -67,10 +71,20 @@ fn stored_survey() -> Survey? {
   Survey.from_rounds([try saved.survey] + saved.later_rounds)
 }
 
+// This is none unless the save is damaged.
+fn stored_part() -> Survey? {
+  if stored_survey() is not none { return none }
+  readable_part(try Storage.get(:local, storage_key))
+}
+
 fn save(changed: Survey) {
   rounds = changed.rounds
   @slot.set(Saved { survey: rounds[0], later_rounds: rounds[1..] })
-  if not @slot.has_failed { @last_seen = changed }
+  if not @slot.has_failed {
+    @last_seen = changed
+    @rounds_kept = none
+  }
+
   if changed.latest().pending is not none {
     _ = Storage.set(:session, verdict_key, "{changed.latest().seed}")
   }
@@ -163,9 +177,14 @@ pub fn take_back() -> Bool {
 // Two tabs share one survey, so that neither saves over the other's readings. What another tab has
 // saved wins over any readings that this one couldn't save.
 fn follow_other_tab() {
-  var other = stored_survey() else return
+  (part, seen) = (stored_part(), @last_seen.entries())
+  var other = stored_survey() else copy part else return
+
+  // A tab that read those rounds before the save was damaged has lost nothing.
+  if part is not none and other.entries().all(reading => seen.has(reading)) { return }
+  @rounds_kept = part?.rounds.size
   if other == @last_seen { return }
-  saved = @last_seen.entries() + other.entries()
+  saved = seen + other.entries()
   @last_seen = other
   if @play.survey.entries().any(reading => not saved.has(reading)) {
     toasts.show(

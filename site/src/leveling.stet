@@ -1,5 +1,6 @@
 // The screen on which the player levels a stretch.
 import icons { Icon }
+import ./damage_notice { DamageNotice }
 import ./grip { Grip }
 import ./journey
 import ./keys { KeyHints }
@@ -12,6 +13,7 @@ import ./wording
 pub view Leveling() {
   <Track/>
   <div class="panel">
+    <DamageNotice/>
     <Progress/>
     <div class="message" role="status">
       if journey.attempt.has_verdict() {

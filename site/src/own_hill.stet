@@ -1,4 +1,5 @@
 // The screen with the player's own hill, which they can take apart to see how it works.
+import ./damage_notice { DamageNotice }
 import ./eye { margin, measure }
 import ./hill { hill_for, stock_hill }
 import ./hillside { Hillside }
@@ -22,6 +23,7 @@ pub view OwnHill(results: Results) {
 
   <Hillside hill={@hill} ride={edit @ride}/>
   <div class="panel">
+    <DamageNotice/>
     <p class="eyebrow">"Your hill"</p>
     <div class="message tall" role="status">
       if @ride.has_plumb {

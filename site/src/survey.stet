@@ -39,6 +39,27 @@ pub fn Survey.from_rounds(take rounds: List<Round>) -> Survey? {
   Survey { rounds }
 }
 
+// Keeps the rounds from the first on, so long as each was read and is finished, and five at most.
+pub fn Survey.from_first_finished(rounds: [Round?]) -> Survey? {
+  spec kept = if result is some(survey) { survey.rounds.size } else { 0 }
+  claim kept <= rounds.size
+  claim if result is some(survey) {
+    every i, round in survey.rounds { rounds[i] == round and round.slopes.size == 8 }
+  }
+
+  // No round is given up that could have been kept.
+  claim if kept < 5 and rounds.get(kept) is some(some(next)) { next.slopes.size < 8 }
+
+  var finished = List<Round>()
+  for found in rounds {
+    round = found else break
+    if not round.is_finished() or finished.size == most_rounds { break }
+    finished.push(round)
+  }
+
+  Survey.from_rounds(finished)
+}
+
 // Whether this is the same survey, with all the readings that it had then and perhaps more.
 pub spec fn Survey.continues(self, earlier: Survey) -> Bool {
   @rounds.size >= earlier.rounds.size

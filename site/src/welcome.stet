@@ -1,4 +1,5 @@
 // The first screen, which shows the illusion before it explains anything.
+import ./damage_notice { DamageNotice }
 import ./hill { stock_hill }
 import ./hillside { Hillside }
 import ./journey
@@ -65,6 +66,7 @@ pub view Welcome() {
         "Your saved survey couldn’t be read, so you’ll be starting a new one."
       </p>
     }
+    <DamageNotice/>
     <button id="start" class="primary" on.click={start()}>{start_label(journey.survey)}</button>
     <p class="hint">
       "Level {scene_count} stretches of railway by eye. You’ll learn whether ridges, trees or tracks fool you most, and get a hill of your own where wagons seem to climb."

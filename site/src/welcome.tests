@@ -61,8 +61,8 @@ test "a save that's empty, cut short or against the survey's rules is unreadable
   expect has_notice(open_stored(each("", whole.first_bytes(40), whole.replace("[27,", "[81,"))))
 }
 
-test "a save with six rounds, or an unfinished round before its last, is unreadable" {
-  sizes: List<Int> = each([8, 8, 8, 8, 8, 8], [8, 8, 8, 8, 8, 0], [7, 8], [7, 0], [8, 7, 3])
+test "a save whose first round is unfinished, and isn't its last, is unreadable" {
+  sizes: List<Int> = each([7, 8], [7, 0])
   damaged = saved_rounds(sizes.map(stretches => round_after(stretches)))
   tab = open_stored(damaged)
   expect has_notice(tab)
