@@ -48,6 +48,6 @@ view Page() {
       else => <Leveling key={journey.stretch}/>
     }
     <dialog.ConfirmDialog/>
-    <toasts.ToastList/>
+    <toasts.ToastList class="toasts"/>
   </main>
 }

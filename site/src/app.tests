@@ -1,5 +1,7 @@
 import test_tabs { BrowserTab, css, wait }
-import ./helpers { let_roll, open_page, open_saved, survey_after, survey_of, with_slip_used }
+import ./helpers {
+  let_roll, open_page, open_saved, saved_text, survey_after, survey_of, with_slip_used,
+}
 import ./play { Screen }
 import ./round { Readings }
 
@@ -37,6 +39,28 @@ test "the slip is in sight with its verdict, and moves no other button" {
   expect tab.bounding_boxes(css(".primary, .primary ~ button")) == others
   expect not tab.overflows_horizontally(css("html"))
   expect width != 1280 or is_in_window(tab, css("main"), height)
+}
+
+test "the notice of a failed save covers neither a refused slip's notice nor one of lost readings" {
+  (width, height) = each((1280, 800), (320, 720), (390, 664), (844, 390))
+  tab = open_saved(survey_after(2))
+  tab.resize(width, height)
+  tab.press("left")
+  let_roll(tab)
+  tab.set_storage_full(true)
+  tab.click("That was a slip")
+  failed = tab.bounding_box(css("[role=alert]", showing: "on this device"))
+  expect is_in_window(tab, css(".alert"), height)
+  expect not tab.bounding_box(css(".alert")).overlaps(failed)
+
+  tab.press_in("Next stretch", "enter")
+  tab.press("left")
+  tab.press("r")
+  tab.store(:local, "survey", saved_text(survey_after(5)))
+  wait(1s)
+  expect is_in_window(tab, css("[data-kind=warning]"), height)
+  expect not tab.bounding_box(css("[data-kind=warning]")).overlaps(failed)
+  expect not tab.overflows_horizontally(css("html"))
 }
 
 test "the findings and the hill fit a narrow phone, and the hill opens at its view" {
