@@ -119,7 +119,8 @@ pub fn resume() {
 }
 
 pub fn show_findings() {
-  // Leaving a verdict may finish its round.
+  // Leaving a verdict may finish its round, unless another tab has played on.
+  follow_other_tab()
   if @play.is_judging() { resume() }
   @play.show_findings()
 }

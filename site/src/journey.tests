@@ -615,6 +615,16 @@ test "a tab that missed a slip doesn't finish the round with it" {
   expect tab.is_visible("Make it look level.") and saved_survey(tab) == slipped
 }
 
+test "going back from an earlier verdict doesn't finish another tab's round" {
+  tab = open_saved(survey_of([sample_readings], begun: seven_level[..6]))
+  release_at(tab, saved_survey(tab).latest(), 6, 0)
+  var newer = saved_survey(tab)
+  newer.record(7, 80)
+  tab.store(:local, "survey", saved_text(newer), is_heard: false)
+  tab.click("Back to findings")
+  expect tab.is_visible("Continue round 2") and saved_survey(tab) == newer
+}
+
 test "a tab that missed a finished round doesn't take back its last reading" {
   tab = open_saved(survey_after(7))
   release_at(tab, round_after(7), 7, 21)
@@ -935,15 +945,16 @@ test "whatever two tabs and their storage do over five rounds, no saved reading 
       }
     }
 
+    if not is_reading and rng.below(4) == 0 {
+      tab.click("Back to findings")
+      if has_missed_a_save { mine = stored }
+      (is_reading, has_missed_a_save) = (true, false)
+    }
+
     has_caught_up = not has_missed_a_save
       and (had_missed_a_save or step is :other_tab_saves(_) and stored != reached(earlier))
     expect has_told_of_loss(tab) == (has_caught_up and has_unsaved)
     if has_caught_up { has_unsaved = false }
-
-    if not is_reading and rng.below(4) == 0 {
-      tab.click("Back to findings")
-      is_reading = true
-    }
 
     expect tab.is_visible(mine.label(is_reading)) and reached(saved_survey(tab)) == stored
     expect has_readings_of(saved_survey(tab), earlier)
