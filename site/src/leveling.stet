@@ -103,7 +103,9 @@ view SlipButton() {
   var is_refused = false
 
   if @is_refused {
-    <p class="alert warning refusal" role="alert">"That slip couldn’t be saved, so the reading stays."</p>
+    <p class="alert warning refusal" role="alert">
+      "That slip couldn’t be saved, so the reading stays."
+    </p>
   }
   <button on.click={@is_refused = not journey.take_back()}>"That was a slip"</button>
 }

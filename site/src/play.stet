@@ -71,7 +71,9 @@ pub fn Play.resume(edit self) {
     @survey.has_finished(old @survey)
   }
 
-  claim not @is_judging() and not @is_waiting()
+  claim if @screen == :leveling {
+    not @attempt.is_touched and not @is_locked() and @attempt.slope * @scene().start.sign >= 30
+  }
 
   var survey = @survey
   survey.finish_round()
@@ -129,7 +131,7 @@ pub fn Play.visit_hill(edit self) {
 pub fn Play.adopt(edit self, survey: Survey) {
   claim @survey == survey
 
-  // A track that was leveled under one scene is never carried into another.
+  // Apart from a verdict that stays, a track that was leveled is never carried into another survey.
   claim if old @is_judging() and survey.has_finished(old @survey) {
     self == Play { ..old self, survey } and not @can_take_back()
   } else {

@@ -78,7 +78,11 @@ pub fn Survey.is_blank(self) -> Bool { @rounds[0].slopes.is_empty() }
 pub fn Survey.entries(self) -> List<Entry> {
   @rounds.flat_map(round => {
     taken = round.taken()
-    List.filled_by(taken.size, stretch => Entry { seed: round.seed, stretch, slope: taken[stretch] })
+    List.filled_by(taken.size, stretch => Entry {
+      seed: round.seed,
+      stretch,
+      slope: taken[stretch],
+    })
   })
 }
 
