@@ -12,10 +12,15 @@ Your survey is kept in your browser, and nothing is sent anywhere. A link to you
 
 It's written in Stet, whose pages are experimental. It has only been tried in Chromium. These commands need Node 22.15 or later, and the tests need Chromium too.
 
-    stet run --watch    # serves it at http://127.0.0.1:8080
-    stet test           # runs the tests
-    stet prove          # proves the claims
-    stet release        # writes the site to site/dist
+    stet run --watch     # serves it at http://127.0.0.1:8080
+    stet test            # runs the tests
+    stet test --scripts  # also restarts Chromium's graphics, which needs Python 3
+    stet prove           # proves the claims
+    stet release         # writes the site to site/dist
+
+## A question for the owner
+
+Should a tab that can't save be kept from finishing a round while another tab has a verdict on an earlier stretch? Today it plays on, as it must when nothing can be saved, and its findings count the saved reading that the verdict is about. If the other tab then takes that slip, this one gives up its unsaved readings and those findings, and says so. A link that was copied in between keeps its numbers. To close that gap, every verdict would have to be saved, and other tabs would have to wait for it.
 
 ## How it measures
 
@@ -24,6 +29,8 @@ In every stretch, each of the three cues leans 15° to the left or to the right.
 Your hill leans each cue whichever way pulls you to one side, and leans the strongest a little further. Its track really falls to that side by a third of your total pull, so the other two thirds should look like a climb. If the pulls add up to less than 0.2°, no whole slope fits in the gap. The page then says so, and shows a stock hill.
 
 The progress circles give each miss with its side, and a level reading has none. The viaducts' piers sink into mist that leans with them, so it gives away neither level nor upright. The distant train keeps at least half a wagon's length from the wagons. On a very steep hill, that can take it out of the view.
+
+If the browser restarts its graphics, the picture comes back by itself, on every screen.
 
 Eight readings are few, and you see a verdict after each, so this is a toy and not an eye test. The findings say when they're in doubt.
 
@@ -57,7 +64,7 @@ These must always hold.
 These must always hold, as far as the browser keeps what's saved (see Saving).
 
 - Taking back a slip changes no other reading.
-- A slip that was taken back counts toward no figure, hill or link.
+- A slip that was taken back counts toward no figure, hill or link, in any tab.
 - A round gives one slip at most, whatever is reloaded or opened.
 
 ## When a finding is in doubt
@@ -87,30 +94,34 @@ So someone who adds rounds until the warning goes gets a false winner one time i
 - A save with more than five rounds, or with an unfinished round before its last, can't be read whole.
 - A save that can't be read whole keeps its rounds from the first on, so long as each is readable and finished, and five at most. The page opens on their findings, and every screen says "Part of your saved survey couldn’t be read, so it now ends after round 4.", with that round's number, until a save works in any tab. That save first sets the damaged one aside, under the key `survey.unread`. A tab that had already read those rounds keeps all that it has, and gives no notice.
 - If no round can be kept, or the text isn't JSON, as when it's cut short, the first screen says that the survey couldn't be read, under a friend's link too, until a new reading is saved. That save sets the damaged one aside too. There's no notice if nothing was saved, or if the browser has no storage. A JSON object with no survey in it, such as `{}`, counts as nothing saved.
-- When two tabs disagree, the last save wins. So if two tabs release on the same stretch within a few milliseconds, the earlier reading of that stretch goes.
-- A tab that couldn't save its readings gives them up once another tab saves. It then says "Another tab has saved this survey, so the readings that couldn’t be saved here are gone.", until that's dismissed. A catch-up that loses no such reading says nothing. Reloading or closing the tab loses them too, and the only word of that is the notice that a save failed.
+- When two tabs disagree, the last save wins. So if two tabs release on the same stretch within a few milliseconds, the earlier reading of that stretch goes. The same goes for a slip in one tab and the round's finish in another.
+- No tab gives up readings that it couldn't save without saying so, and that must always hold. It gives them up once another tab saves, and then says "Another tab has saved this survey, so the readings that couldn’t be saved here are gone.", until that's dismissed. A catch-up that loses no such reading says nothing. Reloading or closing the tab loses them too, and the only word of that is the notice that a save failed.
 - If a reading was saved, its slip takes less room, so storage that's merely full still takes it. If neither the reading nor its slip could be saved, a reload finds the slip unused.
 - A tab remembers that a round's slip is used even if another tab's save doesn't, as when that tab still has the page from before there were slips. Its next save puts that right, but a reload before then finds the slip unused.
+- A tab that still has the page from before pending readings sees a round with one as having seven. It finishes its own rounds at the eighth release, so its slip there still takes findings back.
+- To know after a reload that a verdict was its own, a tab keeps that round's seed in its session storage, under the key `verdict`. A duplicated tab inherits that, and so may finish the round without saving.
 - A tab that was frozen catches up as it comes back into view.
 - The R key needs a Latin keyboard layout. On any other, use the button.
 
 ## The rules, and what's proved
 
-These are proved, for every input. They're about play in one tab. That they last through a save, a reload or another tab's play is only tested.
+These are proved, for every input. They're about play in one tab. That they last through a save, a reload or another tab's play is only tested, and so is which button leads to which step.
 
 | Rule | Where |
 |-|-|
 | A wagon stays put on a level track. On any other it rolls toward the lower end, never gains height, and goes the whole way. That holds of its place in the picture too, in the survey and on a hill, whatever is switched off. | `wagon.stet`, `ride.stet`, `staging.stet` |
 | The verdict's heading names the way that the wagon went. Its tag on the canvas gives the slope, and says "down" at the lower end. Each tag in the ring gives its own picture's slope and side. | `wording.stet`, `draw/plumb.stet`, `draw/sight.stet` |
-| Any move of the track lets the wagon be released. The release locks the track, unless a slip begins the stretch again. The picture has no plumb line before the release, and has one by the verdict. | `attempt.stet`, `play.stet`, `staging.stet` |
+| Any move of the track lets the wagon be released. The release locks the track, unless a slip begins the stretch again. While a reading is pending, its stretch can't be tipped or released again. The picture has no plumb line before the release, and has one by the verdict. | `attempt.stet`, `play.stet`, `staging.stet` |
 | Each cue leans 15° left in four scenes and 15° right in four. Every scene has a twin in which only that cue differs. | `scene.stet`, `staging.stet` |
 | The drawing code is given each picture's own slope and leans, with nothing added, in the ring too. | `draw/picture.stet`, `draw/sight.stet`, `staging.stet` |
 | A round has every scene exactly once. A survey has one to five rounds, and only its last can be unfinished. A round can be added exactly when the last is finished and there are fewer than five. | `round.stet`, `survey.stet` |
 | A release records the slope that the wagon is on. Unless it's taken back, that reading counts once its round is finished, under the scene that was in the picture. | `play.stet`, `staging.stet` |
-| Only finished rounds count. Apart from a slip, adding or playing a round never replaces a reading, and changes what counts only by finishing the round. | `survey.stet`, `play.stet` |
-| A slip can be taken exactly while a verdict is showing and the round's slip is unused. There's no way back to a verdict that has been left. | `play.stet` |
+| Only finished rounds count. Adding or playing a round changes what counts only by finishing the round, and a slip never changes it. Apart from a slip, no reading is ever replaced. | `survey.stet`, `play.stet` |
+| A slip is offered exactly while a verdict is showing, the round's slip is unused and the round isn't finished. Every release in a round that has its slip leads to that offer, the eighth too. There's no way back to a verdict that has been left. Refusing a slip that can't be saved is only tested. | `play.stet` |
+| Going on from an eighth reading finishes its round with that reading. Taking up a survey that has the same finished rounds leaves the findings or the hill in view. Taking up one that only finishes the round leaves the verdict, without its slip. | `play.stet` |
 | A slip drops just that verdict's reading, and everything that counts is as it was before the release. The same stretch begins again, untouched and at its starting slope. | `play.stet`, `survey.stet` |
 | A new round or survey has its slip. Once it's used, no play in that round gives it back. | `round.stet`, `survey.stet`, `play.stet` |
+| Of a damaged save's rounds, just those are kept that come before the first unreadable or unfinished one, up to five. Splitting the text into rounds is only tested. | `survey.stet` |
 | Each pull and the steady tilt are worked out as under "How it measures", and the average miss is the readings' average distance from level. All are to the nearest tenth. Readings that are made of three pulls and a steady tilt give back exactly those. | `eye.stet` |
 | A crooked screen changes no pull and no margin, even if it's crooked differently in each round. | `eye.stet` |
 | The strongest cue is the one with the largest pull, along or against. A tie gives all that are in it, and no pull gives none. That the page then names that cue is only tested. | `eye.stet` |
@@ -126,15 +137,15 @@ A slope is always a whole number of tenths of a degree, from 8° left to 8° rig
 
 The proofs don't reach the canvas itself, the screens or their buttons. These things are only tested.
 
-- **What ends up on the canvas.** No claim says which shapes are drawn, or that they come out at the angles that were given. Tests measure that from the pixels: the track's slope to 0.03°, and the leans of the front ridge, the tall pines and both viaducts to 0.2°, in all eight scenes and on a hill. They also find the wagons, the plumb line, the train and the mist at the piers' feet. The train's distance from the wagons is worked out from their places, on drawn hills and at every slope in the survey. In the ring's small pictures they measure the track's slope to 0.03°, and the same leans to 0.8°. They tell "left" from "right" on each of the ring's tags, and see that the verdict's tag changes with the slope, but can't read a tag's figures.
+- **What ends up on the canvas.** No claim says which shapes are drawn, or that they come out at the angles that were given. Tests measure that from the pixels: the track's slope to 0.03°, and the leans of the front ridge, the tall pines and both viaducts to 0.2°, in all eight scenes and on a hill. They also find the wagons, the plumb line, the train and the mist at the piers' feet. The train's distance from the wagons is worked out from their places, on drawn hills and at every slope in the survey. In the ring's small pictures they measure the track's slope to 0.03°, and the same leans to 0.8°. They tell "left" from "right" on each of the ring's tags, and see that the verdict's tag changes with the slope, but can't read a tag's figures. A script crashes Chromium's graphics process under each screen, and compares screenshots from before and after.
 - **The page.** That covers handing the right picture and sentence to each view, giving the findings and the hill's screen the same margin, which buttons are offered and which is the main one, the focus and the picture after a slip, the list of rounds and the round that's in the ring, the progress circles, running the wagons' clock, dragging, touch, keys, links, fitting windows from 320 pixels wide, and fitting a verdict or five rounds in 1280 by 800.
 - **That each round is new.** Tests find a different order, different starting slopes and different mountains in each round of a sample survey.
 - **The rest of the words.** That covers which cue the findings and the hill name, whether a pull is called "along" or "against", the steady tilt's side, and the slope in the sentence under the verdict's heading.
 - **The margin of error.** For one to five rounds, a plain model checks the margin's size both before and after it's rounded, which way an exact half is rounded, and that "may sway" and "too close behind" never appear without cause. A test repeats the simulation behind the table above, to within one point.
-- **Saving.** A tab takes up whatever another has saved, even if it was frozen then or its own save had failed. Starting over replaces only the survey that the player was asked about. Tests cover saves from before there were rounds and slips, damaged storage and its notice, drawn mixtures of added rounds, reloads, full storage and another tab's saves, and drawn runs of two tabs that release, take back and reload.
+- **Saving.** A tab takes up whatever another has saved, even if it was frozen then or its own save had failed. Starting over replaces only the survey that the player was asked about. Tests cover saves from before there were rounds, slips and pending readings, eight kinds of damage and their notices, and each way to finish a round. Drawn mixtures of added rounds, reloads, full storage and another tab's saves check that a tab tells of lost readings exactly when it has lost some. There are also drawn runs of two tabs that release, take back and reload, and twenty mixes of refused saves around a slip.
 
 ## The code
 
-It's all in site/src. The files in the table above, with `slope.stet`, `grip.stet` and `link.stet`, have no vars or views. `play.stet` has the state of play, `journey.stet` holds and saves it, `staging.stet` turns it into pictures, and `draw/` paints them. `pixels.tests` measures the canvas for the other tests. The screens are `welcome.stet`, `leveling.stet`, `findings.stet` with its `round_list.stet`, and `own_hill.stet`.
+It's all in site/src. The files in the table above, with `slope.stet`, `grip.stet`, `link.stet` and `damage.stet`, have no vars or views. `play.stet` has the state of play, `journey.stet` holds and saves it, `staging.stet` turns it into pictures, and `draw/` paints them. `pixels.tests` measures the canvas for the other tests. The screens are `welcome.stet`, `leveling.stet`, `findings.stet` with its `round_list.stet`, and `own_hill.stet`, and each shows `damage_notice.stet`.
 
 The page uses Stet's look, icons, dialog, toasts and shortcuts, and extra/data_table for the list of rounds. It has no slider for the track, since a slider's middle would give level away. The three combined pulls are a bar chart and the readings are pictures, so those aren't tables.
