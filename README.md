@@ -18,10 +18,6 @@ It's written in Stet, whose pages are experimental. It has only been tried in Ch
     stet prove           # proves the claims
     stet release         # writes the site to site/dist
 
-## A question for the owner
-
-Should a tab that can't save be kept from finishing a round while another tab has a verdict on an earlier stretch? Today it plays on, as it must when nothing can be saved, and its findings count the saved reading that the verdict is about. If the other tab then takes that slip, this one gives up its unsaved readings and those findings, and says so. A link that was copied in between keeps its numbers. To close that gap, every verdict would have to be saved, and other tabs would have to wait for it.
-
 ## How it measures
 
 In every stretch, each of the three cues leans 15° to the left or to the right. A round's eight stretches are the eight combinations, in a shuffled order. A cue's *pull* is half the gap between your average reading when it leaned right and your average when it leaned left. A crooked screen adds the same to both, so it drops out, and is reported separately as a *steady tilt*. "Level" always means level on the screen.
@@ -96,6 +92,7 @@ So someone who adds rounds until the warning goes gets a false winner one time i
 - If no round can be kept, or the text isn't JSON, as when it's cut short, the first screen says that the survey couldn't be read, under a friend's link too, until a new reading is saved. That save sets the damaged one aside too. There's no notice if nothing was saved, or if the browser has no storage. A JSON object with no survey in it, such as `{}`, counts as nothing saved.
 - When two tabs disagree, the last save wins. So if two tabs release on the same stretch within a few milliseconds, the earlier reading of that stretch goes. The same goes for a slip in one tab and the round's finish in another.
 - No tab gives up readings that it couldn't save without saying so, and that must always hold. It gives them up once another tab saves, and then says "Another tab has saved this survey, so the readings that couldn’t be saved here are gone.", until that's dismissed. A catch-up that loses no such reading says nothing. Reloading or closing the tab loses them too, and the only word of that is the notice that a save failed.
+- A tab that can't save may play on to findings that count a reading whose verdict is still showing in another tab. If that slip is then taken, it gives up those findings and says so, but a link that was copied in between keeps its numbers.
 - If a reading was saved, its slip takes less room, so storage that's merely full still takes it. If neither the reading nor its slip could be saved, a reload finds the slip unused.
 - A tab remembers that a round's slip is used even if another tab's save doesn't, as when that tab still has the page from before there were slips. Its next save puts that right, but a reload before then finds the slip unused.
 - A tab that still has the page from before pending readings sees a round with one as having seven. It finishes its own rounds at the eighth release, so its slip there still takes findings back.
