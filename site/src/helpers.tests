@@ -147,5 +147,10 @@ pub fn shows_wagon(tab: BrowserTab, slope: Int, along: F64) -> Bool {
   [-16.0, 16.0].all(side => shows_on_track(tab, slope, along + side, -36.0, wagon_yellow))
 }
 
+// A hill's three wagons stand at its left end, which is -1, or at its right, which is 1.
+pub fn shows_queue(tab: BrowserTab, slope: Int, end: F64) -> Bool {
+  [326.0, 238.0, 150.0].all(along => shows_wagon(tab, slope, end * along))
+}
+
 // The bob hangs straight below the pivot.
 pub fn shows_plumb(tab: BrowserTab) -> Bool { shows(tab, 0.0, 155.0, brass) }

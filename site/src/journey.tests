@@ -67,6 +67,24 @@ test "a whole survey, played with the keys, finds the cue that was followed" {
   expect tab.texts(css(".figures dd")) == ["0.1°", "2.0°", "1.0° left"]
 }
 
+// This is README.md's first example.
+test "a player who tips every track right until it stops is swayed by nothing" {
+  set_time_limit(120s)
+  tab = open_survey()
+  for _ in 0..8 {
+    for _ in 0..14 { tab.press("shift+right") }
+    tab.press("r")
+    wait(2s)
+    tab.press("enter")
+  }
+
+  expect tab.is_visible("Nothing sways you.")
+  expect tab.texts(css(".pulls b")) == ["no pull", "no pull", "no pull"]
+  expect tab.texts(css(".figures dd")) == ["0.1°", "8.0°", "8.0° right"]
+  tab.click("Visit your hill")
+  expect tab.is_visible("You’re hard to fool.") and not tab.is_visible("Copy a link")
+}
+
 // This is the very text that the page saved before there were rounds.
 const old_save = `{"survey":{"seed":7,"order":["tracks_left","all_left","ridges_left","ridges_right","trunks_left","tracks_right","all_right","trunks_right"],"slopes":[4,-12,-10,10,2,-4,12,-2]}}`
 
@@ -317,6 +335,23 @@ test "a tab that gives up readings which it couldn't save says so, until that's 
   first.click(dismiss_warning)
   wait(1s)
   expect not first.is_visible(readings_gone)
+}
+
+test "a tab that can't save plays on past another's verdict, and gives that up at its slip" {
+  set_time_limit(120s)
+  round = round_after(8)
+  first = open_saved(survey_after(2))
+  second = helpers.open_page()
+  release_at(first, round, 2, 40)
+  second.set_storage_full(true)
+  for stretch in 3..8 { play_stretch(second, round, stretch, round.slopes[stretch]) }
+  second.set_storage_full(false)
+  expect second.is_visible("Tree trunks sway you most.")
+  expect link_given(second) == "hill=-1_16_-1_11"
+
+  first.click(slip)
+  expect second.is_visible("Stretch 3 of 8") and misses(second) == ["2.7° right", "0.3° left"]
+  expect second.is_visible(readings_gone)
 }
 
 test "a tab that has lost no reading to a failed save catches up without a word" {

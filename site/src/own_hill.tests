@@ -1,6 +1,6 @@
 import test_tabs { BrowserTab, css, wait }
 import ./helpers {
-  doubtful_readings, survey_of, tilted, open_saved, shows_plumb, shows_track, shows_wagon,
+  doubtful_readings, survey_of, tilted, open_saved, shows_plumb, shows_queue, shows_track,
   survey_after,
 }
 import ./round { Readings }
@@ -11,10 +11,6 @@ fn open_hill(readings: Readings) -> BrowserTab {
   tab = open_saved(survey_after(8, readings: readings))
   tab.click("Visit your hill")
   tab
-}
-
-fn shows_queue(tab: BrowserTab, slope: Int, end: F64) -> Bool {
-  [326.0, 238.0, 150.0].all(along => shows_wagon(tab, slope, end * along))
 }
 
 test "the hill's wagons roll from its high end to its low one, as the plumb line then shows" {
@@ -72,6 +68,26 @@ test "a pull of four margins is a weakness, even with another cue close behind" 
     "Watch them climb.",
     "This hill plays on your weakness for ridges. By your survey, the wagons should seem to go up a slope of about {climb}.",
   ]
+}
+
+test "two cues that tie are both named, in the findings and on the hill" {
+  tab = open_saved(survey_of([[-10, 10, 2, -2, 2, -2, 6, -6]]))
+  expect tab.is_visible("Ridges and tree trunks sway you equally.")
+  tab.click("Visit your hill")
+  expect tab.texts(css(".message p")) == [
+    "This hill plays on your weakness for ridges and tree trunks. By your survey, the wagons should seem to go up a slope of about 0.7°.",
+  ]
+}
+
+test "three cues that tie give a hill that plays on them all" {
+  tab = open_saved(survey_of([[-15, 15, 5, -5, 5, -5, 5, -5]]))
+  expect tab.is_visible("All three sway you equally.")
+  tab.click("Visit your hill")
+  expect tab.texts(css(".message p")) == [
+    "This hill plays on your weakness for all three cues. By your survey, the wagons should seem to go up a slope of about 1.0°.",
+  ]
+  tab.click("Copy a link")
+  expect tab.value("The link to your hill").ends_with("/?hill=5_5_5_0")
 }
 
 test "a chance finding that's too slight for a hill gets the stock hill's screen" {

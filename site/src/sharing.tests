@@ -1,5 +1,8 @@
-import test_tabs { css }
-import ./helpers { doubtful_readings, open_page, open_saved, shows_track, survey_after, survey_of }
+import test_tabs { css, wait }
+import ./helpers {
+  doubtful_readings, open_page, open_saved, shows_plumb, shows_queue, shows_track, survey_after,
+  survey_of,
+}
 
 with test_tabs
 
@@ -24,6 +27,22 @@ test "a friend's hill shows first, and leaves the player's own survey alone" {
   expect tab.is_visible("Stretch 4 of 8") and tab.address() == "/"
 }
 
+// This is README.md's second example.
+test "a friend's hill gives its slope after a guess, and rolls again under the plumb line" {
+  tab = open_page("/?hill=3_12_-5_7")
+  expect tab.is_visible("A friend’s hill")
+  tab.click("Uphill")
+  expect tab.texts(css("h2")) == ["They’re going down."]
+  expect tab.texts(css(".message p"))[0].starts_with("The track runs 0.6° downhill to the right.")
+  wait(7s)
+  expect shows_queue(tab, 6, 1.0) and shows_plumb(tab)
+
+  tab.click("Roll again")
+  expect shows_queue(tab, 6, -1.0) and shows_plumb(tab)
+  wait(7s)
+  expect shows_queue(tab, 6, 1.0) and shows_plumb(tab)
+}
+
 test "under a friend's link, a round that's under way is offered, even with no readings yet" {
   tab = open_saved(survey_of([doubtful_readings], begun: []))
   tab.visit("/?hill=30_20_10_-2")
@@ -34,4 +53,11 @@ test "under a friend's link, a round that's under way is offered, even with no r
 test "a damaged link says so" {
   tab = open_page("/?hill=3_12")
   expect tab.is_visible("That link was damaged, so this is our stock hill.") and shows_track(tab, 3)
+}
+
+test "a link with too little pull for a hill counts as damaged" {
+  tab = open_page("/?hill=0_1_0_40")
+  expect tab.is_visible("That link was damaged, so this is our stock hill.")
+  tab.click("Down")
+  expect tab.has_text(css(".message"), "The track runs 0.3° downhill to the right.")
 }

@@ -105,6 +105,11 @@ test "a browser that has saved nothing, or can save nothing, gets no notice" {
   expect tab.is_visible("Start the survey") and not has_notice(tab)
 }
 
+test "a save with no survey in it counts as nothing saved" {
+  tab = open_stored("\{}")
+  expect tab.is_visible("Start the survey") and tab.count(css("[role=alert]")) == 0
+}
+
 test "a survey that was read gets no notice, even if it's damaged afterward" {
   tab = open_saved(survey_after(0))
   expect tab.is_visible("Start the survey") and not has_notice(tab)

@@ -13,6 +13,16 @@ fn one_round(tenths: Int) -> Margin { Margin { tenths, squares: 32 * tenths * te
 expect verdict(-1) == "The wagon rolls left."
 expect verdict_detail(14) == "The track runs 1.4° downhill to the right. The goat noticed."
 
+test verdict_detail {
+  0   => "The track is dead level. The goat is impressed."
+  3   => "The track runs 0.3° downhill to the right. That’s within a whisker."
+  4   => "The track runs 0.4° downhill to the right. The goat barely noticed."
+  -9  => "The track runs 0.9° downhill to the left. The goat barely noticed."
+  10  => "The track runs 1.0° downhill to the right. The goat noticed."
+  -24 => "The track runs 2.4° downhill to the left. The goat noticed."
+  25  => "The track runs 2.5° downhill to the right. The goat would like a word."
+}
+
 expect finding(pulled(0, 0, 0), one_round(1)) == "Nothing sways you."
 expect finding(pulled(1, 0, -4), one_round(1)) == "Neighboring tracks sway you most."
 expect finding(pulled(5, -5, 2), one_round(1)) == "Ridges and tree trunks sway you equally."
