@@ -1,20 +1,11 @@
 // The state of play, and how it's kept from one visit to the next and between tabs.
-import json { Json }
 import storage
 import widgets/toasts
-import ./damage { readable_part }
 import ./frames { each_frame }
 import ./play { Play }
+import ./save_layout { Found, Saved, laid_out, survey_in, whole_survey }
 import ./sharing
-import ./round { Round }
 import ./survey { Survey }
-
-// The first round is where the whole survey was before there were rounds. So an old save opens, and
-// a tab that still has the old page can read a new one.
-data Saved { survey: Round? = none, later_rounds: List<Round> = [] }
-  where survey is not some(first) or Survey.from_rounds([first] + later_rounds) is not none
-
-Saved is Json
 
 const storage_key = "survey"
 
@@ -28,10 +19,10 @@ live other_tabs = storage.watch(storage_key, on.outside_change: follow_other_tab
 
 // The survey that this tab began with, or last read or saved. Any other in storage is another tab's
 // doing, and any other reading in this tab is one that couldn't be saved.
-var last_seen = stored_survey() else stored_part() else new_survey()
+var last_seen = find_survey()?.survey else new_survey()
 
 // How many rounds this tab took from a damaged save, until that's replaced.
-pub var rounds_kept = stored_part()?.rounds.size
+pub var rounds_kept = if find_survey() is some(found) { rounds_before_damage(found) } else { none }
 
 // Play goes on from this copy, even in a browser that can't save it.
 pub var play = Play(@last_seen)
@@ -66,20 +57,17 @@ task roll {
 
 fn new_survey() -> Survey { Survey(u32(Random.below(1 << 32))) }
 
-fn stored_survey() -> Survey? {
-  saved = try json.try_decode<Saved>(try Storage.get(:local, storage_key))
-  Survey.from_rounds([try saved.survey] + saved.later_rounds)
-}
+fn find_survey() -> Found? { survey_in(try Storage.get(:local, storage_key)) }
 
-// This is none unless the save is damaged.
-fn stored_part() -> Survey? {
-  if stored_survey() is not none { return none }
-  readable_part(try Storage.get(:local, storage_key))
+// This is none unless the save can be read whole.
+fn stored_survey() -> Survey? { whole_survey(try Storage.get(:local, storage_key)) }
+
+fn rounds_before_damage(found: Found) -> Int? {
+  if found.is_damaged { found.survey.rounds.size } else { none }
 }
 
 fn save(changed: Survey) {
-  rounds = changed.rounds
-  @slot.set(Saved { survey: rounds[0], later_rounds: rounds[1..] })
+  @slot.set(laid_out(changed))
   if not @slot.has_failed {
     @last_seen = changed
     @rounds_kept = none
@@ -178,12 +166,13 @@ pub fn take_back() -> Bool {
 // Two tabs share one survey, so that neither saves over the other's readings. What another tab has
 // saved wins over any readings that this one couldn't save.
 fn follow_other_tab() {
-  (part, seen) = (stored_part(), @last_seen.entries())
-  var other = stored_survey() else copy part else return
+  found = find_survey() else return
+  seen = @last_seen.entries()
+  var other = copy found.survey
 
   // A tab that read those rounds before the save was damaged has lost nothing.
-  if part is not none and other.entries().all(reading => seen.has(reading)) { return }
-  @rounds_kept = part?.rounds.size
+  if found.is_damaged and other.entries().all(reading => seen.has(reading)) { return }
+  @rounds_kept = rounds_before_damage(found)
   if other == @last_seen { return }
   saved = seen + other.entries()
   @last_seen = other

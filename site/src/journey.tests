@@ -1,7 +1,7 @@
-import json
 import random
 import test_tabs { BrowserTab, css, wait }
 import ./pixels { Pixels }
+import ./round { Round }
 import ./slope { Slope }
 import ./helpers {
   open_survey, open_saved, doubtful_readings, let_roll, play_stretch, sample_readings, survey_of,
@@ -809,9 +809,7 @@ fn drawn_steps(seed: u32) -> List<Step> {
 
 fn saved_survey(tab: BrowserTab) -> Survey {
   text = tab.stored(:local, "survey") else panic("a survey was saved")
-  saved = json.decode<Saved>(text)
-  first = saved.survey else panic("a survey was saved")
-  Survey.from_rounds([first] + saved.later_rounds) else panic("its rounds are in order")
+  whole_survey(text) else panic("the save is sound")
 }
 
 fn all_slopes(survey: Survey) -> List<Int> {
