@@ -6,11 +6,12 @@ import ./journey
 import ./keys
 import ./leveling { Leveling }
 import ./own_hill { OwnHill }
+import ./tabs
 import ./welcome { Welcome }
 
-// The survey stays in the browser, and is only ever saved as the state of play has it.
+// The survey stays in the browser, where only one function writes anything.
 claim never uses network
-claim never uses Storage.set except [journey.save]
+claim never uses Storage.set except [tabs.save]
 
 // Only these five save it, and each claims that it first looks at what other tabs have saved.
 claim never uses Storage.set except [

@@ -1,9 +1,9 @@
 // The screen that tells the player what the survey found.
 import widgets/dialog
 import widgets/toasts
-import ./damage_notice { DamageNotice }
 import ./eye { Eye, average_miss, margin, measure }
 import ./journey
+import ./notices { DamageNotice }
 import ./round_list { RoundList }
 import ./scene { Cue }
 import ./scope { Scope }

@@ -2,6 +2,7 @@ import random
 import test_tabs { BrowserTab, css, wait }
 import ./pixels { Pixels }
 import ./round { Round }
+import ./save_layout { whole_survey }
 import ./slope { Slope }
 import ./helpers {
   open_survey, open_saved, doubtful_readings, let_roll, play_stretch, sample_readings, survey_of,

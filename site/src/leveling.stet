@@ -1,9 +1,9 @@
 // The screen on which the player levels a stretch.
 import icons { Icon }
-import ./damage_notice { DamageNotice }
 import ./grip { Grip }
 import ./journey
 import ./keys { KeyHints }
+import ./notices { DamageNotice }
 import ./scene { scene_count }
 import ./scope { Scope }
 import ./slope { Side, degrees, lower_end }
@@ -107,7 +107,7 @@ view SlipButton() {
       "That slip couldn’t be saved, so the reading stays."
     </p>
   }
-  <button on.click={@is_refused = not journey.take_back()}>"That was a slip"</button>
+  <button on.click={@is_refused = journey.take_back() == :refused}>"That was a slip"</button>
 }
 
 view Nudge(side: Side, tenths: Int) {

@@ -1,9 +1,9 @@
 // The screen with the player's own hill, which they can take apart to see how it works.
-import ./damage_notice { DamageNotice }
 import ./eye { margin, measure }
 import ./hill { hill_for, stock_hill }
 import ./hillside { Hillside }
 import ./journey
+import ./notices { DamageNotice }
 import ./ride { Ride }
 import ./scene { Cue }
 import ./sharing { ShareButton }

@@ -9,7 +9,7 @@ pub const most_rounds = 5
 pub type Results = List<Readings> where 1 <= it.size <= most_rounds
 
 // One reading, and the stretch that it's of. A round is known by its seed.
-pub data Entry { seed: u32, stretch: Int, slope: Slope }
+data Entry { seed: u32, stretch: Int, slope: Slope }
 
 pub type Survey { pub readonly rounds: List<Round> }
   claim 1 <= @rounds.size <= most_rounds
@@ -27,6 +27,8 @@ pub fn Survey.new(seed: u32) -> Survey {
 
   Survey { rounds: [Round(seed)] }
 }
+
+pub fn Survey.at_random() -> Survey { Survey(u32(Random.below(1 << 32))) }
 
 // This is none if no survey could have these rounds.
 pub fn Survey.from_rounds(take rounds: List<Round>) -> Survey? {
@@ -75,7 +77,7 @@ pub fn Survey.latest(self) -> read Round {
 pub fn Survey.is_blank(self) -> Bool { @rounds[0].slopes.is_empty() }
 
 // Every reading so far, for comparing one copy of a survey with another.
-pub fn Survey.entries(self) -> List<Entry> {
+fn Survey.entries(self) -> List<Entry> {
   @rounds.flat_map(round => {
     taken = round.taken()
     List.filled_by(taken.size, stretch => Entry {
@@ -84,6 +86,16 @@ pub fn Survey.entries(self) -> List<Entry> {
       slope: taken[stretch],
     })
   })
+}
+
+// Whether this has a reading that none of these other copies has.
+pub fn Survey.has_readings_beyond(self, others: [Survey]) -> Bool {
+  known = others.flat_map(other => other.entries())
+  @entries().any(entry => not known.has(entry))
+}
+
+pub fn Survey.has_last_reading_of(self, other: Survey) -> Bool {
+  other.entries().last() is some(entry) and @entries().has(entry)
 }
 
 pub fn Survey.finished_count(self) -> Int {

@@ -45,3 +45,16 @@ test "no survey has six rounds, or an unfinished round before its last" {
   expect Survey.from_rounds([whole, short, short]) is none
   expect Survey.from_rounds([]) is none
 }
+
+test "two copies of a survey are compared by each reading's round, stretch and slope" {
+  (shorter, longer) = (survey_of([], begun: [5]), survey_of([], begun: [5, 9]))
+  expect longer.has_readings_beyond([shorter]) and not shorter.has_readings_beyond([longer])
+  expect not longer.has_readings_beyond([shorter, survey_of([], begun: [0, 9])])
+  expect longer.has_last_reading_of(shorter) and not shorter.has_last_reading_of(longer)
+
+  var another = Survey(8)
+  another.record(0, 5)
+  for other in [another, survey_of([], begun: [6, 5])] {
+    expect shorter.has_readings_beyond([other]) and not other.has_last_reading_of(shorter)
+  }
+}

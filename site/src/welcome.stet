@@ -1,8 +1,8 @@
 // The first screen, which shows the illusion before it explains anything.
-import ./damage_notice { DamageNotice }
 import ./hill { stock_hill }
 import ./hillside { Hillside }
 import ./journey
+import ./notices { DamageNotice }
 import ./ride { Ride }
 import ./scene { scene_count }
 import ./sharing
