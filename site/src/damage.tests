@@ -1,12 +1,120 @@
+// Saves that can't be read whole. Those that leave no round come first, and then those that do.
 import json
-import test_tabs { BrowserTab, css }
+import test_tabs { BrowserTab, css, open_blank_tab }
 import ./helpers {
-  open_page, open_saved, open_stored, round_after, sample_readings, saved_rounds, saved_text,
-  survey_after, survey_of,
+  all_slopes, open_page, open_saved, open_stored, round_after, sample_readings, saved_rounds,
+  saved_survey, saved_text, survey_after, survey_of, take_reading,
 }
 import ./slope { Slope }
 
 with test_tabs
+
+fn says_unreadable(tab: BrowserTab) -> Bool {
+  tab.is_visible("Your saved survey couldn’t be read, so you’ll be starting a new one.")
+}
+
+fn release_first_wagon(tab: BrowserTab) {
+  tab.click("Start the survey")
+  tab.click("Tip left 0.1°")
+  tab.click("Release the wagon")
+}
+
+test "an unreadable save gets a notice, under a friend's link too, until a reading is saved" {
+  tab = open_stored("nonsense")
+  expect says_unreadable(tab)
+  tab.visit("/?hill=3_12_-5_7")
+  expect says_unreadable(tab) and tab.is_visible("A friend’s hill")
+  tab.click("Uphill")
+  expect says_unreadable(tab)
+
+  release_first_wagon(tab)
+  tab.reload()
+  expect tab.is_visible("Stretch 2 of 8") and not says_unreadable(tab)
+  expect tab.stored(:local, "survey.unread") == "nonsense"
+
+  // Only a link brings this player back to the first screen.
+  tab.visit("/?hill=3_12_-5_7")
+  expect tab.is_visible("Continue your survey") and not says_unreadable(tab)
+}
+
+test "a damaged save starts a new survey, and is set aside" {
+  damaged = `{"survey":{"seed":1,"order":[],"slopes":[4]}}`
+  tab = open_saved(survey_after(3))
+  expect tab.is_visible("Stretch 4 of 8")
+  tab.store(:local, "survey", damaged)
+  tab.reload()
+  tab.click("Start the survey")
+  expect tab.is_visible("Stretch 1 of 8")
+  take_reading(tab)
+  expect all_slopes(saved_survey(tab)).size == 1 and tab.stored(:local, "survey.unread") == damaged
+}
+
+test "a save that's empty, cut short or against the survey's rules is unreadable too" {
+  whole = saved_text(survey_after(3))
+  expect says_unreadable(
+    open_stored(each("", whole.first_bytes(40), whole.replace("[27,", "[81,")))
+  )
+}
+
+test "a save whose first round is unfinished, and isn't its last, is unreadable" {
+  sizes: List<Int> = each([7, 8], [7, 0])
+  damaged = saved_rounds(sizes.map(stretches => round_after(stretches)))
+  tab = open_stored(damaged)
+  expect says_unreadable(tab)
+  release_first_wagon(tab)
+  expect tab.is_visible("Stretch 1 of 8") and tab.stored(:local, "survey.unread") == damaged
+}
+
+test "the notice is in sight on a phone, and fits a narrow one" {
+  tab = open_stored("nonsense")
+  tab.resize(390, 664)
+  box = tab.bounding_box(css(".alert"))
+  expect box.y + box.height <= 664.0
+  tab.resize(320, 256)
+  expect not tab.overflows_horizontally(css("html, .panel, .alert"))
+}
+
+test "the notice comes back as long as no new reading could be saved" {
+  tab = open_stored("nonsense")
+  tab.set_storage_full(true)
+  release_first_wagon(tab)
+  expect not says_unreadable(tab)
+  tab.reload()
+  expect says_unreadable(tab) and tab.stored(:local, "survey") == "nonsense"
+}
+
+test "the notice goes once another tab has saved a reading" {
+  waiting = open_stored("nonsense")
+  playing = open_page()
+  expect says_unreadable(waiting) and says_unreadable(playing)
+  release_first_wagon(playing)
+  expect waiting.is_visible("Continue your survey") and not says_unreadable(waiting)
+}
+
+test "a browser that has saved nothing, or can save nothing, gets no notice" {
+  // To the page, a browser with no storage is one that's empty and refuses every save.
+  tab = open_blank_tab()
+  tab.set_frame_rate(5)
+  tab.set_storage_full(each(false, true))
+  tab.visit("/")
+  expect tab.is_visible("Start the survey") and not says_unreadable(tab)
+}
+
+test "a save with no survey in it counts as nothing saved" {
+  tab = open_stored("\{}")
+  expect tab.is_visible("Start the survey") and tab.count(css("[role=alert]")) == 0
+}
+
+test "a survey that was read gets no notice, even if it's damaged afterward" {
+  tab = open_saved(survey_after(0))
+  expect tab.is_visible("Start the survey") and not says_unreadable(tab)
+
+  tab.store(:local, "survey", saved_text(survey_after(3)))
+  tab.store(:local, "survey", "nonsense")
+  expect not says_unreadable(tab)
+  tab.click("Continue your survey")
+  expect tab.is_visible("Stretch 4 of 8")
+}
 
 fn ends_after(tab: BrowserTab, round: Int) -> Bool {
   tab.texts(css(".alert"))

@@ -3,6 +3,7 @@ import json
 import test_tabs { BrowserTab, css, open_blank_tab, wait }
 import ./pixels { Pixels, turned }
 import ./round { Readings, Round }
+import ./save_layout { whole_survey }
 import ./slope { Slope }
 import ./survey { Survey }
 import ./draw/color { Color }
@@ -84,6 +85,15 @@ pub fn saved_rounds(rounds: [Round]) -> Text {
 
 pub fn saved_text(survey: Survey) -> Text { saved_rounds(survey.rounds) }
 
+pub fn saved_survey(tab: BrowserTab) -> Survey {
+  text = tab.stored(:local, "survey") else panic("a survey was saved")
+  whole_survey(text) else panic("the save is sound")
+}
+
+pub fn all_slopes(survey: Survey) -> List<Int> {
+  survey.rounds.flat_map(round => round.taken().map(slope => Int(slope)))
+}
+
 pub fn open_stored(text: Str) -> BrowserTab {
   tab = open_blank_tab()
   tab.set_frame_rate(5)
@@ -120,6 +130,42 @@ pub fn release_at(tab: BrowserTab, round: Round, stretch: Int, slope: Int) {
 pub fn play_stretch(tab: BrowserTab, round: Round, stretch: Int, slope: Int) {
   release_at(tab, round, stretch, slope)
   tab.press("enter")
+}
+
+pub fn take_reading(tab: BrowserTab) {
+  tab.press("left")
+  tab.press("r")
+  wait(2s)
+  if not is_at_findings(tab) and tab.is_enabled(css(".primary")) { tab.click(css(".primary")) }
+}
+
+pub fn confirm_new_survey(tab: BrowserTab) {
+  tab.click("Survey again")
+  tab.click("Start over")
+}
+
+pub const slip = "That was a slip"
+
+pub fn misses(tab: BrowserTab) -> List<Text> {
+  tab.texts(css(".progress li")).filter(text => not text.is_empty())
+}
+
+pub fn main_button(tab: BrowserTab) -> List<Text> { tab.texts(css(".panel .primary")) }
+
+pub fn is_at_findings(tab: BrowserTab) -> Bool { tab.count(css(".pulls")) == 1 }
+
+pub fn findings_shown(tab: BrowserTab) -> List<Text> {
+  tab.texts(css(".eyebrow, .message > *, .pulls b, .figures dd")) + [tab.name_of(css("canvas"))]
+}
+
+// This goes from the findings to the hill and back.
+pub fn link_given(tab: BrowserTab) -> Text {
+  tab.set_reduced_motion(true)
+  tab.click("Visit your hill")
+  tab.click("Copy a link")
+  link = tab.value("The link to your hill")
+  tab.click("Back to findings")
+  link.cut('?').1 else panic("a link has a query")
 }
 
 // Turns the drawing's units, which run from -500 to 500, into pixels on the canvas.

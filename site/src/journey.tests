@@ -1,20 +1,16 @@
 import random
 import test_tabs { BrowserTab, css, wait }
+import ./helpers {
+  all_slopes, confirm_new_survey, doubtful_readings, findings_shown, is_at_findings, let_roll,
+  link_given, main_button, misses, open_page, open_saved, open_stored, open_survey, play_stretch,
+  release_at, round_after, sample_readings, saved_survey, saved_text, set_slope, shows_plumb,
+  shows_track, shows_wagon, slip, survey_after, survey_of, take_reading, with_slip_used,
+}
 import ./pixels { Pixels }
 import ./round { Round }
-import ./save_layout { whole_survey }
 import ./slope { Slope }
-import ./helpers {
-  open_survey, open_saved, doubtful_readings, let_roll, play_stretch, sample_readings, survey_of,
-  release_at, round_after, saved_text, set_slope, shows_plumb, shows_track, shows_wagon,
-  survey_after,
-}
 
 with test_tabs
-
-fn misses(tab: BrowserTab) -> List<Text> {
-  tab.texts(css(".progress li")).filter(text => not text.is_empty())
-}
 
 test "a reading is listed only after its verdict, and the next stretch starts afresh" {
   tab = open_survey()
@@ -89,15 +85,9 @@ test "a player who tips every track right until it stops is swayed by nothing" {
 // This is the very text that the page saved before there were rounds.
 const old_save = `{"survey":{"seed":7,"order":["tracks_left","all_left","ridges_left","ridges_right","trunks_left","tracks_right","all_right","trunks_right"],"slopes":[4,-12,-10,10,2,-4,12,-2]}}`
 
-fn findings_shown(tab: BrowserTab) -> List<Text> {
-  tab.texts(css(".eyebrow, .message > *, .pulls b, .figures dd")) + [tab.name_of(css("canvas"))]
-}
-
-fn main_button(tab: BrowserTab) -> List<Text> { tab.texts(css(".panel .primary")) }
-
 test "an old save is round 1, and a second round settles its doubt" {
   set_time_limit(120s)
-  tab = helpers.open_stored(old_save)
+  tab = open_stored(old_save)
   expect tab.is_visible("Your findings") and tab.is_visible("Ridges may sway you most.")
   expect tab.has_text(css(".message"), "could be chance") and main_button(tab) == ["Add a round"]
   expect tab.texts(css(".figures dd"))[0] == "0.2°"
@@ -122,7 +112,7 @@ test "an old save is round 1, and a second round settles its doubt" {
 
 test "a round can be left and taken up again, and counts toward nothing meanwhile" {
   set_time_limit(120s)
-  tab = helpers.open_stored(old_save)
+  tab = open_stored(old_save)
   alone = findings_shown(tab)
   tab.click("Add a round")
   for stretch in 0..3 { play_stretch(tab, saved_survey(tab).rounds[1], stretch, 80) }
@@ -196,7 +186,7 @@ test "a tab that missed a whole round adds the one after it" {
 test "the findings and the hill stay put while another tab plays, until its round is finished" {
   set_time_limit(120s)
   playing = open_saved(survey_of([doubtful_readings]))
-  (reading, riding) = (helpers.open_page(), helpers.open_page())
+  (reading, riding) = (open_page(), open_page())
   alone = findings_shown(reading)
   riding.set_reduced_motion(true)
   riding.click("Visit your hill")
@@ -236,7 +226,7 @@ test "two tabs that release on one stretch at the same moment both keep the late
 }
 
 test "a tab on the first screen stays there while another one plays" {
-  waiting = helpers.open_page()
+  waiting = open_page()
   playing = open_survey()
   playing.click("Tip left 0.1°")
   playing.click("Release the wagon")
@@ -252,18 +242,6 @@ test "a tab that missed another's saves catches up, and replaces none of its rea
   tab.click("Release the wagon")
   expect tab.stored(:local, "survey") == newer
   expect tab.is_visible("Stretch 6 of 8") and tab.is_disabled("Release the wagon")
-}
-
-test "a damaged save starts a new survey, and is set aside" {
-  damaged = `{"survey":{"seed":1,"order":[],"slopes":[4]}}`
-  tab = open_saved(survey_after(3))
-  expect tab.is_visible("Stretch 4 of 8")
-  tab.store(:local, "survey", damaged)
-  tab.reload()
-  tab.click("Start the survey")
-  expect tab.is_visible("Stretch 1 of 8")
-  take_reading(tab)
-  expect all_slopes(saved_survey(tab)).size == 1 and tab.stored(:local, "survey.unread") == damaged
 }
 
 test "play goes on when nothing can be saved" {
@@ -322,7 +300,7 @@ test "a tab that gives up readings which it couldn't save says so, until that's 
   set_time_limit(120s)
   round = round_after(8)
   first = open_saved(survey_after(2))
-  second = helpers.open_page()
+  second = open_page()
   first.set_storage_full(true)
   for stretch in 2..8 { play_stretch(first, round, stretch, round.slopes[stretch]) }
   first.set_storage_full(false)
@@ -342,7 +320,7 @@ test "a tab that can't save plays on past another's verdict, and gives that up a
   set_time_limit(120s)
   round = round_after(8)
   first = open_saved(survey_after(2))
-  second = helpers.open_page()
+  second = open_page()
   release_at(first, round, 2, 40)
   second.set_storage_full(true)
   for stretch in 3..8 { play_stretch(second, round, stretch, round.slopes[stretch]) }
@@ -384,8 +362,6 @@ test "starting over replaces only the survey that the player was asked about" {
   expect tab.stored(:local, "survey") == saved_text(newer) and tab.is_visible(goal)
   expect tab.is_visible("Your survey has changed in another tab, so it wasn’t replaced.")
 }
-
-const slip = "That was a slip"
 
 // The canvas's color at points all over it.
 fn picture_shown(tab: BrowserTab) -> List<Int?> {
@@ -484,7 +460,7 @@ test "a slip on the very first stretch stays used after a reload" {
 const save_without_slips = `{"survey":{"seed":7,"order":["tracks_left","all_left","ridges_left","ridges_right","trunks_left","tracks_right","all_right","trunks_right"],"slopes":[4,-12,-10,10,2,-4,12,-2]},"later_rounds":[{"seed":15,"order":["ridges_right","tracks_right","trunks_left","tracks_left","all_left","all_right","ridges_left","trunks_right"],"slopes":[3,-11,0]}]}`
 
 test "an older save has its slip, and leaving a verdict keeps both that and the reading" {
-  tab = helpers.open_stored(save_without_slips)
+  tab = open_stored(save_without_slips)
   round = saved_survey(tab).latest()
   release_at(tab, round, 3, 80)
   expect tab.is_visible(slip)
@@ -505,7 +481,7 @@ test "an older save has its slip, and leaving a verdict keeps both that and the 
 
 test "two tabs share a round's slip" {
   first = open_saved(survey_of([], begun: [-3, 11]))
-  second = helpers.open_page()
+  second = open_page()
   round = saved_survey(first).latest()
   release_at(first, round, 2, 40)
   expect second.is_visible("Stretch 4 of 8") and not second.is_visible(slip)
@@ -520,22 +496,12 @@ test "two tabs share a round's slip" {
 
 const seven_level: List<Slope> = [0, 0, 0, 0, 0, 0, 0]
 
-// This goes from the findings to the hill and back.
-fn link_given(tab: BrowserTab) -> Text {
-  tab.set_reduced_motion(true)
-  tab.click("Visit your hill")
-  tab.click("Copy a link")
-  link = tab.value("The link to your hill")
-  tab.click("Back to findings")
-  link.cut('?').1 else panic("a link has a query")
-}
-
 test "a slip on a later round's last stretch never reaches another tab's findings, hill or link" {
   set_time_limit(120s)
   finished = each(1, 4)
   playing = open_saved(survey_of(List.filled(finished, sample_readings), begun: seven_level))
   round = saved_survey(playing).latest()
-  (reading, riding) = (helpers.open_page(), helpers.open_page())
+  (reading, riding) = (open_page(), open_page())
   riding.set_reduced_motion(true)
   for tab in [reading, riding] { tab.click("Back to findings") }
   riding.click("Visit your hill")
@@ -565,13 +531,13 @@ test "leaving the last verdict finishes the round, and so does going on in anoth
   set_time_limit(120s)
   way = each("Continue round 2", "third tab", "reload", "Back to findings", "See what sways you")
   playing = open_saved(survey_of([sample_readings], begun: seven_level))
-  reading = helpers.open_page()
+  reading = open_page()
   reading.click("Back to findings")
   release_at(playing, saved_survey(playing).latest(), 7, 80)
   expect playing.is_visible(slip) and reading.is_visible("Your findings")
   match way {
     "Continue round 2" => reading.click(way)
-    "third tab" => expect helpers.open_page().is_visible("Your findings, from 2 rounds")
+    "third tab" => expect open_page().is_visible("Your findings, from 2 rounds")
     "reload" => playing.reload()
     else => playing.click(way)
   }
@@ -594,7 +560,7 @@ test "another tab on the last stretch can't release a wagon until the reading is
   set_time_limit(120s)
   round = round_after(7)
   playing = open_saved(survey_after(7))
-  waiting = helpers.open_page()
+  waiting = open_page()
   waiting.press("left")
   release_at(playing, round, 7, 80)
   saved = saved_survey(playing)
@@ -617,7 +583,7 @@ test "another tab on the last stretch can't release a wagon until the reading is
 
 test "another tab on the last stretch finishes the round by going on, and not by going back" {
   playing = open_saved(survey_of([sample_readings], begun: seven_level))
-  (going_on, going_back) = (helpers.open_page(), helpers.open_page())
+  (going_on, going_back) = (open_page(), open_page())
   release_at(playing, saved_survey(playing).latest(), 7, 80)
   going_back.click("Back to findings")
   expect going_back.is_visible("Your findings") and playing.is_visible(slip)
@@ -629,7 +595,7 @@ test "another tab on the last stretch finishes the round by going on, and not by
 test "a friend's link finishes no round, until the player goes on to their own findings" {
   playing = open_saved(survey_after(7))
   release_at(playing, round_after(7), 7, 21)
-  visiting = helpers.open_page(address: "/?hill=3_12_-5_7")
+  visiting = open_page(address: "/?hill=3_12_-5_7")
   expect playing.is_visible(slip)
   visiting.click("See your own findings")
   expect visiting.is_visible("Tree trunks sway you most.") and not playing.is_visible(slip)
@@ -645,7 +611,7 @@ fn pending_survey() -> Survey {
 test "a tab that missed a slip doesn't finish the round with it" {
   tab = open_saved(survey_after(7))
   tab.store(:local, "survey", saved_text(pending_survey()))
-  slipped = helpers.with_slip_used(survey_after(7))
+  slipped = with_slip_used(survey_after(7))
   tab.store(:local, "survey", saved_text(slipped), is_heard: false)
   tab.click("See what sways you")
   expect tab.is_visible("Make it look level.") and saved_survey(tab) == slipped
@@ -681,7 +647,7 @@ test "an older save's round of eight readings is finished" {
 // Only a tab with an older page can take back a reading that has been saved as finished.
 test "a tab that was frozen during a slip drops it from its findings as it comes back" {
   tab = open_saved(survey_after(8))
-  slipped = helpers.with_slip_used(survey_after(7))
+  slipped = with_slip_used(survey_after(7))
   tab.hide()
   tab.store(:local, "survey", saved_text(slipped), is_heard: false)
   expect is_at_findings(tab)
@@ -710,7 +676,7 @@ test "a slip in a tab that has fallen behind drops no reading" {
 
 test "a save that knows nothing of a tab's slip doesn't give it back" {
   is_full = each(true, false)
-  tab = helpers.open_stored(save_without_slips)
+  tab = open_stored(save_without_slips)
   round = saved_survey(tab).latest()
   tab.set_storage_full(is_full)
   release_at(tab, round, 3, 80)
@@ -768,10 +734,10 @@ const finish_refused = "The browser wouldn’t save that, so this round isn’t 
 test "another tab can't finish a round without saving that, since its slip is still on offer" {
   is_new = each(false, true)
   playing = open_saved(survey_after(7))
-  waiting = helpers.open_page()
+  waiting = open_page()
   release_at(playing, round_after(7), 7, 80)
   waiting.set_storage_full(true)
-  other = if is_new { helpers.open_page() } else { waiting }
+  other = if is_new { open_page() } else { waiting }
   if not is_new { other.click("See what sways you") }
   expect playing.is_visible(slip) and not is_at_findings(other)
   expect other.is_visible(finish_refused)
@@ -808,15 +774,6 @@ fn drawn_steps(seed: u32) -> List<Step> {
   steps
 }
 
-fn saved_survey(tab: BrowserTab) -> Survey {
-  text = tab.stored(:local, "survey") else panic("a survey was saved")
-  whole_survey(text) else panic("the save is sound")
-}
-
-fn all_slopes(survey: Survey) -> List<Int> {
-  survey.rounds.flat_map(round => round.taken().map(slope => Int(slope)))
-}
-
 fn has_readings_of(survey: Survey, earlier: Survey) -> Bool {
   (now, then) = (all_slopes(survey), all_slopes(earlier))
   survey.rounds.size >= earlier.rounds.size
@@ -824,8 +781,6 @@ fn has_readings_of(survey: Survey, earlier: Survey) -> Bool {
     and now.size >= then.size
     and now[..then.size] == then
 }
-
-fn is_at_findings(tab: BrowserTab) -> Bool { tab.count(css(".pulls")) == 1 }
 
 // A single round has no list.
 fn rounds_counted(tab: BrowserTab) -> Int { max(1, tab.count(css(".rounds tbody tr"))) }
@@ -841,18 +796,6 @@ fn played_on(survey: Survey) -> Survey {
   for _ in 0..2 { next.record(next.latest().slopes.size, 5) }
   next.finish_round()
   next
-}
-
-fn take_reading(tab: BrowserTab) {
-  tab.press("left")
-  tab.press("r")
-  wait(2s)
-  if not is_at_findings(tab) and tab.is_enabled(css(".primary")) { tab.click(css(".primary")) }
-}
-
-fn confirm_new_survey(tab: BrowserTab) {
-  tab.click("Survey again")
-  tab.click("Start over")
 }
 
 // Whether the tab says that it has given up readings, which this then dismisses.
@@ -999,7 +942,7 @@ test "whatever two tabs release, take back and reload, a round gives one slip an
   set_time_limit(120s)
   seed: u32 = each(1, 2, 3, 4)
   var rng = random.new(seed)
-  tabs = [open_saved(survey_of([], begun: List.filled(5, 0))), helpers.open_page()]
+  tabs = [open_saved(survey_of([], begun: List.filled(5, 0))), open_page()]
 
   // This is a plain model. Only the tab that took the latest reading can be at a verdict.
   var slopes = List.filled(5, 0), slipped_rounds = List<Int>(), at_verdict: Int? = none
@@ -1062,7 +1005,7 @@ test "whichever saves the browser refuses, a slip that was taken back never coun
   set_time_limit(120s)
   saved = each(6, 7)
   playing = open_saved(survey_after(saved))
-  other = helpers.open_page()
+  other = open_page()
   playing.set_storage_full(each(false, true))
   release_at(playing, round_after(0), saved, 40)
 
