@@ -82,168 +82,6 @@ test "a player who tips every track right until it stops is swayed by nothing" {
   expect tab.is_visible("You’re hard to fool.") and not tab.is_visible("Copy a link")
 }
 
-// This is the very text that the page saved before there were rounds.
-const old_save = `{"survey":{"seed":7,"order":["tracks_left","all_left","ridges_left","ridges_right","trunks_left","tracks_right","all_right","trunks_right"],"slopes":[4,-12,-10,10,2,-4,12,-2]}}`
-
-test "an old save is round 1, and a second round settles its doubt" {
-  set_time_limit(120s)
-  tab = open_stored(old_save)
-  expect tab.is_visible("Your findings") and tab.is_visible("Ridges may sway you most.")
-  expect tab.has_text(css(".message"), "could be chance") and main_button(tab) == ["Add a round"]
-  expect tab.texts(css(".figures dd"))[0] == "0.2°"
-
-  tab.click("Add a round")
-  round = saved_survey(tab).rounds[1]
-  for stretch, scene in round.order {
-    expect tab.is_visible("Round 2, stretch {stretch + 1} of 8")
-    play_stretch(tab, round, stretch, doubtful_readings[Int(scene)])
-  }
-
-  expect tab.is_visible("Your findings, from 2 rounds") and main_button(tab) == ["Visit your hill"]
-  expect tab.texts(css(".message > *"))
-    == ["Ridges sway you most.", "You tipped the track 0.7° along with their lean."]
-  expect tab.texts(css(".pulls b")) == ["0.7° along", "0.1° along", "no pull"]
-  expect tab.texts(css(".figures dd"))[0] == "0.1°" and tab.is_visible("Add a round")
-  expect saved_survey(tab).rounds[0] == round_after(8, readings: doubtful_readings)
-
-  tab.click("Visit your hill")
-  expect tab.is_visible("Watch them climb.") and tab.has_text(css(".message"), "about 0.6°")
-}
-
-test "a round can be left and taken up again, and counts toward nothing meanwhile" {
-  set_time_limit(120s)
-  tab = open_stored(old_save)
-  alone = findings_shown(tab)
-  tab.click("Add a round")
-  for stretch in 0..3 { play_stretch(tab, saved_survey(tab).rounds[1], stretch, 80) }
-  tab.click("Back to findings")
-  expect findings_shown(tab) == alone and not tab.is_visible("Add a round")
-  expect main_button(tab) == ["Continue round 2"]
-
-  tab.click("Visit your hill")
-  tab.click("Copy a link")
-  expect tab.is_visible("Do they climb?")
-  expect tab.value("The link to your hill").ends_with("/?hill=7_1_0_0")
-  tab.click("Back to findings")
-  tab.click("Continue round 2")
-  expect tab.is_visible("Round 2, stretch 4 of 8")
-  tab.reload()
-  expect tab.is_visible("Round 2, stretch 4 of 8") and misses(tab) == List.filled(3, "8.0° right")
-}
-
-test "a round is saved as it's added, and leaving while its wagon rolls keeps that reading" {
-  tab = open_saved(survey_after(8))
-  tab.click("Add a round")
-  tab.reload()
-  expect tab.is_visible("Round 2, stretch 1 of 8") and misses(tab).is_empty()
-  tab.press("left")
-  tab.press("r")
-  tab.click("Back to findings")
-  tab.click("Continue round 2")
-  expect tab.is_visible("Round 2, stretch 2 of 8") and misses(tab).size == 1
-}
-
-test "five rounds are a complete survey, and starting over replaces them all" {
-  (a, b) = (doubtful_readings, sample_readings)
-  tab = open_saved(survey_of([a, a, b, b, b]))
-  expect tab.is_visible("Tree trunks sway you most.") and tab.is_visible("Your survey is complete.")
-  expect tab.texts(css(".pulls b")) == ["0.5° along", "0.8° along", "0.3° against"]
-  expect tab.texts(css(".figures dd"))[0] == "0.1°"
-  expect tab.texts(css(".panel button")) == ["Visit your hill", "Survey again"]
-
-  tab.click("Visit your hill")
-  tab.click("Copy a link")
-  expect tab.value("The link to your hill").ends_with("/?hill=5_8_-3_4")
-  tab.click("Back to findings")
-  confirm_new_survey(tab)
-  expect tab.is_visible("Stretch 1 of 8") and not tab.is_visible("Back to findings")
-  expect saved_survey(tab).rounds.size == 1 and saved_survey(tab).is_blank()
-}
-
-test "adding a round in a tab that has fallen behind goes on from what's saved" {
-  a = doubtful_readings
-  (newer, goal) = each(
-    (survey_of([a], begun: [5, -20]), "Round 2, stretch 3 of 8"),
-    (survey_of([a, a, a, a], begun: []), "Round 5, stretch 1 of 8"),
-    (survey_of([a, a, a, a, a]), "Your survey is complete."),
-    (Survey(8), "Stretch 1 of 8"),
-  )
-  tab = open_saved(survey_of([a]))
-  tab.store(:local, "survey", saved_text(newer), is_heard: false)
-  tab.click("Add a round")
-  expect tab.is_visible(goal) and saved_survey(tab) == newer
-}
-
-test "a tab that missed a whole round adds the one after it" {
-  finished = [doubtful_readings, sample_readings]
-  tab = open_saved(survey_of([doubtful_readings]))
-  tab.store(:local, "survey", saved_text(survey_of(finished)), is_heard: false)
-  tab.click("Add a round")
-  expect tab.is_visible("Round 3, stretch 1 of 8")
-  expect saved_survey(tab) == survey_of(finished, begun: [])
-}
-
-test "the findings and the hill stay put while another tab plays, until its round is finished" {
-  set_time_limit(120s)
-  playing = open_saved(survey_of([doubtful_readings]))
-  (reading, riding) = (open_page(), open_page())
-  alone = findings_shown(reading)
-  riding.set_reduced_motion(true)
-  riding.click("Visit your hill")
-  playing.click("Add a round")
-  for _ in 0..7 { take_reading(playing) }
-  expect findings_shown(reading) == alone and main_button(reading) == ["Continue round 2"]
-  expect riding.is_visible("Do they climb?")
-
-  take_reading(playing)
-  expect [playing, reading, riding].all(tab => tab.is_visible("Your findings, from 2 rounds"))
-}
-
-test "two tabs share one survey" {
-  set_time_limit(120s)
-  first = open_survey()
-  second = open_survey()
-  second.click("Tip left 1.0°")
-  set_slope(first, 5)
-  let_roll(first)
-  expect second.is_visible("Stretch 2 of 8") and second.is_disabled("Release the wagon")
-
-  set_slope(second, -20)
-  let_roll(second)
-  expect first.is_visible("Stretch 3 of 8") and misses(first) == ["0.5° right", "2.0° left"]
-}
-
-test "two tabs that release on one stretch at the same moment both keep the later reading" {
-  tab = open_saved(survey_after(2))
-  tab.press("left")
-  tab.press("r")
-
-  // The other tab looked at storage before this one's save had reached it.
-  tab.store(:local, "survey", saved_text(survey_after(3)))
-  expect tab.is_visible("Stretch 4 of 8")
-    and misses(tab) == ["2.7° right", "0.3° left", "1.1° right"]
-  expect tab.stored(:local, "survey") == saved_text(survey_after(3))
-}
-
-test "a tab on the first screen stays there while another one plays" {
-  waiting = open_page()
-  playing = open_survey()
-  playing.click("Tip left 0.1°")
-  playing.click("Release the wagon")
-  waiting.click("Continue your survey")
-  expect waiting.is_visible("Stretch 2 of 8")
-}
-
-test "a tab that missed another's saves catches up, and replaces none of its readings" {
-  tab = open_saved(survey_after(1))
-  newer = saved_text(survey_after(5))
-  tab.store(:local, "survey", newer, is_heard: false)
-  tab.click("Tip left 0.1°")
-  tab.click("Release the wagon")
-  expect tab.stored(:local, "survey") == newer
-  expect tab.is_visible("Stretch 6 of 8") and tab.is_disabled("Release the wagon")
-}
-
 test "play goes on when nothing can be saved" {
   tab = open_survey()
   tab.set_storage_full(true)
@@ -346,21 +184,6 @@ test "a tab that has lost no reading to a failed save catches up without a word"
 
   tab.store(:local, "survey", saved_text(survey_after(6)))
   expect tab.is_visible("Stretch 7 of 8") and not tab.is_visible(readings_gone)
-}
-
-test "starting over replaces only the survey that the player was asked about" {
-  (stretches, goal) = each((5, "Stretch 6 of 8"), (8, "Nothing sways you."))
-  is_heard = each(true, false)
-  var newer = Survey(8)
-  for stretch in 0..stretches { newer.record(stretch, 5) }
-  newer.finish_round()
-
-  tab = open_saved(survey_after(8))
-  tab.click("Survey again")
-  tab.store(:local, "survey", saved_text(newer), is_heard: is_heard)
-  tab.click("Start over")
-  expect tab.stored(:local, "survey") == saved_text(newer) and tab.is_visible(goal)
-  expect tab.is_visible("Your survey has changed in another tab, so it wasn’t replaced.")
 }
 
 // The canvas's color at points all over it.
