@@ -38,6 +38,8 @@ pub fn tilted(readings: Readings, tilt: Int) -> Readings {
   shifted
 }
 
+pub const seven_level: List<Slope> = [0, 0, 0, 0, 0, 0, 0]
+
 // A round in which the first few stretches have been given these readings.
 pub fn round_after(stretches: Int, readings: Readings = sample_readings) -> Round {
   var round = Round(7)
@@ -75,6 +77,16 @@ pub fn with_slip_used(take survey: Survey) -> Survey {
   survey.record(survey.latest().slopes.size, 80)
   survey.take_back()
   survey
+}
+
+// The other tab takes up to five more readings, in a new round if this one is finished.
+pub fn played_on_in_rounds(survey: Survey) -> Survey {
+  var next = copy survey
+  next.finish_round()
+  _ = next.add_round()
+  for _ in 0..5 { next.record(next.latest().slopes.size, 5) }
+  next.finish_round()
+  next
 }
 
 // With a single round, "later_rounds" is left out, as it was before there were rounds.

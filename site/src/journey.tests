@@ -1,14 +1,11 @@
 import random
 import test_tabs { BrowserTab, css, wait }
 import ./helpers {
-  all_slopes, confirm_new_survey, doubtful_readings, findings_shown, is_at_findings, let_roll,
-  link_given, main_button, misses, open_page, open_saved, open_stored, open_survey, play_stretch,
-  release_at, round_after, sample_readings, saved_survey, saved_text, set_slope, shows_plumb,
-  shows_track, shows_wagon, slip, survey_after, survey_of, take_reading, with_slip_used,
+  all_slopes, confirm_new_survey, doubtful_readings, is_at_findings, let_roll, link_given, misses,
+  open_page, open_saved, open_survey, play_stretch, played_on_in_rounds, release_at, round_after,
+  sample_readings, saved_survey, saved_text, set_slope, seven_level, shows_plumb, slip,
+  survey_after, survey_of, take_reading,
 }
-import ./pixels { Pixels }
-import ./round { Round }
-import ./slope { Slope }
 
 with test_tabs
 
@@ -186,343 +183,6 @@ test "a tab that has lost no reading to a failed save catches up without a word"
   expect tab.is_visible("Stretch 7 of 8") and not tab.is_visible(readings_gone)
 }
 
-// The canvas's color at points all over it.
-fn picture_shown(tab: BrowserTab) -> List<Int?> {
-  pixels = Pixels(tab)
-  List.filled_by(144, i => pixels.color((F64(i % 12 * 70 - 385), F64(i / 12 * 70 - 385))))
-}
-
-test "a slip comes with the verdict, and begins its stretch again" {
-  set_time_limit(120s)
-  tab = open_saved(survey_of([], begun: [-3, 11]))
-  start = saved_survey(tab).latest().starting_slope(2)
-  began = picture_shown(tab)
-  set_slope(tab, 40)
-  expect not tab.is_visible(slip)
-  tab.click("Release the wagon")
-  wait(1s)
-  expect tab.is_visible("Brakes off…") and not tab.is_visible(slip)
-  wait(1s)
-  expect tab.is_visible("The wagon rolls right.") and tab.is_visible(slip)
-  expect tab.is_focused("Next stretch") and main_button(tab) == ["Next stretch"]
-  expect picture_shown(tab) != began
-
-  // The wagon is still rolling.
-  tab.click(slip)
-  wait(2s)
-  expect tab.is_visible("Stretch 3 of 8") and tab.is_visible("Make it look level.")
-  expect picture_shown(tab) == began and shows_track(tab, start)
-  expect shows_wagon(tab, start, 0.0) and not shows_plumb(tab)
-  expect tab.is_disabled("Release the wagon") and misses(tab) == ["0.3° left", "1.1° right"]
-  tab.press("right")
-  expect shows_track(tab, start + 1) and tab.is_enabled("Release the wagon")
-
-  tab.reload()
-  expect tab.is_visible("Stretch 3 of 8") and misses(tab) == ["0.3° left", "1.1° right"]
-}
-
-test "a double click on the slip doesn't press the button that takes its place" {
-  tab = open_saved(survey_after(2))
-  release_at(tab, round_after(2), 2, 0)
-  tab.point_at(slip, 30.0, 20.0)
-  tab.double_click(slip)
-  expect tab.is_visible("Make it look level.") and tab.is_disabled("Release the wagon")
-}
-
-test "a slip counts toward nothing, and each round and each survey has just one" {
-  set_time_limit(120s)
-  round = round_after(8)
-  tab = open_saved(survey_after(0))
-  tab.click("Start the survey")
-  release_at(tab, round, 0, -40)
-  tab.click(slip)
-  for stretch, slope in round.slopes {
-    if stretch == 4 { tab.reload() }
-    release_at(tab, round, stretch, slope)
-    expect tab.has_text(css(".message"), "The wagon rolls") and not tab.is_visible(slip)
-    tab.press("enter")
-  }
-
-  found = findings_shown(tab)
-  expect tab.is_visible("Tree trunks sway you most.")
-  expect tab.texts(css(".pulls b")) == ["0.3° along", "1.2° along", "0.5° against"]
-  expect tab.texts(css(".figures dd")) == ["0.1°", "1.3°", "0.7° right"]
-  expect tab.name_of(css("canvas")).ends_with(
-    ": 2.7° right, 0.3° left, 1.1° right, 0.3° right, 0.7° left, 1.3° left, 1.7° right, 2.1° right"
-  )
-  tab.click("Visit your hill")
-  tab.click("Copy a link")
-  expect tab.value("The link to your hill").ends_with("/?hill=3_12_-5_7")
-
-  tab.click("Back to findings")
-  tab.click("Add a round")
-  release_at(tab, saved_survey(tab).latest(), 0, 80)
-  tab.click(slip)
-  expect tab.is_visible("Round 2, stretch 1 of 8")
-  tab.click("Back to findings")
-  expect findings_shown(tab) == found and tab.is_visible("Continue round 2")
-
-  confirm_new_survey(tab)
-  release_at(tab, saved_survey(tab).latest(), 0, 0)
-  expect tab.is_visible(slip)
-}
-
-test "a slip on the very first stretch stays used after a reload" {
-  tab = open_survey()
-  tab.press("left")
-  let_roll(tab)
-  tab.click(slip)
-  tab.reload()
-  tab.click("Start the survey")
-  tab.press("left")
-  let_roll(tab)
-  expect tab.is_visible("Next stretch") and not tab.is_visible(slip)
-}
-
-// This is the very text that the page saved before there were slips.
-const save_without_slips = `{"survey":{"seed":7,"order":["tracks_left","all_left","ridges_left","ridges_right","trunks_left","tracks_right","all_right","trunks_right"],"slopes":[4,-12,-10,10,2,-4,12,-2]},"later_rounds":[{"seed":15,"order":["ridges_right","tracks_right","trunks_left","tracks_left","all_left","all_right","ridges_left","trunks_right"],"slopes":[3,-11,0]}]}`
-
-test "an older save has its slip, and leaving a verdict keeps both that and the reading" {
-  tab = open_stored(save_without_slips)
-  round = saved_survey(tab).latest()
-  release_at(tab, round, 3, 80)
-  expect tab.is_visible(slip)
-  match each("reload", "next", "findings") {
-    "reload" => tab.reload()
-    "next" => tab.click("Next stretch")
-    else => {
-      tab.click("Back to findings")
-      tab.click("Continue round 2")
-    }
-  }
-
-  expect tab.is_visible("Round 2, stretch 5 of 8") and not tab.is_visible(slip)
-  expect misses(tab) == ["0.3° right", "1.1° left", "0.0°", "8.0° right"]
-  release_at(tab, round, 4, 0)
-  expect tab.is_visible(slip)
-}
-
-test "two tabs share a round's slip" {
-  first = open_saved(survey_of([], begun: [-3, 11]))
-  second = open_page()
-  round = saved_survey(first).latest()
-  release_at(first, round, 2, 40)
-  expect second.is_visible("Stretch 4 of 8") and not second.is_visible(slip)
-  first.click(slip)
-  for tab in [first, second] {
-    expect tab.is_visible("Stretch 3 of 8") and misses(tab) == ["0.3° left", "1.1° right"]
-  }
-
-  release_at(second, round, 2, 5)
-  expect second.is_visible("The wagon rolls right.") and not second.is_visible(slip)
-}
-
-const seven_level: List<Slope> = [0, 0, 0, 0, 0, 0, 0]
-
-test "a slip on a later round's last stretch never reaches another tab's findings, hill or link" {
-  set_time_limit(120s)
-  finished = each(1, 4)
-  playing = open_saved(survey_of(List.filled(finished, sample_readings), begun: seven_level))
-  round = saved_survey(playing).latest()
-  (reading, riding) = (open_page(), open_page())
-  riding.set_reduced_motion(true)
-  for tab in [reading, riding] { tab.click("Back to findings") }
-  riding.click("Visit your hill")
-  (found, hill) = (findings_shown(reading), riding.screen())
-  expect reading.is_visible("Tree trunks sway you most.")
-
-  for is_taken_back in [false, true] {
-    if is_taken_back { playing.click(slip) } else { release_at(playing, round, 7, 80) }
-    expect findings_shown(reading) == found and riding.screen() == hill
-    expect link_given(reading) == "hill=3_12_-5_7"
-    expect reading.is_visible("Continue round {finished + 1}")
-  }
-
-  expect playing.is_visible("Round {finished + 1}, stretch 8 of 8")
-  release_at(playing, round, 7, 0)
-  playing.click("See what sways you")
-  for tab in [playing, reading, riding] {
-    expect tab.is_visible("Your findings, from {finished + 1} rounds")
-    if finished == 1 {
-      expect tab.texts(css(".pulls b")) == ["0.2° along", "0.6° along", "0.3° against"]
-      expect link_given(tab) == "hill=2_6_-3_4"
-    }
-  }
-}
-
-test "leaving the last verdict finishes the round, and so does going on in another tab" {
-  set_time_limit(120s)
-  way = each("Continue round 2", "third tab", "reload", "Back to findings", "See what sways you")
-  playing = open_saved(survey_of([sample_readings], begun: seven_level))
-  reading = open_page()
-  reading.click("Back to findings")
-  release_at(playing, saved_survey(playing).latest(), 7, 80)
-  expect playing.is_visible(slip) and reading.is_visible("Your findings")
-  match way {
-    "Continue round 2" => reading.click(way)
-    "third tab" => expect open_page().is_visible("Your findings, from 2 rounds")
-    "reload" => playing.reload()
-    else => playing.click(way)
-  }
-
-  expect not playing.is_visible(slip)
-  if way is "Continue round 2" | "third tab" {
-    expect playing.is_visible("The wagon rolls right.") and misses(playing)[7] == "8.0° right"
-    playing.click("See what sways you")
-  }
-
-  for tab in [playing, reading] {
-    expect tab.is_visible("Your findings, from 2 rounds")
-    expect tab.texts(css(".pulls b")) == ["0.4° against", "1.1° along", "0.8° against"]
-  }
-
-  expect link_given(reading) == "hill=-4_11_-8_9"
-}
-
-test "another tab on the last stretch can't release a wagon until the reading is taken back" {
-  set_time_limit(120s)
-  round = round_after(7)
-  playing = open_saved(survey_after(7))
-  waiting = open_page()
-  waiting.press("left")
-  release_at(playing, round, 7, 80)
-  saved = saved_survey(playing)
-  release_at(waiting, round, 7, 0)
-  expect saved_survey(waiting) == saved and shows_track(waiting, round.starting_slope(7))
-  expect waiting.is_visible("Released in another tab.") and misses(waiting).size == 7
-  expect main_button(waiting) == ["See what sways you"] and waiting.is_disabled("Tip left 0.1°")
-  expect not is_at_findings(waiting) and not waiting.is_visible(slip)
-
-  playing.click(slip)
-  for tab in [playing, waiting] {
-    expect tab.is_visible("Stretch 8 of 8") and tab.is_visible("Make it look level.")
-  }
-
-  play_stretch(playing, round, 7, 21)
-  for tab in [playing, waiting] {
-    expect tab.is_visible("Tree trunks sway you most.") and link_given(tab) == "hill=3_12_-5_7"
-  }
-}
-
-test "another tab on the last stretch finishes the round by going on, and not by going back" {
-  playing = open_saved(survey_of([sample_readings], begun: seven_level))
-  (going_on, going_back) = (open_page(), open_page())
-  release_at(playing, saved_survey(playing).latest(), 7, 80)
-  going_back.click("Back to findings")
-  expect going_back.is_visible("Your findings") and playing.is_visible(slip)
-  going_on.click("See what sways you")
-  expect [going_on, going_back].all(tab => tab.is_visible("Your findings, from 2 rounds"))
-  expect playing.is_visible("The wagon rolls right.") and not playing.is_visible(slip)
-}
-
-test "a friend's link finishes no round, until the player goes on to their own findings" {
-  playing = open_saved(survey_after(7))
-  release_at(playing, round_after(7), 7, 21)
-  visiting = open_page(address: "/?hill=3_12_-5_7")
-  expect playing.is_visible(slip)
-  visiting.click("See your own findings")
-  expect visiting.is_visible("Tree trunks sway you most.") and not playing.is_visible(slip)
-}
-
-// Round 1 of `sample_readings`, up to a last reading of 8° right that can still be taken back.
-fn pending_survey() -> Survey {
-  var released = survey_after(7)
-  released.record(7, 80)
-  released
-}
-
-test "a tab that missed a slip doesn't finish the round with it" {
-  tab = open_saved(survey_after(7))
-  tab.store(:local, "survey", saved_text(pending_survey()))
-  slipped = with_slip_used(survey_after(7))
-  tab.store(:local, "survey", saved_text(slipped), is_heard: false)
-  tab.click("See what sways you")
-  expect tab.is_visible("Make it look level.") and saved_survey(tab) == slipped
-}
-
-test "going back from an earlier verdict doesn't finish another tab's round" {
-  tab = open_saved(survey_of([sample_readings], begun: seven_level[..6]))
-  release_at(tab, saved_survey(tab).latest(), 6, 0)
-  var newer = saved_survey(tab)
-  newer.record(7, 80)
-  tab.store(:local, "survey", saved_text(newer), is_heard: false)
-  tab.click("Back to findings")
-  expect tab.is_visible("Continue round 2") and saved_survey(tab) == newer
-}
-
-test "a tab that missed a finished round doesn't take back its last reading" {
-  tab = open_saved(survey_after(7))
-  release_at(tab, round_after(7), 7, 21)
-  tab.store(:local, "survey", saved_text(survey_after(8)), is_heard: false)
-  tab.click(slip)
-  expect saved_survey(tab) == survey_after(8) and not tab.is_visible(slip)
-}
-
-// This is the very text that the page saved when the eighth release finished a round.
-const save_without_pending = `{"survey":{"seed":7,"order":["tracks_left","all_left","ridges_left","ridges_right","trunks_left","tracks_right","all_right","trunks_right"],"slopes":[27,-3,11,3,-7,-13,17,21],"is_slip_used":false},"later_rounds":[]}`
-
-test "an older save's round of eight readings is finished" {
-  tab = open_saved(survey_after(7))
-  tab.store(:local, "survey", save_without_pending)
-  expect tab.is_visible("Tree trunks sway you most.") and tab.is_visible("Add a round")
-}
-
-// Only a tab with an older page can take back a reading that has been saved as finished.
-test "a tab that was frozen during a slip drops it from its findings as it comes back" {
-  tab = open_saved(survey_after(8))
-  slipped = with_slip_used(survey_after(7))
-  tab.hide()
-  tab.store(:local, "survey", saved_text(slipped), is_heard: false)
-  expect is_at_findings(tab)
-  tab.show()
-  expect tab.is_visible("Stretch 8 of 8")
-}
-
-test "a tab that's hidden for a while keeps its verdict and its slip" {
-  tab = open_saved(survey_after(2))
-  tab.set_storage_full(each(true, false))
-  release_at(tab, round_after(2), 2, 40)
-  tab.hide()
-  tab.show()
-  expect tab.is_visible("The wagon rolls right.") and tab.is_visible(slip)
-}
-
-test "a slip in a tab that has fallen behind drops no reading" {
-  (stretches, goal) = each((1, "Stretch 8 of 8"), (7, "Round 2, stretch 6 of 8"))
-  tab = open_saved(survey_after(stretches))
-  release_at(tab, round_after(0), stretches, 40)
-  newer = saved_text(played_on_in_rounds(saved_survey(tab)))
-  tab.store(:local, "survey", newer, is_heard: false)
-  tab.click(slip)
-  expect tab.stored(:local, "survey") == newer and tab.is_visible(goal)
-}
-
-test "a save that knows nothing of a tab's slip doesn't give it back" {
-  is_full = each(true, false)
-  tab = open_stored(save_without_slips)
-  round = saved_survey(tab).latest()
-  tab.set_storage_full(is_full)
-  release_at(tab, round, 3, 80)
-  tab.click(slip)
-  tab.set_storage_full(false)
-
-  // A tab that still has the older page takes the fourth reading.
-  tab.store(:local, "survey", save_without_slips.replace("[3,-11,0]", "[3,-11,0,5]"))
-  release_at(tab, round, 4, 80)
-  expect tab.is_visible("Next stretch") and not tab.is_visible(slip)
-  expect saved_survey(tab).latest().slopes == [3, -11, 0, 5, 80]
-  expect saved_survey(tab).latest().is_slip_used
-}
-
-test "another tab's new survey has its own slip" {
-  tab = open_saved(survey_after(2))
-  release_at(tab, round_after(2), 2, 40)
-  tab.click(slip)
-  tab.store(:local, "survey", saved_text(Survey(8)))
-  release_at(tab, Round(8), 0, 40)
-  expect tab.is_visible(slip)
-}
-
 const slip_refused = "That slip couldn’t be saved, so the reading stays."
 
 test "a slip is refused while the browser won't drop its reading from the save" {
@@ -687,16 +347,6 @@ fn Reached.is_between_rounds(self) -> Bool { @readings == 8 * @rounds }
 fn Reached.label(self, is_reading_findings: Bool) -> Text {
   if not is_reading_findings { return "Round {@rounds}, stretch {@readings % 8 + 1} of 8" }
   if @readings < 16 { "Your findings" } else { "Your findings, from {@readings / 8} rounds" }
-}
-
-// The other tab takes up to five more readings, in a new round if this one is finished.
-fn played_on_in_rounds(survey: Survey) -> Survey {
-  var next = copy survey
-  next.finish_round()
-  _ = next.add_round()
-  for _ in 0..5 { next.record(next.latest().slopes.size, 5) }
-  next.finish_round()
-  next
 }
 
 test "whatever two tabs and their storage do over five rounds, no saved reading changes" {
