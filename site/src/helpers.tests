@@ -158,6 +158,11 @@ pub fn confirm_new_survey(tab: BrowserTab) {
 
 pub const slip = "That was a slip"
 
+pub const readings_gone =
+  "Another tab has saved this survey, so the readings that couldn’t be saved here are gone."
+
+pub const dismiss_warning = css("[data-kind=warning] button")
+
 pub fn misses(tab: BrowserTab) -> List<Text> {
   tab.texts(css(".progress li")).filter(text => not text.is_empty())
 }
