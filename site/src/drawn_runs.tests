@@ -3,15 +3,15 @@ import random
 import test_tabs { BrowserTab, css, wait }
 import ./helpers {
   all_slopes, confirm_new_survey, dismiss_warning, doubtful_readings, is_at_findings, misses,
-  open_page, open_saved, played_on_in_rounds, readings_gone, saved_survey, saved_text, slip,
-  survey_after, survey_of, take_reading,
+  open_page, open_saved, played_on, readings_gone, saved_survey, saved_text, slip, survey_after,
+  survey_of, take_reading,
 }
 import ./survey { Survey }
 
 with test_tabs
 
 // What can happen between one tab, another that shares its storage, and the storage itself.
-// To play is to take a reading, or to start over from the findings.
+// To play is to take a reading, or from the findings, to go on to more.
 type Step = play(is_full: Bool) | other_tab_saves(is_heard: Bool) | reload
 
 const every_step: List<Step> = [
@@ -42,32 +42,38 @@ fn readings_shown(tab: BrowserTab) -> Int {
   if is_at_findings(tab) { 8 } else { misses(tab).size }
 }
 
-// The other tab takes two more readings, in a new survey if this one is finished.
-fn played_on(survey: Survey) -> Survey {
-  round = survey.latest()
-  var next = if round.is_finished() { Survey(round.seed +% 1) } else { copy survey }
-  for _ in 0..2 { next.record(next.latest().slopes.size, 5) }
-  next.finish_round()
-  next
+// A plain model of one rule: a tab says that it has lost readings exactly when it catches up with
+// another tab's save while it has some that it couldn't save.
+data Standing {
+  // Another tab has saved, and this one hasn't heard.
+  is_behind: Bool = false,
+  has_unsaved_readings: Bool = false,
+  owes_notice: Bool = false,
 }
 
-// Whether the tab says that it has given up readings, which this then dismisses.
-fn has_told_of_loss(tab: BrowserTab) -> Bool {
-  if not tab.is_visible(readings_gone) { return false }
-  tab.click(dismiss_warning)
-  wait(1s)
-  true
+fn Standing.catch_up(edit self) {
+  if @is_behind { self = Standing { owes_notice: @has_unsaved_readings } }
 }
 
+// Compares the page with the model, and dismisses any notice so that the next can be seen.
+fn Standing.check_notice(edit self, tab: BrowserTab) {
+  expect tab.is_visible(readings_gone) == @owes_notice
+  if @owes_notice {
+    tab.click(dismiss_warning)
+    wait(1s)
+  }
+
+  @owes_notice = false
+}
+
+// Here both tabs start over once a round is finished.
 test "whatever two tabs and their storage do, no reading is lost unasked and untold" {
   set_time_limit(120s)
   tab = open_saved(survey_after(6))
-  var has_missed_a_save = false
+  var standing = Standing {}
   var given_up: Survey? = none
-  var has_unsaved = false
   for step in drawn_steps(each(1, 2, 3, 4, 5, 6)) {
     earlier = saved_survey(tab)
-    var has_lost = false
     match step {
       :play(is_full) => {
         is_starting_over = is_at_findings(tab)
@@ -75,33 +81,39 @@ test "whatever two tabs and their storage do, no reading is lost unasked and unt
         tab.set_storage_full(is_full)
         if is_starting_over { confirm_new_survey(tab) } else { take_reading(tab) }
         tab.set_storage_full(false)
-        if is_starting_over and not has_missed_a_save { given_up = earlier }
 
         // The tab either catches up or does as it's told, and saves that if there's room.
-        expect readings_shown(tab)
-          == if has_missed_a_save { all_slopes(earlier).size } else { goal }
+        if standing.is_behind {
+          standing.catch_up()
+          expect readings_shown(tab) == all_slopes(earlier).size
+        } else {
+          standing.has_unsaved_readings = is_full and not is_starting_over
+          if is_starting_over { given_up = earlier }
+          expect readings_shown(tab) == goal
+        }
+
         expect is_full or all_slopes(saved_survey(tab)).size == readings_shown(tab)
         expect given_up == earlier or has_readings_of(saved_survey(tab), earlier)
-        has_lost = has_unsaved and has_missed_a_save
-        has_unsaved = is_full and not has_missed_a_save and not is_starting_over
-        has_missed_a_save = false
       }
       :other_tab_saves(is_heard) => {
-        tab.store(:local, "survey", saved_text(played_on(earlier)), is_heard: is_heard)
-        expect not is_heard or readings_shown(tab) == all_slopes(saved_survey(tab)).size
-        has_missed_a_save = not is_heard
-        if is_heard { (has_lost, has_unsaved) = (has_unsaved, false) }
+        round = earlier.latest()
+        theirs = if round.is_finished() { Survey(round.seed +% 1) } else { earlier }
+        tab.store(:local, "survey", saved_text(played_on(theirs, 2)), is_heard: is_heard)
+        standing.is_behind = true
+        if is_heard {
+          standing.catch_up()
+          expect readings_shown(tab) == all_slopes(saved_survey(tab)).size
+        }
       }
       :reload => {
         tab.reload()
         if earlier.is_blank() { tab.click("Start the survey") }
         expect saved_survey(tab) == earlier and readings_shown(tab) == all_slopes(earlier).size
-        has_missed_a_save = false
-        (given_up, has_unsaved) = (none, false)
+        (standing, given_up) = (Standing {}, none)
       }
     }
 
-    expect has_told_of_loss(tab) == has_lost
+    standing.check_notice(tab)
   }
 }
 
@@ -114,9 +126,61 @@ fn reached(survey: Survey) -> Reached {
 
 fn Reached.is_between_rounds(self) -> Bool { @readings == 8 * @rounds }
 
-fn Reached.label(self, is_reading_findings: Bool) -> Text {
-  if not is_reading_findings { return "Round {@rounds}, stretch {@readings % 8 + 1} of 8" }
-  if @readings < 16 { "Your findings" } else { "Your findings, from {@readings / 8} rounds" }
+// A plain model of a tab that plays round after round, and of the save.
+data Model { in_tab: Reached, saved: Reached, is_at_findings: Bool, standing: Standing }
+
+fn Model.reloaded(saved: Reached) -> Model {
+  Model { in_tab: saved, saved, is_at_findings: saved.is_between_rounds(), standing: Standing {} }
+}
+
+fn Model.catch_up(edit self) {
+  if @standing.is_behind { @in_tab = @saved }
+  @standing.catch_up()
+}
+
+fn Model.save(edit self, is_full: Bool) {
+  if not is_full { @saved = @in_tab }
+  @standing.has_unsaved_readings = @in_tab.readings > @saved.readings
+}
+
+fn Model.continue_round(edit self) {
+  @catch_up()
+  @is_at_findings = @in_tab.is_between_rounds()
+}
+
+fn Model.add_round(edit self, is_full: Bool) {
+  @catch_up()
+  if @in_tab.is_between_rounds() and @in_tab.rounds < 5 {
+    @in_tab.rounds += 1
+    @save(is_full)
+  }
+
+  @continue_round()
+}
+
+// A tab that's behind catches up in place of taking the reading.
+fn Model.take_reading(edit self, is_full: Bool) {
+  if not @standing.is_behind {
+    @in_tab.readings += 1
+    @save(is_full)
+  }
+
+  @continue_round()
+}
+
+fn Model.other_tab_saves(edit self, saved: Reached, is_heard: Bool) {
+  @saved = saved
+  @standing.is_behind = true
+  if is_heard {
+    @catch_up()
+    @is_at_findings = @is_at_findings or saved.is_between_rounds()
+  }
+}
+
+fn Model.label(self) -> Text {
+  Reached { rounds, readings } = @in_tab
+  if not @is_at_findings { return "Round {rounds}, stretch {readings % 8 + 1} of 8" }
+  if readings < 16 { "Your findings" } else { "Your findings, from {readings / 8} rounds" }
 }
 
 test "whatever two tabs and their storage do over five rounds, no saved reading changes" {
@@ -124,59 +188,47 @@ test "whatever two tabs and their storage do over five rounds, no saved reading 
   seed: u32 = each(1, 2, 3, 4)
   var rng = random.new(seed + 100)
   tab = open_saved(survey_of([doubtful_readings]))
-  var mine = reached(saved_survey(tab)), is_reading = true, has_missed_a_save = false
-  var has_unsaved = false
+  var model = Model.reloaded(reached(saved_survey(tab)))
   for step in drawn_steps(seed) {
     earlier = saved_survey(tab)
-    var stored = reached(earlier)
-    had_missed_a_save = has_missed_a_save
     match step {
-      :play(_) if mine.readings == 40 => {}
-      :play(_) if is_reading and not mine.is_between_rounds() => {
-        tab.click("Continue round {mine.rounds}")
-        if has_missed_a_save { mine = stored }
-        (is_reading, has_missed_a_save) = (mine.is_between_rounds(), false)
+      :play(_) if model.in_tab.readings == 40 => {}
+      :play(_) if model.is_at_findings and not model.in_tab.is_between_rounds() => {
+        tab.click("Continue round {model.in_tab.rounds}")
+        model.continue_round()
       }
       :play(is_full) => {
         tab.set_storage_full(is_full)
-        if is_reading { tab.click("Add a round") } else { take_reading(tab) }
-        tab.set_storage_full(false)
-        if has_missed_a_save { mine = stored }
-        from = mine
-        if is_reading and mine.is_between_rounds() and mine.rounds < 5 { mine.rounds += 1 }
-        if not is_reading and not has_missed_a_save { mine.readings += 1 }
-        if mine != from and not is_full { stored = mine }
-        if not had_missed_a_save { has_unsaved = mine.readings > stored.readings }
-        (is_reading, has_missed_a_save) = (mine.is_between_rounds(), false)
-      }
-      :other_tab_saves(_) if stored.readings == 40 => {}
-      :other_tab_saves(is_heard) => {
-        newer = played_on_in_rounds(earlier)
-        tab.store(:local, "survey", saved_text(newer), is_heard: is_heard)
-        (stored, has_missed_a_save) = (reached(newer), not is_heard)
-        if is_heard {
-          (mine, is_reading) = (stored, is_reading or stored.is_between_rounds())
+        if model.is_at_findings {
+          tab.click("Add a round")
+          model.add_round(is_full)
+        } else {
+          take_reading(tab)
+          model.take_reading(is_full)
         }
+
+        tab.set_storage_full(false)
+      }
+      :other_tab_saves(_) if model.saved.readings == 40 => {}
+      :other_tab_saves(is_heard) => {
+        newer = played_on(earlier, 5)
+        tab.store(:local, "survey", saved_text(newer), is_heard: is_heard)
+        model.other_tab_saves(reached(newer), is_heard)
       }
       :reload => {
         tab.reload()
-        (mine, is_reading, has_missed_a_save) = (stored, stored.is_between_rounds(), false)
-        has_unsaved = false
+        model = Model.reloaded(model.saved)
       }
     }
 
-    if not is_reading and rng.below(4) == 0 {
+    if not model.is_at_findings and rng.below(4) == 0 {
       tab.click("Back to findings")
-      if has_missed_a_save { mine = stored }
-      (is_reading, has_missed_a_save) = (true, false)
+      model.catch_up()
+      model.is_at_findings = true
     }
 
-    has_caught_up = not has_missed_a_save
-      and (had_missed_a_save or step is :other_tab_saves(_) and stored != reached(earlier))
-    expect has_told_of_loss(tab) == (has_caught_up and has_unsaved)
-    if has_caught_up { has_unsaved = false }
-
-    expect tab.is_visible(mine.label(is_reading)) and reached(saved_survey(tab)) == stored
+    model.standing.check_notice(tab)
+    expect tab.is_visible(model.label()) and reached(saved_survey(tab)) == model.saved
     expect has_readings_of(saved_survey(tab), earlier)
   }
 }

@@ -79,12 +79,13 @@ pub fn with_slip_used(take survey: Survey) -> Survey {
   survey
 }
 
-// The other tab takes up to five more readings, in a new round if this one is finished.
-pub fn played_on_in_rounds(survey: Survey) -> Survey {
+// The survey after another tab has taken up to this many more readings, all in one round. It adds
+// that round if the latest is finished.
+pub fn played_on(survey: Survey, readings: Int) -> Survey {
   var next = copy survey
   next.finish_round()
   _ = next.add_round()
-  for _ in 0..5 { next.record(next.latest().slopes.size, 5) }
+  for _ in 0..readings { next.record(next.latest().slopes.size, 5) }
   next.finish_round()
   next
 }

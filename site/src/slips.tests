@@ -2,7 +2,7 @@
 import test_tabs { BrowserTab, css, wait }
 import ./helpers {
   confirm_new_survey, findings_shown, is_at_findings, let_roll, main_button, misses, open_page,
-  open_saved, open_stored, open_survey, played_on_in_rounds, release_at, round_after, saved_survey,
+  open_saved, open_stored, open_survey, played_on, release_at, round_after, saved_survey,
   saved_text, set_slope, shows_plumb, shows_track, shows_wagon, slip, survey_after, survey_of,
   with_slip_used,
 }
@@ -156,7 +156,7 @@ test "a slip in a tab that has fallen behind drops no reading" {
   (stretches, goal) = each((1, "Stretch 8 of 8"), (7, "Round 2, stretch 6 of 8"))
   tab = open_saved(survey_after(stretches))
   release_at(tab, round_after(0), stretches, 40)
-  newer = saved_text(played_on_in_rounds(saved_survey(tab)))
+  newer = saved_text(played_on(saved_survey(tab), 5))
   tab.store(:local, "survey", newer, is_heard: false)
   tab.click(slip)
   expect tab.stored(:local, "survey") == newer and tab.is_visible(goal)
