@@ -61,7 +61,7 @@ test "a tab that gives up readings which it couldn't save says so, until that's 
   first = open_saved(survey_after(2))
   second = open_page()
   first.set_storage_full(true)
-  for stretch in 2..8 { play_stretch(first, round, stretch, round.slopes[stretch]) }
+  for stretch in 2..8 { play_stretch(first, round, stretch, round.slopes()[stretch]) }
   first.set_storage_full(false)
   expect first.is_visible("Tree trunks sway you most.")
 
@@ -82,7 +82,10 @@ test "a tab that can't save plays on past another's verdict, and gives that up a
   second = open_page()
   release_at(first, round, 2, 40)
   second.set_storage_full(true)
-  for stretch in 3..8 { play_stretch(second, round, stretch, round.slopes[stretch]) }
+  for stretch in 3..8 {
+    play_stretch(second, round, stretch, round.slopes()[stretch])
+  }
+
   second.set_storage_full(false)
   expect second.is_visible("Tree trunks sway you most.")
   expect link_given(second) == "hill=-1_16_-1_11"

@@ -24,7 +24,7 @@ pub view Findings(results: Results) {
     "The stretches of round {@chosen}"
   }
 
-  live listed = @shown.slopes.map(slope => directed(slope)).join(", ")
+  live listed = @shown.filed.map(slope => directed(slope)).join(", ")
 
   <div class="scope">
     <Scope

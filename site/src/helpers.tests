@@ -74,7 +74,7 @@ pub fn survey_of(finished: [Readings], begun: List<Slope>? = none) -> Survey {
 
 // The same survey, after a slip on its next stretch.
 pub fn with_slip_used(take survey: Survey) -> Survey {
-  survey.record(survey.latest().slopes.size, 80)
+  survey.record(survey.latest().filed.size, 80)
   survey.take_back()
   survey
 }
@@ -85,7 +85,7 @@ pub fn played_on(survey: Survey, readings: Int) -> Survey {
   var next = copy survey
   next.finish_round()
   _ = next.add_round()
-  for _ in 0..readings { next.record(next.latest().slopes.size, 5) }
+  for _ in 0..readings { next.record(next.latest().filed.size, 5) }
   next.finish_round()
   next
 }
@@ -104,7 +104,7 @@ pub fn saved_survey(tab: BrowserTab) -> Survey {
 }
 
 pub fn all_slopes(survey: Survey) -> List<Int> {
-  survey.rounds.flat_map(round => round.taken().map(slope => Int(slope)))
+  survey.rounds.flat_map(round => round.slopes().map(slope => Int(slope)))
 }
 
 pub fn open_stored(text: Str) -> BrowserTab {

@@ -38,7 +38,7 @@ test "a reload while the wagon rolls keeps the reading, in whole tenths" {
 
 test "the last stretch leads to the findings" {
   tab = open_saved(survey_after(7))
-  set_slope(tab, round_after(8).slopes[7])
+  set_slope(tab, round_after(8).slopes()[7])
   let_roll(tab)
   tab.click("See what sways you")
   expect tab.is_visible("Tree trunks sway you most.")

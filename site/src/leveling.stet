@@ -134,7 +134,7 @@ view Progress() {
     for stretch in 0..scene_count {
       <li aria-current={if stretch == journey.stretch { "step" }}>
         if stretch < @known {
-          miss = journey.survey.latest().taken()[stretch]
+          miss = journey.survey.latest().slopes()[stretch]
           {degrees(miss)}
           if lower_end(miss) is some(end) { <small>" {end.name}"</small> }
         }

@@ -17,14 +17,14 @@ pub type Play {
   claim 0 <= @stretch < scene_count
   // The stretch that's being leveled is the first that has no reading, or whose reading is pending.
   claim if @screen == :leveling and not @attempt.is_released {
-    @survey.latest().slopes.size == @stretch
+    @survey.latest().filed.size == @stretch
   }
   // A wagon that another tab has released can't be released here too.
   claim if @is_waiting() { not @attempt.is_touched }
   // Once its wagon is loose, its reading is the slope that the wagon is on.
   claim if @attempt.is_released {
-    @survey.latest().taken().size == @stretch + 1
-      and @survey.latest().taken()[@stretch] == @attempt.slope
+    @survey.latest().slopes().size == @stretch + 1
+      and @survey.latest().slopes()[@stretch] == @attempt.slope
   }
   claim if @screen is :findings | :own_hill { @survey.finished_count() >= 1 }
   // In this tab, only a release, a slip, or finishing or adding a round changes the survey, and
@@ -41,7 +41,7 @@ pub type Play {
   // Only a release leads to a verdict, so there's no way back to one that has been left.
   claim every method except [release] {
     if @is_judging() {
-      old @is_judging() and (@survey == old @survey or @survey.has_finished(old @survey))
+      old @is_judging() and (@survey == old @survey or @survey.is_finished_copy_of(old @survey))
     }
   }
 
@@ -64,11 +64,11 @@ pub fn Play.scene(self) -> Scene { @survey.latest().order[@stretch] }
 // Goes to the first stretch that has no reading. If there's none left, this finishes the round and
 // goes to its findings.
 pub fn Play.resume(edit self) {
-  claim @screen == if old @survey.latest().taken().size == 8 { :findings } else { :leveling }
+  claim @screen == if old @survey.latest().slopes().size == 8 { :findings } else { :leveling }
   claim if old @survey.latest().pending is none {
     @survey == old @survey
   } else {
-    @survey.has_finished(old @survey)
+    @survey.is_finished_copy_of(old @survey)
   }
 
   claim if @screen == :leveling {
@@ -83,7 +83,7 @@ pub fn Play.resume(edit self) {
 
 // Goes to where the latest round has got to, and leaves a pending reading as it is.
 pub fn Play.rejoin(edit self) {
-  claim @screen == if @survey.latest().slopes.size == scene_count { :findings } else { :leveling }
+  claim @screen == if @survey.latest().filed.size == scene_count { :findings } else { :leveling }
   claim if @screen == :leveling {
     not @attempt.is_touched
       and not @attempt.is_released
@@ -95,7 +95,7 @@ pub fn Play.rejoin(edit self) {
     return
   }
 
-  @stretch = @survey.latest().slopes.size
+  @stretch = @survey.latest().filed.size
   @attempt = Attempt(@survey.latest().starting_slope(@stretch))
   @screen = :leveling
 }
@@ -132,7 +132,7 @@ pub fn Play.adopt(edit self, survey: Survey) {
   claim @survey == survey
 
   // Apart from a verdict that stays, a track that was leveled is never carried into another survey.
-  claim if old @is_judging() and survey.has_finished(old @survey) {
+  claim if old @is_judging() and survey.is_finished_copy_of(old @survey) {
     self == Play { ..old self, survey } and not @can_take_back()
   } else {
     not @attempt.is_touched
@@ -199,7 +199,7 @@ pub fn Play.release(edit self) -> Bool {
   claim if result {
     @attempt.is_released
       and @stretch == old @stretch
-      and @survey.latest().taken() == old @survey.latest().taken() + [old @attempt.slope]
+      and @survey.latest().slopes() == old @survey.latest().slopes() + [old @attempt.slope]
   } else {
     self == old self
   }
@@ -232,7 +232,7 @@ pub fn Play.take_back(edit self) -> Bool {
   claim result
     == (old (@screen == :leveling and @attempt.has_verdict())
       and not round.is_slip_used
-      and round.slopes.size < 8)
+      and round.filed.size < 8)
   claim if result { @survey.has_taken_back(old @survey) } else { self == old self }
   claim if result {
     @screen == :leveling
@@ -254,7 +254,7 @@ pub proof fn slip_leaves_no_trace(before: Play, milliseconds: Size) {
   claim if after is some(play) {
     play.survey.continues(before.survey)
       and play.survey.rounds.size == before.survey.rounds.size
-      and play.survey.latest().taken() == before.survey.latest().taken()
+      and play.survey.latest().slopes() == before.survey.latest().slopes()
       and play.survey.results() == before.survey.results()
   }
 }

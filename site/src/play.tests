@@ -68,7 +68,7 @@ test "there's no slip before the verdict, or once it has been left" {
   play.advance(1)
   expect play.can_take_back()
 
-  taken = play.survey.latest().taken()
+  slopes = play.survey.latest().slopes()
   match each("next", "findings", "reload") {
     "next" => play.resume()
     "findings" => play.show_findings()
@@ -76,5 +76,5 @@ test "there's no slip before the verdict, or once it has been left" {
   }
 
   play.advance(5000)
-  expect not play.take_back() and play.survey.latest().taken() == taken
+  expect not play.take_back() and play.survey.latest().slopes() == slopes
 }

@@ -6,26 +6,26 @@ test "a round visits every scene once" (seed: u32) {
 
 test "rounds differ in their order" { expect Round(1).order != Round(2).order }
 
-test "each reading is filed under its own scene" (seed: u32) {
+test "each reading comes out under its own scene" (seed: u32) {
   var round = Round(seed)
   for stretch in 0..8 {
-    expect round.readings() is none
+    expect round.by_scene() is none
     round.record(stretch, 10 * Int(round.order[stretch]))
   }
 
-  expect round.readings() is none
+  expect round.by_scene() is none
   round.finish()
-  expect round.readings() == some([0, 10, 20, 30, 40, 50, 60, 70])
+  expect round.by_scene() == some([0, 10, 20, 30, 40, 50, 60, 70])
 }
 
 test "the last reading is pending only while the round has its slip" {
   var round = Round(7)
   for stretch in 0..8 { round.record(stretch, 80) }
   round.record(7, 5)
-  expect round.taken() == List.filled(8, 80) and not round.is_finished()
+  expect round.slopes() == List.filled(8, 80) and not round.is_finished()
   round.take_back()
   round.record(7, 5)
-  expect round.slopes == List.filled(7, 80) + [5] and round.is_finished()
+  expect round.filed == List.filled(7, 80) + [5] and round.is_finished()
 }
 
 test "a stretch that's recorded twice or out of turn is ignored" {
@@ -33,7 +33,7 @@ test "a stretch that's recorded twice or out of turn is ignored" {
   round.record(0, 12)
   round.record(0, -30)
   round.record(2, 5)
-  expect round.slopes == [12]
+  expect round.filed == [12]
 }
 
 test "a saved round reads back, unless its slopes or its scenes are impossible" {
@@ -64,4 +64,12 @@ test "a pending reading is saved, and takes less room once it's kept or taken ba
   expect json.try_decode<Round>(before) == round
   if each(true, false) { round.finish() } else { round.take_back() }
   expect json.encode(round).size < before.size
+}
+
+test "a save calls the filed readings its slopes, and keeps a pending one apart from them" {
+  var round = Round(7)
+  for stretch in 0..8 { round.record(stretch, stretch) }
+  expect json.encode(round).ends_with(`"slopes":[0,1,2,3,4,5,6],"is_slip_used":false,"pending":7}`)
+  round.finish()
+  expect json.encode(round).ends_with(`"slopes":[0,1,2,3,4,5,6,7],"is_slip_used":false}`)
 }

@@ -23,13 +23,14 @@ fn ring_has(tab: BrowserTab, round: Round, hill_slope: Int) -> Bool {
   wait(200ms)
   pixels = Pixels(tab)
   var measured = 0
-  for stretch, slope in round.slopes {
+  for stretch, slope in round.slopes() {
     if pixels.inset(turned(0.0, -360.0, 450 * stretch), 128.0).has_slope(slope) { measured += 1 }
   }
 
   measured >= 7
     and pixels.inset((0.0, 0.0), 214.0).has_slope(hill_slope)
-    and tab.name_of(css("canvas")).ends_with(round.slopes.map(slope => directed(slope)).join(", "))
+    and tab.name_of(css("canvas"))
+      .ends_with(round.slopes().map(slope => directed(slope)).join(", "))
 }
 
 test "each finished round is listed with its own pulls and steady tilt" {

@@ -62,7 +62,7 @@ test "a slip counts toward nothing, and each round and each survey has just one"
   tab.click("Start the survey")
   release_at(tab, round, 0, -40)
   tab.click(slip)
-  for stretch, slope in round.slopes {
+  for stretch, slope in round.slopes() {
     if stretch == 4 { tab.reload() }
     release_at(tab, round, stretch, slope)
     expect tab.has_text(css(".message"), "The wagon rolls") and not tab.is_visible(slip)
@@ -175,7 +175,7 @@ test "a save that knows nothing of a tab's slip doesn't give it back" {
   tab.store(:local, "survey", save_without_slips.replace("[3,-11,0]", "[3,-11,0,5]"))
   release_at(tab, round, 4, 80)
   expect tab.is_visible("Next stretch") and not tab.is_visible(slip)
-  expect saved_survey(tab).latest().slopes == [3, -11, 0, 5, 80]
+  expect saved_survey(tab).latest().filed == [3, -11, 0, 5, 80]
   expect saved_survey(tab).latest().is_slip_used
 }
 

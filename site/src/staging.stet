@@ -195,11 +195,11 @@ pub proof fn ride_never_climbs(slope: Slope, earlier: Ride, later: Ride, wagon: 
 
 pub fn round_ring(round: Round, eye: Eye) -> Sight {
   claim result is :ring(pictures, _)
-    and pictures.size == round.slopes.size
+    and pictures.size == round.filed.size
     and (every i, shown in pictures {
-      shown.slope == round.slopes[i] and shows_scene(shown, round.order[i])
+      shown.slope == round.filed[i] and shows_scene(shown, round.order[i])
     })
 
-  around = List.filled_by(round.slopes.size, i => stretch_picture(round, i, round.slopes[i]))
+  around = List.filled_by(round.filed.size, i => stretch_picture(round, i, round.filed[i]))
   :ring(around, ride_picture(hill_for(eye) else stock_hill, Ride()))
 }

@@ -176,7 +176,7 @@ test "a lean that was off by 0.3° would be noticed" with test_tabs {
 test "the ring has each stretch as it was left, around the player's hill" {
   round = round_after(8)
   :ring(around, middle) = round_ring(round, measure([sample_readings])) else panic("it's a ring")
-  expect around.map(picture => picture.slope) == round.slopes
+  expect around.map(picture => picture.slope) == round.slopes()
   expect around.map(picture => picture.lean.trunks)
     == round.order.map(scene => 150 * scene.trunks.sign)
   expect middle.slope == 6 and middle.lean == PerCue { ridges: 150, trunks: 190, tracks: -150 }
@@ -186,7 +186,7 @@ test "each tag in the ring is painted with its own reading's side" with test_tab
   set_time_limit(120s)
   round = round_after(8)
   pixels = enlarged(open_saved(survey_after(8)))
-  for stretch, slope in round.slopes {
+  for stretch, slope in round.slopes() {
     (x, y) = turned(0.0, -360.0, 450 * stretch)
     expect pixels.side_on_tag((x, y + 76.0), 0.8) == if slope < 0 { Side.left } else { Side.right }
   }
@@ -196,7 +196,7 @@ test "the ring's tracks are painted at their own slopes, clockwise from the top"
   set_time_limit(120s)
   round = round_after(8)
   pixels = enlarged(open_saved(survey_after(8)))
-  for stretch, slope in round.slopes {
+  for stretch, slope in round.slopes() {
     inset = pixels.inset(turned(0.0, -360.0, 450 * stretch), 128.0)
     expect inset.has_slope(slope) and not inset.has_slope(slope + 1)
   }
@@ -219,15 +219,15 @@ test "each picture in the ring is painted with its own stretch's leans" with tes
 
     (ridges, trunks, tracks) =
       (150 * scene.ridges.sign, 150 * scene.trunks.sign, 150 * scene.tracks.sign)
-    slope = round.slopes[stretch]
+    slope = round.slopes()[stretch]
     expect scenery.shows_land(ridges, trunks) and scenery.shows_tracks(tracks, slope)
     expect not scenery.shows_land(-ridges, trunks) and not scenery.shows_land(ridges, -trunks)
     expect not scenery.shows_tracks(-tracks, slope)
   }
 
   // The readings -3 and 17 are those of the scenes in which everything leans one way.
-  expect round.slopes.find(-3) == round.order.find(:all_left)
-  expect round.slopes.find(17) == round.order.find(:all_right)
+  expect round.slopes().find(-3) == round.order.find(:all_left)
+  expect round.slopes().find(17) == round.order.find(:all_right)
 }
 
 // Where a point is in the picture, given how far it is along one of the legs and below its rail.
