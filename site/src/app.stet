@@ -17,7 +17,7 @@ claim never uses Storage.set except [tabs.save]
 claim never uses Storage.set except [
   journey.release,
   journey.take_back,
-  journey.resume,
+  journey.finish_or_go_on,
   journey.add_round,
   journey.start_over,
 ]

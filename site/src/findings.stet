@@ -76,7 +76,10 @@ view HillButton(...button) {<button on.click={journey.visit_hill()} ...>"Visit y
 view RoundButton(...button) {
   live is_under_way = not journey.survey.latest().is_finished()
 
-  <button on.click={if @is_under_way { journey.resume() } else { journey.add_round() }} ...>
+  <button
+    on.click={if @is_under_way { journey.finish_or_go_on() } else { journey.add_round() }}
+    ...
+  >
     {if @is_under_way { "Continue round {journey.survey.rounds.size}" } else { "Add a round" }}
   </button>
 }

@@ -22,7 +22,7 @@ live other_tabs = storage.watch(tabs.storage_key, on.outside_change: follow_othe
 
 // Someone who has been here before goes on from where they were, unless they came to see a hill.
 task begin {
-  if not @survey.is_blank() and not sharing.has_link() { resume() }
+  if not @survey.is_blank() and not sharing.has_link() { finish_or_go_on() }
 }
 
 // A tab that was frozen may have missed another's saves.
@@ -55,13 +55,13 @@ fn save_then_take(next: Play, would_undo: fn(Survey?) -> Bool) -> Outcome {
   :taken
 }
 
-pub fn resume() {
+pub fn finish_or_go_on() {
   claim before tabs.save(_) { follow_other_tab called }
 
   // Another tab may have taken back the reading that this would finish the round with.
   follow_other_tab()
   var next = @play
-  next.resume()
+  next.finish_or_go_on()
   if next.survey == @play.survey {
     @play = next
     return
@@ -70,14 +70,14 @@ pub fn resume() {
   // The tab with the verdict goes on offering its slip until it hears that the round is finished.
   if save_then_take(next, stored => stored != next.survey and not is_own_verdict()) == :refused {
     notices.warn_of_unfinished_round()
-    @play.rejoin()
+    @play.show_latest_round()
   }
 }
 
 pub fn show_findings() {
   // Leaving a verdict may finish its round, unless another tab has played on.
   follow_other_tab()
-  if @play.is_judging() { resume() }
+  if @play.is_judging() { finish_or_go_on() }
   @play.show_findings()
 }
 

@@ -11,26 +11,31 @@ import ./staging { attempt_picture }
 import ./wording
 
 pub view Leveling() {
+  live stage = journey.play.stage()
+
   <Track/>
   <div class="panel">
     <DamageNotice/>
     <Progress/>
     <div class="message" role="status">
-      if journey.attempt.has_verdict() {
-        <h2>{wording.verdict(journey.attempt.slope)}</h2>
-        <p>{wording.verdict_detail(journey.attempt.slope)}</p>
-      } else if journey.attempt.is_released {
-        <h2>"Brakes off…"</h2>
-      } else if journey.play.is_waiting() {
-        <h2>"Released in another tab."</h2>
-        <p>"That was the round’s last wagon. If you go on, its reading stays."</p>
-      } else {
-        <h2>"Make it look level."</h2>
-        <p>"Drag either end of the red track up or down, and finish with the buttons."</p>
+      match @stage {
+        :tipping => {
+          <h2>"Make it look level."</h2>
+          <p>"Drag either end of the red track up or down, and finish with the buttons."</p>
+        }
+        :waiting => {
+          <h2>"Released in another tab."</h2>
+          <p>"That was the round’s last wagon. If you go on, its reading stays."</p>
+        }
+        :rolling => <h2>"Brakes off…"</h2>
+        :verdict(_) => {
+          <h2>{wording.verdict(journey.attempt.slope)}</h2>
+          <p>{wording.verdict_detail(journey.attempt.slope)}</p>
+        }
       }
     </div>
     // The track is locked by now, so its buttons can lend their row, and nothing else has to move.
-    if journey.play.can_take_back() {
+    if @stage is :verdict(has_slip) and has_slip {
       <SlipButton/>
     } else {
       <div class="nudges">
@@ -40,8 +45,8 @@ pub view Leveling() {
         <Nudge side={:right} tenths={10}/>
       </div>
     }
-    if journey.attempt.has_verdict() or journey.play.is_waiting() {
-      <button class="primary" autofocus on.click={journey.resume()}>
+    if @stage is :verdict(_) | :waiting {
+      <button class="primary" autofocus on.click={journey.finish_or_go_on()}>
         if journey.survey.latest().has_every_reading() {
           "See what sways you"
         } else {

@@ -29,7 +29,7 @@ pub type Play {
   claim if @screen is :findings | :own_hill { @survey.finished_count() >= 1 }
   // In this tab, only a release, a slip, or finishing or adding a round changes the survey, and
   // only a slip drops a reading.
-  claim every method except [release, take_back, resume, add_round, adopt] {
+  claim every method except [release, take_back, finish_or_go_on, add_round, adopt] {
     @survey == old @survey
   }
   claim every method except [take_back, adopt] { @survey.continues(old @survey) }
@@ -49,8 +49,17 @@ pub type Play {
 pub fn Play.is_judging(self) -> Bool { @screen == :leveling and @attempt.is_released }
 
 // On a last stretch whose wagon was released in another tab, which may still take that back.
-pub fn Play.is_waiting(self) -> Bool {
+fn Play.is_waiting(self) -> Bool {
   @screen == :leveling and not @attempt.is_released and @survey.latest().pending is not none
+}
+
+// How far the stretch in view has got. It's `waiting` for a wagon that another tab has released.
+pub type Stage = tipping | waiting | rolling | verdict(has_slip: Bool)
+
+pub fn Play.stage(self) -> Stage {
+  if @attempt.has_verdict() { return :verdict(@can_take_back()) }
+  if @attempt.is_released { return :rolling }
+  if @is_waiting() { :waiting } else { :tipping }
 }
 
 pub fn Play.new(survey: Survey) -> Play {
@@ -63,7 +72,7 @@ pub fn Play.scene(self) -> Scene { @survey.latest().order[@stretch] }
 
 // Goes to the first stretch that has no reading. If there's none left, this finishes the round and
 // goes to its findings.
-pub fn Play.resume(edit self) {
+pub fn Play.finish_or_go_on(edit self) {
   claim @screen == if old @survey.latest().slopes().size == 8 { :findings } else { :leveling }
   claim if old @survey.latest().pending is none {
     @survey == old @survey
@@ -78,11 +87,11 @@ pub fn Play.resume(edit self) {
   var survey = @survey
   survey.finish_round()
   self = Play(survey)
-  @rejoin()
+  @show_latest_round()
 }
 
 // Goes to where the latest round has got to, and leaves a pending reading as it is.
-pub fn Play.rejoin(edit self) {
+pub fn Play.show_latest_round(edit self) {
   claim @screen == if @survey.latest().filed.size == scene_count { :findings } else { :leveling }
   claim if @screen == :leveling {
     not @attempt.is_touched
@@ -119,7 +128,7 @@ pub fn Play.add_round(edit self) -> Bool {
   var survey = @survey
   is_added = survey.add_round()
   self = Play(survey)
-  @rejoin()
+  @show_latest_round()
   is_added
 }
 
@@ -143,23 +152,28 @@ pub fn Play.adopt(edit self, survey: Survey) {
     @screen == old @screen
   }
 
-  // A verdict stays when another tab goes on to the findings.
+  // The player stays on their screen wherever the other survey allows it. So a round that's being
+  // played elsewhere takes nobody away from their findings or their hill.
+  match @screen {
+    :welcome => self = Play(survey)
+    :own_hill if survey.results() == @survey.results() => self = Play { survey, screen: :own_hill }
+    :findings | :own_hill if survey.finished_count() > 0 => self = Play {
+      survey,
+      screen: :findings,
+    }
+    :leveling if @keeps_verdict_in(survey) => @survey = survey
+    else => {
+      self = Play(survey)
+      @show_latest_round()
+    }
+  }
+}
+
+// A verdict stays when all that another tab has done is to finish its round.
+fn Play.keeps_verdict_in(self, other: Survey) -> Bool {
   var finished = copy @survey
   finished.finish_round()
-  if @is_judging() and survey != @survey and survey == finished {
-    @survey = survey
-    return
-  }
-
-  (screen, results) = (@screen, @survey.results())
-  self = Play(survey)
-  match screen {
-    :welcome => {}
-    // A round that's being played elsewhere takes nobody away from their findings or their hill.
-    :own_hill if survey.results() == results => @visit_hill()
-    :findings | :own_hill if survey.finished_count() > 0 => @show_findings()
-    else => @rejoin()
-  }
+  @is_judging() and other != @survey and other == finished
 }
 
 // A track is locked once its wagon is loose, here or in another tab.
@@ -244,7 +258,7 @@ pub fn Play.take_back(edit self) -> Bool {
   var survey = @survey
   survey.take_back()
   self = Play(survey)
-  @rejoin()
+  @show_latest_round()
   true
 }
 

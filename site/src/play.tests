@@ -5,7 +5,7 @@ import ./staging { attempt_picture }
 test "the findings get each slope under the scene that was in its picture" (seed: u32) {
   var play = Play(Survey(seed))
   for _ in 0..8 {
-    play.resume()
+    play.finish_or_go_on()
 
     // This player leaves the track at a slope that spells out the three leans.
     PerCue { ridges, trunks, tracks } = attempt_picture(play).lean
@@ -13,7 +13,7 @@ test "the findings get each slope under the scene that was in its picture" (seed
     expect play.release() and not play.release()
   }
 
-  play.resume()
+  play.finish_or_go_on()
   expect play.survey.results() == some([[-7, 7, -1, 1, 3, -3, 5, -5]])
 }
 
@@ -52,15 +52,15 @@ test "a slip on any stretch brings back its picture, and leaves no trace in the 
     reach_verdict(edit shaky, turn)
     expect steady.can_take_back()
     expect shaky.can_take_back() == (turn < slip_at or turn / 8 > slip_at / 8)
-    steady.resume()
-    shaky.resume()
+    steady.finish_or_go_on()
+    shaky.finish_or_go_on()
     expect shaky.survey.results() == steady.survey.results()
   }
 }
 
 test "there's no slip before the verdict, or once it has been left" {
   var play = Play(survey_of([sample_readings], begun: List.filled(each(2, 7), 5)))
-  play.resume()
+  play.finish_or_go_on()
   play.tip(1)
   expect not play.take_back() and play.release()
   play.advance(1599)
@@ -70,11 +70,27 @@ test "there's no slip before the verdict, or once it has been left" {
 
   slopes = play.survey.latest().slopes()
   match each("next", "findings", "reload") {
-    "next" => play.resume()
+    "next" => play.finish_or_go_on()
     "findings" => play.show_findings()
     else => play = Play(play.survey)
   }
 
   play.advance(5000)
   expect not play.take_back() and play.survey.latest().slopes() == slopes
+}
+
+test "a last stretch goes through its stages, here and in another tab" {
+  var play = Play(survey_of([], begun: List.filled(7, 5)))
+  play.finish_or_go_on()
+  var other = copy play
+  play.tip(1)
+  expect play.stage() == :tipping and play.release() and play.stage() == :rolling
+  other.adopt(play.survey)
+  expect other.stage() == :waiting
+
+  play.advance(1600)
+  expect play.stage() == :verdict(true)
+  other.finish_or_go_on()
+  play.adopt(other.survey)
+  expect play.stage() == :verdict(false)
 }

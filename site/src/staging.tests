@@ -270,7 +270,7 @@ test "in the survey, the train never moves on its leg, and is as clear of the wa
   stretch = each(0..8)
   for slope in -80..=80 {
     var play = Play(survey_after(stretch))
-    play.resume()
+    play.finish_or_go_on()
     waiting = attempt_picture(play).train_place
     play.tip(160)
     play.tip(slope - 80)

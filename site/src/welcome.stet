@@ -23,7 +23,7 @@ fn start_label(survey: Survey) -> Str {
 }
 
 fn start() {
-  journey.resume()
+  journey.finish_or_go_on()
   sharing.forget_link()
 }
 
