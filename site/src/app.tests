@@ -1,6 +1,6 @@
 import test_tabs { BrowserTab, css, wait }
 import ./helpers {
-  let_roll, open_page, open_saved, saved_text, survey_after, survey_of, with_slip_used,
+  open_page, open_saved, release_wagon, saved_text, survey_after, survey_of, with_slip_used,
 }
 import ./play { Screen }
 import ./round { Readings }
@@ -32,9 +32,8 @@ test "the slip is in sight with its verdict, and moves no other button" {
   (width, height) = each((1280, 800), (320, 720), (390, 664), (844, 390))
   tab = open_saved(survey_of([[0; 8]], begun: List.filled(7, 80)))
   tab.resize(width, height)
-  tab.press("left")
   others = tab.bounding_boxes(css(".primary, .primary ~ button"))
-  let_roll(tab)
+  release_wagon(tab)
   expect is_in_window(tab, "That was a slip", height) and is_in_window(tab, css("canvas"), height)
   expect tab.bounding_boxes(css(".primary, .primary ~ button")) == others
   expect not tab.overflows_horizontally(css("html"))
@@ -45,8 +44,7 @@ test "the notice of a failed save covers neither a refused slip's notice nor one
   (width, height) = each((1280, 800), (320, 720), (390, 664), (844, 390))
   tab = open_saved(survey_after(2))
   tab.resize(width, height)
-  tab.press("left")
-  let_roll(tab)
+  release_wagon(tab)
   tab.set_storage_full(true)
   tab.click("That was a slip")
   failed = tab.bounding_box(css("[role=alert]", showing: "on this device"))
@@ -120,10 +118,7 @@ test "no screen spills out of the window, its panel or a control, at any size" {
 
   tab.set_reduced_motion(true)
   match screen {
-    :leveling => {
-      tab.press("left")
-      let_roll(tab)
-    }
+    :leveling => release_wagon(tab)
     :own_hill => tab.click("Visit your hill")
     else => {}
   }

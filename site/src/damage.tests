@@ -2,8 +2,8 @@
 import json
 import test_tabs { BrowserTab, css, open_blank_tab }
 import ./helpers {
-  all_slopes, open_page, open_saved, open_stored, round_after, sample_readings, saved_rounds,
-  saved_survey, saved_text, survey_after, survey_of, take_reading,
+  all_slopes, open_page, open_saved, open_stored, play_stretch, release_wagon, round_after,
+  sample_readings, saved_rounds, saved_survey, saved_text, survey_after, survey_of,
 }
 import ./slope { Slope }
 
@@ -11,12 +11,6 @@ with test_tabs
 
 fn says_unreadable(tab: BrowserTab) -> Bool {
   tab.is_visible("Your saved survey couldn’t be read, so you’ll be starting a new one.")
-}
-
-fn release_first_wagon(tab: BrowserTab) {
-  tab.click("Start the survey")
-  tab.click("Tip left 0.1°")
-  tab.click("Release the wagon")
 }
 
 test "an unreadable save gets a notice, under a friend's link too, until a reading is saved" {
@@ -27,7 +21,8 @@ test "an unreadable save gets a notice, under a friend's link too, until a readi
   tab.click("Uphill")
   expect says_unreadable(tab)
 
-  release_first_wagon(tab)
+  tab.click("Start the survey")
+  release_wagon(tab)
   tab.reload()
   expect tab.is_visible("Stretch 2 of 8") and not says_unreadable(tab)
   expect tab.stored(:local, "survey.unread") == "nonsense"
@@ -45,7 +40,7 @@ test "a damaged save starts a new survey, and is set aside" {
   tab.reload()
   tab.click("Start the survey")
   expect tab.is_visible("Stretch 1 of 8")
-  take_reading(tab)
+  play_stretch(tab)
   expect all_slopes(saved_survey(tab)).size == 1 and tab.stored(:local, "survey.unread") == damaged
 }
 
@@ -61,7 +56,8 @@ test "a save whose first round is unfinished, and isn't its last, is unreadable"
   damaged = saved_rounds(sizes.map(stretches => round_after(stretches)))
   tab = open_stored(damaged)
   expect says_unreadable(tab)
-  release_first_wagon(tab)
+  tab.click("Start the survey")
+  release_wagon(tab)
   expect tab.is_visible("Stretch 1 of 8") and tab.stored(:local, "survey.unread") == damaged
 }
 
@@ -77,7 +73,8 @@ test "the notice is in sight on a phone, and fits a narrow one" {
 test "the notice comes back as long as no new reading could be saved" {
   tab = open_stored("nonsense")
   tab.set_storage_full(true)
-  release_first_wagon(tab)
+  tab.click("Start the survey")
+  release_wagon(tab)
   expect not says_unreadable(tab)
   tab.reload()
   expect says_unreadable(tab) and tab.stored(:local, "survey") == "nonsense"
@@ -87,7 +84,8 @@ test "the notice goes once another tab has saved a reading" {
   waiting = open_stored("nonsense")
   playing = open_page()
   expect says_unreadable(waiting) and says_unreadable(playing)
-  release_first_wagon(playing)
+  playing.click("Start the survey")
+  release_wagon(playing)
   expect waiting.is_visible("Continue your survey") and not says_unreadable(waiting)
 }
 

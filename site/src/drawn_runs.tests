@@ -3,8 +3,8 @@ import random
 import test_tabs { BrowserTab, css, wait }
 import ./helpers {
   all_slopes, confirm_new_survey, dismiss_warning, doubtful_readings, is_at_findings, misses,
-  open_page, open_saved, played_on, readings_gone, saved_survey, saved_text, slip, survey_after,
-  survey_of, take_reading,
+  open_page, open_saved, play_stretch, played_on, readings_gone, release_wagon, saved_survey,
+  saved_text, slip, survey_after, survey_of,
 }
 import ./survey { Survey }
 
@@ -79,7 +79,7 @@ test "whatever two tabs and their storage do, no reading is lost unasked and unt
         is_starting_over = is_at_findings(tab)
         goal = if is_starting_over { 0 } else { readings_shown(tab) + 1 }
         tab.set_storage_full(is_full)
-        if is_starting_over { confirm_new_survey(tab) } else { take_reading(tab) }
+        if is_starting_over { confirm_new_survey(tab) } else { play_stretch(tab) }
         tab.set_storage_full(false)
 
         // The tab either catches up or does as it's told, and saves that if there's room.
@@ -203,7 +203,7 @@ test "whatever two tabs and their storage do over five rounds, no saved reading 
           tab.click("Add a round")
           model.add_round(is_full)
         } else {
-          take_reading(tab)
+          play_stretch(tab)
           model.take_reading(is_full)
         }
 
@@ -271,9 +271,7 @@ test "whatever two tabs release, take back and reload, a round gives one slip an
       is_pending = false
     } else {
       slopes.push(saved_survey(tab).latest().starting_slope(slopes.size % 8) - 1)
-      tab.press("left")
-      tab.press("r")
-      wait(2s)
+      release_wagon(tab)
       at_verdict = who
       is_pending = slopes.size % 8 == 0 and not slipped_rounds.has(slopes.size / 8 - 1)
     }

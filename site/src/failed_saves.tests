@@ -1,9 +1,9 @@
 // Play in a browser that refuses some saves, or all of them.
 import test_tabs { BrowserTab, css, wait }
 import ./helpers {
-  all_slopes, dismiss_warning, is_at_findings, let_roll, link_given, misses, open_page, open_saved,
-  open_survey, play_stretch, readings_gone, release_at, round_after, sample_readings, saved_survey,
-  saved_text, set_slope, seven_level, slip, survey_after, survey_of, take_reading,
+  all_slopes, dismiss_warning, is_at_findings, link_given, misses, open_page, open_saved,
+  open_survey, play_stretch, readings_gone, release_wagon, round_after, sample_readings,
+  saved_survey, saved_text, seven_level, slip, survey_after, survey_of,
 }
 
 with test_tabs
@@ -11,8 +11,7 @@ with test_tabs
 test "play goes on when nothing can be saved" {
   tab = open_survey()
   tab.set_storage_full(true)
-  set_slope(tab, 5)
-  let_roll(tab)
+  release_wagon(tab, at: 5)
   tab.click("Next stretch")
   expect tab.is_visible("Stretch 2 of 8") and misses(tab) == ["0.5° right"]
 }
@@ -27,8 +26,7 @@ test "an older save doesn't undo readings that couldn't be saved" {
   }
 
   for _ in 0..2 {
-    tab.click("Tip left 0.1°")
-    let_roll(tab)
+    release_wagon(tab)
     tab.click("Next stretch")
   }
 
@@ -39,8 +37,7 @@ test "a tab whose save failed still follows another, and replaces none of its re
   is_heard = each(true, false)
   tab = open_saved(survey_after(2))
   tab.set_storage_full(true)
-  tab.click("Tip left 0.1°")
-  let_roll(tab)
+  release_wagon(tab)
   tab.click("Next stretch")
   tab.set_storage_full(false)
 
@@ -61,11 +58,11 @@ test "a tab that gives up readings which it couldn't save says so, until that's 
   first = open_saved(survey_after(2))
   second = open_page()
   first.set_storage_full(true)
-  for stretch in 2..8 { play_stretch(first, round, stretch, round.slopes()[stretch]) }
+  for stretch in 2..8 { play_stretch(first, at: round.slopes()[stretch]) }
   first.set_storage_full(false)
   expect first.is_visible("Tree trunks sway you most.")
 
-  release_at(second, round, 2, 5)
+  release_wagon(second, at: 5)
   expect first.is_visible("Stretch 4 of 8")
   expect misses(first) == ["2.7° right", "0.3° left", "0.5° right"]
   wait(1m)
@@ -80,11 +77,9 @@ test "a tab that can't save plays on past another's verdict, and gives that up a
   round = round_after(8)
   first = open_saved(survey_after(2))
   second = open_page()
-  release_at(first, round, 2, 40)
+  release_wagon(first, at: 40)
   second.set_storage_full(true)
-  for stretch in 3..8 {
-    play_stretch(second, round, stretch, round.slopes()[stretch])
-  }
+  for stretch in 3..8 { play_stretch(second, at: round.slopes()[stretch]) }
 
   second.set_storage_full(false)
   expect second.is_visible("Tree trunks sway you most.")
@@ -97,13 +92,12 @@ test "a tab that can't save plays on past another's verdict, and gives that up a
 
 test "a tab that has lost no reading to a failed save catches up without a word" {
   how = each("saved later", "taken back", "the same in both tabs", "storage cleared")
-  round = round_after(8)
   tab = open_saved(survey_after(2))
   tab.set_storage_full(how != "storage cleared")
-  release_at(tab, round, 2, if how == "the same in both tabs" { 11 } else { 40 })
+  release_wagon(tab, at: if how == "the same in both tabs" { 11 } else { 40 })
   tab.click(if how == "taken back" { slip } else { "Next stretch" })
   tab.set_storage_full(false)
-  if how == "saved later" { take_reading(tab) }
+  if how == "saved later" { play_stretch(tab) }
   if how == "storage cleared" { tab.store(:local, "survey", none) }
 
   tab.store(:local, "survey", saved_text(survey_after(6)))
@@ -115,7 +109,7 @@ const slip_refused = "That slip couldn’t be saved, so the reading stays."
 test "a slip is refused while the browser won't drop its reading from the save" {
   saved = each(2, 7)
   tab = open_saved(survey_after(saved))
-  release_at(tab, round_after(0), saved, 40)
+  release_wagon(tab, at: 40)
   tab.set_storage_full(true)
   tab.click(slip)
   expect tab.is_visible("The wagon rolls right.") and misses(tab)[saved] == "4.0° right"
@@ -133,7 +127,7 @@ test "a reading that was never saved can be taken back while nothing can be save
   saved = each(2, 7)
   tab = open_saved(survey_after(saved))
   tab.set_storage_full(true)
-  release_at(tab, round_after(0), saved, 40)
+  release_wagon(tab, at: 40)
   tab.click(slip)
   expect tab.is_visible("Make it look level.") and misses(tab).size == saved
   expect not tab.is_visible(slip_refused)
@@ -145,7 +139,7 @@ test "another tab can't finish a round without saving that, since its slip is st
   is_new = each(false, true)
   playing = open_saved(survey_after(7))
   waiting = open_page()
-  release_at(playing, round_after(7), 7, 80)
+  release_wagon(playing, at: 80)
   waiting.set_storage_full(true)
   other = if is_new { open_page() } else { waiting }
   if not is_new { other.click("See what sways you") }
@@ -161,7 +155,7 @@ test "another tab can't finish a round without saving that, since its slip is st
 test "leaving the last verdict finishes the round even if that can't be saved" {
   way = each("reload", "Back to findings", "See what sways you")
   tab = open_saved(survey_of([sample_readings], begun: seven_level))
-  release_at(tab, saved_survey(tab).latest(), 7, 80)
+  release_wagon(tab, at: 80)
   tab.set_storage_full(true)
   if way == "reload" { tab.reload() } else { tab.click(way) }
   expect tab.is_visible("Your findings, from 2 rounds") and not tab.is_visible(finish_refused)
@@ -178,7 +172,7 @@ test "whichever saves the browser refuses, a slip that was taken back never coun
   playing = open_saved(survey_after(saved))
   other = open_page()
   playing.set_storage_full(each(false, true))
-  release_at(playing, round_after(0), saved, 40)
+  release_wagon(playing, at: 40)
 
   (meanwhile, is_refused) = each(
     ("waits", false),
@@ -189,7 +183,10 @@ test "whichever saves the browser refuses, a slip that was taken back never coun
   )
   other.set_storage_full(is_refused)
   match meanwhile {
-    "goes on" => take_reading(other)
+    "goes on" => {
+      play_stretch(other)
+      expect saved == 6 or is_refused or is_at_findings(other)
+    }
     "reloads" => other.reload()
     else => {}
   }

@@ -117,39 +117,34 @@ pub fn open_stored(text: Str) -> BrowserTab {
 
 pub fn open_saved(survey: Survey) -> BrowserTab { open_stored(saved_text(survey)) }
 
-// The page never shows the slope, so this runs the track to its stop at 8° left and counts back.
+// These three take a reading with the keys, and each goes one step further than the one before. So
+// choose by where the test should stop: before the release, at the verdict, or past it. Leave out
+// `at` if any slope will do.
+
 pub fn set_slope(tab: BrowserTab, slope: Int) {
-  for _ in 0..14 { tab.click("Tip left 1.0°") }
-  for _ in 0..(slope + 80) / 10 { tab.click("Tip right 1.0°") }
-  for _ in 0..(slope + 80) % 10 { tab.click("Tip right 0.1°") }
+  // The page never shows the slope. A saved round says where an untouched track stands, and without
+  // one, this runs the track to its stop at 8° left and counts from there.
+  var from = -80
+  if tab.stored(:local, "survey") is none {
+    for _ in 0..14 { tab.press("shift+left") }
+  } else {
+    from = saved_survey(tab).latest().starting_slope(misses(tab).size)
+  }
+
+  (steps, key) = ((slope - from).abs(), if slope < from { "left" } else { "right" })
+  for _ in 0..steps / 10 { tab.press("shift+{key}") }
+  for _ in 0..steps % 10 { tab.press(key) }
 }
 
-pub fn let_roll(tab: BrowserTab) {
-  tab.click("Release the wagon")
-  wait(4s)
-}
-
-// Levels a stretch with the keys, releases its wagon, and waits for the verdict.
-pub fn release_at(tab: BrowserTab, round: Round, stretch: Int, slope: Int) {
-  steps = slope - round.starting_slope(stretch)
-  key = if steps < 0 { "left" } else { "right" }
-  for _ in 0..steps.abs() / 10 { tab.press("shift+{key}") }
-  for _ in 0..steps.abs() % 10 { tab.press(key) }
+pub fn release_wagon(tab: BrowserTab, at: Int? = none) {
+  if at is some(slope) { set_slope(tab, slope) } else { tab.press("left") }
   tab.press("r")
   wait(2s)
 }
 
-// The same, and then goes on to whatever comes next.
-pub fn play_stretch(tab: BrowserTab, round: Round, stretch: Int, slope: Int) {
-  release_at(tab, round, stretch, slope)
+pub fn play_stretch(tab: BrowserTab, at: Int? = none) {
+  release_wagon(tab, at: at)
   tab.press("enter")
-}
-
-pub fn take_reading(tab: BrowserTab) {
-  tab.press("left")
-  tab.press("r")
-  wait(2s)
-  if not is_at_findings(tab) and tab.is_enabled(css(".primary")) { tab.click(css(".primary")) }
 }
 
 pub fn confirm_new_survey(tab: BrowserTab) {

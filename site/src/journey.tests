@@ -1,7 +1,7 @@
 // Ordinary play: one round, in one tab that can save.
 import test_tabs { css, wait }
 import ./helpers {
-  let_roll, misses, open_saved, open_survey, play_stretch, round_after, set_slope, shows_plumb,
+  misses, open_saved, open_survey, play_stretch, release_wagon, round_after, set_slope, shows_plumb,
   survey_after, survey_of,
 }
 
@@ -38,8 +38,7 @@ test "a reload while the wagon rolls keeps the reading, in whole tenths" {
 
 test "the last stretch leads to the findings" {
   tab = open_saved(survey_after(7))
-  set_slope(tab, round_after(8).slopes()[7])
-  let_roll(tab)
+  release_wagon(tab, at: round_after(8).slopes()[7])
   tab.click("See what sways you")
   expect tab.is_visible("Tree trunks sway you most.")
 }
@@ -49,9 +48,9 @@ test "a whole survey, played with the keys, finds the cue that was followed" {
   planned = round_after(0)
   tab = open_saved(survey_after(0))
   tab.click("Start the survey")
-  for i, scene in planned.order {
+  for scene in planned.order {
     // This player follows the tracks by 2°, on a screen that's off by 1° to the left.
-    play_stretch(tab, planned, i, 20 * scene.tracks.sign - 10)
+    play_stretch(tab, at: 20 * scene.tracks.sign - 10)
   }
 
   expect tab.is_visible("Neighboring tracks sway you most.")
@@ -63,12 +62,9 @@ test "a whole survey, played with the keys, finds the cue that was followed" {
 test "a player who tips every track right until it stops is swayed by nothing" {
   set_time_limit(120s)
   tab = open_survey()
-  for _ in 0..8 {
-    for _ in 0..14 { tab.press("shift+right") }
-    tab.press("r")
-    wait(2s)
-    tab.press("enter")
-  }
+
+  // This is well past the stop at 8°.
+  for _ in 0..8 { play_stretch(tab, at: 100) }
 
   expect tab.is_visible("Nothing sways you.")
   expect tab.texts(css(".pulls b")) == ["no pull", "no pull", "no pull"]

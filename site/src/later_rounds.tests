@@ -21,7 +21,7 @@ test "an old save is round 1, and a second round settles its doubt" {
   round = saved_survey(tab).rounds[1]
   for stretch, scene in round.order {
     expect tab.is_visible("Round 2, stretch {stretch + 1} of 8")
-    play_stretch(tab, round, stretch, doubtful_readings[Int(scene)])
+    play_stretch(tab, at: doubtful_readings[Int(scene)])
   }
 
   expect tab.is_visible("Your findings, from 2 rounds") and main_button(tab) == ["Visit your hill"]
@@ -40,7 +40,7 @@ test "a round can be left and taken up again, and counts toward nothing meanwhil
   tab = open_stored(old_save)
   alone = findings_shown(tab)
   tab.click("Add a round")
-  for stretch in 0..3 { play_stretch(tab, saved_survey(tab).rounds[1], stretch, 80) }
+  for _ in 0..3 { play_stretch(tab, at: 80) }
   tab.click("Back to findings")
   expect findings_shown(tab) == alone and not tab.is_visible("Add a round")
   expect main_button(tab) == ["Continue round 2"]

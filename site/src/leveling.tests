@@ -1,11 +1,15 @@
 import test_tabs { BrowserTab, css, wait }
 import ./draw/plumb { tag_cream }
-import ./helpers {
-  on_canvas, open_survey, let_roll, set_slope, shows, shows_plumb, shows_track, shows_wagon,
-}
+import ./helpers { on_canvas, open_survey, set_slope, shows, shows_plumb, shows_track, shows_wagon }
 import ./pixels { Pixels }
 
 with test_tabs
+
+// These tests look at where the wagon ends up, so they wait for longer than its verdict.
+fn let_roll(tab: BrowserTab) {
+  tab.click("Release the wagon")
+  wait(4s)
+}
 
 test "the wagon rolls to the end that's drawn lower, and a plumb line drops" {
   tab = open_survey()
@@ -100,6 +104,22 @@ test "the wagon can't be released before the track is touched, nor the track mov
   tab.click("Tip left 0.1°")
   tab.click("Release the wagon")
   expect tab.is_disabled("Tip left 0.1°") and tab.is_disabled("Release the wagon")
+}
+
+test "each button tips the track by its own step, as far as the stop" {
+  tab = open_survey()
+  for _ in 0..14 { tab.click("Tip left 1.0°") }
+  expect shows_track(tab, -80)
+  for (button, slope) in [
+    ("Tip right 1.0°", -70),
+    ("Tip right 1.0°", -60),
+    ("Tip right 0.1°", -59),
+    ("Tip left 1.0°", -69),
+    ("Tip left 0.1°", -70),
+  ] {
+    tab.click(button)
+    expect shows_track(tab, slope)
+  }
 }
 
 test "the arrow keys tip the track, also when held, and R releases the wagon" {

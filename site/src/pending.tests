@@ -2,7 +2,7 @@
 import test_tabs { css }
 import ./helpers {
   findings_shown, is_at_findings, link_given, main_button, misses, open_page, open_saved,
-  play_stretch, release_at, round_after, sample_readings, saved_survey, saved_text, seven_level,
+  play_stretch, release_wagon, round_after, sample_readings, saved_survey, saved_text, seven_level,
   shows_track, slip, survey_after, survey_of, with_slip_used,
 }
 import ./survey { Survey }
@@ -13,7 +13,6 @@ test "a slip on a later round's last stretch never reaches another tab's finding
   set_time_limit(120s)
   finished = each(1, 4)
   playing = open_saved(survey_of(List.filled(finished, sample_readings), begun: seven_level))
-  round = saved_survey(playing).latest()
   (reading, riding) = (open_page(), open_page())
   riding.set_reduced_motion(true)
   for tab in [reading, riding] { tab.click("Back to findings") }
@@ -22,14 +21,14 @@ test "a slip on a later round's last stretch never reaches another tab's finding
   expect reading.is_visible("Tree trunks sway you most.")
 
   for is_taken_back in [false, true] {
-    if is_taken_back { playing.click(slip) } else { release_at(playing, round, 7, 80) }
+    if is_taken_back { playing.click(slip) } else { release_wagon(playing, at: 80) }
     expect findings_shown(reading) == found and riding.screen() == hill
     expect link_given(reading) == "hill=3_12_-5_7"
     expect reading.is_visible("Continue round {finished + 1}")
   }
 
   expect playing.is_visible("Round {finished + 1}, stretch 8 of 8")
-  release_at(playing, round, 7, 0)
+  release_wagon(playing, at: 0)
   playing.click("See what sways you")
   for tab in [playing, reading, riding] {
     expect tab.is_visible("Your findings, from {finished + 1} rounds")
@@ -46,7 +45,7 @@ test "leaving the last verdict finishes the round, and so does going on in anoth
   playing = open_saved(survey_of([sample_readings], begun: seven_level))
   reading = open_page()
   reading.click("Back to findings")
-  release_at(playing, saved_survey(playing).latest(), 7, 80)
+  release_wagon(playing, at: 80)
   expect playing.is_visible(slip) and reading.is_visible("Your findings")
   match way {
     "Continue round 2" => reading.click(way)
@@ -75,9 +74,9 @@ test "another tab on the last stretch can't release a wagon until the reading is
   playing = open_saved(survey_after(7))
   waiting = open_page()
   waiting.press("left")
-  release_at(playing, round, 7, 80)
+  release_wagon(playing, at: 80)
   saved = saved_survey(playing)
-  release_at(waiting, round, 7, 0)
+  release_wagon(waiting, at: 0)
   expect saved_survey(waiting) == saved and shows_track(waiting, round.starting_slope(7))
   expect waiting.is_visible("Released in another tab.") and misses(waiting).size == 7
   expect main_button(waiting) == ["See what sways you"] and waiting.is_disabled("Tip left 0.1°")
@@ -88,7 +87,7 @@ test "another tab on the last stretch can't release a wagon until the reading is
     expect tab.is_visible("Stretch 8 of 8") and tab.is_visible("Make it look level.")
   }
 
-  play_stretch(playing, round, 7, 21)
+  play_stretch(playing, at: 21)
   for tab in [playing, waiting] {
     expect tab.is_visible("Tree trunks sway you most.") and link_given(tab) == "hill=3_12_-5_7"
   }
@@ -97,7 +96,7 @@ test "another tab on the last stretch can't release a wagon until the reading is
 test "another tab on the last stretch finishes the round by going on, and not by going back" {
   playing = open_saved(survey_of([sample_readings], begun: seven_level))
   (going_on, going_back) = (open_page(), open_page())
-  release_at(playing, saved_survey(playing).latest(), 7, 80)
+  release_wagon(playing, at: 80)
   going_back.click("Back to findings")
   expect going_back.is_visible("Your findings") and playing.is_visible(slip)
   going_on.click("See what sways you")
@@ -107,7 +106,7 @@ test "another tab on the last stretch finishes the round by going on, and not by
 
 test "a friend's link finishes no round, until the player goes on to their own findings" {
   playing = open_saved(survey_after(7))
-  release_at(playing, round_after(7), 7, 21)
+  release_wagon(playing, at: 21)
   visiting = open_page(address: "/?hill=3_12_-5_7")
   expect playing.is_visible(slip)
   visiting.click("See your own findings")
@@ -132,7 +131,7 @@ test "a tab that missed a slip doesn't finish the round with it" {
 
 test "going back from an earlier verdict doesn't finish another tab's round" {
   tab = open_saved(survey_of([sample_readings], begun: seven_level[..6]))
-  release_at(tab, saved_survey(tab).latest(), 6, 0)
+  release_wagon(tab, at: 0)
   var newer = saved_survey(tab)
   newer.record(7, 80)
   tab.store(:local, "survey", saved_text(newer), is_heard: false)
@@ -142,7 +141,7 @@ test "going back from an earlier verdict doesn't finish another tab's round" {
 
 test "a tab that missed a finished round doesn't take back its last reading" {
   tab = open_saved(survey_after(7))
-  release_at(tab, round_after(7), 7, 21)
+  release_wagon(tab, at: 21)
   tab.store(:local, "survey", saved_text(survey_after(8)), is_heard: false)
   tab.click(slip)
   expect saved_survey(tab) == survey_after(8) and not tab.is_visible(slip)

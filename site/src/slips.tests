@@ -1,10 +1,9 @@
 // Taking back a reading, once in each round. pending.tests has what's special to an eighth one.
 import test_tabs { BrowserTab, css, wait }
 import ./helpers {
-  confirm_new_survey, findings_shown, is_at_findings, let_roll, main_button, misses, open_page,
-  open_saved, open_stored, open_survey, played_on, release_at, round_after, saved_survey,
-  saved_text, set_slope, shows_plumb, shows_track, shows_wagon, slip, survey_after, survey_of,
-  with_slip_used,
+  confirm_new_survey, findings_shown, is_at_findings, main_button, misses, open_page, open_saved,
+  open_stored, open_survey, played_on, release_wagon, round_after, saved_survey, saved_text,
+  set_slope, shows_plumb, shows_track, shows_wagon, slip, survey_after, survey_of, with_slip_used,
 }
 import ./pixels { Pixels }
 import ./round { Round }
@@ -49,7 +48,7 @@ test "a slip comes with the verdict, and begins its stretch again" {
 
 test "a double click on the slip doesn't press the button that takes its place" {
   tab = open_saved(survey_after(2))
-  release_at(tab, round_after(2), 2, 0)
+  release_wagon(tab, at: 0)
   tab.point_at(slip, 30.0, 20.0)
   tab.double_click(slip)
   expect tab.is_visible("Make it look level.") and tab.is_disabled("Release the wagon")
@@ -60,11 +59,11 @@ test "a slip counts toward nothing, and each round and each survey has just one"
   round = round_after(8)
   tab = open_saved(survey_after(0))
   tab.click("Start the survey")
-  release_at(tab, round, 0, -40)
+  release_wagon(tab, at: -40)
   tab.click(slip)
   for stretch, slope in round.slopes() {
     if stretch == 4 { tab.reload() }
-    release_at(tab, round, stretch, slope)
+    release_wagon(tab, at: slope)
     expect tab.has_text(css(".message"), "The wagon rolls") and not tab.is_visible(slip)
     tab.press("enter")
   }
@@ -82,26 +81,24 @@ test "a slip counts toward nothing, and each round and each survey has just one"
 
   tab.click("Back to findings")
   tab.click("Add a round")
-  release_at(tab, saved_survey(tab).latest(), 0, 80)
+  release_wagon(tab, at: 80)
   tab.click(slip)
   expect tab.is_visible("Round 2, stretch 1 of 8")
   tab.click("Back to findings")
   expect findings_shown(tab) == found and tab.is_visible("Continue round 2")
 
   confirm_new_survey(tab)
-  release_at(tab, saved_survey(tab).latest(), 0, 0)
+  release_wagon(tab, at: 0)
   expect tab.is_visible(slip)
 }
 
 test "a slip on the very first stretch stays used after a reload" {
   tab = open_survey()
-  tab.press("left")
-  let_roll(tab)
+  release_wagon(tab)
   tab.click(slip)
   tab.reload()
   tab.click("Start the survey")
-  tab.press("left")
-  let_roll(tab)
+  release_wagon(tab)
   expect tab.is_visible("Next stretch") and not tab.is_visible(slip)
 }
 
@@ -110,8 +107,7 @@ const save_without_slips = `{"survey":{"seed":7,"order":["tracks_left","all_left
 
 test "an older save has its slip, and leaving a verdict keeps both that and the reading" {
   tab = open_stored(save_without_slips)
-  round = saved_survey(tab).latest()
-  release_at(tab, round, 3, 80)
+  release_wagon(tab, at: 80)
   expect tab.is_visible(slip)
   match each("reload", "next", "findings") {
     "reload" => tab.reload()
@@ -124,14 +120,14 @@ test "an older save has its slip, and leaving a verdict keeps both that and the 
 
   expect tab.is_visible("Round 2, stretch 5 of 8") and not tab.is_visible(slip)
   expect misses(tab) == ["0.3° right", "1.1° left", "0.0°", "8.0° right"]
-  release_at(tab, round, 4, 0)
+  release_wagon(tab, at: 0)
   expect tab.is_visible(slip)
 }
 
 test "a tab that's hidden for a while keeps its verdict and its slip" {
   tab = open_saved(survey_after(2))
   tab.set_storage_full(each(true, false))
-  release_at(tab, round_after(2), 2, 40)
+  release_wagon(tab, at: 40)
   tab.hide()
   tab.show()
   expect tab.is_visible("The wagon rolls right.") and tab.is_visible(slip)
@@ -140,22 +136,21 @@ test "a tab that's hidden for a while keeps its verdict and its slip" {
 test "two tabs share a round's slip" {
   first = open_saved(survey_of([], begun: [-3, 11]))
   second = open_page()
-  round = saved_survey(first).latest()
-  release_at(first, round, 2, 40)
+  release_wagon(first, at: 40)
   expect second.is_visible("Stretch 4 of 8") and not second.is_visible(slip)
   first.click(slip)
   for tab in [first, second] {
     expect tab.is_visible("Stretch 3 of 8") and misses(tab) == ["0.3° left", "1.1° right"]
   }
 
-  release_at(second, round, 2, 5)
+  release_wagon(second, at: 5)
   expect second.is_visible("The wagon rolls right.") and not second.is_visible(slip)
 }
 
 test "a slip in a tab that has fallen behind drops no reading" {
   (stretches, goal) = each((1, "Stretch 8 of 8"), (7, "Round 2, stretch 6 of 8"))
   tab = open_saved(survey_after(stretches))
-  release_at(tab, round_after(0), stretches, 40)
+  release_wagon(tab, at: 40)
   newer = saved_text(played_on(saved_survey(tab), 5))
   tab.store(:local, "survey", newer, is_heard: false)
   tab.click(slip)
@@ -165,15 +160,14 @@ test "a slip in a tab that has fallen behind drops no reading" {
 test "a save that knows nothing of a tab's slip doesn't give it back" {
   is_full = each(true, false)
   tab = open_stored(save_without_slips)
-  round = saved_survey(tab).latest()
   tab.set_storage_full(is_full)
-  release_at(tab, round, 3, 80)
+  release_wagon(tab, at: 80)
   tab.click(slip)
   tab.set_storage_full(false)
 
   // A tab that still has the older page takes the fourth reading.
   tab.store(:local, "survey", save_without_slips.replace("[3,-11,0]", "[3,-11,0,5]"))
-  release_at(tab, round, 4, 80)
+  release_wagon(tab, at: 80)
   expect tab.is_visible("Next stretch") and not tab.is_visible(slip)
   expect saved_survey(tab).latest().filed == [3, -11, 0, 5, 80]
   expect saved_survey(tab).latest().is_slip_used
@@ -181,10 +175,10 @@ test "a save that knows nothing of a tab's slip doesn't give it back" {
 
 test "another tab's new survey has its own slip" {
   tab = open_saved(survey_after(2))
-  release_at(tab, round_after(2), 2, 40)
+  release_wagon(tab, at: 40)
   tab.click(slip)
   tab.store(:local, "survey", saved_text(Survey(8)))
-  release_at(tab, Round(8), 0, 40)
+  release_wagon(tab, at: 40)
   expect tab.is_visible(slip)
 }
 

@@ -1,9 +1,8 @@
 // Two tabs that share a survey, and a tab that has fallen behind.
 import test_tabs
 import ./helpers {
-  doubtful_readings, findings_shown, let_roll, main_button, misses, open_page, open_saved,
-  open_survey, sample_readings, saved_survey, saved_text, set_slope, survey_after, survey_of,
-  take_reading,
+  doubtful_readings, findings_shown, main_button, misses, open_page, open_saved, open_survey,
+  play_stretch, release_wagon, sample_readings, saved_survey, saved_text, survey_after, survey_of,
 }
 
 with test_tabs
@@ -13,12 +12,10 @@ test "two tabs share one survey" {
   first = open_survey()
   second = open_survey()
   second.click("Tip left 1.0°")
-  set_slope(first, 5)
-  let_roll(first)
+  release_wagon(first, at: 5)
   expect second.is_visible("Stretch 2 of 8") and second.is_disabled("Release the wagon")
 
-  set_slope(second, -20)
-  let_roll(second)
+  release_wagon(second, at: -20)
   expect first.is_visible("Stretch 3 of 8") and misses(first) == ["0.5° right", "2.0° left"]
 }
 
@@ -84,11 +81,11 @@ test "the findings and the hill stay put while another tab plays, until its roun
   riding.set_reduced_motion(true)
   riding.click("Visit your hill")
   playing.click("Add a round")
-  for _ in 0..7 { take_reading(playing) }
+  for _ in 0..7 { play_stretch(playing) }
   expect findings_shown(reading) == alone and main_button(reading) == ["Continue round 2"]
   expect riding.is_visible("Do they climb?")
 
-  take_reading(playing)
+  play_stretch(playing)
   expect [playing, reading, riding].all(tab => tab.is_visible("Your findings, from 2 rounds"))
 }
 
