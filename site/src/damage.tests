@@ -2,7 +2,7 @@
 import json
 import test_tabs { BrowserTab, css, open_blank_tab }
 import ./helpers {
-  all_slopes, open_page, open_saved, open_stored, play_stretch, release_wagon, round_after,
+  all_slopes, link_given, open_page, open_saved, open_stored, play_stretch, release_wagon,
   sample_readings, saved_rounds, saved_survey, saved_text, survey_after, survey_of,
 }
 import ./slope { Slope }
@@ -53,7 +53,7 @@ test "a save that's empty, cut short or against the survey's rules is unreadable
 
 test "a save whose first round is unfinished, and isn't its last, is unreadable" {
   sizes: List<Int> = each([7, 8], [7, 0])
-  damaged = saved_rounds(sizes.map(stretches => round_after(stretches)))
+  damaged = saved_rounds(sizes.map(stretches => survey_after(stretches).latest()))
   tab = open_stored(damaged)
   expect says_unreadable(tab)
   tab.click("Start the survey")
@@ -131,8 +131,7 @@ test "a bad reading in round 5 leaves four rounds, with a notice until the next 
   tab.set_reduced_motion(true)
   expect tab.is_visible("Your findings, from 4 rounds") and ends_after(tab, 4)
   tab.click("Visit your hill")
-  tab.click("Copy a link")
-  expect tab.value("The link to your hill").ends_with("/?hill=3_12_-5_7") and ends_after(tab, 4)
+  expect link_given(tab) == "?hill=3_12_-5_7" and ends_after(tab, 4)
   tab.reload()
   expect ends_after(tab, 4) and tab.stored(:local, "survey") == bad_fifth_round()
 
@@ -161,7 +160,7 @@ test "a bad reading costs its round and the later ones, and in round 1 the whole
 test "a save with six rounds keeps five, and one with an unfinished round keeps those before it" {
   (sizes, kept): (List<Int>, Int) =
     each(([8, 8, 8, 8, 8, 8], 5), ([8, 8, 8, 8, 8, 0], 5), ([8, 7, 3], 1))
-  damaged = saved_rounds(sizes.map(stretches => round_after(stretches)))
+  damaged = saved_rounds(sizes.map(stretches => survey_after(stretches).latest()))
   tab = open_stored(damaged)
   expect ends_after(tab, kept) and tab.is_visible("Your survey is complete.") == (kept == 5)
   tab.click("Survey again")
@@ -171,7 +170,7 @@ test "a save with six rounds keeps five, and one with an unfinished round keeps 
 }
 
 test "later rounds that aren't rounds at all leave the first, but a text that's cut short leaves none" {
-  first = json.encode(round_after(8))
+  first = json.encode(survey_after(8).latest())
   later = each("5", "\{}", "[null]", "[[]]", "[\{}]")
   expect readable_part("\{\"survey\":{first},\"later_rounds\":{later}}") == survey_after(8)
   whole = bad_fifth_round()

@@ -1,30 +1,26 @@
 // Readings are in the order of `Scene.all`: all left, all right, and then the ridges, the trunks
 // and the tracks each leaning left and right against the other two.
 import random
-import ./helpers { doubtful_readings, sample_readings, tilted }
+import ./helpers { doubtful_readings, eye_with, sample_readings, tilted }
 
 const two_tenths = Margin { tenths: 2, squares: 128, rounds: 1 }
 
-fn pulled(ridges: Slope, trunks: Slope, tracks: Slope) -> Eye {
-  Eye { pull: PerCue { ridges, trunks, tracks }, offset: 0 }
-}
-
 test "a perfect survey finds nothing" {
   eye = measure([[0; 8]])
-  expect eye == pulled(0, 0, 0)
+  expect eye == eye_with(0, 0, 0)
   expect eye.strongest().is_empty()
 }
 
 test "a crooked screen alone sways nobody" {
   eye = measure([[23; 8]])
-  expect eye == Eye { ..pulled(0, 0, 0), offset: 23 }
+  expect eye == eye_with(0, 0, 0, offset: 23)
   expect eye.strongest().is_empty() and margin([[23; 8]]).tenths == 1
 }
 
 test "each cue's pull is told apart from the others and from the screen" {
   // The ridges pull by 3, the trunks by 12 and the tracks by -5, on a screen that's off by 7.
   readings: Readings = [-3, 17, 11, 3, -7, 21, 27, -13]
-  expect measure([readings]) == Eye { ..pulled(3, 12, -5), offset: 7 }
+  expect measure([readings]) == eye_with(3, 12, -5, offset: 7)
   expect measure([readings]).strongest() == [:trunks]
   expect margin([readings]).tenths == 1
   expect average_miss([readings]) == 13
@@ -32,16 +28,16 @@ test "each cue's pull is told apart from the others and from the screen" {
 
 test "stopping short on the starting side is scatter, and not a cue's pull" {
   readings: Readings = [-20, 20, -20, 20, -20, 20, -20, 20]
-  expect measure([readings]) == pulled(0, 0, 0)
+  expect measure([readings]) == eye_with(0, 0, 0)
   expect margin([readings]).tenths == 10
 }
 
 test "tipping against a cue is being swayed by it too" {
-  expect pulled(4, -9, 8).strongest() == [:trunks]
+  expect eye_with(4, -9, 8).strongest() == [:trunks]
 }
 
 test "a tie names every cue that's in it" {
-  expect pulled(6, 2, -6).strongest() == [:ridges, :tracks]
+  expect eye_with(6, 2, -6).strongest() == [:ridges, :tracks]
 }
 
 test "mirroring the readings mirrors the findings" (results: Results) {
@@ -58,43 +54,43 @@ test "mirroring the readings mirrors the findings" (results: Results) {
 
 test "a pull could be chance until it's four margins, whichever way it goes" {
   sign = each(1, -1)
-  expect pulled(0, 7 * sign, 0).doubt(two_tenths) == :chance
-  expect pulled(0, 8 * sign, 0).doubt(two_tenths) is none
-  expect pulled(0, 0, 0).doubt(two_tenths) is none
+  expect eye_with(0, 7 * sign, 0).doubt(two_tenths) == :chance
+  expect eye_with(0, 8 * sign, 0).doubt(two_tenths) is none
+  expect eye_with(0, 0, 0).doubt(two_tenths) is none
 }
 
 test "with two rounds or more, three margins are enough" {
   // These squares give exactly two tenths.
   (rounds, squares) = each((2, 704), (3, 1728), (4, 3200), (5, 5120))
   margin_of_rounds = Margin { tenths: 2, squares, rounds }
-  expect pulled(0, 0, -5).doubt(margin_of_rounds) == :chance
-  expect pulled(0, 0, -6).doubt(margin_of_rounds) is none
-  expect pulled(4, 0, -6).doubt(margin_of_rounds) == :close_behind(:ridges)
+  expect eye_with(0, 0, -5).doubt(margin_of_rounds) == :chance
+  expect eye_with(0, 0, -6).doubt(margin_of_rounds) is none
+  expect eye_with(4, 0, -6).doubt(margin_of_rounds) == :close_behind(:ridges)
 
   // The least bit more is too much, though it's shown as the same margin.
-  expect pulled(0, 0, -6).doubt(Margin { ..margin_of_rounds, squares: squares + 1 }) == :chance
+  expect eye_with(0, 0, -6).doubt(Margin { ..margin_of_rounds, squares: squares + 1 }) == :chance
 }
 
 test "one round, and a cue that's close behind, go by the margin as it's shown" {
   // Both margins are rounded up from about 0.15°.
-  expect pulled(7, 0, 0).doubt(Margin { tenths: 2, squares: 73, rounds: 1 }) == :chance
-  expect pulled(5, 3, 0).doubt(Margin { tenths: 2, squares: 400, rounds: 2 })
+  expect eye_with(7, 0, 0).doubt(Margin { tenths: 2, squares: 73, rounds: 1 }) == :chance
+  expect eye_with(5, 3, 0).doubt(Margin { tenths: 2, squares: 400, rounds: 2 })
     == :close_behind(:trunks)
 }
 
 test "rounds count together" {
   (a, b) = (doubtful_readings, sample_readings)
-  expect measure([a, b]) == Eye { ..pulled(5, 7, -3), offset: 4 }
+  expect measure([a, b]) == eye_with(5, 7, -3, offset: 4)
   expect margin([a, b]).tenths == 2 and average_miss([a, b]) == 10
-  expect measure([a, a, b, b, b]) == Eye { ..pulled(5, 8, -3), offset: 4 }
+  expect measure([a, a, b, b, b]) == eye_with(5, 8, -3, offset: 4)
   expect margin([a, a, b, b, b]).tenths == 1
 }
 
 test "the figures are rounded once, and not round by round" {
   // Alone, this round's figures are all half a tenth, and round up.
   slight: Readings = [0, 4, 0, 0, 0, 0, 0, 0]
-  expect measure([slight]) == Eye { ..pulled(1, 1, 1), offset: 1 } and average_miss([slight]) == 1
-  expect measure([slight, [0; 8]]) == pulled(0, 0, 0) and average_miss([slight, [0; 8]]) == 0
+  expect measure([slight]) == eye_with(1, 1, 1, offset: 1) and average_miss([slight]) == 1
+  expect measure([slight, [0; 8]]) == eye_with(0, 0, 0) and average_miss([slight, [0; 8]]) == 0
 }
 
 test "a screen that's crooked differently in each round changes no pull and no margin" (seed: u32) {
@@ -105,12 +101,12 @@ test "a screen that's crooked differently in each round changes no pull and no m
 }
 
 test "a cue is too close behind within one margin, unless the finding could be chance anyway" {
-  expect pulled(8, -6, 0).doubt(two_tenths) == :close_behind(:trunks)
-  expect pulled(8, -5, 0).doubt(two_tenths) is none
-  expect pulled(8, 6, 7).doubt(two_tenths) == :close_behind(:tracks)
-  expect pulled(6, 8, -8).doubt(two_tenths) == :close_behind(:ridges)
-  expect pulled(8, 8, 8).doubt(two_tenths) is none
-  expect pulled(7, -6, 0).doubt(two_tenths) == :chance
+  expect eye_with(8, -6, 0).doubt(two_tenths) == :close_behind(:trunks)
+  expect eye_with(8, -5, 0).doubt(two_tenths) is none
+  expect eye_with(8, 6, 7).doubt(two_tenths) == :close_behind(:tracks)
+  expect eye_with(6, 8, -8).doubt(two_tenths) == :close_behind(:ridges)
+  expect eye_with(8, 8, 8).doubt(two_tenths) is none
+  expect eye_with(7, -6, 0).doubt(two_tenths) == :chance
 }
 
 // `error` is the standard deviation of the player's random error, in tenths.

@@ -2,7 +2,7 @@
 import test_tabs { BrowserTab, css, wait }
 import ./helpers {
   all_slopes, dismiss_warning, is_at_findings, link_given, misses, open_page, open_saved,
-  open_survey, play_stretch, readings_gone, release_wagon, round_after, sample_readings,
+  open_survey, play_stretch, readings_gone, release_wagon, sample_as_played, sample_readings,
   saved_survey, saved_text, seven_level, slip, survey_after, survey_of,
 }
 
@@ -54,11 +54,10 @@ test "a tab whose save failed still follows another, and replaces none of its re
 
 test "a tab that gives up readings which it couldn't save says so, until that's dismissed" {
   set_time_limit(120s)
-  round = round_after(8)
   first = open_saved(survey_after(2))
   second = open_page()
   first.set_storage_full(true)
-  for stretch in 2..8 { play_stretch(first, at: round.slopes()[stretch]) }
+  for slope in sample_as_played[2..] { play_stretch(first, at: slope) }
   first.set_storage_full(false)
   expect first.is_visible("Tree trunks sway you most.")
 
@@ -74,16 +73,15 @@ test "a tab that gives up readings which it couldn't save says so, until that's 
 
 test "a tab that can't save plays on past another's verdict, and gives that up at its slip" {
   set_time_limit(120s)
-  round = round_after(8)
   first = open_saved(survey_after(2))
   second = open_page()
   release_wagon(first, at: 40)
   second.set_storage_full(true)
-  for stretch in 3..8 { play_stretch(second, at: round.slopes()[stretch]) }
+  for slope in sample_as_played[3..] { play_stretch(second, at: slope) }
 
   second.set_storage_full(false)
   expect second.is_visible("Tree trunks sway you most.")
-  expect link_given(second) == "hill=-1_16_-1_11"
+  expect link_given(second) == "?hill=-1_16_-1_11"
 
   first.click(slip)
   expect second.is_visible("Stretch 3 of 8") and misses(second) == ["2.7° right", "0.3° left"]

@@ -1,5 +1,7 @@
 import test_tabs { BrowserTab, css }
-import ./helpers { doubtful_readings, open_saved, sample_readings, survey_after, survey_of, tilted }
+import ./helpers {
+  doubtful_readings, findings_shown, open_saved, sample_readings, survey_after, survey_of, tilted,
+}
 import ./pixels { Pixels, turned }
 import ./round { Readings }
 import ./survey { Survey }
@@ -24,54 +26,54 @@ test "the findings give each cue's pull, and keep the screen's tilt apart" {
 }
 
 test "a crooked screen and a habit of stopping short are blamed on no cue" {
-  tab = open_saved(survey_after(8, readings: [-30, -10, -30, -10, -30, -10, -30, -10]))
+  tab = open_saved(survey_of([[-30, -10, -30, -10, -30, -10, -30, -10]]))
   expect tab.is_visible("Nothing sways you.") and tab.count(css(".strongest")) == 0
   expect tab.is_visible("On average, no cue moved you by as much as a tenth of a degree.")
   expect tab.texts(css(".pulls b")) == ["no pull", "no pull", "no pull"]
   expect tab.texts(css(".figures dd")) == ["0.5°", "2.0°", "2.0° left"]
 }
 
-// The heading, the sentences under it and the margin of error.
-fn finding_shown(readings: Readings) -> List<Text> {
-  tab = open_saved(survey_after(8, readings: readings))
-  tab.texts(css(".message > *")) + [tab.texts(css(".figures dd"))[0]]
-}
-
 test "a pull of under four margins could be chance" {
-  expect finding_shown([-12, 12, -10, 10, 2, -2, 4, -4]) == [
+  shown = findings_shown(open_saved(survey_of([[-12, 12, -10, 10, 2, -2, 4, -4]])))
+  expect shown.message == [
     "Ridges may sway you most.",
     "You tipped the track 0.7° along with their lean. That is small beside the margin of error, so it could be chance.",
-    "0.2°",
   ]
+  expect shown.figures[0] == "0.2°"
 }
 
 test "a pull of exactly four margins gets no warning" {
-  expect finding_shown([-13, 13, -11, 11, 3, -3, 5, -5])
-    == ["Ridges sway you most.", "You tipped the track 0.8° along with their lean.", "0.2°"]
+  shown = findings_shown(open_saved(survey_of([[-13, 13, -11, 11, 3, -3, 5, -5]])))
+  expect shown.message
+    == ["Ridges sway you most.", "You tipped the track 0.8° along with their lean."]
+  expect shown.figures[0] == "0.2°"
 }
 
 test "a cue that's too close behind puts the heading in doubt too" {
-  expect finding_shown([-18, 18, -6, 6, -2, 2, 10, -10]) == [
+  shown = findings_shown(open_saved(survey_of([[-18, 18, -6, 6, -2, 2, 10, -10]])))
+  expect shown.message == [
     "Ridges may sway you most.",
     "You tipped the track 0.8° along with their lean. Tree trunks were too close behind to be sure.",
-    "0.2°",
   ]
+  expect shown.figures[0] == "0.2°"
 }
 
 test "readings with no scatter still have a margin of 0.1°" {
-  expect finding_shown([-1, 1, -1, 1, 1, -1, 1, -1]) == [
+  shown = findings_shown(open_saved(survey_of([[-1, 1, -1, 1, 1, -1, 1, -1]])))
+  expect shown.message == [
     "Ridges may sway you most.",
     "You tipped the track 0.1° along with their lean. That is small beside the margin of error, so it could be chance.",
-    "0.1°",
   ]
+  expect shown.figures[0] == "0.1°"
 }
 
 test "a tie could be chance too" {
-  expect finding_shown([-2, 2, 0, 0, 0, 0, 2, -2]) == [
+  shown = findings_shown(open_saved(survey_of([[-2, 2, 0, 0, 0, 0, 2, -2]])))
+  expect shown.message == [
     "Ridges and tree trunks may sway you equally.",
     "Each of them moved your idea of level by 0.1°. That is small beside the margin of error, so it could be chance.",
-    "0.1°",
   ]
+  expect shown.figures[0] == "0.1°"
 }
 
 test "two rounds on screens that are crooked differently settle a doubt" {

@@ -1,15 +1,17 @@
 // Steps that a player takes, and ways to read the canvas back.
 import json
 import test_tabs { BrowserTab, css, open_blank_tab, wait }
-import ./pixels { Pixels, turned }
-import ./round { Readings, Round }
-import ./save_layout { whole_survey }
-import ./slope { Slope }
-import ./survey { Survey }
 import ./draw/color { Color }
 import ./draw/plumb { brass }
 import ./draw/stretch { girder_red }
 import ./draw/wagons { wagon_yellow }
+import ./eye { Eye }
+import ./pixels { Pixels, turned }
+import ./round { Readings, Round }
+import ./save_layout { whole_survey }
+import ./scene { PerCue }
+import ./slope { Slope }
+import ./survey { Survey }
 
 // Every frame is painted, so a low rate keeps the tests quick.
 pub fn open_page(address: Str = "/") -> BrowserTab {
@@ -28,8 +30,15 @@ pub fn open_survey() -> BrowserTab {
 // The ridges pull by 3, the trunks by 12 and the tracks by -5, on a screen that's off by 7.
 pub const sample_readings: Readings = [-3, 17, 11, 3, -7, 21, 27, -13]
 
+// The same readings, in the order in which a first round with seed 7 takes them.
+pub const sample_as_played: List<Slope> = [27, -3, 11, 3, -7, -13, 17, 21]
+
 // The ridges pull by 7 and the trunks by 1, which could be chance after one round.
 pub const doubtful_readings: Readings = [-12, 12, -10, 10, 2, -2, 4, -4]
+
+pub fn eye_with(ridges: Slope, trunks: Slope, tracks: Slope, offset: Slope = 0) -> Eye {
+  Eye { pull: PerCue { ridges, trunks, tracks }, offset }
+}
 
 // The same readings, on a screen that's further off by `tilt`.
 pub fn tilted(readings: Readings, tilt: Int) -> Readings {
@@ -40,19 +49,8 @@ pub fn tilted(readings: Readings, tilt: Int) -> Readings {
 
 pub const seven_level: List<Slope> = [0, 0, 0, 0, 0, 0, 0]
 
-// A round in which the first few stretches have been given these readings.
-pub fn round_after(stretches: Int, readings: Readings = sample_readings) -> Round {
-  var round = Round(7)
-  for stretch in 0..stretches { round.record(stretch, readings[Int(round.order[stretch])]) }
-  round.finish()
-  round
-}
-
-pub fn survey_after(stretches: Int, readings: Readings = sample_readings) -> Survey {
-  Survey.from_rounds([round_after(stretches, readings: readings)]) else panic("one round will do")
-}
-
-// A survey with these finished rounds, and then perhaps another that has got this far.
+// Builds any survey: these finished rounds, and then perhaps another that has got this far. Its
+// seed is 7.
 pub fn survey_of(finished: [Readings], begun: List<Slope>? = none) -> Survey {
   var survey = Survey(7)
   for readings in finished {
@@ -70,6 +68,13 @@ pub fn survey_of(finished: [Readings], begun: List<Slope>? = none) -> Survey {
   }
 
   survey
+}
+
+// This is short for the survey that most tests need: the first few of `sample_readings`, which are
+// a finished round once there are eight.
+pub fn survey_after(stretches: Int) -> Survey {
+  if stretches == 8 { return survey_of([sample_readings]) }
+  survey_of([], begun: sample_as_played[..stretches])
 }
 
 // The same survey, after a slip on its next stretch.
@@ -167,18 +172,43 @@ pub fn main_button(tab: BrowserTab) -> List<Text> { tab.texts(css(".panel .prima
 
 pub fn is_at_findings(tab: BrowserTab) -> Bool { tab.count(css(".pulls")) == 1 }
 
-pub fn findings_shown(tab: BrowserTab) -> List<Text> {
-  tab.texts(css(".eyebrow, .message > *, .pulls b, .figures dd")) + [tab.name_of(css("canvas"))]
+// All that the findings say, apart from their buttons.
+pub data FindingsShown {
+  title: List<Text>,
+  // The heading, and the sentences under it.
+  message: List<Text>,
+  pulls: List<Text>,
+  // The margin of error, the average miss and the steady tilt.
+  figures: List<Text>,
+  rounds: List<Text>,
+  // What a screen reader is told of the ring.
+  ring: Text,
 }
 
-// This goes from the findings to the hill and back.
+pub fn findings_shown(tab: BrowserTab) -> FindingsShown {
+  FindingsShown {
+    title: tab.texts(css(".eyebrow")),
+    message: tab.texts(css(".message > *")),
+    pulls: tab.texts(css(".pulls b")),
+    figures: tab.texts(css(".figures dd")),
+    rounds: tab.texts(css(".rounds td")),
+    ring: tab.name_of(css("canvas")),
+  }
+}
+
+// The link to the player's hill, from its last slash on. From the findings, this goes to the hill
+// and back.
 pub fn link_given(tab: BrowserTab) -> Text {
-  tab.set_reduced_motion(true)
-  tab.click("Visit your hill")
+  is_from_findings = is_at_findings(tab)
+  if is_from_findings {
+    tab.set_reduced_motion(true)
+    tab.click("Visit your hill")
+  }
+
   tab.click("Copy a link")
   link = tab.value("The link to your hill")
-  tab.click("Back to findings")
-  link.cut('?').1 else panic("a link has a query")
+  if is_from_findings { tab.click("Back to findings") }
+  link.cut_last('/').1 else panic("a link has a path")
 }
 
 // Turns the drawing's units, which run from -500 to 500, into pixels on the canvas.

@@ -1,6 +1,4 @@
-fn eye_with(ridges: Slope, trunks: Slope, tracks: Slope, offset: Slope = 0) -> Eye {
-  Eye { pull: PerCue { ridges, trunks, tracks }, offset }
-}
+import ./helpers { eye_with }
 
 test "the strongest cue leans furthest, and one that repels leans the other way" {
   eye = eye_with(3, 12, -5, offset: 7)

@@ -1,8 +1,8 @@
 // Ordinary play: one round, in one tab that can save.
 import test_tabs { css, wait }
 import ./helpers {
-  misses, open_saved, open_survey, play_stretch, release_wagon, round_after, set_slope, shows_plumb,
-  survey_after, survey_of,
+  misses, open_saved, open_survey, play_stretch, release_wagon, sample_as_played, set_slope,
+  shows_plumb, survey_after, survey_of,
 }
 
 with test_tabs
@@ -38,14 +38,14 @@ test "a reload while the wagon rolls keeps the reading, in whole tenths" {
 
 test "the last stretch leads to the findings" {
   tab = open_saved(survey_after(7))
-  release_wagon(tab, at: round_after(8).slopes()[7])
+  release_wagon(tab, at: sample_as_played[7])
   tab.click("See what sways you")
   expect tab.is_visible("Tree trunks sway you most.")
 }
 
 test "a whole survey, played with the keys, finds the cue that was followed" {
   set_time_limit(120s)
-  planned = round_after(0)
+  planned = survey_after(0).latest()
   tab = open_saved(survey_after(0))
   tab.click("Start the survey")
   for scene in planned.order {

@@ -1,8 +1,8 @@
 // Adding rounds to a survey, leaving them and taking them up again, in one tab.
 import test_tabs { css }
 import ./helpers {
-  confirm_new_survey, doubtful_readings, findings_shown, main_button, misses, open_saved,
-  open_stored, play_stretch, round_after, sample_readings, saved_survey, survey_after, survey_of,
+  confirm_new_survey, doubtful_readings, findings_shown, link_given, main_button, misses,
+  open_saved, open_stored, play_stretch, sample_readings, saved_survey, survey_after, survey_of,
 }
 
 with test_tabs
@@ -29,7 +29,7 @@ test "an old save is round 1, and a second round settles its doubt" {
     == ["Ridges sway you most.", "You tipped the track 0.7° along with their lean."]
   expect tab.texts(css(".pulls b")) == ["0.7° along", "0.1° along", "no pull"]
   expect tab.texts(css(".figures dd"))[0] == "0.1°" and tab.is_visible("Add a round")
-  expect saved_survey(tab).rounds[0] == round_after(8, readings: doubtful_readings)
+  expect saved_survey(tab).rounds[0] == survey_of([doubtful_readings]).latest()
 
   tab.click("Visit your hill")
   expect tab.is_visible("Watch them climb.") and tab.has_text(css(".message"), "about 0.6°")
@@ -46,9 +46,7 @@ test "a round can be left and taken up again, and counts toward nothing meanwhil
   expect main_button(tab) == ["Continue round 2"]
 
   tab.click("Visit your hill")
-  tab.click("Copy a link")
-  expect tab.is_visible("Do they climb?")
-  expect tab.value("The link to your hill").ends_with("/?hill=7_1_0_0")
+  expect link_given(tab) == "?hill=7_1_0_0" and tab.is_visible("Do they climb?")
   tab.click("Back to findings")
   tab.click("Continue round 2")
   expect tab.is_visible("Round 2, stretch 4 of 8")
@@ -76,10 +74,7 @@ test "five rounds are a complete survey, and starting over replaces them all" {
   expect tab.texts(css(".figures dd"))[0] == "0.1°"
   expect tab.texts(css(".panel button")) == ["Visit your hill", "Survey again"]
 
-  tab.click("Visit your hill")
-  tab.click("Copy a link")
-  expect tab.value("The link to your hill").ends_with("/?hill=5_8_-3_4")
-  tab.click("Back to findings")
+  expect link_given(tab) == "?hill=5_8_-3_4"
   confirm_new_survey(tab)
   expect tab.is_visible("Stretch 1 of 8") and not tab.is_visible("Back to findings")
   expect saved_survey(tab).rounds.size == 1 and saved_survey(tab).is_blank()

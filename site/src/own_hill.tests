@@ -1,20 +1,20 @@
 import test_tabs { BrowserTab, css, wait }
 import ./helpers {
-  doubtful_readings, survey_of, tilted, open_saved, shows_plumb, shows_queue, shows_track,
-  survey_after,
+  doubtful_readings, link_given, open_saved, sample_readings, shows_plumb, shows_queue, shows_track,
+  survey_after, survey_of, tilted,
 }
 import ./round { Readings }
 
 with test_tabs
 
 fn open_hill(readings: Readings) -> BrowserTab {
-  tab = open_saved(survey_after(8, readings: readings))
+  tab = open_saved(survey_of([readings]))
   tab.click("Visit your hill")
   tab
 }
 
 test "the hill's wagons roll from its high end to its low one, as the plumb line then shows" {
-  tab = open_hill(helpers.sample_readings)
+  tab = open_hill(sample_readings)
   expect tab.texts(css(".message p")) == [
     "This hill plays on your weakness for tree trunks. By your survey, the wagons should seem to go up a slope of about 1.4°.",
   ]
@@ -57,8 +57,7 @@ test "a finding that could be chance gets its hill and its link, as a guess" {
     "Your findings could be chance, so this hill is only a guess. If they’re right, the wagons should seem to go up a slope of about {climb}.",
   ]
   expect shows_track(tab, slope)
-  tab.click("Copy a link")
-  expect tab.value("The link to your hill").ends_with("/?hill={code}")
+  expect link_given(tab) == "?hill={code}"
 }
 
 test "a pull of four margins is a weakness, even with another cue close behind" {
@@ -86,8 +85,7 @@ test "three cues that tie give a hill that plays on them all" {
   expect tab.texts(css(".message p")) == [
     "This hill plays on your weakness for all three cues. By your survey, the wagons should seem to go up a slope of about 1.0°.",
   ]
-  tab.click("Copy a link")
-  expect tab.value("The link to your hill").ends_with("/?hill=5_5_5_0")
+  expect link_given(tab) == "?hill=5_5_5_0"
 }
 
 test "a chance finding that's too slight for a hill gets the stock hill's screen" {
@@ -103,8 +101,7 @@ test "the hill and its link follow from all the rounds" {
   tab = open_saved(survey_of([doubtful_readings, tilted(doubtful_readings, -20)]))
   tab.click("Visit your hill")
   expect tab.is_visible("Watch them climb.") and shows_track(tab, -2)
-  tab.click("Copy a link")
-  expect tab.value("The link to your hill").ends_with("/?hill=7_1_0_-10")
+  expect link_given(tab) == "?hill=7_1_0_-10"
 }
 
 test "with reduced motion, the wagons wait to be asked" {

@@ -2,8 +2,8 @@
 import test_tabs { css }
 import ./helpers {
   findings_shown, is_at_findings, link_given, main_button, misses, open_page, open_saved,
-  play_stretch, release_wagon, round_after, sample_readings, saved_survey, saved_text, seven_level,
-  shows_track, slip, survey_after, survey_of, with_slip_used,
+  play_stretch, release_wagon, sample_readings, saved_survey, saved_text, seven_level, shows_track,
+  slip, survey_after, survey_of, with_slip_used,
 }
 import ./survey { Survey }
 
@@ -23,7 +23,7 @@ test "a slip on a later round's last stretch never reaches another tab's finding
   for is_taken_back in [false, true] {
     if is_taken_back { playing.click(slip) } else { release_wagon(playing, at: 80) }
     expect findings_shown(reading) == found and riding.screen() == hill
-    expect link_given(reading) == "hill=3_12_-5_7"
+    expect link_given(reading) == "?hill=3_12_-5_7"
     expect reading.is_visible("Continue round {finished + 1}")
   }
 
@@ -34,7 +34,7 @@ test "a slip on a later round's last stretch never reaches another tab's finding
     expect tab.is_visible("Your findings, from {finished + 1} rounds")
     if finished == 1 {
       expect tab.texts(css(".pulls b")) == ["0.2° along", "0.6° along", "0.3° against"]
-      expect link_given(tab) == "hill=2_6_-3_4"
+      expect link_given(tab) == "?hill=2_6_-3_4"
     }
   }
 }
@@ -65,12 +65,12 @@ test "leaving the last verdict finishes the round, and so does going on in anoth
     expect tab.texts(css(".pulls b")) == ["0.4° against", "1.1° along", "0.8° against"]
   }
 
-  expect link_given(reading) == "hill=-4_11_-8_9"
+  expect link_given(reading) == "?hill=-4_11_-8_9"
 }
 
 test "another tab on the last stretch can't release a wagon until the reading is taken back" {
   set_time_limit(120s)
-  round = round_after(7)
+  round = survey_after(7).latest()
   playing = open_saved(survey_after(7))
   waiting = open_page()
   waiting.press("left")
@@ -89,7 +89,7 @@ test "another tab on the last stretch can't release a wagon until the reading is
 
   play_stretch(playing, at: 21)
   for tab in [playing, waiting] {
-    expect tab.is_visible("Tree trunks sway you most.") and link_given(tab) == "hill=3_12_-5_7"
+    expect tab.is_visible("Tree trunks sway you most.") and link_given(tab) == "?hill=3_12_-5_7"
   }
 }
 

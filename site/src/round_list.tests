@@ -1,6 +1,7 @@
 import test_tabs { BrowserTab, css, wait }
 import ./helpers {
-  doubtful_readings, open_saved, sample_readings, saved_text, survey_after, survey_of, tilted,
+  FindingsShown, doubtful_readings, findings_shown, main_button, open_saved, sample_readings,
+  saved_text, survey_after, survey_of, tilted,
 }
 import ./pixels { Pixels, turned }
 import ./round { Round }
@@ -12,10 +13,6 @@ fn listed(tab: BrowserTab, round: Int) -> List<Text> {
 }
 
 fn marked(tab: BrowserTab) -> List<Text> { tab.texts(css(".rounds label:has(:checked)")) }
-
-fn figures(tab: BrowserTab) -> List<Text> {
-  tab.texts(css(".eyebrow, .message > *, .pulls b, .figures dd, .rounds td, .primary"))
-}
 
 // At this size, a track's sleepers can fall between the pixels so that its slope can't be measured.
 // That happens to one of round 2's.
@@ -55,18 +52,21 @@ test "choosing a round puts it in the ring, around the same hill, and changes no
   survey = survey_of([doubtful_readings, sample_readings])
   tab = open_saved(survey)
   tab.resize(1800, 1800)
-  before = figures(tab)
+  (before, button) = (findings_shown(tab), main_button(tab))
   expect marked(tab) == ["2"] and ring_has(tab, survey.rounds[1], 5)
 
   // Any part of a row will do.
   tab.point_at(css(".rounds tbody tr:nth-of-type(1)"), 300.0, 10.0)
   tab.pointer_down()
   tab.pointer_up()
-  expect marked(tab) == ["1"] and ring_has(tab, survey.rounds[0], 5) and figures(tab) == before
-  expect tab.name_of(css("canvas")).starts_with("The stretches of round 1 ")
+  expect marked(tab) == ["1"] and ring_has(tab, survey.rounds[0], 5)
+  after = findings_shown(tab)
+  expect after.ring.starts_with("The stretches of round 1 ")
+  expect FindingsShown { ..after, ring: before.ring } == before and main_button(tab) == button
 
   tab.press("down")
-  expect marked(tab) == ["2"] and ring_has(tab, survey.rounds[1], 5) and figures(tab) == before
+  expect marked(tab) == ["2"] and ring_has(tab, survey.rounds[1], 5)
+  expect findings_shown(tab) == before and main_button(tab) == button
   expect tab.stored(:local, "survey") == saved_text(survey)
 }
 

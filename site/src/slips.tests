@@ -1,9 +1,10 @@
 // Taking back a reading, once in each round. pending.tests has what's special to an eighth one.
 import test_tabs { BrowserTab, css, wait }
 import ./helpers {
-  confirm_new_survey, findings_shown, is_at_findings, main_button, misses, open_page, open_saved,
-  open_stored, open_survey, played_on, release_wagon, round_after, saved_survey, saved_text,
-  set_slope, shows_plumb, shows_track, shows_wagon, slip, survey_after, survey_of, with_slip_used,
+  confirm_new_survey, findings_shown, is_at_findings, link_given, main_button, misses, open_page,
+  open_saved, open_stored, open_survey, played_on, release_wagon, sample_as_played, saved_survey,
+  saved_text, set_slope, shows_plumb, shows_track, shows_wagon, slip, survey_after, survey_of,
+  with_slip_used,
 }
 import ./pixels { Pixels }
 import ./round { Round }
@@ -56,12 +57,11 @@ test "a double click on the slip doesn't press the button that takes its place" 
 
 test "a slip counts toward nothing, and each round and each survey has just one" {
   set_time_limit(120s)
-  round = round_after(8)
   tab = open_saved(survey_after(0))
   tab.click("Start the survey")
   release_wagon(tab, at: -40)
   tab.click(slip)
-  for stretch, slope in round.slopes() {
+  for stretch, slope in sample_as_played {
     if stretch == 4 { tab.reload() }
     release_wagon(tab, at: slope)
     expect tab.has_text(css(".message"), "The wagon rolls") and not tab.is_visible(slip)
@@ -75,11 +75,7 @@ test "a slip counts toward nothing, and each round and each survey has just one"
   expect tab.name_of(css("canvas")).ends_with(
     ": 2.7° right, 0.3° left, 1.1° right, 0.3° right, 0.7° left, 1.3° left, 1.7° right, 2.1° right"
   )
-  tab.click("Visit your hill")
-  tab.click("Copy a link")
-  expect tab.value("The link to your hill").ends_with("/?hill=3_12_-5_7")
-
-  tab.click("Back to findings")
+  expect link_given(tab) == "?hill=3_12_-5_7"
   tab.click("Add a round")
   release_wagon(tab, at: 80)
   tab.click(slip)

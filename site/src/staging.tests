@@ -8,7 +8,8 @@ import ./draw/terrain { crest, ground_at, weathered }
 import ./draw/viaduct { mist_color, stone_color, train_length, train_window }
 import ./eye { measure }
 import ./helpers {
-  doubtful_readings, survey_of, open_page, open_saved, round_after, sample_readings, survey_after,
+  doubtful_readings, eye_with, open_page, open_saved, sample_as_played, sample_readings,
+  survey_after, survey_of,
 }
 import ./link
 import ./pixels { Pixels, turned }
@@ -93,8 +94,9 @@ fn Scenery.shows_tracks(self, lean: Int, slope: Int) -> Bool {
 test "every stretch is painted with its scene's leans" with test_tabs {
   set_time_limit(120s)
   stretch = each(0..8)
-  round = round_after(stretch)
-  tab = open_saved(survey_after(stretch))
+  survey = survey_after(stretch)
+  round = survey.latest()
+  tab = open_saved(survey)
   if stretch == 0 { tab.click("Start the survey") }
   scene = round.order[stretch]
   scenery = Scenery {
@@ -137,7 +139,7 @@ test "the hill's ridges and trunks are straightened by their own switches" with 
   set_time_limit(120s)
 
   // The ridges pull by 3, the trunks by -5 and the tracks by 12, so only the tracks are boosted.
-  tab = open_saved(survey_after(8, readings: [-10, 10, 4, -4, 20, -20, -14, 14]))
+  tab = open_saved(survey_of([[-10, 10, 4, -4, 20, -20, -14, 14]]))
   scenery = visit_hill(tab)
   expect scenery.shows_land(150, -150) and scenery.shows_tracks(190, 6)
   tab.click("Leaning trunks")
@@ -174,7 +176,7 @@ test "a lean that was off by 0.3° would be noticed" with test_tabs {
 }
 
 test "the ring has each stretch as it was left, around the player's hill" {
-  round = round_after(8)
+  round = survey_after(8).latest()
   :ring(around, middle) = round_ring(round, measure([sample_readings])) else panic("it's a ring")
   expect around.map(picture => picture.slope) == round.slopes()
   expect around.map(picture => picture.lean.trunks)
@@ -184,9 +186,8 @@ test "the ring has each stretch as it was left, around the player's hill" {
 
 test "each tag in the ring is painted with its own reading's side" with test_tabs {
   set_time_limit(120s)
-  round = round_after(8)
   pixels = enlarged(open_saved(survey_after(8)))
-  for stretch, slope in round.slopes() {
+  for stretch, slope in sample_as_played {
     (x, y) = turned(0.0, -360.0, 450 * stretch)
     expect pixels.side_on_tag((x, y + 76.0), 0.8) == if slope < 0 { Side.left } else { Side.right }
   }
@@ -194,9 +195,8 @@ test "each tag in the ring is painted with its own reading's side" with test_tab
 
 test "the ring's tracks are painted at their own slopes, clockwise from the top" with test_tabs {
   set_time_limit(120s)
-  round = round_after(8)
   pixels = enlarged(open_saved(survey_after(8)))
-  for stretch, slope in round.slopes() {
+  for stretch, slope in sample_as_played {
     inset = pixels.inset(turned(0.0, -360.0, 450 * stretch), 128.0)
     expect inset.has_slope(slope) and not inset.has_slope(slope + 1)
   }
@@ -255,7 +255,7 @@ fn train_gap(picture: Picture) -> F64 {
 }
 
 test "on any hill, the train is half a wagon clear of the wagons all the way" (eye: Eye) {
-  steepest_eye = Eye { pull: PerCue { ridges: 80, trunks: 80, tracks: 79 }, offset: 0 }
+  steepest_eye = eye_with(80, 80, 79)
   for hill in [stock_hill, hill_for(eye) else stock_hill, hill_for(steepest_eye) else stock_hill] {
     var ride = Ride()
     ride.roll()
@@ -304,8 +304,9 @@ fn piers_in_mist(pixels: Pixels, picture: Picture, leg: Leg) -> Int {
 test "in every scene, both viaducts' piers end in mist that leans with them" with test_tabs {
   set_time_limit(120s)
   stretch = each(0..8)
-  round = round_after(stretch)
-  tab = open_saved(survey_after(stretch))
+  survey = survey_after(stretch)
+  round = survey.latest()
+  tab = open_saved(survey)
   if stretch == 0 { tab.click("Start the survey") }
   picture = stretch_picture(round, stretch, round.starting_slope(stretch))
   expect piers_in_mist(Pixels(tab), picture, :lower) >= 4

@@ -1,4 +1,4 @@
-import ./helpers { doubtful_readings, round_after, sample_readings, survey_of }
+import ./helpers { doubtful_readings, sample_readings, survey_after, survey_of }
 
 test "a round is added only after a finished one, and never a sixth" (seed: u32) {
   var survey = Survey(seed)
@@ -38,7 +38,7 @@ test "each round has an order and starting slopes of its own" {
 }
 
 test "no survey has six rounds, or an unfinished round before its last" {
-  (whole, short) = (round_after(8), round_after(7))
+  (whole, short) = (survey_after(8).latest(), survey_after(7).latest())
   expect Survey.from_rounds([whole, whole, whole, whole, short]) is not none
   expect Survey.from_rounds([whole, whole, whole, whole, whole, short]) is none
   expect Survey.from_rounds([short, whole]) is none

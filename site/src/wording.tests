@@ -1,12 +1,9 @@
 import random
 import ./eye { average_miss, margin, measure }
-import ./scene { PerCue, Scene }
+import ./helpers { eye_with }
 import ./round { Readings }
+import ./scene { PerCue, Scene }
 import ./survey { Results }
-
-fn pulled(ridges: Slope, trunks: Slope, tracks: Slope) -> Eye {
-  Eye { pull: PerCue { ridges, trunks, tracks }, offset: 0 }
-}
 
 fn one_round(tenths: Int) -> Margin { Margin { tenths, squares: 32 * tenths * tenths, rounds: 1 } }
 
@@ -23,23 +20,23 @@ test verdict_detail {
   25  => "The track runs 2.5° downhill to the right. The goat would like a word."
 }
 
-expect finding(pulled(0, 0, 0), one_round(1)) == "Nothing sways you."
-expect finding(pulled(1, 0, -4), one_round(1)) == "Neighboring tracks sway you most."
-expect finding(pulled(5, -5, 2), one_round(1)) == "Ridges and tree trunks sway you equally."
-expect finding(pulled(4, 4, 4), one_round(1)) == "All three sway you equally."
+expect finding(eye_with(0, 0, 0), one_round(1)) == "Nothing sways you."
+expect finding(eye_with(1, 0, -4), one_round(1)) == "Neighboring tracks sway you most."
+expect finding(eye_with(5, -5, 2), one_round(1)) == "Ridges and tree trunks sway you equally."
+expect finding(eye_with(4, 4, 4), one_round(1)) == "All three sway you equally."
 
-expect finding(pulled(1, 0, -2), one_round(1)) == "Neighboring tracks may sway you most."
-expect finding(pulled(5, -5, 4), one_round(1)) == "Ridges and tree trunks may sway you equally."
-expect finding(pulled(3, 3, 3), one_round(1)) == "All three may sway you equally."
+expect finding(eye_with(1, 0, -2), one_round(1)) == "Neighboring tracks may sway you most."
+expect finding(eye_with(5, -5, 4), one_round(1)) == "Ridges and tree trunks may sway you equally."
+expect finding(eye_with(3, 3, 3), one_round(1)) == "All three may sway you equally."
 
 test "a finding says which way the pull goes, and how sure it is" {
-  expect finding_detail(pulled(-12, 3, 0), one_round(2))
+  expect finding_detail(eye_with(-12, 3, 0), one_round(2))
     == "You tipped the track 1.2° against their lean."
-  expect finding_detail(pulled(5, -5, 2), one_round(1))
+  expect finding_detail(eye_with(5, -5, 2), one_round(1))
     == "Each of them moved your idea of level by 0.5°."
-  expect finding_detail(pulled(12, 3, -10), one_round(2))
+  expect finding_detail(eye_with(12, 3, -10), one_round(2))
     == "You tipped the track 1.2° along with their lean. Neighboring tracks were too close behind to be sure."
-  expect finding_detail(pulled(12, 0, 0), one_round(7))
+  expect finding_detail(eye_with(12, 0, 0), one_round(7))
     == "You tipped the track 1.2° along with their lean. That is small beside the margin of error, so it could be chance."
 }
 
@@ -93,7 +90,7 @@ fn plain_bar(results: [Readings]) -> F64 {
 // round is played on another screen.
 fn drawn_results(seed: u32, rounds: Int) -> Results {
   var rng = random.new(seed)
-  eye = pulled(rng.between(-9, 9), rng.between(-9, 9), rng.between(-9, 9))
+  eye = eye_with(rng.between(-9, 9), rng.between(-9, 9), rng.between(-9, 9))
   scatter = rng.below(12 * min(rounds, 2))
   List.filled_by(rounds, _ => {
     tilt = rng.between(-20, 20)
