@@ -18,12 +18,10 @@ test "a crooked screen alone sways nobody" {
 }
 
 test "each cue's pull is told apart from the others and from the screen" {
-  // The ridges pull by 3, the trunks by 12 and the tracks by -5, on a screen that's off by 7.
-  readings: Readings = [-3, 17, 11, 3, -7, 21, 27, -13]
-  expect measure([readings]) == eye_with(3, 12, -5, offset: 7)
-  expect measure([readings]).strongest() == [:trunks]
-  expect margin([readings]).tenths == 1
-  expect average_miss([readings]) == 13
+  expect measure([sample_readings]) == eye_with(3, 12, -5, offset: 7)
+  expect measure([sample_readings]).strongest() == [:trunks]
+  expect margin([sample_readings]).tenths == 1
+  expect average_miss([sample_readings]) == 13
 }
 
 test "stopping short on the starting side is scatter, and not a cue's pull" {

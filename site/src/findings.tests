@@ -1,8 +1,10 @@
 import test_tabs { BrowserTab, css }
 import ./helpers {
-  doubtful_readings, findings_shown, open_saved, sample_readings, survey_after, survey_of, tilted,
+  close_readings, doubtful_readings, findings_shown, just_sure_readings, open_saved,
+  sample_in_words, sample_readings, slight_readings, slight_tie_readings, survey_after, survey_of,
+  tilted,
 }
-import ./pixels { Pixels, turned }
+import ./pixels { Pixels, ring_tag_place, ring_tag_scale }
 import ./round { Readings }
 import ./survey { Survey }
 
@@ -34,7 +36,7 @@ test "a crooked screen and a habit of stopping short are blamed on no cue" {
 }
 
 test "a pull of under four margins could be chance" {
-  shown = findings_shown(open_saved(survey_of([[-12, 12, -10, 10, 2, -2, 4, -4]])))
+  shown = findings_shown(open_saved(survey_of([doubtful_readings])))
   expect shown.message == [
     "Ridges may sway you most.",
     "You tipped the track 0.7° along with their lean. That is small beside the margin of error, so it could be chance.",
@@ -43,14 +45,14 @@ test "a pull of under four margins could be chance" {
 }
 
 test "a pull of exactly four margins gets no warning" {
-  shown = findings_shown(open_saved(survey_of([[-13, 13, -11, 11, 3, -3, 5, -5]])))
+  shown = findings_shown(open_saved(survey_of([just_sure_readings])))
   expect shown.message
     == ["Ridges sway you most.", "You tipped the track 0.8° along with their lean."]
   expect shown.figures[0] == "0.2°"
 }
 
 test "a cue that's too close behind puts the heading in doubt too" {
-  shown = findings_shown(open_saved(survey_of([[-18, 18, -6, 6, -2, 2, 10, -10]])))
+  shown = findings_shown(open_saved(survey_of([close_readings])))
   expect shown.message == [
     "Ridges may sway you most.",
     "You tipped the track 0.8° along with their lean. Tree trunks were too close behind to be sure.",
@@ -59,7 +61,7 @@ test "a cue that's too close behind puts the heading in doubt too" {
 }
 
 test "readings with no scatter still have a margin of 0.1°" {
-  shown = findings_shown(open_saved(survey_of([[-1, 1, -1, 1, 1, -1, 1, -1]])))
+  shown = findings_shown(open_saved(survey_of([slight_readings])))
   expect shown.message == [
     "Ridges may sway you most.",
     "You tipped the track 0.1° along with their lean. That is small beside the margin of error, so it could be chance.",
@@ -68,7 +70,7 @@ test "readings with no scatter still have a margin of 0.1°" {
 }
 
 test "a tie could be chance too" {
-  shown = findings_shown(open_saved(survey_of([[-2, 2, 0, 0, 0, 0, 2, -2]])))
+  shown = findings_shown(open_saved(survey_of([slight_tie_readings])))
   expect shown.message == [
     "Ridges and tree trunks may sway you equally.",
     "Each of them moved your idea of level by 0.1°. That is small beside the margin of error, so it could be chance.",
@@ -116,17 +118,18 @@ test "with two rounds, both screens warn of a pull under three margins, before t
 }
 
 test "a round is the main thing to do with either warning, until the survey is complete" {
-  (a, b, close): (Readings, Readings, Readings) =
-    (doubtful_readings, sample_readings, [-18, 18, -6, 6, -2, 2, 10, -10])
-  slight: Readings = [-1, 1, -1, 1, 1, -1, 1, -1]
+  (a, b) = (doubtful_readings, sample_readings)
   (survey, offered): (Survey, List<Text>) = each(
     (survey_of([a]), ["Add a round", "Visit your hill"]),
-    (survey_of([close]), ["Add a round", "Visit your hill"]),
+    (survey_of([close_readings]), ["Add a round", "Visit your hill"]),
     (survey_of([b]), ["Visit your hill", "Add a round"]),
     (survey_of([[0; 8]]), ["Visit your hill", "Add a round"]),
     (survey_of([b], begun: [3]), ["Visit your hill", "Continue round 2"]),
-    (survey_of(List.filled(4, slight), begun: []), ["Continue round 5", "Visit your hill"]),
-    (survey_of(List.filled(5, slight)), ["Visit your hill", "Your survey is complete."]),
+    (
+      survey_of(List.filled(4, slight_readings), begun: []),
+      ["Continue round 5", "Visit your hill"],
+    ),
+    (survey_of(List.filled(5, slight_readings)), ["Visit your hill", "Your survey is complete."]),
   )
   tab = open_saved(survey)
   if not survey.latest().is_finished() { tab.click("Back to findings") }
@@ -137,13 +140,10 @@ test "a round is the main thing to do with either warning, until the survey is c
 test "every stretch in the ring has a tag, and a screen reader gets the readings too" {
   tab = open_saved(survey_after(8))
   for stretch in 0..8 {
-    (x, y) = turned(0.0, -360.0, 450 * stretch)
-    expect Pixels(tab).has_tag((x, y + 76.0), scale: 0.8)
+    expect Pixels(tab).has_tag(ring_tag_place(stretch), scale: ring_tag_scale)
   }
 
-  expect tab.name_of(css("canvas")).ends_with(
-    ": 2.7° right, 0.3° left, 1.1° right, 0.3° right, 0.7° left, 1.3° left, 1.7° right, 2.1° right"
-  )
+  expect tab.name_of(css("canvas")).ends_with(": {sample_in_words}")
 }
 
 test "a new survey replaces the readings only once that's confirmed" {

@@ -33,8 +33,23 @@ pub const sample_readings: Readings = [-3, 17, 11, 3, -7, 21, 27, -13]
 // The same readings, in the order in which a first round with seed 7 takes them.
 pub const sample_as_played: List<Slope> = [27, -3, 11, 3, -7, -13, 17, 21]
 
+pub const sample_in_words =
+  "2.7° right, 0.3° left, 1.1° right, 0.3° right, 0.7° left, 1.3° left, 1.7° right, 2.1° right"
+
 // The ridges pull by 7 and the trunks by 1, which could be chance after one round.
 pub const doubtful_readings: Readings = [-12, 12, -10, 10, 2, -2, 4, -4]
+
+// The ridges pull by 8, which is exactly four margins.
+pub const just_sure_readings: Readings = [-13, 13, -11, 11, 3, -3, 5, -5]
+
+// The ridges pull by 8, and the trunks are too close behind.
+pub const close_readings: Readings = [-18, 18, -6, 6, -2, 2, 10, -10]
+
+// The ridges pull by 1 and nothing strays, which is too slight for a hill.
+pub const slight_readings: Readings = [-1, 1, -1, 1, 1, -1, 1, -1]
+
+// The ridges and the trunks both pull by 1, which could be chance.
+pub const slight_tie_readings: Readings = [-2, 2, 0, 0, 0, 0, 2, -2]
 
 pub fn eye_with(ridges: Slope, trunks: Slope, tracks: Slope, offset: Slope = 0) -> Eye {
   Eye { pull: PerCue { ridges, trunks, tracks }, offset }

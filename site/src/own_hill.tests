@@ -1,7 +1,8 @@
 import test_tabs { BrowserTab, css, wait }
 import ./helpers {
-  doubtful_readings, link_given, open_saved, sample_readings, shows_plumb, shows_queue, shows_track,
-  survey_after, survey_of, tilted,
+  close_readings, doubtful_readings, just_sure_readings, link_given, open_saved, sample_readings,
+  shows_plumb, shows_queue, shows_track, slight_readings, slight_tie_readings, survey_after,
+  survey_of, tilted,
 }
 import ./round { Readings }
 
@@ -47,10 +48,8 @@ test "someone who wasn't swayed is told that the hill isn't their own" {
 }
 
 test "a finding that could be chance gets its hill and its link, as a guess" {
-  (readings, climb, slope, code): (Readings, Str, Int, Str) = each(
-    ([-12, 12, -10, 10, 2, -2, 4, -4], "0.6°", 2, "7_1_0_0"),
-    ([-2, 2, 0, 0, 0, 0, 2, -2], "0.1°", 1, "1_1_0_0"),
-  )
+  (readings, climb, slope, code): (Readings, Str, Int, Str) =
+    each((doubtful_readings, "0.6°", 2, "7_1_0_0"), (slight_tie_readings, "0.1°", 1, "1_1_0_0"))
   tab = open_hill(readings)
   expect tab.texts(css(".message > *")) == [
     "Do they climb?",
@@ -61,8 +60,7 @@ test "a finding that could be chance gets its hill and its link, as a guess" {
 }
 
 test "a pull of four margins is a weakness, even with another cue close behind" {
-  (readings, climb): (Readings, Str) =
-    each(([-13, 13, -11, 11, 3, -3, 5, -5], "0.6°"), ([-18, 18, -6, 6, -2, 2, 10, -10], "1.0°"))
+  (readings, climb): (Readings, Str) = each((just_sure_readings, "0.6°"), (close_readings, "1.0°"))
   expect open_hill(readings).texts(css(".message > *")) == [
     "Watch them climb.",
     "This hill plays on your weakness for ridges. By your survey, the wagons should seem to go up a slope of about {climb}.",
@@ -89,7 +87,7 @@ test "three cues that tie give a hill that plays on them all" {
 }
 
 test "a chance finding that's too slight for a hill gets the stock hill's screen" {
-  tab = open_hill([-1, 1, -1, 1, 1, -1, 1, -1])
+  tab = open_hill(slight_readings)
   expect tab.texts(css(".message > *")) == [
     "You’re hard to fool.",
     "The scenery hardly moved you, so there’s no hill to build from it. Here is our stock one, to try on a friend.",

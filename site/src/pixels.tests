@@ -29,11 +29,26 @@ pub fn Pixels.new(tab: BrowserTab) -> Pixels {
   Pixels { tab, width: tab.bounding_box(css("canvas")).width, step: 1000.0 / F64(across) }
 }
 
-// One of the ring's small pictures, in that picture's own units.
-pub fn Pixels.inset(self, center: Point, radius: F64) -> Pixels {
+// A smaller picture within the view, in that picture's own units.
+fn Pixels.inset(self, center: Point, radius: F64) -> Pixels {
   scale = radius / 500.0
   Pixels { ..self, step: @step / scale, center, scale }
 }
+
+// The ring's stretches go clockwise from the top. These figures are the tests' own, so that a
+// change in the drawing's is noticed.
+fn ring_place(stretch: Int) -> Point { turned(0.0, -360.0, 450 * stretch) }
+
+pub fn Pixels.ring_stretch(self, stretch: Int) -> Pixels { @inset(ring_place(stretch), 128.0) }
+
+pub fn Pixels.ring_hill(self) -> Pixels { @inset((0.0, 0.0), 214.0) }
+
+pub fn ring_tag_place(stretch: Int) -> Point {
+  (x, y) = ring_place(stretch)
+  (x, y + 76.0)
+}
+
+pub const ring_tag_scale = 0.8
 
 // This is none outside the round picture.
 pub fn Pixels.color(self, point: Point) -> Color? {

@@ -3,7 +3,7 @@ import ./helpers {
   FindingsShown, doubtful_readings, findings_shown, main_button, open_saved, sample_readings,
   saved_text, survey_after, survey_of, tilted,
 }
-import ./pixels { Pixels, turned }
+import ./pixels { Pixels }
 import ./round { Round }
 
 with test_tabs
@@ -21,11 +21,11 @@ fn ring_has(tab: BrowserTab, round: Round, hill_slope: Int) -> Bool {
   pixels = Pixels(tab)
   var measured = 0
   for stretch, slope in round.slopes() {
-    if pixels.inset(turned(0.0, -360.0, 450 * stretch), 128.0).has_slope(slope) { measured += 1 }
+    if pixels.ring_stretch(stretch).has_slope(slope) { measured += 1 }
   }
 
   measured >= 7
-    and pixels.inset((0.0, 0.0), 214.0).has_slope(hill_slope)
+    and pixels.ring_hill().has_slope(hill_slope)
     and tab.name_of(css("canvas"))
       .ends_with(round.slopes().map(slope => directed(slope)).join(", "))
 }

@@ -2,9 +2,9 @@
 import test_tabs { BrowserTab, css, wait }
 import ./helpers {
   confirm_new_survey, findings_shown, is_at_findings, link_given, main_button, misses, open_page,
-  open_saved, open_stored, open_survey, played_on, release_wagon, sample_as_played, saved_survey,
-  saved_text, set_slope, shows_plumb, shows_track, shows_wagon, slip, survey_after, survey_of,
-  with_slip_used,
+  open_saved, open_stored, open_survey, played_on, release_wagon, sample_as_played, sample_in_words,
+  saved_survey, saved_text, set_slope, shows_plumb, shows_track, shows_wagon, slip, survey_after,
+  survey_of, with_slip_used,
 }
 import ./pixels { Pixels }
 import ./round { Round }
@@ -72,9 +72,7 @@ test "a slip counts toward nothing, and each round and each survey has just one"
   expect tab.is_visible("Tree trunks sway you most.")
   expect tab.texts(css(".pulls b")) == ["0.3° along", "1.2° along", "0.5° against"]
   expect tab.texts(css(".figures dd")) == ["0.1°", "1.3°", "0.7° right"]
-  expect tab.name_of(css("canvas")).ends_with(
-    ": 2.7° right, 0.3° left, 1.1° right, 0.3° right, 0.7° left, 1.3° left, 1.7° right, 2.1° right"
-  )
+  expect tab.name_of(css("canvas")).ends_with(": {sample_in_words}")
   expect link_given(tab) == "?hill=3_12_-5_7"
   tab.click("Add a round")
   release_wagon(tab, at: 80)

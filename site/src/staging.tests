@@ -12,7 +12,7 @@ import ./helpers {
   survey_after, survey_of,
 }
 import ./link
-import ./pixels { Pixels, turned }
+import ./pixels { Pixels, ring_tag_place, ring_tag_scale, turned }
 
 // What it takes to find the scenery on the canvas.
 data Scenery { pixels: Pixels, seed: u32, light: Light }
@@ -188,8 +188,8 @@ test "each tag in the ring is painted with its own reading's side" with test_tab
   set_time_limit(120s)
   pixels = enlarged(open_saved(survey_after(8)))
   for stretch, slope in sample_as_played {
-    (x, y) = turned(0.0, -360.0, 450 * stretch)
-    expect pixels.side_on_tag((x, y + 76.0), 0.8) == if slope < 0 { Side.left } else { Side.right }
+    expect pixels.side_on_tag(ring_tag_place(stretch), ring_tag_scale)
+      == if slope < 0 { Side.left } else { Side.right }
   }
 }
 
@@ -197,11 +197,11 @@ test "the ring's tracks are painted at their own slopes, clockwise from the top"
   set_time_limit(120s)
   pixels = enlarged(open_saved(survey_after(8)))
   for stretch, slope in sample_as_played {
-    inset = pixels.inset(turned(0.0, -360.0, 450 * stretch), 128.0)
+    inset = pixels.ring_stretch(stretch)
     expect inset.has_slope(slope) and not inset.has_slope(slope + 1)
   }
 
-  expect pixels.inset((0.0, 0.0), 214.0).has_slope(6)
+  expect pixels.ring_hill().has_slope(6)
 }
 
 // These pictures are a quarter of the size, so each lean is measured to 0.8°.
@@ -212,7 +212,7 @@ test "each picture in the ring is painted with its own stretch's leans" with tes
   pixels = enlarged(open_saved(survey))
   for stretch, scene in round.order {
     scenery = Scenery {
-      pixels: pixels.inset(turned(0.0, -360.0, 450 * stretch), 128.0),
+      pixels: pixels.ring_stretch(stretch),
       seed: round.seed + u32(stretch),
       light: Light.all[stretch],
     }
