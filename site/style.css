@@ -128,9 +128,11 @@ h1 { grid-area: 1 / 2; margin: 0.75rem 0 0; font-size: 1.35rem; color: var(--bra
 .panel:has(.rounds) .pulls { gap: 0.3rem; }
 .panel:has(.rounds) .pulls li { gap: 0.1rem; }
 
-/* Stet's notice of a failed save covers the bottom of the window, so ours keep clear of it. */
+/* Stet's notice of a failed save covers the bottom of the window, so our warnings go to its top. */
 .toasts:has([data-kind="warning"]) { --toasts-inset: 1rem 1rem auto auto; }
-.refusal { order: -1; }
+
+/* For the same reason, this lifts a notice from beside its button to the top of the panel. */
+.panel-top { order: -1; }
 
 .hint { font-size: 0.85rem; color: var(--haze); }
 .keys { display: flex; justify-content: space-between; }

@@ -9,12 +9,12 @@ pub data Eye {
   // tip the track against the cue.
   pull: PerCue<Slope>,
   // The tilt that's there whatever the scenery does, as from a crooked screen or a tilted head.
-  offset: Slope,
+  steady_tilt: Slope,
 }
 
 // The slope that looks level to this eye in a scene, if the cues' effects simply add up.
 pub fn Eye.level_in(self, scene: Scene) -> Int {
-  @offset
+  @steady_tilt
     + @pull.ridges * scene.ridges.sign
     + @pull.trunks * scene.trunks.sign
     + @pull.tracks * scene.tracks.sign
@@ -30,14 +30,14 @@ spec fn total_gap(results: [Readings], cue: Cue) -> Int {
 
 pub fn measure(results: Results) -> Eye {
   // To the nearest tenth, a pull is half the gap between the averages of two halves of the
-  // readings, and the offset is the average of them all.
+  // readings, and the steady tilt is the average of them all.
   spec count = 8 * results.size
   claim every cue: Cue {
     (count * result.pull.of(cue) - total_gap(results, cue)).abs() <= count / 2
   }
 
   spec total = results.sum(readings => readings.sum(slope => Int(slope)))
-  claim (count * result.offset - total).abs() <= count / 2
+  claim (count * result.steady_tilt - total).abs() <= count / 2
 
   Eye {
     pull: PerCue {
@@ -45,7 +45,7 @@ pub fn measure(results: Results) -> Eye {
       trunks: pull_of(:trunks, results),
       tracks: pull_of(:tracks, results),
     },
-    offset: average(results.sum(total_of), results.size),
+    steady_tilt: average(results.sum(total_of), results.size),
   }
 }
 
@@ -105,15 +105,15 @@ pub proof fn ignores_a_crooked_screen(straight: Results, crooked: Results, tilts
     == straight.sum(readings => squared_strays(readings, pull))
 }
 
-// A round's offset follows the tilt, unless it's an exact half that now rounds the other way. It's
-// then half a tenth out either way, which leaves the same squares.
+// A round's steady tilt follows the screen's, unless it's an exact half that now rounds the other
+// way. It's then half a tenth out either way, which leaves the same squares.
 proof fn tilt_drops_out(straight: Readings, crooked: Readings, tilt: Int, pull: PerCue<Slope>) {
   require every i in 0..scene_count { crooked[i] == straight[i] + tilt }
   claim every cue: Cue { gap_in(crooked, cue) == gap_in(straight, cue) }
   claim squared_strays(crooked, pull) == squared_strays(straight, pull)
 
-  (was, now) = (measure([straight]).offset, measure([crooked]).offset)
-  (before, after) = (Eye { pull, offset: was }, Eye { pull, offset: now })
+  (was, now) = (measure([straight]).steady_tilt, measure([crooked]).steady_tilt)
+  (before, after) = (Eye { pull, steady_tilt: was }, Eye { pull, steady_tilt: now })
   step = now - was - tilt
   prove step == 0 or (step.abs() == 1 and total_of(straight) == 8 * was + 4 * step)
   same_squares(strays(straight, before), strays(crooked, after), step)
@@ -127,7 +127,7 @@ proof fn same_squares(from: [Int], to: [Int], step: Int) {
   claim to.sum(it => it * it) == from.sum(it => it * it)
 }
 
-// If someone's readings do come from three pulls and an offset, the survey finds exactly those.
+// If someone's readings do come from three pulls and a steady tilt, the survey finds exactly those.
 pub proof fn finds_the_true_eye(eye: Eye, results: Results) {
   require every readings in results {
     every scene in Scene.all { readings[Int(scene)] == eye.level_in(scene) }
@@ -136,16 +136,16 @@ pub proof fn finds_the_true_eye(eye: Eye, results: Results) {
   claim measure(results) == eye
 
   prove every readings in results {
-    total_of(readings) == 8 * eye.offset
+    total_of(readings) == 8 * eye.steady_tilt
       and (every cue: Cue { gap_in(readings, cue) == 8 * eye.pull.of(cue) })
   }
 
-  prove results.sum(total_of) == results.size * 8 * eye.offset
+  prove results.sum(total_of) == results.size * 8 * eye.steady_tilt
   prove every cue: Cue {
     results.sum(readings => gap_in(readings, cue)) == results.size * 8 * eye.pull.of(cue)
   }
 
-  prove measure(results).offset == eye.offset
+  prove measure(results).steady_tilt == eye.steady_tilt
   prove every cue: Cue { pull_of(cue, results) == eye.pull.of(cue) }
 }
 
@@ -181,7 +181,8 @@ pub fn margin(results: Results) -> Margin {
   Margin { tenths, squares, rounds: results.size }
 }
 
-// Three pulls and each round's offset were fitted to the readings. The rest are left to judge by.
+// Three pulls and each round's steady tilt were fitted, and the other readings are left to judge
+// by.
 fn variance_divisor(rounds: Int) -> Int {
   count = scene_count * rounds
   count * (count - 3 - rounds)
@@ -194,9 +195,9 @@ fn Margin.is_cleared_by(self, sway: Int) -> Bool {
   sway >= 3 and sway * sway * variance_divisor(@rounds) >= 9 * @squares
 }
 
-// A round is judged by its own offset, since the screen may be crooked differently in each.
+// A round is judged by its own steady tilt, since the screen may be crooked differently in each.
 fn squared_strays(readings: Readings, pull: PerCue<Slope>) -> Int {
-  eye = Eye { pull, offset: measure([readings]).offset }
+  eye = Eye { pull, steady_tilt: measure([readings]).steady_tilt }
   strays(readings, eye).sum(it => it * it)
 }
 

@@ -13,12 +13,12 @@ test "a perfect survey finds nothing" {
 
 test "a crooked screen alone sways nobody" {
   eye = measure([[23; 8]])
-  expect eye == eye_with(0, 0, 0, offset: 23)
+  expect eye == eye_with(0, 0, 0, steady_tilt: 23)
   expect eye.strongest().is_empty() and margin([[23; 8]]).tenths == 1
 }
 
 test "each cue's pull is told apart from the others and from the screen" {
-  expect measure([sample_readings]) == eye_with(3, 12, -5, offset: 7)
+  expect measure([sample_readings]) == eye_with(3, 12, -5, steady_tilt: 7)
   expect measure([sample_readings]).strongest() == [:trunks]
   expect margin([sample_readings]).tenths == 1
   expect average_miss([sample_readings]) == 13
@@ -46,7 +46,7 @@ test "mirroring the readings mirrors the findings" (results: Results) {
   })
 
   (eye, other) = (measure(results), measure(mirrored))
-  expect other.offset == -eye.offset
+  expect other.steady_tilt == -eye.steady_tilt
   for cue in Cue.all { expect other.pull.of(cue) == -eye.pull.of(cue) }
 }
 
@@ -78,16 +78,16 @@ test "one round, and a cue that's close behind, go by the margin as it's shown" 
 
 test "rounds count together" {
   (a, b) = (doubtful_readings, sample_readings)
-  expect measure([a, b]) == eye_with(5, 7, -3, offset: 4)
+  expect measure([a, b]) == eye_with(5, 7, -3, steady_tilt: 4)
   expect margin([a, b]).tenths == 2 and average_miss([a, b]) == 10
-  expect measure([a, a, b, b, b]) == eye_with(5, 8, -3, offset: 4)
+  expect measure([a, a, b, b, b]) == eye_with(5, 8, -3, steady_tilt: 4)
   expect margin([a, a, b, b, b]).tenths == 1
 }
 
 test "the figures are rounded once, and not round by round" {
   // Alone, this round's figures are all half a tenth, and round up.
   slight: Readings = [0, 4, 0, 0, 0, 0, 0, 0]
-  expect measure([slight]) == eye_with(1, 1, 1, offset: 1) and average_miss([slight]) == 1
+  expect measure([slight]) == eye_with(1, 1, 1, steady_tilt: 1) and average_miss([slight]) == 1
   expect measure([slight, [0; 8]]) == eye_with(0, 0, 0) and average_miss([slight, [0; 8]]) == 0
 }
 

@@ -51,7 +51,7 @@ pub view Findings(results: Results) {
     <dl class="figures">
       <div><dt>"Each pull, give or take"</dt><dd>{degrees(margin(results).tenths)}</dd></div>
       <div><dt>"Average miss"</dt><dd>{degrees(average_miss(results))}</dd></div>
-      <div><dt>"Steady tilt"</dt><dd>{directed(@eye.offset)}</dd></div>
+      <div><dt>"Steady tilt"</dt><dd>{directed(@eye.steady_tilt)}</dd></div>
     </dl>
     <p class="hint">
       "A steady tilt may be your screen or your head. Each cue leaned both ways, so it counts toward none of them."

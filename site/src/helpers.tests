@@ -51,8 +51,8 @@ pub const slight_readings: Readings = [-1, 1, -1, 1, 1, -1, 1, -1]
 // The ridges and the trunks both pull by 1, which could be chance.
 pub const slight_tie_readings: Readings = [-2, 2, 0, 0, 0, 0, 2, -2]
 
-pub fn eye_with(ridges: Slope, trunks: Slope, tracks: Slope, offset: Slope = 0) -> Eye {
-  Eye { pull: PerCue { ridges, trunks, tracks }, offset }
+pub fn eye_with(ridges: Slope, trunks: Slope, tracks: Slope, steady_tilt: Slope = 0) -> Eye {
+  Eye { pull: PerCue { ridges, trunks, tracks }, steady_tilt }
 }
 
 // The same readings, on a screen that's further off by `tilt`.

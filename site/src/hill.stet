@@ -29,8 +29,8 @@ pub fn hill_for(eye: Eye) -> Hill? {
 
   if total_sway(eye) < least_sway { return none }
 
-  // The hill falls to the side on which the player's offset adds to the illusion.
-  downhill = if eye.offset < 0 { Side.left } else { Side.right }
+  // The hill falls to the side on which the player's steady tilt adds to the illusion.
+  downhill = if eye.steady_tilt < 0 { Side.left } else { Side.right }
   Hill {
     // A third of the sway goes on the real descent, which leaves two thirds for the seeming climb.
     slope: downhill.sign * max(1, total_sway(eye) / 3),
@@ -53,8 +53,8 @@ fn lean_for(eye: Eye, cue: Cue, downhill: Side) -> Int {
 pub proof fn seems_to_climb(eye: Eye) {
   claim if hill_for(eye) is some(hill) {
     spec seeming = seeming_slope(eye, hill)
-    (hill.slope > 0 and seeming < 0 and seeming - eye.offset < 0)
-      or (hill.slope < 0 and seeming > 0 and seeming - eye.offset > 0)
+    (hill.slope > 0 and seeming < 0 and seeming - eye.steady_tilt < 0)
+      or (hill.slope < 0 and seeming > 0 and seeming - eye.steady_tilt > 0)
   }
 
   // No cue leans less than it did when its pull was measured, or so much further that the pull
@@ -76,5 +76,5 @@ pub fn seeming_climb(eye: Eye, hill: Hill) -> Int {
 }
 
 // These figures are a guess, for someone who hasn't been surveyed or can't be fooled.
-pub const stock_eye = Eye { pull: PerCue { ridges: 4, trunks: 3, tracks: 3 }, offset: 0 }
+pub const stock_eye = Eye { pull: PerCue { ridges: 4, trunks: 3, tracks: 3 }, steady_tilt: 0 }
 pub const stock_hill = hill_for(stock_eye) else panic("the stock eye is swayed")

@@ -108,7 +108,7 @@ view SlipButton() {
   var is_refused = false
 
   if @is_refused {
-    <p class="alert warning refusal" role="alert">
+    <p class="alert warning panel-top" role="alert">
       "That slip couldn’t be saved, so the reading stays."
     </p>
   }

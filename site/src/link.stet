@@ -6,18 +6,18 @@ import ./scene { PerCue }
 import ./slope { Slope }
 
 pub fn code_for(eye: Eye) -> Text {
-  "{eye.pull.ridges}_{eye.pull.trunks}_{eye.pull.tracks}_{eye.offset}"
+  "{eye.pull.ridges}_{eye.pull.trunks}_{eye.pull.tracks}_{eye.steady_tilt}"
 }
 
 pub fn hill_from(code: Str) -> Hill? {
-  [ridges, trunks, tracks, offset] = code.split('_').list() else return none
+  [ridges, trunks, tracks, steady_tilt] = code.split('_').list() else return none
   hill_for(Eye {
     pull: PerCue {
       ridges: try tenths(ridges),
       trunks: try tenths(trunks),
       tracks: try tenths(tracks),
     },
-    offset: try tenths(offset),
+    steady_tilt: try tenths(steady_tilt),
   })
 }
 

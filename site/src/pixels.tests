@@ -1,10 +1,10 @@
 // Measures what's on the canvas, a pixel at a time.
 import test_tabs { BrowserTab, css }
-import ./draw/color { Color }
+import ./draw/color { Color, iron }
 import ./draw/pen { Point }
 import ./draw/plumb { tag_cream }
 import ./slope { Side }
-import ./draw/stretch { girder_red, iron }
+import ./draw/stretch { girder_red }
 
 // Turns a point clockwise about the pivot.
 pub fn turned(x: F64, y: F64, tenths: Int) -> Point {

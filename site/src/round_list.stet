@@ -7,7 +7,7 @@ import ./slope { directed }
 import ./survey { Results }
 import ./wording
 
-data RoundRow { round: Int, ridges: Text, trunks: Text, tracks: Text, tilt: Text }
+data RoundRow { round: Int, ridges: Text, trunks: Text, tracks: Text, steady_tilt: Text }
 RoundRow is fields.Fields
 
 const columns = [
@@ -15,7 +15,7 @@ const columns = [
   data_table.column("ridges", "Ridges", sortable: false),
   data_table.column("trunks", "Trunks", sortable: false),
   data_table.column("tracks", "Tracks", sortable: false),
-  data_table.column("tilt", "Steady tilt", sortable: false),
+  data_table.column("steady_tilt", "Steady tilt", sortable: false),
 ]
 
 fn row_for(round: Int, readings: Readings) -> RoundRow {
@@ -25,7 +25,7 @@ fn row_for(round: Int, readings: Readings) -> RoundRow {
     ridges: wording.pull(eye.pull.ridges),
     trunks: wording.pull(eye.pull.trunks),
     tracks: wording.pull(eye.pull.tracks),
-    tilt: directed(eye.offset),
+    steady_tilt: directed(eye.steady_tilt),
   }
 }
 

@@ -110,10 +110,10 @@ pub proof fn reading_is_what_was_shown(play: Play, later: Survey, scene: Scene) 
   }
 }
 
-// How far a wagon has come, on a journey that's `run` long.
+// How far a wagon has come, on a roll that's `run` long.
 fn rolled(run: F64, travel: Int) -> F64 { run * (F64(travel) / F64(whole_way)) }
 
-// Even the smallest step of a journey is too large to be lost in rounding.
+// Even the smallest step of a roll is too large to be lost in rounding.
 proof fn every_step_shows(run: F64, from: Int, to: Int) {
   require 300.0 <= run <= 500.0 and from.abs() <= whole_way and to.abs() <= whole_way
   claim rolled(run, from).abs() <= 501.0 and rolled(run, to).abs() <= 501.0

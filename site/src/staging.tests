@@ -166,11 +166,11 @@ test "the hill's neighboring tracks can be taken away and brought back" with tes
 test "a lean that was off by 0.3° would be noticed" with test_tabs {
   set_time_limit(120s)
   scenery = visit_hill(open_saved(survey_after(8)))
-  for slip in [-3, 0, 3] {
-    expect scenery.is_slight(scenery.ridge_error(150 + slip)) == (slip == 0)
-    expect scenery.is_slight(scenery.trunk_error(190 + slip, 150)) == (slip == 0)
+  for off_by in [-3, 0, 3] {
+    expect scenery.is_slight(scenery.ridge_error(150 + off_by)) == (off_by == 0)
+    expect scenery.is_slight(scenery.trunk_error(190 + off_by, 150)) == (off_by == 0)
     for leg in Leg.all {
-      expect scenery.is_slight(scenery.leg_error(leg, -150 + slip, 6)) == (slip == 0)
+      expect scenery.is_slight(scenery.leg_error(leg, -150 + off_by, 6)) == (off_by == 0)
     }
   }
 }

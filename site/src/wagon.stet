@@ -1,7 +1,7 @@
 // How a loose wagon moves. It's told the true slope and the time, and nothing about the scenery.
 import ./slope { Slope, height, lower_end }
 
-// A journey is measured in ten-thousandths of the way from where it starts to the buffer.
+// A roll is measured in ten-thousandths of the way from where it starts to the buffer.
 pub const whole_way = 10_000
 
 // Even on the gentlest slope, a wagon has reached the buffer after this many milliseconds.

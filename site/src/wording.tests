@@ -45,7 +45,7 @@ fn plain_mean(values: [Int]) -> Int {
   (F64(values.sum()) / F64(values.size)).round().to_int_clamped()
 }
 
-fn plain_tilt(results: [Readings]) -> Int {
+fn plain_steady_tilt(results: [Readings]) -> Int {
   plain_mean(results.flat_map(readings => readings.map(slope => Int(slope))))
 }
 
@@ -61,7 +61,7 @@ fn plain_squares(results: [Readings]) -> Int {
   for readings in results {
     for scene in Scene.all {
       pulls = Cue.all.sum(cue => scene.lean(cue).sign * plain_pull(results, cue))
-      squares += (readings[Int(scene)] - plain_tilt([readings]) - pulls).pow(2)
+      squares += (readings[Int(scene)] - plain_steady_tilt([readings]) - pulls).pow(2)
     }
   }
 
@@ -107,7 +107,7 @@ test "the figures and both screens' words follow a plain model" (seed: u32, wild
   for results in List.filled_by(5, i => drawn_results(seed, i + 1)) + [wild, wild[..1]] {
     (eye, found, tenths) = (measure(results), margin(results), plain_margin(results))
     expect Cue.all.all(cue => eye.pull.of(cue) == plain_pull(results, cue))
-    expect eye.offset == plain_tilt(results) and found.tenths == tenths
+    expect eye.steady_tilt == plain_steady_tilt(results) and found.tenths == tenths
     expect found.squares == plain_squares(results)
     expect average_miss(results)
       == plain_mean(results.flat_map(readings => readings.map(slope => Int(slope).abs())))

@@ -3,6 +3,9 @@
 // A color is written as it is in CSS, such as 0xffd166.
 pub type Color = Int where 0 <= it <= 0xffffff
 
+// The stretch's ironwork and the wagons' share this.
+pub const iron = 0x22222b
+
 // This gives `from` at 0 and `to` at 1.
 pub fn mix(from: Color, to: Color, share: F64) -> Color {
   var mixed = 0

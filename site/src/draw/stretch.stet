@@ -2,7 +2,7 @@
 // top of the rail.
 import math { tau }
 import ./wagons { wagon_length }
-import ./color { css }
+import ./color { css, iron }
 import ./pen { Pen, Point, box, disc, line, polygon }
 
 // The buffers are this far from the pivot, and the neighboring tracks join a little inside them.
@@ -14,7 +14,6 @@ pub const farthest_stop = half_length - 15.0 - wagon_length / 2.0
 
 pub const girder_red = 0xe0432f
 const dark_red = 0x8f2420
-pub const iron = 0x22222b
 const cream = 0xfff6e0
 
 pub fn paint_stretch(pen: Pen) {

@@ -1,6 +1,6 @@
 // The loose wagons. Each is drawn with the origin on the rail beneath its middle.
 import math { tau }
-import ./color { css }
+import ./color { css, iron }
 import ./pen { Pen, box, disc, line, placed, polygon }
 
 pub type Cargo = goat | churns | hay
@@ -12,7 +12,6 @@ pub const wagon_length = 88.0
 pub const wagon_yellow = 0xffc233
 
 const wheel_radius = 11.0
-const iron = 0x22222b
 const wood = 0xb9741a
 const white = 0xfffcf2
 
