@@ -1,4 +1,5 @@
-// Steps that a player takes, and ways to read the canvas back.
+// What the tests share. In order: sample readings, surveys and their saves, opening the page, the
+// steps that a player takes, and ways to read the page and its canvas back.
 import json
 import test_tabs { BrowserTab, css, open_blank_tab, wait }
 import ./draw/color { Color }
@@ -8,24 +9,10 @@ import ./draw/wagons { wagon_yellow }
 import ./eye { Eye }
 import ./pixels { Pixels, turned }
 import ./round { Readings, Round }
-import ./save_layout { whole_survey }
+import ./save_layout { Saved }
 import ./scene { PerCue }
 import ./slope { Slope }
 import ./survey { Survey }
-
-// Every frame is painted, so a low rate keeps the tests quick.
-pub fn open_page(address: Str = "/") -> BrowserTab {
-  tab = open_blank_tab()
-  tab.set_frame_rate(5)
-  tab.visit(address)
-  tab
-}
-
-pub fn open_survey() -> BrowserTab {
-  tab = open_page()
-  tab.click("Start the survey")
-  tab
-}
 
 // The ridges pull by 3, the trunks by 12 and the tracks by -5, on a screen that's off by 7.
 pub const sample_readings: Readings = [-3, 17, 11, 3, -7, 21, 27, -13]
@@ -120,11 +107,27 @@ pub fn saved_text(survey: Survey) -> Text { saved_rounds(survey.rounds) }
 
 pub fn saved_survey(tab: BrowserTab) -> Survey {
   text = tab.stored(:local, "survey") else panic("a survey was saved")
-  whole_survey(text) else panic("the save is sound")
+  saved = json.decode<Saved>(text)
+  first = saved.survey else panic("a survey was saved")
+  Survey.from_rounds([first] + saved.later_rounds) else panic("its rounds are in order")
 }
 
 pub fn all_slopes(survey: Survey) -> List<Int> {
   survey.rounds.flat_map(round => round.slopes().map(slope => Int(slope)))
+}
+
+// Every frame is painted, so a low rate keeps the tests quick.
+pub fn open_page(address: Str = "/") -> BrowserTab {
+  tab = open_blank_tab()
+  tab.set_frame_rate(5)
+  tab.visit(address)
+  tab
+}
+
+pub fn open_survey() -> BrowserTab {
+  tab = open_page()
+  tab.click("Start the survey")
+  tab
 }
 
 pub fn open_stored(text: Str) -> BrowserTab {
